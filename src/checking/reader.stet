@@ -1,0 +1,142 @@
+// Reads a test file strictly: one space between values, LF after every line, and each number in its
+// one plain spelling.
+
+// Both count from 1.
+pub data Position { line: Int, column: Int }
+
+// What is wrong with a file. `offset` counts bytes from its start.
+pub data Fault { offset: Size, kind: FaultKind, message: Text }
+
+pub type FaultKind =
+  | stray_space
+  | stray_character
+  | missing_value
+  | missing_newline
+  | extra_input
+  | malformed_number
+  | oversized_number
+
+// A column counts bytes. Any byte outside ASCII is a fault, so up to a file's first fault that's
+// the same as counting characters.
+pub fn position_of(file: [u8], offset: Size) -> Position {
+  require offset <= file.size
+  claim result.line == 1 + file[..offset].count(byte => byte == '\n')
+
+  // The column is the distance from the nearest line break, or else from the start of the file.
+  claim 1 <= result.column <= offset + 1
+  claim result.column == offset + 1 or file[offset - result.column] == '\n'
+  claim every at in offset + 1 - result.column..offset { file[at] != '\n' }
+
+  before = file[..offset]
+  line_start = if before.find_last('\n') is some(at) { at + 1 } else { 0 }
+  Position { line: 1 + before.count(byte => byte == '\n'), column: offset - line_start + 1 }
+}
+
+pub type Reader { file: [u8], pub readonly offset: Size = 0 } where offset <= file.size
+
+pub fn Reader.new(file: [u8]) -> Reader { Reader { file } }
+
+// A value, and where it starts.
+pub data Token { offset: Size, value: Int }
+
+const visible = ascii_set_where(c => c is '!'..='~')
+
+// Reads the next number on this line. `name` is what a fault calls it.
+pub fn Reader.number(edit self, name: Str) -> Token {
+  offset = @skip_value(name)
+  text = @file[offset..@offset]
+  if not is_plain_number(text) {
+    message = "{name} must be an integer with no leading zero or plus sign, but is {excerpt(text)}"
+    fail Fault { offset, kind: :malformed_number, message }
+  }
+
+  value = text.to_int() else {
+    message = "{name} doesn't fit in a signed 64-bit integer: {excerpt(text)}"
+    fail Fault { offset, kind: :oversized_number, message }
+  }
+
+  Token { offset, value }
+}
+
+fn is_plain_number(text: [u8]) -> Bool {
+  digits = text.strip_prefix("-") else text
+  first = digits.first() else return false
+  digits.all(byte => byte.is_digit()) and (first != '0' or text.size == 1)
+}
+
+pub fn Reader.end_line(edit self) {
+  match @file.get(@offset) {
+    some('\n') => @offset += 1
+    none => fail @fault(:missing_newline, "the end of the line")
+    else => fail @surplus("the end of the line")
+  }
+}
+
+pub fn Reader.end_file(self) {
+  if @offset < @file.size { fail @surplus("the end of the file") }
+}
+
+// Moves past the next value, and the space before it unless it's the first on its line. Returns
+// where the value starts.
+fn Reader.skip_value(edit self, name: Str) -> Size {
+  if not @is_at_line_start() {
+    if @file.get(@offset) != some(' ') { fail @shortfall("a space and then {name}") }
+    @offset += 1
+  }
+
+  start = @offset
+  @offset = @file.skip(start, visible)
+  if @offset == start { fail @shortfall(name) }
+  start
+}
+
+fn Reader.is_at_line_start(self) -> Bool { @offset == 0 or @file[@offset - 1] == '\n' }
+
+// The fault where a value should come next, and doesn't.
+fn Reader.shortfall(self, expected: Str) -> Fault {
+  match @file.get(@offset) {
+    none | some('\n') => @fault(:missing_value, expected)
+    some(' ') => @fault(:stray_space, expected)
+    else => @fault(:stray_character, expected)
+  }
+}
+
+// The fault where a line or the file should end, and doesn't.
+fn Reader.surplus(self, expected: Str) -> Fault {
+  match @file[@offset..] {
+    [' ', '!'..='~', ..] => {
+      message = "expected {expected}, but found another value"
+      Fault { offset: @offset, kind: :extra_input, message }
+    }
+    [' ', ..] => @fault(:stray_space, expected)
+    ['\n' | '!'..='~', ..] => @fault(:extra_input, expected)
+    else => @fault(:stray_character, expected)
+  }
+}
+
+fn Reader.fault(self, kind: FaultKind, expected: Str) -> Fault {
+  message = "expected {expected}, but found {describe_start(@file[@offset..])}"
+  Fault { offset: @offset, kind, message }
+}
+
+// Names what an editor wouldn't show.
+fn describe_start(rest: [u8]) -> Text {
+  match rest {
+    [] => "the end of the file"
+    ['\n', ..] => "a line break"
+    ['\r', ..] => "a carriage return (lines must end with LF alone)"
+    ['\t', ..] => "a tab"
+    [' ', ..] => "a space"
+    ['!'..='~', ..] => excerpt(rest[..rest.skip(0, visible)])
+    [0xef, 0xbb, 0xbf, ..] => "a byte order mark"
+    [0xe3, 0x80, 0x80, ..] => "a full-width space"
+    [byte, ..] => "the byte 0x{Int(byte).hex(2)}"
+  }
+}
+
+const excerpt_bytes = 32
+
+fn excerpt(text: [u8]) -> Text {
+  ellipsis = if text.size > excerpt_bytes { "..." } else { "" }
+  "'{text.first_items(excerpt_bytes).utf8_lossy()}{ellipsis}'"
+}
