@@ -1,0 +1,169 @@
+// Parses the text of a format. README.md describes the language, and plan.stet gives it a meaning.
+import scan { Scanner }
+import unicode
+
+// What is wrong with a format. `offset` counts bytes from the start of its text.
+pub data Mistake { offset: Size, message: Text }
+
+pub data Name { offset: Size, text: Text }
+
+pub data Expression { offset: Size, text: Text, form: Form }
+
+pub type Form =
+  | number(Int)
+  | name
+  | element(Name, Expression)
+  | call(Name, List<Expression>)
+  | negative(Expression)
+  | binary(Operator, Expression, Expression)
+
+pub type Operator = add | subtract | multiply | divide | remainder | power | least | greatest
+
+// This bounds how deeply an expression can nest.
+const max_line_bytes = 500
+
+const keywords: List<Text> = ["line", "repeat", "as", "subtask", "end"]
+const digits = ascii_set("0123456789")
+const digits_and_underscore = ascii_set("0123456789_")
+
+// One line of a format, which begins at the byte `start` of the whole text.
+type Line { input: Scanner, start: Size }
+
+fn Line.new(text: Str, start: Size) -> Line {
+  if text.size > max_line_bytes {
+    fail Mistake { offset: start, message: "a line may have at most {max_line_bytes} bytes" }
+  }
+
+  Line { input: scan.new(text, scan.Comments { line: "#" }), start }
+}
+
+// Returns where the next token starts, in the whole text.
+fn Line.offset(edit self) -> Size {
+  _ = @input.skip_to_token()
+  @start + @input.offset()
+}
+
+fn Line.expected(edit self, what: Str) -> Mistake {
+  Mistake { offset: @offset(), message: "expected {what}" }
+}
+
+// Consumes nothing unless the symbol is next, so that an expression's text ends where it does.
+fn Line.eat(edit self, symbol: Str) -> Bool {
+  var ahead = @input
+  if not ahead.eat_token(symbol) { return false }
+  @input = ahead
+  true
+}
+
+fn Line.demand(edit self, symbol: Str) {
+  if not @eat(symbol) { fail @expected("'{symbol}'") }
+}
+
+fn Line.is_finished(edit self) -> Bool { @input.skip_to_token() is none }
+
+// Reads a run of letters, digits and underscores, which may be empty. Hangul counts as letters.
+fn Line.word(edit self) -> Name {
+  offset = @offset()
+  text = @input.eat_chars_while(c => unicode.is_letter(c) or c is '0'..='9' | '_')
+  Name { offset, text }
+}
+
+fn Line.name(edit self, what: Str) -> Name {
+  name = @word()
+  if name.text.is_empty() or name.text[0].is_digit() {
+    fail Mistake { offset: name.offset, message: "expected {what}" }
+  }
+
+  if keywords.has(name.text) {
+    fail Mistake { offset: name.offset, message: "'{name.text}' can't be used as a name" }
+  }
+
+  name
+}
+
+fn Line.since(self, offset: Size, take form: Form) -> Expression {
+  Expression { offset, text: @input.text_since(offset - @start), form }
+}
+
+// The operators that are written between two values. The one with more `strength` binds first.
+table Infix | symbol: Str | operator: Operator | strength: Int {
+  plus      | "+"         | :add               | 1
+  minus     | "-"         | :subtract          | 1
+  star      | "*"         | :multiply          | 2
+  slash     | "/"         | :divide            | 2
+  percent   | "%"         | :remainder         | 2
+  caret     | "^"         | :power             | 3
+}
+
+fn Line.infix(edit self, least_strength: Int) -> Infix? {
+  for infix in Infix.all {
+    if infix.strength >= least_strength and @eat(infix.symbol) { return infix }
+  }
+
+  none
+}
+
+fn Line.expression(edit self, least_strength: Int = 1) -> Expression {
+  offset = @offset()
+  var left = @operand()
+  while @infix(least_strength) is some(infix) {
+    // Only powers group from the right.
+    right = @expression(if infix is :caret { infix.strength } else { infix.strength + 1 })
+    left = @since(offset, :binary(infix.operator, left, right))
+  }
+
+  left
+}
+
+fn Line.expressions(edit self) -> List<Expression> {
+  var found: List<Expression> = [@expression()]
+  while @eat(",") { found.push(@expression()) }
+  found
+}
+
+fn Line.operand(edit self) -> Expression {
+  offset = @offset()
+  if @eat("(") {
+    inner = @expression()
+    @demand(")")
+    return inner
+  }
+
+  form: Form = if @eat("-") {
+    :negative(@expression(Infix.caret.strength))
+  } else if @input.peek_byte() is some('0'..='9') {
+    :number(@number())
+  } else {
+    @named_form()
+  }
+
+  @since(offset, form)
+}
+
+fn Line.named_form(edit self) -> Form {
+  name = @name("a number or a name")
+  if @eat("(") {
+    arguments = @expressions()
+    @demand(")")
+    :call(name, arguments)
+  } else if @eat("[") {
+    index = @expression()
+    @demand("]")
+    :element(name, index)
+  } else {
+    :name
+  }
+}
+
+fn Line.number(edit self) -> Int {
+  offset = @offset()
+  text = @input.eat_while(digits_and_underscore).replace("_", "")
+
+  // Otherwise "N <= 100,000" would mean that N is at most both 100 and 0.
+  if @input.rest.starts_with(",") and @input.rest.skip(1, digits) == 4 {
+    message = "write thousands as in 100_000, or put a space after the comma between two numbers"
+    fail Mistake { offset, message }
+  }
+
+  text.to_int() else fail Mistake { offset, message: "this doesn't fit in a signed 64-bit integer" }
+}
