@@ -5,6 +5,41 @@ import unicode
 // What is wrong with a format. `offset` counts bytes from the start of its text.
 pub data Mistake { offset: Size, message: Text }
 
+// The conditions are those outside any subtask. Where one is written doesn't change what it means.
+pub data Outline {
+  layout: List<Part> = [],
+  conditions: List<Condition> = [],
+  subtasks: List<Subtask> = [],
+}
+
+pub type Part = line(List<Item>) | repeat(Count, List<Part>)
+
+// A value on a line, or with a count, a list of them.
+pub data Item { name: Name, count: Count? }
+
+// As in `N - 1 as i`.
+pub data Count { size: Expression, counter: Name? }
+
+pub type Condition = compare(Comparison) | promise(Promise)
+
+// In `1 <= U, V`, the right side has two expressions. A chain makes one Comparison for each sign.
+pub data Comparison { left: List<Expression>, relation: Relation, right: List<Expression> }
+
+// A symbol comes before any that it starts with.
+pub table Relation | symbol: Str {
+  at_most          | "<="
+  at_least         | ">="
+  less             | "<"
+  greater          | ">"
+  equal            | "=="
+  unequal          | "!="
+}
+
+// As in `tree(N, U, V)`.
+pub data Promise { text: Text, name: Name, arguments: List<Expression> }
+
+pub data Subtask { name: Name, conditions: List<Condition> }
+
 pub data Name { offset: Size, text: Text }
 
 pub data Expression { offset: Size, text: Text, form: Form }
@@ -22,9 +57,79 @@ pub type Operator = add | subtract | multiply | divide | remainder | power | lea
 // This bounds how deeply an expression can nest.
 const max_line_bytes = 500
 
+const max_nested_repeats = 16
+
 const keywords: List<Text> = ["line", "repeat", "as", "subtask", "end"]
 const digits = ascii_set("0123456789")
 const digits_and_underscore = ascii_set("0123456789_")
+
+pub fn parse(source: Str) -> Outline {
+  var builder = Builder {}, start = 0
+  for text in source.split('\n') {
+    var line = Line(text, start)
+    if start == 0 { _ = line.eat("\u{feff}") }  // Some editors begin a file with this.
+    if not line.is_finished() { builder.add(edit line) }
+    if not line.is_finished() { fail line.expected("the end of the line") }
+    start += text.size + 1
+  }
+
+  if builder.open.last() is some(block) {
+    fail Mistake { offset: block.offset, message: "this block has no 'end'" }
+  }
+
+  builder.outline
+}
+
+// `open` has the blocks that are waiting for their `end`, with the innermost last.
+type Builder { outline: Outline = Outline {}, open: List<Block> = [] }
+
+data Block { offset: Size, contents: Contents }
+type Contents = repeat(Count, List<Part>) | subtask(Subtask)
+
+fn Builder.add(edit self, edit line: Line) {
+  offset = line.offset()
+  if line.eat_keyword("line") {
+    @add_part(offset, :line(line.items()))
+  } else if line.eat_keyword("repeat") {
+    if @open.size == max_nested_repeats {
+      fail Mistake { offset, message: "blocks may be nested at most {max_nested_repeats} deep" }
+    }
+
+    @open.push(Block { offset, contents: :repeat(line.count(), []) })
+  } else if line.eat_keyword("subtask") {
+    if not @open.is_empty() {
+      fail Mistake { offset, message: "a subtask can't be inside a block" }
+    }
+
+    name = line.word()
+    if name.text.is_empty() { fail line.expected("the subtask's name") }
+    @open.push(Block { offset, contents: :subtask(Subtask { name, conditions: [] }) })
+  } else if line.eat_keyword("end") {
+    block = @open.pop() else fail Mistake { offset, message: "there's no block to end" }
+    match block.contents {
+      :repeat(count, body) => @add_part(block.offset, :repeat(count, body))
+      :subtask(subtask) => @outline.subtasks.push(subtask)
+    }
+  } else {
+    @add_conditions(line.conditions())
+  }
+}
+
+fn Builder.add_part(edit self, offset: Size, take added: Part) {
+  edit block = @open.last() else return @outline.layout.push(added)
+  match edit block.contents {
+    :repeat(_, body) => body.push(added)
+    :subtask(_) => fail Mistake { offset, message: "a subtask may only have conditions" }
+  }
+}
+
+fn Builder.add_conditions(edit self, take conditions: List<Condition>) {
+  if edit @open.last() is some(block) and edit block.contents is :subtask(subtask) {
+    subtask.conditions.append(conditions)
+  } else {
+    @outline.conditions.append(conditions)
+  }
+}
 
 // One line of a format, which begins at the byte `start` of the whole text.
 type Line { input: Scanner, start: Size }
@@ -79,6 +184,57 @@ fn Line.name(edit self, what: Str) -> Name {
   }
 
   name
+}
+
+fn Line.eat_keyword(edit self, keyword: Str) -> Bool {
+  var ahead = copy self
+  if ahead.word().text != keyword { return false }
+  @input = ahead.input
+  true
+}
+
+fn Line.items(edit self) -> List<Item> {
+  var items = List<Item>()
+  while not @is_finished() {
+    var item = Item { name: @name("a name"), count: none }
+    if @eat("[") {
+      item.count = @count()
+      @demand("]")
+    }
+
+    items.push(item)
+  }
+
+  items
+}
+
+fn Line.count(edit self) -> Count {
+  size = @expression()
+  Count { size, counter: if @eat_keyword("as") { @name("the counter's name") } else { none } }
+}
+
+fn Line.conditions(edit self) -> List<Condition> {
+  var left = @expressions(), conditions = List<Condition>()
+  while @relation() is some(relation) {
+    right = @expressions()
+    conditions.push(:compare(Comparison { left, relation, right }))
+    left = right
+  }
+
+  if not conditions.is_empty() { return conditions }
+  if left is [only] and only.form is :call(name, arguments) {
+    return [:promise(Promise { text: only.text, name, arguments })]
+  }
+
+  fail @expected("one of <=, <, >=, >, == and !=")
+}
+
+fn Line.relation(edit self) -> Relation? {
+  for relation in Relation.all {
+    if @eat(relation.symbol) { return relation }
+  }
+
+  none
 }
 
 fn Line.since(self, offset: Size, take form: Form) -> Expression {

@@ -42,3 +42,51 @@ test "the longest line may nest all the way, and a longer one is refused" {
   expect expression_in("-".repeat(499) + "1").text.size == 500
   expect expression_in("-".repeat(500) + "1") fails Mistake { offset: 0, .. }
 }
+
+test "a format has a layout, conditions and subtasks" {
+  outline = parse("""
+    line N M  # 정점과 간선
+    line A[N]
+    repeat M as i
+      line U V
+      1 <= U, V <= N
+    end
+
+    subtask 트리
+      tree(N, U, V)
+    end
+    """)
+  expect outline.layout is [:line([_, _]), :line([Item { count: some(_), .. }]), :repeat(_, [_])]
+  expect outline.conditions is [
+    :compare(Comparison { left: [_], relation: :at_most, right: [_, _] }),
+    :compare(Comparison { left: [_, _], relation: :at_most, right: [_] }),
+  ]
+  expect outline.subtasks is [
+    Subtask {
+      name: Name { text: "트리", .. },
+      conditions: [:promise(Promise { text: "tree(N, U, V)", .. })],
+    },
+  ]
+}
+
+test "a format may come from a Windows editor" {
+  expect parse("\u{feff}line N\r\nlines <= 5\r\n") is Outline { layout: [_], conditions: [_], .. }
+}
+
+test "blocks have to be closed, and subtasks stand alone" {
+  expect parse("line N\nrepeat N\nline A") fails Mistake { offset: 7, .. }
+  expect parse("line N\nend") fails Mistake { offset: 7, .. }
+  expect parse("repeat 2\nsubtask a\nend\nend") fails Mistake { offset: 9, .. }
+  expect parse("subtask a\nline N\nend") fails Mistake { offset: 10, .. }
+  expect parse("subtask a\nrepeat 2\nend\nend") fails Mistake { offset: 10, .. }
+  expect parse("subtask\nend") fails Mistake { offset: 7, .. }
+  expect parse("repeat 1\n".repeat(16) + "end\n".repeat(16)).layout.size == 1
+  expect parse("repeat 1\n".repeat(17) + "end\n".repeat(17)) fails Mistake { offset: 144, .. }
+}
+
+test "a line that says nothing, or too much, is refused" {
+  expect parse("N") fails Mistake { offset: 1, .. }
+  expect parse("N = 5") fails Mistake { offset: 2, .. }
+  expect parse("N <= 1e9") fails Mistake { offset: 6, .. }
+  expect parse("line N, M") fails Mistake { offset: 6, .. }
+}
