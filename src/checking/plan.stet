@@ -1,0 +1,194 @@
+// Turns a format's text into a plan for reading a file in one pass.
+import ./formula { Formula }
+import ./syntax { Count, Expression, Mistake, Name, Operator, Part }
+
+// A place in the layout: the start of the file, a value, or the start, a turn or the end of a loop.
+// Points are numbered in the order that they're written.
+pub type Point = Size
+
+pub const start_of_file: Point = 0
+
+pub data Plan { steps: List<Step>, point_count: Size }
+
+pub type Step = line(List<Step>) | repeat(Loop, List<Step>) | value(Field)
+
+pub data Field { name: Text, point: Point }
+
+// A list on one line, or a block of lines. The value at `start` is its size, and the value at
+// `turn` is its counter.
+pub data Loop { size: Formula, size_text: Text, start: Point, turn: Point, end: Point }
+
+pub fn compile(source: Str) -> Plan {
+  outline = syntax.parse(source)
+  var planner = Planner {}
+  steps = planner.add_parts(outline.layout)
+  Plan { steps, point_count: planner.scopes.size }
+}
+
+// A loop is known here by the point where it starts.
+type Planner {
+  names: Map<Text, Point> = Map(),
+  scopes: List<Point?> = [none],  // the innermost loop around each point
+  open_loop: Point? = none,
+  loop_ends: Map<Point, Point> = Map(),
+}
+
+fn Planner.add_point(edit self) -> Point {
+  @scopes.push(@open_loop)
+  @scopes.size - 1
+}
+
+fn Planner.declare(edit self, name: Name) -> Point {
+  if @names.has(name.text) {
+    fail Mistake { offset: name.offset, message: "the name {name.text} is already in use" }
+  }
+
+  point = @add_point()
+  @names[name.text] = point
+  point
+}
+
+fn Planner.add_parts(edit self, parts: [Part]) -> List<Step> {
+  var steps = List<Step>()
+  for written in parts {
+    steps.push(match written {
+      :line(items) => :line(@add_items(items))
+      :repeat(count, body) => {
+        opened = @begin_loop(count)
+        inner = @add_parts(body)
+        :repeat(@end_loop(opened), inner)
+      }
+    })
+  }
+
+  steps
+}
+
+fn Planner.add_items(edit self, items: [syntax.Item]) -> List<Step> {
+  var steps = List<Step>()
+  for item in items {
+    if item.count is some(count) {
+      opened = @begin_loop(count)
+      element = @add_field(item)
+      steps.push(:repeat(@end_loop(opened), [element]))
+    } else {
+      steps.push(@add_field(item))
+    }
+  }
+
+  steps
+}
+
+fn Planner.add_field(edit self, item: syntax.Item) -> Step {
+  :value(Field { name: item.name.text, point: @declare(item.name) })
+}
+
+data OpenLoop { size: Formula, size_text: Text, start: Point, turn: Point }
+
+fn Planner.begin_loop(edit self, count: Count) -> OpenLoop {
+  size = @resolve(count.size)
+  start = @add_point()
+  if not @is_current(size.ready, start) {
+    message = "a size has to be one number, but {count.size.text} has many values here"
+    fail Mistake { offset: count.size.offset, message }
+  }
+
+  @open_loop = start
+  turn = if count.counter is some(name) { @declare(name) } else { @add_point() }
+  OpenLoop { size: size.formula, size_text: count.size.text, start, turn }
+}
+
+fn Planner.end_loop(edit self, take opened: OpenLoop) -> Loop {
+  OpenLoop { size, size_text, start, turn } = take opened
+  @open_loop = @scopes[start]
+  end = @add_point()
+  @loop_ends[start] = end
+  Loop { size, size_text, start, turn, end }
+}
+
+// Whether the value at `earlier` is still one value at `later`. It isn't once its loop has ended.
+fn Planner.is_current(self, earlier: Point, later: Point) -> Bool {
+  scope = @scopes[earlier] else return true
+  end = @loop_ends.get(scope) else return true
+  later < end
+}
+
+// `ready` is the point at which the last thing that the formula needs has been read.
+data Resolved { formula: Formula, ready: Point }
+
+fn constant(number: i128) -> Resolved {
+  Resolved { formula: :constant(number), ready: start_of_file }
+}
+
+fn Planner.resolve(edit self, expression: Expression) -> Resolved {
+  offset = expression.offset
+  match expression.form {
+    :number(number) => constant(number)
+    :name => {
+      point = @point_of(Name { offset, text: expression.text })
+      Resolved { formula: :value(point), ready: point }
+    }
+    :element(_, _) => fail Mistake { offset, message: "a list can't be indexed" }
+    :call(name, arguments) => @resolve_call(name, arguments)
+    :negative(inner) => {
+      operand = @resolve(inner)
+      @combine(:subtract, constant(0), operand, offset)
+    }
+    :binary(operator, left, right) => @resolve_binary(operator, left, right, offset)
+  }
+}
+
+fn Planner.point_of(self, name: Name) -> Point {
+  @names.get(name.text)
+    else fail Mistake { offset: name.offset, message: "nothing called {name.text} has been read" }
+}
+
+fn Planner.resolve_call(edit self, name: Name, arguments: [Expression]) -> Resolved {
+  match (name.text[..], arguments) {
+    ("min", [a, b]) => @resolve_binary(:least, a, b, name.offset)
+    ("max", [a, b]) => @resolve_binary(:greatest, a, b, name.offset)
+    else => fail Mistake { offset: name.offset, message: "expected min(a, b) or max(a, b)" }
+  }
+}
+
+fn Planner.resolve_binary(
+  edit self,
+  operator: Operator,
+  a: Expression,
+  b: Expression,
+  offset: Size,
+) -> Resolved {
+  (left, right) = (@resolve(a), @resolve(b))
+  @combine(operator, left, right, offset)
+}
+
+fn Planner.combine(
+  self,
+  operator: Operator,
+  take left: Resolved,
+  take right: Resolved,
+  offset: Size,
+) -> Resolved {
+  if left.formula is :constant(a) and right.formula is :constant(b) {
+    number = formula.apply(operator, a, b) catch trouble {
+      fail Mistake { offset, message: "this can't be worked out: {trouble.description}" }
+    }
+
+    return constant(number)
+  }
+
+  ready = @meeting_point(left.ready, right.ready, offset)
+  Resolved { formula: :binary(operator, left.formula, right.formula), ready }
+}
+
+// Returns the point at which the values at both `a` and `b` are known.
+fn Planner.meeting_point(self, a: Point, b: Point, offset: Size) -> Point {
+  if not @is_current(min(a, b), max(a, b)) {
+    fail Mistake {
+      offset,
+      message: "this mixes a list's values with something that's read after it",
+    }
+  }
+
+  max(a, b)
+}

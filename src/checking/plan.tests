@@ -1,0 +1,31 @@
+test "a list is a loop over one value, and a constant size is worked out once" {
+  expect compile("line A[min(2 * 3, 10)]").steps is [
+    :line([
+      :repeat(Loop { size: :constant(6), start: 1, turn: 2, end: 4, .. }, [
+        :value(Field { name: "A", point: 3, .. }),
+      ]),
+    ]),
+  ]
+}
+
+test "a size depends only on single values that come before it" {
+  expect compile("line N\nrepeat N as i\nline K A[K + i - N]\nend").steps.size == 2
+  expect compile("line A[N] N") fails Mistake { offset: 7, .. }
+  expect compile("line A[A]") fails Mistake { offset: 7, .. }
+  expect compile("line A[i as i]") fails Mistake { offset: 7, .. }
+  expect compile("line A[3] B[A]") fails Mistake { offset: 12, .. }
+  expect compile("line A[3] N B[A + N]") fails Mistake { offset: 14, .. }
+  expect compile("repeat 2\nline K\nend\nline B[K]") fails Mistake { offset: 27, .. }
+}
+
+test "a name is declared once" {
+  expect compile("line N N") fails Mistake { offset: 7, message: "the name N is already in use" }
+  expect compile("line N A[N as N]") fails Mistake { offset: 14, .. }
+}
+
+test "a size that can never be worked out is refused" {
+  expect compile("line A[1 / 0]") fails Mistake { offset: 7, .. }
+  expect compile("line A[10^40]") fails Mistake { offset: 7, .. }
+  expect compile("line A[min(1)]") fails Mistake { offset: 7, .. }
+  expect compile("line A[gcd(1, 2)]") fails Mistake { offset: 7, .. }
+}
