@@ -15,6 +15,7 @@ pub type FaultKind =
   | extra_input
   | malformed_number
   | oversized_number
+  | impossible_size
 
 // A column counts bytes. Any byte outside ASCII is a fault, so up to a file's first fault that's
 // the same as counting characters.
