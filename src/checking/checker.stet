@@ -1,14 +1,16 @@
 // Checks a file against a plan. It reads from start to end and stops at a fault, which is therefore
 // the first.
-import ./formula { Memory, Trouble }
-import ./plan { Loop, Plan, Step }
+import ./formula { Memory }
+import ./outcomes { Outcome }
+import ./plan { Limit, Loop, Plan, Point, Step }
 import ./reader { Fault, Reader }
 import ./verdict { Doubt, Rejection, Verdict }
 
 pub fn check_file(format: Plan, file: [u8]) -> Verdict {
   var run = Run {
     input: Reader(file),
-    memory: Memory { values: List.filled(format.point_count, 0) },
+    memory: Memory { values: List.filled(format.actions.size, 0) },
+    outcomes: List.filled(format.conditions.size, Outcome.kept),
   }
 
   run.read_file(format) catch e {
@@ -18,7 +20,7 @@ pub fn check_file(format: Plan, file: [u8]) -> Verdict {
     }
   }
 
-  :accepted
+  outcomes.conclude(format, run.outcomes)
 }
 
 fn locate(fault: Fault, file: [u8]) -> Rejection {
@@ -31,44 +33,88 @@ fn locate(fault: Fault, file: [u8]) -> Rejection {
   }
 }
 
-fn doubt_about(text: Str, trouble: Trouble) -> Doubt {
-  Doubt { message: "{text} can't be worked out for this file: {trouble.description}" }
-}
-
-type Run { input: Reader, memory: Memory }
+type Run { input: Reader, memory: Memory, outcomes: List<Outcome> }
 
 fn Run.read_file(edit self, format: Plan) {
-  @read_steps(format.steps)
+  @arrive(format, plan.start_of_file, 0)
+  @read_steps(format, format.steps)
   @input.end_file()
 }
 
-fn Run.read_steps(edit self, steps: [Step]) {
+fn Run.read_steps(edit self, format: Plan, steps: [Step]) {
   for step in steps {
     match step {
       :line(items) => {
-        @read_steps(items)
+        @read_steps(format, items)
         @input.end_line()
       }
-      :repeat(repeat, body) => @read_loop(repeat, body)
-      :value(field) => @memory.values[field.point] = @input.number(field.name).value
+      :repeat(repeat, body) => @read_loop(format, repeat, body)
+      :value(field) => {
+        token = @input.number(field.name)
+        @memory.values[field.point] = token.value
+        @arrive(format, field.point, token.offset)
+      }
     }
   }
 }
 
-fn Run.read_loop(edit self, repeat: Loop, body: [Step]) {
+fn Run.read_loop(edit self, format: Plan, repeat: Loop, body: [Step]) {
   size = @size_of(repeat)
+  @memory.values[repeat.start] = size
+  @arrive(format, repeat.start, @input.offset)
   for done in 0..size {
     @memory.values[repeat.turn] = done + 1
-    @read_steps(body)
+    @arrive(format, repeat.turn, @input.offset)
+    @read_steps(format, body)
   }
 }
 
 fn Run.size_of(self, repeat: Loop) -> Int {
-  size = repeat.size.evaluate(@memory) catch trouble { fail doubt_about(repeat.size_text, trouble) }
+  size = repeat.size.evaluate(@memory) catch trouble {
+    fail verdict.doubt_about(repeat.size_text, trouble)
+  }
+
   if size < 0 or size > Int.max_value() {
     message = "{repeat.size_text} is {size}, which can't be a size"
     fail Fault { offset: @input.offset, kind: :impossible_size, message }
   }
 
   Int(size)
+}
+
+// Runs a point's actions. A fault that they find is reported at `offset`.
+fn Run.arrive(edit self, format: Plan, point: Point, offset: Size) {
+  for action in format.actions[point] {
+    match action {
+      :compare(limit) => @judge_limit(format, limit, offset)
+    }
+  }
+}
+
+fn Run.judge_limit(edit self, format: Plan, limit: Limit, offset: Size) {
+  (a, b) = (
+    limit.left.formula.evaluate(@memory),
+    limit.right.formula.evaluate(@memory),
+  ) catch trouble {
+    return @record(limit.condition, :unknown(trouble))
+  }
+
+  outcome = outcomes.compare(a, limit.relation, b)
+  condition = format.conditions[limit.condition]
+  if outcome is :broken and condition.subtask is none {
+    var message = "expected {condition.text}", joint = ", but"
+    for (side, value) in [(limit.left, a), (limit.right, b)] {
+      if side.formula is :constant(_) { continue }
+      message += "{joint} {side.text} is {value}"
+      joint = " and"
+    }
+
+    fail Fault { offset, kind: :out_of_range, message }
+  }
+
+  @record(limit.condition, outcome)
+}
+
+fn Run.record(edit self, condition: Size, outcome: Outcome) {
+  @outcomes[condition] = @outcomes[condition].and_then(outcome)
 }

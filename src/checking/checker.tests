@@ -1,9 +1,9 @@
 fn verdict_on(source: Str, file: [u8]) -> Verdict { check_file(plan.compile(source), file) }
 
 // A verdict in a few words.
-fn outcome(source: Str, file: [u8]) -> Text {
+fn summary(source: Str, file: [u8]) -> Text {
   match verdict_on(source, file) {
-    :accepted => "accepted"
+    :accepted(it) => "accepted" + it.subtasks.map(name => " {name}").join("")
     :rejected(it) => "{it.line}:{it.column} {it.fault.name}"
     :undecided(_) => "undecided"
   }
@@ -11,30 +11,82 @@ fn outcome(source: Str, file: [u8]) -> Text {
 
 test "a list has as many values as an earlier one says" {
   format = "line N\nline A[N]"
-  expect outcome(format, "3\n1 2 3\n") == "accepted"
-  expect outcome(format, "3\n1 2\n") == "2:4 missing_value"
-  expect outcome(format, "3\n1 2 3 4\n") == "2:6 extra_input"
-  expect outcome(format, "3\n1 2 3 \n") == "2:6 stray_space"
-  expect outcome(format, "-1\n\n") == "2:1 impossible_size"
-  expect outcome(format, "9223372036854775807\n1\n") == "2:2 missing_value"
+  expect summary(format, "3\n1 2 3\n") == "accepted"
+  expect summary(format, "3\n1 2\n") == "2:4 missing_value"
+  expect summary(format, "3\n1 2 3 4\n") == "2:6 extra_input"
+  expect summary(format, "3\n1 2 3 \n") == "2:6 stray_space"
+  expect summary(format, "-1\n\n") == "2:1 impossible_size"
+  expect summary(format, "9223372036854775807\n1\n") == "2:2 missing_value"
 }
 
 test "an empty list keeps its line, and takes no space" {
-  expect outcome("line N\nline A[N]", "0\n\n") == "accepted"
-  expect outcome("line N\nline A[N]", "0\n") == "2:1 missing_newline"
-  expect outcome("line N A[N] X", "0 5\n") == "accepted"
-  expect outcome("line N A[N]", "0 \n") == "1:2 stray_space"
+  expect summary("line N\nline A[N]", "0\n\n") == "accepted"
+  expect summary("line N\nline A[N]", "0\n") == "2:1 missing_newline"
+  expect summary("line N A[N] X", "0 5\n") == "accepted"
+  expect summary("line N A[N]", "0 \n") == "1:2 stray_space"
 }
 
 test "blocks nest, and their sizes can use a counter" {
   triangles = "line T\nrepeat T\nline N\nrepeat N as i\nline A[i]\nend\nend"
-  expect outcome(triangles, "2\n1\n7\n2\n1\n2 3\n") == "accepted"
-  expect outcome(triangles, "2\n1\n7\n2\n1 2\n3\n") == "5:2 extra_input"
-  expect outcome(triangles, "2\n1\n7\n") == "4:1 missing_value"
-  expect outcome(triangles, "0\n1\n") == "2:1 extra_input"
+  expect summary(triangles, "2\n1\n7\n2\n1\n2 3\n") == "accepted"
+  expect summary(triangles, "2\n1\n7\n2\n1 2\n3\n") == "5:2 extra_input"
+  expect summary(triangles, "2\n1\n7\n") == "4:1 missing_value"
+  expect summary(triangles, "0\n1\n") == "2:1 extra_input"
 }
 
 test "a size that can't be worked out leaves the file undecided" {
   expect verdict_on("line N A[6 / N]", "0\n")
     == :undecided(Doubt { message: "6 / N can't be worked out for this file: it divides by zero" })
+}
+
+test "a limit is broken at the value that breaks it" {
+  format = "line N K\nline A[N]\n1 <= K <= N <= 5\n-10^9 <= A <= 10^9"
+  expect summary(format, "2 2\n-1000000000 1000000000\n") == "accepted"
+  expect summary(format, "6 1\n") == "1:1 out_of_range"
+  expect summary(format, "2 1\n5 1000000001\n") == "2:3 out_of_range"
+  expect verdict_on(format, "2 3\n1 1\n") == :rejected(Rejection {
+    line: 1,
+    column: 3,
+    fault: :out_of_range,
+    message: "expected K <= N, but K is 3 and N is 2",
+  })
+}
+
+test "the first fault is the earliest in the file, whatever order the limits are in" {
+  format = "B <= 5\nline A B\nA <= 5"
+  expect summary(format, "6 6\n") == "1:1 out_of_range"
+  expect summary(format, "6  1\n") == "1:1 out_of_range"
+  expect summary(format, "1  6\n") == "1:3 stray_space"
+}
+
+test "a test is in each subtask whose limits all of its values meet" {
+  format = """
+    line T
+    repeat T
+      line N
+      line A[N as i]
+    end
+    subtask small
+      N <= 2
+    end
+    subtask identity
+      A == i
+    end
+    subtask all
+    end
+    """
+  expect summary(format, "1\n2\n1 2\n") == "accepted small identity all"
+  expect summary(format, "1\n2\n1 3\n") == "accepted small all"
+  expect summary(format, "2\n3\n1 2 3\n1\n1\n") == "accepted identity all"
+  expect summary(format, "2\n1\n9\n3\n1 2 3\n") == "accepted all"
+  expect summary(format, "0\n") == "accepted small identity all"
+}
+
+test "a limit that can't be worked out is neither met nor broken" {
+  expect summary("line N K\nK <= 2^N", "200 1\n") == "undecided"
+  expect summary("line N K\nN % K == 0\n1 <= K", "4 0\n") == "1:3 out_of_range"
+
+  format = "line N K\nsubtask a\nK <= 2^N\nK <= 5\nend"
+  expect summary(format, "200 1\n") == "undecided"
+  expect summary(format, "200 6\n") == "accepted"
 }

@@ -1,6 +1,6 @@
 // Turns a format's text into a plan for reading a file in one pass.
 import ./formula { Formula }
-import ./syntax { Count, Expression, Mistake, Name, Operator, Part }
+import ./syntax { Count, Expression, Mistake, Name, Operator, Part, Relation }
 
 // A place in the layout: the start of the file, a value, or the start, a turn or the end of a loop.
 // Points are numbered in the order that they're written.
@@ -8,7 +8,13 @@ pub type Point = Size
 
 pub const start_of_file: Point = 0
 
-pub data Plan { steps: List<Step>, point_count: Size }
+// `actions` has a list for each point, which is run whenever the file is read up to there.
+pub data Plan {
+  steps: List<Step>,
+  actions: List<List<Action>>,
+  conditions: List<Condition>,
+  subtasks: List<Text>,
+}
 
 pub type Step = line(List<Step>) | repeat(Loop, List<Step>) | value(Field)
 
@@ -18,11 +24,30 @@ pub data Field { name: Text, point: Point }
 // `turn` is its counter.
 pub data Loop { size: Formula, size_text: Text, start: Point, turn: Point, end: Point }
 
+// A condition with no subtask is one that every file has to meet.
+pub data Condition { text: Text, subtask: Text? }
+
+pub type Action = compare(Limit)
+
+// `condition` is a position in `Plan.conditions`.
+pub data Limit { condition: Size, left: Side, relation: Relation, right: Side }
+pub data Side { text: Text, formula: Formula }
+
+const max_conditions = 1_000
+const max_subtasks = 100
+
 pub fn compile(source: Str) -> Plan {
   outline = syntax.parse(source)
   var planner = Planner {}
   steps = planner.add_parts(outline.layout)
-  Plan { steps, point_count: planner.scopes.size }
+  planner.add_conditions(outline.conditions, none)
+  for subtask in outline.subtasks { planner.add_subtask(subtask) }
+  Plan {
+    steps,
+    actions: planner.actions,
+    conditions: planner.conditions,
+    subtasks: planner.subtasks,
+  }
 }
 
 // A loop is known here by the point where it starts.
@@ -31,10 +56,14 @@ type Planner {
   scopes: List<Point?> = [none],  // the innermost loop around each point
   open_loop: Point? = none,
   loop_ends: Map<Point, Point> = Map(),
+  actions: List<List<Action>> = [[]],
+  conditions: List<Condition> = [],
+  subtasks: List<Text> = [],
 }
 
 fn Planner.add_point(edit self) -> Point {
   @scopes.push(@open_loop)
+  @actions.push([])
   @scopes.size - 1
 }
 
@@ -104,6 +133,57 @@ fn Planner.end_loop(edit self, take opened: OpenLoop) -> Loop {
   end = @add_point()
   @loop_ends[start] = end
   Loop { size, size_text, start, turn, end }
+}
+
+fn Planner.add_subtask(edit self, subtask: syntax.Subtask) {
+  Name { offset, text } = subtask.name
+  if @subtasks.has(text) {
+    fail Mistake { offset, message: "there's already a subtask {text}" }
+  }
+
+  if @subtasks.size == max_subtasks {
+    fail Mistake { offset, message: "a format may have at most {max_subtasks} subtasks" }
+  }
+
+  @subtasks.push(text)
+  @add_conditions(subtask.conditions, text)
+}
+
+fn Planner.add_conditions(edit self, conditions: [syntax.Condition], subtask: Text?) {
+  for condition in conditions {
+    match condition {
+      :compare(comparison) => for left in comparison.left {
+        for right in comparison.right { @add_limit(left, comparison.relation, right, subtask) }
+      }
+      :promise(promise) => fail Mistake {
+        offset: promise.name.offset,
+        message: "expected a comparison",
+      }
+    }
+  }
+}
+
+fn Planner.add_condition(edit self, take condition: Condition, offset: Size) -> Size {
+  if @conditions.size == max_conditions {
+    fail Mistake { offset, message: "a format may have at most {max_conditions} conditions" }
+  }
+
+  @conditions.push(condition)
+  @conditions.size - 1
+}
+
+// A limit is judged as soon as both of its sides are known.
+fn Planner.add_limit(edit self, a: Expression, relation: Relation, b: Expression, subtask: Text?) {
+  (left, right) = (@resolve(a), @resolve(b))
+  ready = @meeting_point(left.ready, right.ready, a.offset)
+  text = "{a.text} {relation.symbol} {b.text}"
+  condition = @add_condition(Condition { text, subtask }, a.offset)
+  @actions[ready].push(:compare(Limit {
+    condition,
+    left: Side { text: a.text, formula: left.formula },
+    relation,
+    right: Side { text: b.text, formula: right.formula },
+  }))
 }
 
 // Whether the value at `earlier` is still one value at `later`. It isn't once its loop has ended.

@@ -29,3 +29,19 @@ test "a size that can never be worked out is refused" {
   expect compile("line A[min(1)]") fails Mistake { offset: 7, .. }
   expect compile("line A[gcd(1, 2)]") fails Mistake { offset: 7, .. }
 }
+
+test "a limit compares values that are current together" {
+  expect compile("line N A[N]\n1 <= A, N <= 5").conditions.map(it => it.text)
+    == ["1 <= A", "1 <= N", "A <= 5", "N <= 5"]
+  expect compile("line A[2] B[2]\nA <= B") fails Mistake { offset: 15, .. }
+  expect compile("line N\nM <= 5") fails Mistake { offset: 7, .. }
+}
+
+test "subtasks have their own names, and a format's size is bounded" {
+  expect compile("subtask a\nend\nsubtask a\nend") fails Mistake { offset: 22, .. }
+  subtasks = List.filled_by(101, i => "subtask {i}\nend\n")
+  expect compile(subtasks[..100].join("")).subtasks.size == 100
+  expect compile(subtasks.join("")) fails Mistake { .. }
+  expect compile("line N\n" + "N < 1\n".repeat(1_000)).conditions.size == 1_000
+  expect compile("line N\n" + "N < 1\n".repeat(1_001)) fails Mistake { .. }
+}

@@ -16,6 +16,7 @@ pub type FaultKind =
   | malformed_number
   | oversized_number
   | impossible_size
+  | out_of_range
 
 // A column counts bytes. Any byte outside ASCII is a fault, so up to a file's first fault that's
 // the same as counting characters.

@@ -1,9 +1,16 @@
 // What checking a file finds.
+import ./formula { Trouble }
 import ./reader { FaultKind }
 
 // A file is undecided if the format can't be worked out for it. That's for a setter to mend.
-pub type Verdict = accepted | rejected(Rejection) | undecided(Doubt)
+pub type Verdict = accepted(Acceptance) | rejected(Rejection) | undecided(Doubt)
+
+pub data Acceptance { subtasks: List<Text> }
 
 pub data Rejection { line: Int, column: Int, fault: FaultKind, message: Text }
 
 pub data Doubt { message: Text }
+
+pub fn doubt_about(text: Str, trouble: Trouble) -> Doubt {
+  Doubt { message: "{text} can't be worked out for this file: {trouble.description}" }
+}
