@@ -1,6 +1,6 @@
 // Checks a file against a plan. It reads from start to end and stops at a fault, which is therefore
 // the first.
-import ./formula { Memory }
+import ./formula { Memory, Sum }
 import ./outcomes { Outcome }
 import ./plan { Limit, Loop, Plan, Point, Step }
 import ./reader { Fault, Reader }
@@ -9,7 +9,11 @@ import ./verdict { Doubt, Rejection, Verdict }
 pub fn check_file(format: Plan, file: [u8]) -> Verdict {
   var run = Run {
     input: Reader(file),
-    memory: Memory { values: List.filled(format.actions.size, 0) },
+    memory: Memory {
+      values: List.filled(format.actions.size, 0),
+      lists: List.filled(format.actions.size, List<Int>()),
+      sums: List.filled(format.sum_count, Sum.total(0)),
+    },
     outcomes: List.filled(format.conditions.size, Outcome.kept),
   }
 
@@ -67,6 +71,8 @@ fn Run.read_loop(edit self, format: Plan, repeat: Loop, body: [Step]) {
     @arrive(format, repeat.turn, @input.offset)
     @read_steps(format, body)
   }
+
+  @arrive(format, repeat.end, @input.end_of_last_value)
 }
 
 fn Run.size_of(self, repeat: Loop) -> Int {
@@ -87,6 +93,10 @@ fn Run.arrive(edit self, format: Plan, point: Point, offset: Size) {
   for action in format.actions[point] {
     match action {
       :compare(limit) => @judge_limit(format, limit, offset)
+      :clear_list(list) => @memory.lists[list].clear()
+      :add_to_list(list) => @memory.lists[list].push(@memory.values[list])
+      :clear_sum(slot) => @memory.sums[slot] = :total(0)
+      :add_to_sum(slot, term) => @memory.add_to_sum(slot, term)
     }
   }
 }

@@ -90,3 +90,31 @@ test "a limit that can't be worked out is neither met nor broken" {
   expect summary(format, "200 1\n") == "undecided"
   expect summary(format, "200 6\n") == "accepted"
 }
+
+const cases = "line T\nrepeat T\nline N\nline A[N]\nend\n"
+
+test "a sum covers the innermost list or repeat, and is judged where that ends" {
+  expect summary(cases + "sum(N) <= 3", "2\n1\n5\n2\n5 5\n") == "accepted"
+  expect summary(cases + "sum(N * N) <= 4", "2\n1\n5\n2\n5 5\n") == "5:4 out_of_range"
+  expect summary(cases + "sum(A) <= 10", "2\n1\n5\n2\n5 5\n") == "accepted"
+  expect summary(cases + "sum(A) == 10", "2\n1\n5\n2\n5 5\n") == "3:2 out_of_range"
+  expect summary(cases + "sum(sum(A)) == 15", "2\n1\n5\n2\n5 5\n") == "accepted"
+  expect summary(cases + "sum(A) == 0", "1\n0\n\n") == "accepted"
+}
+
+test "a sum doesn't wrap, or drop a term that it can't work out" {
+  expect summary("line A[2]\nsum(A) <= 0", "9223372036854775807 1\n") == "1:22 out_of_range"
+  expect summary("line A[2]\nsum(1 / A) <= 5", "0 1\n") == "undecided"
+}
+
+test "sizes and limits can index an earlier list" {
+  rows = "line N\nline K[N]\nrepeat N as i\nline X[K[i]]\nend"
+  expect summary(rows, "2\n2 1\n7 7\n7\n") == "accepted"
+  expect summary(rows, "2\n2 1\n7 7\n7 7\n") == "4:2 extra_input"
+
+  ranges = "repeat 2\nline L[2]\nline R[2 as i]\nend\nL[i] <= R[i]"
+  expect summary(ranges, "5 6\n5 7\n1 2\n1 2\n") == "accepted"
+  expect summary(ranges, "1 2\n1 2\n5 6\n5 5\n") == "4:3 out_of_range"
+
+  expect summary("line A[2] K\nA[K] == 0", "0 0 {each(0, 3)}\n") == "undecided"
+}

@@ -1,23 +1,48 @@
 // The arithmetic of sizes and bounds. It's exact or it fails, and never wraps.
 import ./syntax { Operator }
 
-// An expression whose names have been looked up.
-pub type Formula = constant(i128) | value(Size) | binary(Operator, Formula, Formula)
+// An expression whose names have been looked up. Each Size is a position in a list of Memory's.
+pub type Formula =
+  | constant(i128)
+  | value(Size)
+  | element(Size, Formula)
+  | sum(Size)
+  | binary(Operator, Formula, Formula)
 
-// What formulas can see of the file so far. `values` has the latest value of each name.
-pub data Memory { values: List<Int> }
+// What formulas can see of the file so far. `values` has the latest value of each name, and `lists`
+// has all the values of those that a formula indexes.
+pub data Memory { values: List<Int>, lists: List<List<Int>> = [], sums: List<Sum> = [] }
+
+pub type Sum = total(i128) | unknown(Trouble)
 
 pub table Trouble   | description: Str {
   overflow          | "a result doesn't fit in 128 bits"
   zero_divisor      | "it divides by zero"
   negative_exponent | "it has a negative exponent"
+  missing_element   | "an index is outside its list"
 }
 
 pub fn Formula.evaluate(self, memory: Memory) -> i128 {
   match self {
     :constant(number) => number
     :value(point) => memory.values[point]
+    :element(point, index) => {
+      number = index.evaluate(memory)
+      if number < 1 or number > memory.lists[point].size { fail Trouble.missing_element }
+      memory.lists[point][Int(number) - 1]
+    }
+    :sum(slot) => match memory.sums[slot] {
+      :total(total) => total
+      :unknown(trouble) => fail trouble
+    }
     :binary(operator, left, right) => apply(operator, left.evaluate(memory), right.evaluate(memory))
+  }
+}
+
+pub fn Memory.add_to_sum(edit self, slot: Size, term: Formula) {
+  :total(so_far) = @sums[slot] else return
+  @sums[slot] = Sum.total(apply(:add, so_far, term.evaluate(self))) catch trouble {
+    :unknown(trouble)
   }
 }
 

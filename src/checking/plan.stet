@@ -14,6 +14,7 @@ pub data Plan {
   actions: List<List<Action>>,
   conditions: List<Condition>,
   subtasks: List<Text>,
+  sum_count: Size,
 }
 
 pub type Step = line(List<Step>) | repeat(Loop, List<Step>) | value(Field)
@@ -27,7 +28,12 @@ pub data Loop { size: Formula, size_text: Text, start: Point, turn: Point, end: 
 // A condition with no subtask is one that every file has to meet.
 pub data Condition { text: Text, subtask: Text? }
 
-pub type Action = compare(Limit)
+pub type Action =
+  | compare(Limit)
+  | clear_list(Point)
+  | add_to_list(Point)
+  | clear_sum(Size)
+  | add_to_sum(Size, Formula)
 
 // `condition` is a position in `Plan.conditions`.
 pub data Limit { condition: Size, left: Side, relation: Relation, right: Side }
@@ -47,6 +53,7 @@ pub fn compile(source: Str) -> Plan {
     actions: planner.actions,
     conditions: planner.conditions,
     subtasks: planner.subtasks,
+    sum_count: planner.sum_count,
   }
 }
 
@@ -59,6 +66,8 @@ type Planner {
   actions: List<List<Action>> = [[]],
   conditions: List<Condition> = [],
   subtasks: List<Text> = [],
+  indexed: Set<Point> = Set(),
+  sum_count: Size = 0,
 }
 
 fn Planner.add_point(edit self) -> Point {
@@ -208,7 +217,7 @@ fn Planner.resolve(edit self, expression: Expression) -> Resolved {
       point = @point_of(Name { offset, text: expression.text })
       Resolved { formula: :value(point), ready: point }
     }
-    :element(_, _) => fail Mistake { offset, message: "a list can't be indexed" }
+    :element(name, index) => @resolve_element(name, index)
     :call(name, arguments) => @resolve_call(name, arguments)
     :negative(inner) => {
       operand = @resolve(inner)
@@ -223,11 +232,52 @@ fn Planner.point_of(self, name: Name) -> Point {
     else fail Mistake { offset: name.offset, message: "nothing called {name.text} has been read" }
 }
 
+// Returns the start and the end of the innermost loop around `point`, where `subject` is read.
+fn Planner.loop_around(self, point: Point, subject: Str, offset: Size) -> (Point, Point) {
+  start = @scopes[point]
+    else fail Mistake { offset, message: "{subject} isn't in a list or a repeat" }
+
+  end = @loop_ends.get(start)
+    else fail Mistake { offset, message: "not every {subject} has been read yet" }
+
+  (start, end)
+}
+
+fn Planner.resolve_element(edit self, name: Name, written_index: Expression) -> Resolved {
+  point = @point_of(name)
+  index = @resolve(written_index)
+
+  // With the counter of its own loop, A[i] is just A. A loop's turn is the point after its start.
+  if @scopes[point] is some(scope) and index.formula == :value(scope + 1) {
+    return Resolved { formula: :value(point), ready: point }
+  }
+
+  (start, end) = @loop_around(point, name.text, name.offset)
+  if @indexed.add(point) {
+    @actions[start].push(:clear_list(point))
+    @actions[point].push(:add_to_list(point))
+  }
+
+  ready = @meeting_point(end, index.ready, name.offset)
+  Resolved { formula: :element(point, index.formula), ready }
+}
+
+fn Planner.resolve_sum(edit self, written_term: Expression) -> Resolved {
+  term = @resolve(written_term)
+  (start, end) = @loop_around(term.ready, written_term.text, written_term.offset)
+  slot = @sum_count
+  @sum_count += 1
+  @actions[start].push(:clear_sum(slot))
+  @actions[term.ready].push(:add_to_sum(slot, term.formula))
+  Resolved { formula: :sum(slot), ready: end }
+}
+
 fn Planner.resolve_call(edit self, name: Name, arguments: [Expression]) -> Resolved {
   match (name.text[..], arguments) {
     ("min", [a, b]) => @resolve_binary(:least, a, b, name.offset)
     ("max", [a, b]) => @resolve_binary(:greatest, a, b, name.offset)
-    else => fail Mistake { offset: name.offset, message: "expected min(a, b) or max(a, b)" }
+    ("sum", [term]) => @resolve_sum(term)
+    else => fail Mistake { offset: name.offset, message: "expected min(a, b), max(a, b) or sum(a)" }
   }
 }
 

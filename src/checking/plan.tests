@@ -45,3 +45,11 @@ test "subtasks have their own names, and a format's size is bounded" {
   expect compile("line N\n" + "N < 1\n".repeat(1_000)).conditions.size == 1_000
   expect compile("line N\n" + "N < 1\n".repeat(1_001)) fails Mistake { .. }
 }
+
+test "only a list that has ended can be summed or indexed" {
+  expect compile("line A[2] B[sum(A)] C[A[1]]").sum_count == 1
+  expect compile("line N\nsum(N) <= 5") fails Mistake { offset: 11, .. }
+  expect compile("line N\nN[1] <= 5") fails Mistake { offset: 7, .. }
+  expect compile("repeat 2\nline K A[sum(K)]\nend") fails Mistake { offset: 22, .. }
+  expect compile("line A[2 as i]\nA[i - 1] < A") fails Mistake { offset: 15, .. }
+}

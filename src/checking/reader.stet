@@ -34,7 +34,11 @@ pub fn position_of(file: [u8], offset: Size) -> Position {
   Position { line: 1 + before.count(byte => byte == '\n'), column: offset - line_start + 1 }
 }
 
-pub type Reader { file: [u8], pub readonly offset: Size = 0 } where offset <= file.size
+pub type Reader {
+  file: [u8],
+  pub readonly offset: Size = 0,
+  pub readonly end_of_last_value: Size = 0,
+} where offset <= file.size
 
 pub fn Reader.new(file: [u8]) -> Reader { Reader { file } }
 
@@ -89,6 +93,7 @@ fn Reader.skip_value(edit self, name: Str) -> Size {
   start = @offset
   @offset = @file.skip(start, visible)
   if @offset == start { fail @shortfall(name) }
+  @end_of_last_value = @offset
   start
 }
 
