@@ -1,9 +1,10 @@
 // Checks a file against a plan. It reads from start to end and stops at a fault, which is therefore
 // the first.
-import ./formula { Memory, Sum }
+import ./formula { Formula, Memory, Sum, Trouble }
 import ./outcomes { Outcome }
 import ./plan { Limit, Loop, Plan, Point, Step }
 import ./reader { Fault, Reader }
+import ./shapes { Breach, Watcher }
 import ./verdict { Doubt, Rejection, Verdict }
 
 pub fn check_file(format: Plan, file: [u8]) -> Verdict {
@@ -15,6 +16,7 @@ pub fn check_file(format: Plan, file: [u8]) -> Verdict {
       sums: List.filled(format.sum_count, Sum.total(0)),
     },
     outcomes: List.filled(format.conditions.size, Outcome.kept),
+    watchers: List.filled(format.conditions.size, none),
   }
 
   run.read_file(format) catch e {
@@ -37,7 +39,8 @@ fn locate(fault: Fault, file: [u8]) -> Rejection {
   }
 }
 
-type Run { input: Reader, memory: Memory, outcomes: List<Outcome> }
+// Each condition has an outcome, and a promise has a watcher while its list is being read.
+type Run { input: Reader, memory: Memory, outcomes: List<Outcome>, watchers: List<Watcher?> }
 
 fn Run.read_file(edit self, format: Plan) {
   @arrive(format, plan.start_of_file, 0)
@@ -93,6 +96,17 @@ fn Run.arrive(edit self, format: Plan, point: Point, offset: Size) {
   for action in format.actions[point] {
     match action {
       :compare(limit) => @judge_limit(format, limit, offset)
+      :begin_promise(condition, shape, size) => @begin_promise(condition, shape, size)
+      :check_vertex(condition, vertex) => @watch(format, condition, offset, (watcher, memory) => {
+        watcher.demand_in_range(vertex.evaluate_argument(memory))
+      })
+      :add_entry(condition, a, b) => @watch(format, condition, offset, (watcher, memory) => {
+        watcher.add(a.evaluate_argument(memory), b.evaluate_argument(memory))
+      })
+      :finish_promise(condition) => {
+        @watch(format, condition, offset, (watcher, _) => watcher.finish())
+        @watchers[condition] = none
+      }
       :clear_list(list) => @memory.lists[list].clear()
       :add_to_list(list) => @memory.lists[list].push(@memory.values[list])
       :clear_sum(slot) => @memory.sums[slot] = :total(0)
@@ -123,6 +137,40 @@ fn Run.judge_limit(edit self, format: Plan, limit: Limit, offset: Size) {
   }
 
   @record(limit.condition, outcome)
+}
+
+fn Run.begin_promise(edit self, condition: Size, shape: shapes.Shape, size: Formula) {
+  count = size.evaluate_argument(@memory) catch trouble {
+    return @record(condition, :unknown(trouble))
+  }
+
+  @watchers[condition] = Watcher(shape, count)
+}
+
+// Takes one step of a promise. Once a step has failed, the rest of that list is passed over.
+fn Run.watch(
+  edit self,
+  format: Plan,
+  condition: Size,
+  offset: Size,
+  step: fn(edit Watcher, Memory) fails Breach | Trouble,
+) {
+  edit watcher = @watchers[condition] else return
+  step(edit watcher, @memory) catch e {
+    @watchers[condition] = none
+    match e {
+      Trouble(trouble) => @record(condition, :unknown(trouble))
+      Breach(breach) => {
+        promise = format.conditions[condition]
+        if promise.subtask is none {
+          message = "expected {promise.text}, but {breach.reason}"
+          fail Fault { offset, kind: :broken_promise, message }
+        }
+
+        @record(condition, :broken)
+      }
+    }
+  }
 }
 
 fn Run.record(edit self, condition: Size, outcome: Outcome) {

@@ -118,3 +118,42 @@ test "sizes and limits can index an earlier list" {
 
   expect summary("line A[2] K\nA[K] == 0", "0 0 {each(0, 3)}\n") == "undecided"
 }
+
+test "a repeated value is the first fault, though the list goes wrong later too" {
+  format = "line N\nline P[N]\npermutation(P)"
+  expect summary(format, "3\n3 1 2\n") == "accepted"
+  expect summary(format, "3\n1 1  x\n") == "2:3 broken_promise"
+  expect summary("line P[3]\npermutation(P + 1)", "2 0 1\n") == "accepted"
+}
+
+const edges = "line N M\nrepeat M\nline U V\nend\n"
+
+test "a graph's fault is at the vertex, the edge or the end that shows it" {
+  expect summary(edges + "tree(N, U, V)", "1 0\n") == "accepted"
+  expect summary(edges + "tree(N, U, V)", "3 2\n4  1\n") == "2:1 broken_promise"
+  expect summary(edges + "tree(N, U, V)", "4 3\n1 2\n2 1\n3 4\n") == "3:3 broken_promise"
+  expect verdict_on(edges + "connected(N, U, V)", "4 2\n1 2\n3 4\n\n") == :rejected(Rejection {
+    line: 3,
+    column: 4,
+    fault: :broken_promise,
+    message: "expected connected(N, U, V), but it's in 2 pieces",
+  })
+}
+
+test "a tree can be given by each vertex's parent" {
+  format = "line N\nline P[N - 1 as i]\ntree(N, P, i + 1)"
+  expect summary(format, "4\n3 1 3\n") == "accepted"
+  expect summary(format, "4\n3 2 1\n") == "2:3 broken_promise"
+}
+
+test "a promise starts afresh in each case, and a subtask needs it in all of them" {
+  format = cases + "distinct(A)\nsubtask sorted\nincreasing(A)\nend"
+  expect summary(format, "2\n2\n1 2\n2\n1 2\n") == "accepted sorted"
+  expect summary(format, "2\n2\n2 1\n2\n1 2\n") == "accepted"
+  expect summary(format, "2\n2\n2 1\n2\n2 2\n") == "5:3 broken_promise"
+}
+
+test "a promise whose arguments can't be worked out leaves the file undecided" {
+  expect summary("line A[2]\ndistinct(A * 2)", "9223372036854775807 1\n") == "undecided"
+  expect summary(edges + "tree(1 / N, U, V)", "0 0\n") == "undecided"
+}

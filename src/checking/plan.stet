@@ -1,5 +1,6 @@
 // Turns a format's text into a plan for reading a file in one pass.
 import ./formula { Formula }
+import ./shapes { Shape }
 import ./syntax { Count, Expression, Mistake, Name, Operator, Part, Relation }
 
 // A place in the layout: the start of the file, a value, or the start, a turn or the end of a loop.
@@ -28,8 +29,13 @@ pub data Loop { size: Formula, size_text: Text, start: Point, turn: Point, end: 
 // A condition with no subtask is one that every file has to meet.
 pub data Condition { text: Text, subtask: Text? }
 
+// A promise is known by its position in `Plan.conditions`, and a sum by its slot.
 pub type Action =
   | compare(Limit)
+  | begin_promise(Size, Shape, Formula)
+  | check_vertex(Size, Formula)
+  | add_entry(Size, Formula, Formula)
+  | finish_promise(Size)
   | clear_list(Point)
   | add_to_list(Point)
   | clear_sum(Size)
@@ -164,10 +170,7 @@ fn Planner.add_conditions(edit self, conditions: [syntax.Condition], subtask: Te
       :compare(comparison) => for left in comparison.left {
         for right in comparison.right { @add_limit(left, comparison.relation, right, subtask) }
       }
-      :promise(promise) => fail Mistake {
-        offset: promise.name.offset,
-        message: "expected a comparison",
-      }
+      :promise(promise) => @add_promise(promise, subtask)
     }
   }
 }
@@ -193,6 +196,58 @@ fn Planner.add_limit(edit self, a: Expression, relation: Relation, b: Expression
     relation,
     right: Side { text: b.text, formula: right.formula },
   }))
+}
+
+// A promise starts afresh with each run of the innermost loop around its entries.
+fn Planner.add_promise(edit self, promise: syntax.Promise, subtask: Text?) {
+  offset = promise.name.offset
+  shape = shape_of(promise)
+  entry = if shape.is_graph() { promise.arguments[1..] } else { promise.arguments[..] }
+  first = @resolve(entry[0])
+  second = if entry is [_, written] { @resolve(written) } else { constant(0) }
+  ready = @meeting_point(first.ready, second.ready, offset)
+  (start, end) = @loop_around(ready, entry[0].text, entry[0].offset)
+  size = if shape.is_graph() {
+    @vertex_count(promise.arguments[0], start)
+  } else {
+    Formula.value(start)
+  }
+
+  condition = @add_condition(Condition { text: promise.text, subtask }, offset)
+  @actions[start].push(:begin_promise(condition, shape, size))
+  @actions[ready].push(:add_entry(condition, first.formula, second.formula))
+  @actions[end].push(:finish_promise(condition))
+
+  // An edge's earlier end can be at fault before its later one is read.
+  for vertex in [first, second] {
+    if shape.is_graph() and start < vertex.ready < ready {
+      @actions[vertex.ready].push(:check_vertex(condition, vertex.formula))
+    }
+  }
+}
+
+fn shape_of(promise: syntax.Promise) -> Shape {
+  offset = promise.name.offset
+  shape = Shape.from_name(promise.name.text) else {
+    names = Shape.all.map(it => it.name).join(", ")
+    fail Mistake { offset, message: "expected a comparison, or one of these promises: {names}" }
+  }
+
+  if not shapes.takes(shape, promise.arguments.size) {
+    fail Mistake { offset, message: "expected {shape.usage}" }
+  }
+
+  shape
+}
+
+fn Planner.vertex_count(edit self, written: Expression, edges_start: Point) -> Formula {
+  count = @resolve(written)
+  if count.ready > edges_start or not @is_current(count.ready, edges_start) {
+    message = "the number of vertices has to be one number that's known before the edges"
+    fail Mistake { offset: written.offset, message }
+  }
+
+  count.formula
 }
 
 // Whether the value at `earlier` is still one value at `later`. It isn't once its loop has ended.

@@ -53,3 +53,17 @@ test "only a list that has ended can be summed or indexed" {
   expect compile("repeat 2\nline K A[sum(K)]\nend") fails Mistake { offset: 22, .. }
   expect compile("line A[2 as i]\nA[i - 1] < A") fails Mistake { offset: 15, .. }
 }
+
+test "a promise is about a list, and has the arguments that its shape takes" {
+  layout = "line N\nrepeat N\nline U V\nend\nline K\n"
+  expect compile(layout + "tree(N, U, V)\ndistinct(U, V)").conditions.size == 2
+  wrong = each(
+    "planar(N, U, V)",
+    "tree(U, V)",
+    "tree(K, U, V)",
+    "tree(U, U, V)",
+    "distinct(N)",
+    "distinct(U, K)",
+  )
+  expect compile(layout + wrong) fails Mistake { .. }
+}

@@ -17,6 +17,7 @@ pub type FaultKind =
   | oversized_number
   | impossible_size
   | out_of_range
+  | broken_promise
 
 // A column counts bytes. Any byte outside ASCII is a fault, so up to a file's first fault that's
 // the same as counting characters.

@@ -37,8 +37,8 @@ pub type Watcher {
 
 pub fn Watcher.new(shape: Shape, size: Int) -> Watcher { Watcher { shape, size } }
 
-// `b` is the other end of an edge, or the second of a pair.
-pub fn Watcher.add(edit self, a: Int, b: Int = 0) {
+// `b` is the other end of an edge, or the second of a pair. It's 0 in a list of single values.
+pub fn Watcher.add(edit self, a: Int, b: Int) {
   if @shape.is_graph() {
     @demand_in_range(a)
     @demand_in_range(b)
@@ -74,7 +74,7 @@ pub fn Watcher.finish(self) {
   }
 }
 
-fn Watcher.demand_in_range(self, value: Int) {
+pub fn Watcher.demand_in_range(self, value: Int) {
   if value < 1 or value > @size {
     fail Breach { reason: "{value} isn't between 1 and {@size}" }
   }
