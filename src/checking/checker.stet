@@ -1,5 +1,6 @@
 // Checks a file against a plan. It reads from start to end and stops at a fault, which is therefore
 // the first.
+import ./effort
 import ./formula { Formula, Memory, Sum, Trouble }
 import ./outcomes { Outcome }
 import ./plan { Limit, Loop, Plan, Point, Step }
@@ -7,7 +8,7 @@ import ./reader { Fault, Reader }
 import ./shapes { Breach, Watcher }
 import ./verdict { Doubt, Rejection, Verdict }
 
-pub fn check_file(format: Plan, file: [u8]) -> Verdict {
+pub fn check_file(format: Plan, file: [u8], max_effort: Int = effort.per_file) -> Verdict {
   var run = Run {
     input: Reader(file),
     memory: Memory {
@@ -17,6 +18,8 @@ pub fn check_file(format: Plan, file: [u8]) -> Verdict {
     },
     outcomes: List.filled(format.conditions.size, Outcome.kept),
     watchers: List.filled(format.conditions.size, none),
+    efforts: format.actions.map(actions => effort.of_point(actions)),
+    effort_left: max_effort,
   }
 
   run.read_file(format) catch e {
@@ -40,7 +43,14 @@ fn locate(fault: Fault, file: [u8]) -> Rejection {
 }
 
 // Each condition has an outcome, and a promise has a watcher while its list is being read.
-type Run { input: Reader, memory: Memory, outcomes: List<Outcome>, watchers: List<Watcher?> }
+type Run {
+  input: Reader,
+  memory: Memory,
+  outcomes: List<Outcome>,
+  watchers: List<Watcher?>,
+  efforts: List<Int>,
+  effort_left: Int,
+}
 
 fn Run.read_file(edit self, format: Plan) {
   @arrive(format, plan.start_of_file, 0)
@@ -93,6 +103,11 @@ fn Run.size_of(self, repeat: Loop) -> Int {
 
 // Runs a point's actions. A fault that they find is reported at `offset`.
 fn Run.arrive(edit self, format: Plan, point: Point, offset: Size) {
+  @effort_left -= @efforts[point]
+  if @effort_left < 0 {
+    fail Doubt { message: "this format takes too much work for this file" }
+  }
+
   for action in format.actions[point] {
     match action {
       :compare(limit) => @judge_limit(format, limit, offset)

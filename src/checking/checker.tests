@@ -157,3 +157,9 @@ test "a promise whose arguments can't be worked out leaves the file undecided" {
   expect summary("line A[2]\ndistinct(A * 2)", "9223372036854775807 1\n") == "undecided"
   expect summary(edges + "tree(1 / N, U, V)", "0 0\n") == "undecided"
 }
+
+test "a check that would take too long is undecided, even if it reads nothing" {
+  idle = plan.compile("line N\nrepeat N\nend")
+  expect check_file(idle, "100\n", max_effort: 1_000) is :accepted(_)
+  expect check_file(idle, "1000000000000000000\n", max_effort: 1_000) is :undecided(_)
+}
