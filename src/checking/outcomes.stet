@@ -82,6 +82,19 @@ pub fn conclude(format: Plan, outcomes: [Outcome]) -> Verdict {
 
   :accepted(Acceptance {
     subtasks: format.subtasks.filter(name => not misses(format.conditions, outcomes, name)),
+    reached: reached_limits(format.conditions, outcomes),
+  })
+}
+
+fn reached_limits(conditions: [Condition], outcomes: [Outcome]) -> List<Size> {
+  require outcomes.size == conditions.size
+  claim every at in 0..conditions.size {
+    result.has(at)
+      == (outcomes[at] is :reached and not misses(conditions, outcomes, conditions[at].subtask))
+  }
+
+  List.filled_by(conditions.size, at => Size(at)).filter(at => {
+    outcomes[at] is :reached and not misses(conditions, outcomes, conditions[at].subtask)
   })
 }
 

@@ -27,7 +27,11 @@ pub data Field { name: Text, point: Point }
 pub data Loop { size: Formula, size_text: Text, start: Point, turn: Point, end: Point }
 
 // A condition with no subtask is one that every file has to meet.
-pub data Condition { text: Text, subtask: Text? }
+pub data Condition { text: Text, subtask: Text?, extreme: Extreme? = none }
+
+// Each inequality declares one. `K <= N` is a maximum of K, if K is read after N.
+pub data Extreme { kind: ExtremeKind, of: Text }
+pub type ExtremeKind = minimum | maximum
 
 // A promise is known by its position in `Plan.conditions`, and a sum by its slot.
 pub type Action =
@@ -168,7 +172,7 @@ fn Planner.add_conditions(edit self, conditions: [syntax.Condition], subtask: Te
   for condition in conditions {
     match condition {
       :compare(comparison) => for left in comparison.left {
-        for right in comparison.right { @add_limit(left, comparison.relation, right, subtask) }
+        for right in comparison.right { @add_limits(left, comparison.relation, right, subtask) }
       }
       :promise(promise) => @add_promise(promise, subtask)
     }
@@ -184,12 +188,45 @@ fn Planner.add_condition(edit self, take condition: Condition, offset: Size) -> 
   @conditions.size - 1
 }
 
+// `M <= min(a, b)` is made into two limits. As one, a tiny test that reached a would hide that no
+// test reaches b.
+fn Planner.add_limits(edit self, a: Expression, relation: Relation, b: Expression, subtask: Text?) {
+  bound = bound_on_left(relation) else return @add_limit(a, relation, b, subtask)
+  (left_function, right_function) = if bound is :maximum { ("max", "min") } else { ("min", "max") }
+  for left in arguments_of(left_function, a) {
+    for right in arguments_of(right_function, b) { @add_limit(left, relation, right, subtask) }
+  }
+}
+
+// Takes apart nested calls of `function`. Any other expression is returned alone.
+fn arguments_of(function: Str, expression: Expression) -> List<Expression> {
+  if expression.form is :call(name, [a, b]) and name.text == function {
+    arguments_of(function, a) + arguments_of(function, b)
+  } else {
+    [expression]
+  }
+}
+
+table bound_on_left(relation: Relation) -> ExtremeKind? {
+  :at_most or :less     => :maximum
+  :at_least or :greater => :minimum
+  :equal or :unequal    => none
+}
+
+// The side that's read later is the one that's bounded.
+fn extreme_of(left: Str, relation: Relation, right: Str, is_right_later: Bool) -> Extreme? {
+  kind = try bound_on_left(relation)
+  if not is_right_later { return Extreme { kind, of: left } }
+  Extreme { kind: if kind is :maximum { :minimum } else { :maximum }, of: right }
+}
+
 // A limit is judged as soon as both of its sides are known.
 fn Planner.add_limit(edit self, a: Expression, relation: Relation, b: Expression, subtask: Text?) {
   (left, right) = (@resolve(a), @resolve(b))
   ready = @meeting_point(left.ready, right.ready, a.offset)
   text = "{a.text} {relation.symbol} {b.text}"
-  condition = @add_condition(Condition { text, subtask }, a.offset)
+  extreme = extreme_of(a.text, relation, b.text, right.ready > left.ready)
+  condition = @add_condition(Condition { text, subtask, extreme }, a.offset)
   @actions[ready].push(:compare(Limit {
     condition,
     left: Side { text: a.text, formula: left.formula },

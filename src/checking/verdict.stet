@@ -5,7 +5,9 @@ import ./reader { FaultKind }
 // A file is undecided if the format can't be worked out for it. That's for a setter to mend.
 pub type Verdict = accepted(Acceptance) | rejected(Rejection) | undecided(Doubt)
 
-pub data Acceptance { subtasks: List<Text> }
+// `reached` has the position in `Plan.conditions` of each limit that the file meets with nothing to
+// spare. A subtask's limit counts only if the file is in that subtask.
+pub data Acceptance { subtasks: List<Text>, reached: List<Size> }
 
 pub data Rejection { line: Int, column: Int, fault: FaultKind, message: Text }
 

@@ -1,0 +1,44 @@
+import ./checker
+
+fn coverage_of(source: Str, files: [Str]) -> Coverage {
+  format = plan.compile(source)
+  measure(format, files.filter_map(file => {
+    if checker.check_file(format, file) is :accepted(found) { found } else { none }
+  }))
+}
+
+fn untested(source: Str, files: [Str]) -> List<Text> {
+  coverage_of(source, files).untested.map(it => "{it.kind.name} of {it.of}: {it.limit}")
+}
+
+test "an extreme is untested until an accepted file is exactly at it" {
+  format = "line N\nline A[N]\n1 <= N <= 3\n10 > A > 0"
+  expect untested(format, []).size == 4
+  expect untested(format, ["2\n2 9\n", "1\n5\n", "3\n1 1 1 \n"])
+    == ["maximum of N: N <= 3", "minimum of A: A > 0"]
+  expect untested(format, ["1\n9\n", "3\n5 1 5\n"]) == []
+}
+
+test "a bound may be another value, and a sum may be bounded" {
+  format = "line N K\nline A[N]\nN >= K\nsum(A) <= 9\nN != 7"
+  expect untested(format, ["2 1\n4 4\n"])
+    == ["maximum of K: N >= K", "maximum of sum(A): sum(A) <= 9"]
+  expect untested(format, ["2 2\n4 5\n"]) == []
+}
+
+test "each part of a min or a max is an extreme of its own" {
+  format = "line N M\nmax(1, N - 1) <= M <= min(N * (N - 1) / 2, 1000)"
+  expect untested(format, ["2 1\n"]) == ["maximum of M: M <= 1000"]
+
+  // Either part is enough here, so this is one limit.
+  expect untested("line N M\nM <= max(N, 5)", ["1 4\n"]) == ["maximum of M: M <= max(N, 5)"]
+  expect untested("line N M\nM >= min(N, 5)", ["1 1\n"]) == []
+}
+
+test "a subtask's extreme is reached only by a file in that subtask" {
+  format = "line N K\nsubtask small\nN <= 5\nK == 1\nend"
+  outside = coverage_of(format, ["5 2\n", "4 1\n"])
+  expect outside.untested is [ExtremeCount { limit: "N <= 5", subtask: some("small"), .. }]
+  expect outside.subtasks == [SubtaskCount { name: "small", tests: 1 }]
+  expect coverage_of(format, ["5 1\n", "5 1\n"]).reached is [ExtremeCount { tests: 2, .. }]
+}
