@@ -1,4 +1,5 @@
 // These tests run the real server on a simulated network, disk and clock.
+import json
 import server/scenarios { TestClient, anonymous, as_user }
 
 fn with_server(scenario: fn()) { scenarios.run(main, scenario) }
@@ -13,5 +14,26 @@ test "a member starts a problem" with scenarios {
     expect ann.post("/problems", `{"title":"도로 정비"}`).text_at("title") == "도로 정비"
     expect ann.post("/problems", `{"title":""}`).status() == 400
     expect anonymous().post("/problems", `{"title":"Roads"}`).status() == 401
+  })
+}
+
+// Returns the new problem's path.
+fn start_problem(setter: TestClient, title: Str = "Roads") -> Text {
+  "/problems/{setter.post("/problems", json.object().put("title", title).finish()).text_at("id")}"
+}
+
+test "a setter lists, renames and deletes problems that nobody else can see" with scenarios {
+  with_server(() => {
+    (ann, bo) = (sign_up("ann"), sign_up("bo"))
+    (first, _) = (start_problem(ann), start_problem(ann, "Rails"))
+    expect ann.patch(first, `{"title":"Paths"}`).status() == 200
+
+    page = ann.get("/problems?limit=1")
+    expect page.text_at("problems.0.title") == "Rails"
+    expect ann.get("/problems?from={page.text_at("next")}").text_at("problems.0.title") == "Paths"
+
+    expect bo.get("/problems").int_at("problems.size") == 0
+    expect bo.get(first).status() == 404 and bo.delete(first).status() == 404
+    expect ann.delete(first).status() == 204 and ann.get(first).status() == 404
   })
 }

@@ -3,11 +3,22 @@ import json { Json }
 import server/http { Created, Reply, Request, Response, SignedIn }
 import server/private_rows { Private }
 import server/verbs { Verbs }
-import ./state { database, Problem, Title }
+import ./access { Viewer }
+import ./state { database, Problem, Role, Title }
 
-pub fn add_routes(edit router: http.Router<Text>) { router.write("POST /problems", create) }
+pub fn add_routes(edit router: http.Router<Text>) {
+  router.write("POST /problems", create)
+  router.read("GET /problems", list)
+  router.read("GET /problems/:id", show)
+  router.write("PATCH /problems/:id", change)
+  router.write("DELETE /problems/:id", delete)
+}
 
-data ProblemView is Json { id: Text, title: Text }
+data ProblemView is Json { id: Text, title: Text, role: Role }
+
+fn view_of(id: Str, viewer: Viewer) -> ProblemView {
+  ProblemView { id, title: viewer.problem.title, role: viewer.role }
+}
 
 data NewProblem is Json { title: Title }
 
@@ -15,6 +26,47 @@ fn create(caller: SignedIn<Text>, request: Request, new: NewProblem) -> Response
   database.write(request, caller, (state, tx) => {
     id = tx.new_id()
     state.problems.insert(id, Private(id, Problem { title: new.title, creator: tx.user_id }))
-    Created(ProblemView { id, title: new.title }).respond()
+    state.roles.insert((id, tx.user_id), :setter)
+    Created(view_of(id, access.admit(state, caller, id, :see_problem))).respond()
+  })
+}
+
+type PageSize = Int where 1 <= it <= 200
+data Wanted is http.Query { from: Text = "", limit: PageSize = 50 }
+data ProblemPage is Json { problems: List<ProblemView>, next: Text? }
+
+// Lists the problems that the caller works on, newest first.
+fn list(caller: SignedIn<Text>, request: Request, wanted: Wanted) -> ProblemPage {
+  database.read(request, state => {
+    rows = state.roles.all_with_key(it => it.member, caller.id).reversed()
+    page = rows.page(wanted.from, wanted.limit, ((id, _), _) => {
+      view_of(id, try access.find_viewer(state, caller, id))
+    })
+
+    ProblemPage { problems: page.items, next: page.next }
+  })
+}
+
+fn show(caller: SignedIn<Text>, request: Request, id: Str) -> ProblemView {
+  database.read(request, state => view_of(id, access.admit(state, caller, id, :see_problem)))
+}
+
+data Changes is Json { title: Title? }
+
+fn change(caller: SignedIn<Text>, request: Request, id: Str, changes: Changes) -> Response {
+  database.write(request, caller, (state, _) => {
+    var problem = access.admit(state, caller, id, :manage).problem
+    if changes.title is some(title) { problem.title = title }
+    state.problems.put(id, Private(id, problem))
+    http.json_of(200, view_of(id, access.admit(state, caller, id, :see_problem)))
+  })
+}
+
+fn delete(caller: SignedIn<Text>, request: Request, id: Str) -> Response {
+  database.write(request, caller, (state, _) => {
+    _ = access.admit(state, caller, id, :manage)
+    state.problems.remove(id)
+    _ = state.roles.remove_range(:under(id))
+    http.empty(204)
   })
 }

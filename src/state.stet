@@ -7,20 +7,80 @@ pub type Title = Text where 1 <= it.char_count() <= 200
 
 pub data Problem { title: Title, creator: Text }
 
-// The owner of each `Private` row is its problem's id. Only access.stet looks inside one.
-pub type State { pub problems: store.Table<Text, Private<Problem>> = store.Table() }
+pub data ProblemIndexes { creator: store.Index<Text> }
+
+pub ProblemIndexes is store.Indexes<Text, Private<Problem>> {
+  fn add_keys(edit self, _id: Text, stored: Private<Problem>) {
+    @creator.add(stored.read_for_index(@creator).creator)
+  }
+}
+
+// A problem's setters and testers are its staff.
+pub type Role = setter | tester
+
+pub data RoleIndexes { member: store.Index<Text> }
+
+pub RoleIndexes is store.Indexes<(Text, Text), Role> {
+  fn add_keys(edit self, key: (Text, Text), _role: Role) { @member.add(key.1) }
+}
+
+// The owner of each `Private` row is its problem's id. Routes look inside one through access.stet.
+pub type State {
+  pub problems: store.Table<Text, Private<Problem>, store.InMemory, ProblemIndexes> = store.Table(),
+
+  // By problem and member.
+  pub roles: store.Table<(Text, Text), Role, store.InMemory, RoleIndexes> = store.Table(),
+}
+
 pub State is store.Tables
 
 pub const database = saved_state.Database<State>.new()
+
+pub fn State.role(self, problem: Str, member: Str) -> Role? { @roles.get((problem, member)) }
 
 pub State is saved_state.Stored {
   keeps_members = true
 
   fn rules(before: State, after: State, edit tx: Tx) {
-    State { problems } = after
-
-    is_filed_right =
-      problems.all_changes(before.problems, (id, _, row) => row is none or row?.owner == id)
-    tx.guard_rule("a row belongs to the problem that it's filed under", is_filed_right)
+    State { problems: _, roles: _ } = after  // A new table needs rules too.
+    guard_problems(before, after, edit tx)
   }
+}
+
+fn guard_problems(before: State, after: State, edit tx: Tx) {
+  State { problems, roles, .. } = after
+
+  is_filed_right =
+    problems.all_changes(before.problems, (id, _, row) => row is none or row?.owner == id)
+  tx.guard_rule("a problem is filed under its own id", is_filed_right)
+
+  by_setter = problems.all_changes(
+    before.problems,
+    (id, _, _) => may_manage(before, id, tx.user_id),
+  ) and roles.all_changes(before.roles, ((id, _), _, _) => may_manage(before, id, tx.user_id))
+  tx.guard_rule("only its setters change a problem or its staff", by_setter)
+
+  has_setter = roles.all_changes(before.roles, ((id, _), _, _) => {
+    not problems.has(id) or roles.all().under(id).values().has(:setter)
+  })
+
+  tx.guard_rule("a problem keeps a setter", has_setter, message: "A problem needs a setter.")
+
+  few_staff = roles.all_changes(before.roles, ((id, _), _, _) => roles.count_under(id) <= 200)
+  tx.guard_rule(
+    "a problem's staff is limited",
+    few_staff,
+    message: "A problem may have at most 200 staff.",
+  )
+
+  few_problems = problems.count_by(it => it.creator, tx.user_id) <= 1_000
+  tx.guard_rule(
+    "a member's problems are limited",
+    few_problems,
+    message: "You may start at most 1,000 problems.",
+  )
+}
+
+fn may_manage(state: State, problem: Str, member: Str) -> Bool {
+  not state.problems.has(problem) or state.role(problem, member) == :setter
 }
