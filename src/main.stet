@@ -12,6 +12,7 @@ import server/saved_state
 import ./access
 import ./accounts
 import ./problems
+import ./staff
 import ./state { database }
 
 // Nothing else can look inside a stored row.
@@ -20,6 +21,7 @@ claim never uses private_rows.read_as except [access.find_viewer]
 fn add_routes(edit router: http.Router<Text>) {
   accounts.add_routes(edit router)
   problems.add_routes(edit router)
+  staff.add_routes(edit router)
   router.health("/healthz", () => true)
 }
 

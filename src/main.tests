@@ -37,3 +37,27 @@ test "a setter lists, renames and deletes problems that nobody else can see" wit
     expect ann.delete(first).status() == 204 and ann.get(first).status() == 404
   })
 }
+
+fn add_tester(setter: TestClient, problem: Str, name: Str) -> TestClient {
+  tester = sign_up(name)
+  expect setter.put("{problem}/staff/{name}", `{"role":"tester"}`).status() == 200
+  tester
+}
+
+test "setters choose the staff, and the last setter can't leave" with scenarios {
+  with_server(() => {
+    ann = sign_up("ann")
+    problem = start_problem(ann)
+    bo = add_tester(ann, problem, "bo")
+    expect bo.get(problem).text_at("role") == "tester"
+    expect bo.get("{problem}/staff").int_at("staff.size") == 2
+    expect bo.put("{problem}/staff/bo", `{"role":"setter"}`).status() == 403
+    expect bo.delete(problem).status() == 403
+
+    expect ann.put("{problem}/staff/nobody", `{"role":"tester"}`).status() == 404
+    expect ann.delete("{problem}/staff/ann").status() == 409
+    expect ann.put("{problem}/staff/bo", `{"role":"setter"}`).status() == 200
+    expect ann.delete("{problem}/staff/ann").status() == 204
+    expect ann.get(problem).status() == 404
+  })
+}
