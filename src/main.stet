@@ -11,6 +11,7 @@ import server/private_rows
 import server/saved_state
 import ./access
 import ./accounts
+import ./formats
 import ./problems
 import ./staff
 import ./state { database }
@@ -22,6 +23,7 @@ fn add_routes(edit router: http.Router<Text>) {
   accounts.add_routes(edit router)
   problems.add_routes(edit router)
   staff.add_routes(edit router)
+  formats.add_routes(edit router)
   router.health("/healthz", () => true)
 }
 

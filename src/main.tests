@@ -61,3 +61,31 @@ test "setters choose the staff, and the last setter can't leave" with scenarios 
     expect ann.get(problem).status() == 404
   })
 }
+
+const list_format = """
+  line N  # 수열의 길이
+  line A[N]
+  1 <= N <= 3
+  1 <= A <= 9
+  subtask small
+    N <= 2
+  end
+  """
+
+test "a setter saves a format, and a mistaken one is located and not saved" with scenarios {
+  with_server(() => {
+    ann = sign_up("ann")
+    problem = start_problem(ann)
+    expect ann.get("{problem}/format").status() == 404
+    expect ann.put("{problem}/format", list_format, :text).int_at("revision") == 1
+
+    refused = ann.put("{problem}/format", "line 길이\n1 <= 길이 <= M", :text)
+    expect (refused.status(), refused.int_at("line"), refused.int_at("column")) == (422, 2, 12)
+    expect ann.call_with_bytes("PUT", "{problem}/format", ['#', 0xb1, 0xe6]).status() == 400
+
+    bo = add_tester(ann, problem, "bo")
+    expect bo.put("{problem}/format", "line N", :text).status() == 403
+    expect bo.get("{problem}/format").body == list_format
+    expect bo.get(problem).int_at("revision") == 1
+  })
+}

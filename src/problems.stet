@@ -14,10 +14,15 @@ pub fn add_routes(edit router: http.Router<Text>) {
   router.write("DELETE /problems/:id", delete)
 }
 
-data ProblemView is Json { id: Text, title: Text, role: Role }
+data ProblemView is Json { id: Text, title: Text, role: Role, revision: Int? }
 
 fn view_of(id: Str, viewer: Viewer) -> ProblemView {
-  ProblemView { id, title: viewer.problem.title, role: viewer.role }
+  ProblemView {
+    id,
+    title: viewer.problem.title,
+    role: viewer.role,
+    revision: viewer.problem.format?.revision,
+  }
 }
 
 data NewProblem is Json { title: Title }

@@ -5,7 +5,10 @@ import server/store
 
 pub type Title = Text where 1 <= it.char_count() <= 200
 
-pub data Problem { title: Title, creator: Text }
+pub data Problem { title: Title, creator: Text, format: Format? = none }
+
+// `revision` goes up by one each time that a format is saved.
+pub data Format { source: Text, revision: Int }
 
 pub data ProblemIndexes { creator: store.Index<Text> }
 
