@@ -2,11 +2,17 @@
 // caller themselves.
 import error
 import server/http
-import server/private_rows { Reader }
+import server/private_rows { Private, Reader }
 import ./state { Problem, Role, State }
+import ./test_file { TestFile }
 
 // Someone who may see a problem.
-pub check Viewer { reader: Reader, pub readonly role: Role, pub readonly problem: Problem }
+pub check Viewer {
+  reader: Reader,
+  member: Text,
+  pub readonly role: Role,
+  pub readonly problem: Problem,
+}
 
 // Returns none if there's no such problem, or the caller may not know of it.
 pub fn find_viewer(state: State, caller: http.SignedIn<Text>, id: Str) -> Viewer? {
@@ -17,15 +23,15 @@ pub fn find_viewer(state: State, caller: http.SignedIn<Text>, id: Str) -> Viewer
   reader = private_rows.read_as(id)
   stored = try state.problems.get(id)
   problem = try stored.read(reader)
-  Viewer { reader, role: try state.role(id, caller.id), problem }
+  Viewer { reader, member: caller.id, role: try state.role(id, caller.id), problem }
 }
 
-pub type Action = see_problem | see_staff | manage
+pub type Action = see_problem | see_staff | submit | manage
 
 table may(role: Role, action: Action) -> Bool {
-  :setter | _                          => true
-  :tester | :see_problem or :see_staff => true
-  _       | _                          => false
+  :setter | _                                     => true
+  :tester | :see_problem or :see_staff or :submit => true
+  _       | _                                     => false
 }
 
 // A problem that the caller may not know of gets 404, as if it didn't exist.
@@ -33,4 +39,37 @@ pub fn admit(state: State, caller: http.SignedIn<Text>, id: Str, action: Action)
   viewer = error.found(find_viewer(state, caller, id))
   if not may(viewer.role, action) { fail error.forbidden(code: "not_allowed") }
   viewer
+}
+
+fn Viewer.read_test(self, stored: Private<TestFile>) -> TestFile? { stored.read(@reader) }
+
+pub fn Viewer.find_test(self, state: State, name: Str) -> TestFile? {
+  @read_test(try state.tests.get((@reader.owner, name)))
+}
+
+// The tests that the viewer may see, in the order of their names.
+pub fn Viewer.tests(self, state: State) -> List<(Text, TestFile)> {
+  rows = state.tests.all().under(@reader.owner).to_list()
+  rows.filter_map((((_, name), stored)) => (name, try @read_test(stored)))
+}
+
+pub fn Viewer.find_input(self, state: State, name: Str) -> List<u8>? {
+  _ = try @find_test(state, name)
+  read_input(state, @reader, name)
+}
+
+fn read_input(state: State, reader: Reader, name: Str) -> List<u8> {
+  var input = List<u8>()
+  for row in state.chunks.all().under((reader.owner, name)) {
+    input.extend(row.value().read(reader) else panic("a chunk belongs to its problem"))
+  }
+
+  input
+}
+
+// Fails unless the viewer may delete or replace this test.
+pub fn Viewer.permit_removing(self, file: TestFile) {
+  if @role is not :setter and file.submitter != @member {
+    fail error.forbidden(code: "not_allowed")
+  }
 }

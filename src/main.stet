@@ -9,12 +9,14 @@ import server/http
 import server/members
 import server/private_rows
 import server/saved_state
+import server/saved_state_disk
 import ./access
 import ./accounts
 import ./formats
 import ./problems
 import ./staff
 import ./state { database }
+import ./submissions
 
 // Nothing else can look inside a stored row.
 claim never uses private_rows.read_as except [access.find_viewer]
@@ -24,6 +26,7 @@ fn add_routes(edit router: http.Router<Text>) {
   problems.add_routes(edit router)
   staff.add_routes(edit router)
   formats.add_routes(edit router)
+  submissions.add_routes(edit router)
   router.health("/healthz", () => true)
 }
 
@@ -44,7 +47,7 @@ fn main() {
 
   // Check the settings first, since opening the data may upgrade it, and that can't be undone.
   http_config.validate(host)
-  with saved_state.Store = database.open() {
+  with saved_state.Store = saved_state_disk.open(database) {
     cores.each(config.core_count(port), _ => {
       http.serve(
         host,

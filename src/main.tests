@@ -1,6 +1,6 @@
 // These tests run the real server on a simulated network, disk and clock.
 import json
-import server/scenarios { TestClient, anonymous, as_user }
+import server/scenarios { TestClient, anonymous, as_user, power_loss, start }
 
 fn with_server(scenario: fn()) { scenarios.run(main, scenario) }
 
@@ -87,5 +87,57 @@ test "a setter saves a format, and a mistaken one is located and not saved" with
     expect bo.put("{problem}/format", "line N", :text).status() == 403
     expect bo.get("{problem}/format").body == list_format
     expect bo.get(problem).int_at("revision") == 1
+  })
+}
+
+// Starts a problem that has `list_format`.
+fn set_problem(setter: TestClient, title: Str = "Roads") -> Text {
+  problem = start_problem(setter, title)
+  expect setter.put("{problem}/format", list_format, :text).status() == 200
+  problem
+}
+
+test "a tester's file is sorted into subtasks, or rejected at its first fault" with scenarios {
+  with_server(() => {
+    ann = sign_up("ann")
+    problem = set_problem(ann)
+    bo = add_tester(ann, problem, "bo")
+
+    good = bo.put("{problem}/tests/01.in", "2\n1 9\n", :text)
+    expect good.status() == 201
+    expect good.json_at("verdict") == `{"status":"accepted","subtasks":["small"]}`
+
+    bad = bo.put("{problem}/tests/02.in", "3\n1 10 3 \n", :text)
+    expect bad.text_at("verdict.status") == "rejected"
+    expect (bad.int_at("verdict.line"), bad.int_at("verdict.column")) == (2, 3)
+    expect bad.text_at("verdict.message") == "expected A <= 9, but A is 10"
+    expect ann.get("{problem}/tests").json_at("tests") == "[{good.body},{bad.body}]"
+  })
+}
+
+test "a test's exact bytes outlast a power failure, and a shorter file replaces them all"
+    with scenarios {
+  with_server(() => {
+    ann = sign_up("ann")
+    path = "{set_problem(ann)}/tests/{"큰-입력.in".percent_encode()}"
+    input = List.filled_by(150_000, at => u8(at % 251))
+    expect ann.call_with_bytes("PUT", path, input).status() == 201
+
+    power_loss()
+    start([])
+    expect ann.get("{path}/input").bytes() == input
+    expect ann.put(path, "1\n1\n", :text).status() == 200
+    expect ann.get("{path}/input").body == "1\n1\n"
+    expect ann.get(path).text_at("verdict.status") == "accepted"
+  })
+}
+
+test "a tester replaces only their own tests" with scenarios {
+  with_server(() => {
+    ann = sign_up("ann")
+    problem = set_problem(ann)
+    (bo, path) = (add_tester(ann, problem, "bo"), "{problem}/tests/01.in")
+    statuses = [bo, bo, ann, bo].map(client => client.put(path, "1\n1\n", :text).status())
+    expect statuses == [201, 200, 200, 403]
   })
 }

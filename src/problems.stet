@@ -1,4 +1,5 @@
 // The routes for problems.
+import error
 import json { Json }
 import server/http { Created, Reply, Request, Response, SignedIn }
 import server/private_rows { Private }
@@ -70,6 +71,10 @@ fn change(caller: SignedIn<Text>, request: Request, id: Str, changes: Changes) -
 fn delete(caller: SignedIn<Text>, request: Request, id: Str) -> Response {
   database.write(request, caller, (state, _) => {
     _ = access.admit(state, caller, id, :manage)
+    if state.tests.count_under(id) > 0 {
+      fail error.conflict("delete the problem's tests first", code: "has_tests")
+    }
+
     state.problems.remove(id)
     _ = state.roles.remove_range(:under(id))
     http.empty(204)

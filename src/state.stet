@@ -2,6 +2,7 @@
 import server/private_rows { Private }
 import server/saved_state { Tx }
 import server/store
+import ./test_file { TestFile }
 
 pub type Title = Text where 1 <= it.char_count() <= 200
 
@@ -33,6 +34,12 @@ pub type State {
 
   // By problem and member.
   pub roles: store.Table<(Text, Text), Role, store.InMemory, RoleIndexes> = store.Table(),
+
+  // By problem and name.
+  pub tests: store.Table<(Text, Text), Private<TestFile>> = store.Table(),
+
+  // The bytes of each test, by problem, name and position. Together they may not fit in memory.
+  pub chunks: store.Table<(Text, Text, Int), Private<List<u8>>, store.OnDisk> = store.Table(),
 }
 
 pub State is store.Tables
@@ -41,11 +48,26 @@ pub const database = saved_state.Database<State>.new()
 
 pub fn State.role(self, problem: Str, member: Str) -> Role? { @roles.get((problem, member)) }
 
+const chunk_bytes = 64 << 10
+
+pub fn State.put_test(edit self, problem: Str, name: Str, take file: TestFile, input: [u8]) {
+  @remove_test(problem, name)
+  @tests.insert((problem, name), Private(problem, file))
+  for position, chunk in input.chunks(chunk_bytes) {
+    @chunks.put((problem, name, position), Private(problem, copy chunk))
+  }
+}
+
+pub fn State.remove_test(edit self, problem: Str, name: Str) {
+  @tests.remove((problem, name))
+  _ = @chunks.remove_range(:under((problem, name)))
+}
+
 pub State is saved_state.Stored {
   keeps_members = true
 
   fn rules(before: State, after: State, edit tx: Tx) {
-    State { problems: _, roles: _ } = after  // A new table needs rules too.
+    State { problems: _, roles: _, tests: _, chunks: _ } = after  // A new table needs rules too.
     guard_problems(before, after, edit tx)
   }
 }

@@ -1,0 +1,97 @@
+// The routes for a problem's tests.
+import error
+import json { Json }
+import unicode
+import server/http { Request, Response, SignedIn }
+import server/verbs { Verbs }
+import ./access { Viewer }
+import ./checking/checker
+import ./checking/verdict { Doubt, Rejection }
+import ./formats
+import ./state { database }
+import ./test_file { Checked, TestFile }
+
+const whole_files = http.Options { max_body: 32 << 20, memory: 2 << 30, time_limit: 2m }
+
+pub fn add_routes(edit router: http.Router<Text>) {
+  router.read("GET /problems/:id/tests", list)
+  router.read("GET /problems/:id/tests/:name", show)
+  router.with(whole_files, group => {
+    group.write("PUT /problems/:id/tests/:name", submit)
+    group.read("GET /problems/:id/tests/:name/input", download)
+  })
+}
+
+type TestName = Text where is_test_name(it)
+
+fn is_test_name(name: Str) -> Bool {
+  1 <= name.char_count() <= 100
+    and not name.starts_with(".")
+    and name.chars.all(c => unicode.is_letter(c) or c is '0'..='9' | '.' | '_' | '-')
+}
+
+data TestView is Json { name: Text, bytes: Size, verdict: VerdictView }
+
+type VerdictView = pending | accepted(Membership) | rejected(Rejection) | undecided(Doubt)
+VerdictView is Json { tag = :member("status") }
+data Membership { subtasks: List<Text> }
+
+fn view_of(viewer: Viewer, name: Str, file: TestFile) -> TestView {
+  shown: VerdictView = match file.verdict_for(viewer.problem.format?.revision) {
+    none => :pending
+    some(:accepted(found)) => :accepted(Membership { subtasks: found.subtasks })
+    some(:rejected(rejection)) => :rejected(rejection)
+    some(:undecided(doubt)) => :undecided(doubt)
+  }
+
+  TestView { name, bytes: file.size, verdict: shown }
+}
+
+data TestList is Json { tests: List<TestView> }
+
+fn list(caller: SignedIn<Text>, request: Request, id: Str) -> TestList {
+  database.read(request, state => {
+    viewer = access.admit(state, caller, id, :see_problem)
+    TestList { tests: viewer.tests(state).map(((name, file)) => view_of(viewer, name, file)) }
+  })
+}
+
+fn show(caller: SignedIn<Text>, request: Request, id: Str, name: TestName) -> TestView {
+  database.read(request, state => {
+    viewer = access.admit(state, caller, id, :see_problem)
+    view_of(viewer, name, error.found(viewer.find_test(state, name)))
+  })
+}
+
+fn download(caller: SignedIn<Text>, request: Request, id: Str, name: TestName) -> Response {
+  input = database.read(request, state => {
+    error.found(access.admit(state, caller, id, :see_problem).find_input(state, name))
+  })
+
+  http.user_file_download("text/plain", name, input)
+}
+
+// A rejected file is stored too, since it may be the format that's wrong.
+fn submit(
+  caller: SignedIn<Text>,
+  request: Request,
+  id: Str,
+  name: TestName,
+  body: http.Body,
+) -> Response {
+  format = database.read(request, state => access.admit(state, caller, id, :submit).problem.format)
+
+  // A check can take seconds, so it comes before the change, which other writers wait for.
+  checked = request.compute(() => format.map(it => {
+    Checked { revision: it.revision, verdict: checker.check_file(formats.plan_of(it), body.bytes) }
+  }))
+
+  database.write(request, caller, (state, tx) => {
+    viewer = access.admit(state, caller, id, :submit)
+    replaced = viewer.find_test(state, name)
+    if replaced is some(earlier) { viewer.permit_removing(earlier) }
+    file = TestFile(tx.new_id(), body.bytes.size, tx.user_id, checked)
+    state.put_test(id, name, file, body.bytes)
+    http.json_of(if replaced is none { 201 } else { 200 }, view_of(viewer, name, file))
+  })
+}
