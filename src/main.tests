@@ -141,3 +141,15 @@ test "a tester replaces only their own tests" with scenarios {
     expect statuses == [201, 200, 200, 403]
   })
 }
+
+test "a problem can be deleted only after its tests" with scenarios {
+  with_server(() => {
+    ann = sign_up("ann")
+    problem = set_problem(ann)
+    (bo, path) = (add_tester(ann, problem, "bo"), "{problem}/tests/01.in")
+    expect ann.put(path, "1\n1\n", :text).status() == 201
+    expect ann.delete(problem).status() == 409 and bo.delete(path).status() == 403
+    expect ann.delete(path).status() == 204 and ann.get("{path}/input").status() == 404
+    expect ann.delete(problem).status() == 204
+  })
+}

@@ -28,6 +28,15 @@ pub RoleIndexes is store.Indexes<(Text, Text), Role> {
   fn add_keys(edit self, key: (Text, Text), _role: Role) { @member.add(key.1) }
 }
 
+pub data TestIndexes { bytes_by_submitter: store.Index<Text> }
+
+pub TestIndexes is store.Indexes<(Text, Text), Private<TestFile>> {
+  fn add_keys(edit self, _key: (Text, Text), stored: Private<TestFile>) {
+    file = stored.read_for_index(@bytes_by_submitter)
+    @bytes_by_submitter.add_amount(file.submitter, file.size)
+  }
+}
+
 // The owner of each `Private` row is its problem's id. Routes look inside one through access.stet.
 pub type State {
   pub problems: store.Table<Text, Private<Problem>, store.InMemory, ProblemIndexes> = store.Table(),
@@ -36,7 +45,8 @@ pub type State {
   pub roles: store.Table<(Text, Text), Role, store.InMemory, RoleIndexes> = store.Table(),
 
   // By problem and name.
-  pub tests: store.Table<(Text, Text), Private<TestFile>> = store.Table(),
+  pub tests: store.Table<(Text, Text), Private<TestFile>, store.InMemory, TestIndexes> =
+    store.Table(),
 
   // The bytes of each test, by problem, name and position. Together they may not fit in memory.
   pub chunks: store.Table<(Text, Text, Int), Private<List<u8>>, store.OnDisk> = store.Table(),
@@ -69,6 +79,7 @@ pub State is saved_state.Stored {
   fn rules(before: State, after: State, edit tx: Tx) {
     State { problems: _, roles: _, tests: _, chunks: _ } = after  // A new table needs rules too.
     guard_problems(before, after, edit tx)
+    guard_tests(before, after, edit tx)
   }
 }
 
@@ -108,4 +119,37 @@ fn guard_problems(before: State, after: State, edit tx: Tx) {
 
 fn may_manage(state: State, problem: Str, member: Str) -> Bool {
   not state.problems.has(problem) or state.role(problem, member) == :setter
+}
+
+// Chunks have no rule, since `put_test` and `remove_test` change them only along with their test.
+fn guard_tests(before: State, after: State, edit tx: Tx) {
+  State { problems, tests, .. } = after
+
+  has_problem = tests.all_changes(
+    before.tests,
+    ((id, _), _, row) => row is none or (row?.owner == id and problems.has(id)),
+  )
+    and problems.all_changes(
+      before.problems,
+      (id, _, row) => row is not none or tests.count_under(id) == 0,
+    )
+  tx.guard_rule("a test belongs to the problem that it's filed under", has_problem)
+
+  by_staff =
+    tests.all_changes(before.tests, ((id, _), _, _) => before.role(id, tx.user_id) is not none)
+  tx.guard_rule("only its staff change a problem's tests", by_staff)
+
+  few_tests = tests.all_changes(before.tests, ((id, _), _, _) => tests.count_under(id) <= 1_000)
+  tx.guard_rule(
+    "a problem's tests are limited",
+    few_tests,
+    message: "A problem may have at most 1,000 tests.",
+  )
+
+  few_bytes = tests.sum_by(it => it.bytes_by_submitter, tx.user_id) <= 20 << 30
+  tx.guard_rule(
+    "a member's bytes are limited",
+    few_bytes,
+    message: "You may store at most 20 GiB of tests.",
+  )
 }

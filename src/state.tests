@@ -8,12 +8,17 @@ fn club() -> State {
   var state = State {}
   add_problem(edit state, "p")
   state.roles.put(("p", "bo"), :tester)
+  add_test(edit state, "0")
   state
 }
 
 fn add_problem(edit state: State, id: Str) {
   state.problems.put(id, Private(id, roads))
   state.roles.put((id, "ann"), :setter)
+}
+
+fn add_test(edit state: State, name: Str, size: Size = 0) {
+  state.tests.put(("p", name), Private("p", TestFile(name, size, "bo", none)))
 }
 
 fn is_allowed(user_id: Str, make_edit: fn(edit State)) -> Bool {
@@ -45,4 +50,25 @@ test "a problem has at most 200 staff, and a member at most 1,000 problems" {
   expect not is_allowed("ann", state => for i in 2..201 { state.roles.put(("p", "{i}"), :tester) })
   expect is_allowed("ann", state => for i in 1..1_000 { add_problem(edit state, "{i}") })
   expect not is_allowed("ann", state => for i in 1..1_001 { add_problem(edit state, "{i}") })
+}
+
+test "a test belongs to the problem that it's filed under" {
+  stray = Private("q", TestFile("1", 0, "ann", none))
+  expect not is_allowed("ann", state => state.tests.put(("p", "1"), stray))
+  expect not is_allowed("ann", state => state.problems.remove("p"))
+}
+
+test "only its staff change a problem's tests" {
+  user = each("ann", "bo", "cy", "")
+  is_staff = user == "ann" or user == "bo"
+  expect is_allowed(user, state => add_test(edit state, "1")) == is_staff
+  expect is_allowed(user, state => add_test(edit state, "0", 5)) == is_staff
+  expect is_allowed(user, state => state.tests.remove(("p", "0"))) == is_staff
+}
+
+test "a problem has at most 1,000 tests, and a member at most 20 GiB" {
+  expect is_allowed("bo", state => for i in 1..1_000 { add_test(edit state, "{i}") })
+  expect not is_allowed("bo", state => for i in 1..1_001 { add_test(edit state, "{i}") })
+  expect is_allowed("bo", state => add_test(edit state, "1", 20 << 30))
+  expect not is_allowed("bo", state => add_test(edit state, "1", (20 << 30) + 1))
 }

@@ -16,6 +16,7 @@ const whole_files = http.Options { max_body: 32 << 20, memory: 2 << 30, time_lim
 pub fn add_routes(edit router: http.Router<Text>) {
   router.read("GET /problems/:id/tests", list)
   router.read("GET /problems/:id/tests/:name", show)
+  router.write("DELETE /problems/:id/tests/:name", delete)
   router.with(whole_files, group => {
     group.write("PUT /problems/:id/tests/:name", submit)
     group.read("GET /problems/:id/tests/:name/input", download)
@@ -93,5 +94,14 @@ fn submit(
     file = TestFile(tx.new_id(), body.bytes.size, tx.user_id, checked)
     state.put_test(id, name, file, body.bytes)
     http.json_of(if replaced is none { 201 } else { 200 }, view_of(viewer, name, file))
+  })
+}
+
+fn delete(caller: SignedIn<Text>, request: Request, id: Str, name: TestName) -> Response {
+  database.write(request, caller, (state, _) => {
+    viewer = access.admit(state, caller, id, :submit)
+    viewer.permit_removing(error.found(viewer.find_test(state, name)))
+    state.remove_test(id, name)
+    http.empty(204)
   })
 }
