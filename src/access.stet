@@ -3,8 +3,8 @@
 import error
 import server/http
 import server/private_rows { Private, Reader }
-import ./state { Problem, Role, State }
-import ./test_file { TestFile }
+import ./state { Format, Problem, Role, State }
+import ./test_file { Checked, TestFile }
 
 // Someone who may see a problem.
 pub check Viewer {
@@ -72,4 +72,30 @@ pub fn Viewer.permit_removing(self, file: TestFile) {
   if @role is not :setter and file.submitter != @member {
     fail error.forbidden(code: "not_allowed")
   }
+}
+
+pub data StaleTest { upload: Text, format: Format, input: List<u8> }
+
+// This and `record_recheck` have no caller to ask about, so package.stet lets only rechecks.stet
+// use them. It returns none if the test is gone, or needs no recheck.
+pub fn find_stale_test(state: State, id: Str, name: Str) -> StaleTest? {
+  reader = private_rows.read_as(id)
+  format = try read_format(state, reader)
+  stored = try state.tests.get((id, name))
+  file = try stored.read(reader)
+  if file.verdict_for(format.revision) is not none { return none }
+  StaleTest { upload: file.upload, format, input: read_input(state, reader, name) }
+}
+
+pub fn record_recheck(edit state: State, id: Str, name: Str, upload: Str, checked: Checked) {
+  reader = private_rows.read_as(id)
+  stored = state.tests.get((id, name)) else return
+  var file = copy stored.read(reader) else panic("a test belongs to its problem")
+  file.record(upload, checked, read_format(state, reader)?.revision)
+  state.tests.put((id, name), Private(id, file))
+}
+
+fn read_format(state: State, reader: Reader) -> Format? {
+  stored = try state.problems.get(reader.owner)
+  (try stored.read(reader)).format
 }

@@ -6,17 +6,14 @@ import server/http { Request, Response, SignedIn }
 import server/private_rows { Private }
 import server/verbs { Verbs }
 import ./access
-import ./checking/plan { Plan }
+import ./checking/plan
 import ./checking/syntax { Mistake }
+import ./rechecks
 import ./state { database, Format }
 
 pub fn add_routes(edit router: http.Router<Text>) {
   router.read("GET /problems/:id/format", show)
   router.write("PUT /problems/:id/format", save)
-}
-
-pub fn plan_of(format: Format) -> Plan {
-  plan.compile(format.source) catch _ { panic("a format is saved only if it compiles") }
 }
 
 fn show(caller: SignedIn<Text>, request: Request, id: Str) -> Response {
@@ -37,11 +34,12 @@ fn save(caller: SignedIn<Text>, request: Request, id: Str, body: http.Body) -> R
     return http.json(422, json.encode(view))
   }
 
-  database.write(request, caller, (state, _) => {
+  database.write(request, caller, (state, tx) => {
     var problem = access.admit(state, caller, id, :manage).problem
     revision = (problem.format?.revision else 0) + 1
     problem.format = Format { source, revision }
     state.problems.put(id, Private(id, problem))
+    rechecks.schedule_all(state, edit tx, id)
     http.json_of(200, Saved { revision })
   })
 }

@@ -14,12 +14,18 @@ import ./access
 import ./accounts
 import ./formats
 import ./problems
+import ./rechecks
 import ./staff
 import ./state { database }
 import ./submissions
 
 // Nothing else can look inside a stored row.
-claim never uses private_rows.read_as except [access.find_viewer]
+claim never uses private_rows.read_as except [
+  access.find_viewer,
+  access.find_stale_test,
+  access.record_recheck,
+  state.State.rules,
+]
 
 fn add_routes(edit router: http.Router<Text>) {
   accounts.add_routes(edit router)
@@ -27,6 +33,7 @@ fn add_routes(edit router: http.Router<Text>) {
   staff.add_routes(edit router)
   formats.add_routes(edit router)
   submissions.add_routes(edit router)
+  rechecks.add_worker(edit router)
   router.health("/healthz", () => true)
 }
 

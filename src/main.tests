@@ -1,6 +1,7 @@
 // These tests run the real server on a simulated network, disk and clock.
 import json
-import server/scenarios { TestClient, anonymous, as_user, power_loss, start }
+import tasks
+import server/scenarios { TestClient, anonymous, as_user, power_loss, start, wait, wait_for }
 
 fn with_server(scenario: fn()) { scenarios.run(main, scenario) }
 
@@ -151,5 +152,74 @@ test "a problem can be deleted only after its tests" with scenarios {
     expect ann.delete(problem).status() == 409 and bo.delete(path).status() == 403
     expect ann.delete(path).status() == 204 and ann.get("{path}/input").status() == 404
     expect ann.delete(problem).status() == 204
+  })
+}
+
+fn status_of(client: TestClient, path: Str) -> Text { client.get(path).text_at("verdict.status") }
+
+// Waits for a verdict, and returns the first that's shown.
+fn settled_status(client: TestClient, path: Str) -> Text {
+  wait_for(30m, () => status_of(client, path) != "pending")
+  status_of(client, path)
+}
+
+test "changing a format rechecks every stored test" with scenarios {
+  with_server(() => {
+    ann = sign_up("ann")
+    problem = start_problem(ann)
+    paths = List.filled_by(4, n => "{problem}/tests/{n}")
+    for n, path in paths {
+      expect ann.put(path, "{n}\n", :text).text_at("verdict.status") == "pending"
+    }
+
+    _ = ann.put("{problem}/format", "line N\nN <= 1", :text)
+    expect paths.map(it => settled_status(ann, it))
+      == ["accepted", "accepted", "rejected", "rejected"]
+
+    _ = ann.put("{problem}/format", "line N\nN >= 1\nsubtask big\nN == 3\nend", :text)
+    expect paths.map(it => settled_status(ann, it))
+      == ["rejected", "accepted", "accepted", "accepted"]
+    expect ann.get(paths[3]).json_at("verdict.subtasks") == `["big"]`
+  })
+}
+
+test "whatever fails, a test ends up judged by the format that was saved" with scenarios {
+  set_time_limit(5m)
+  with_server(() => {
+    ann = sign_up("ann")
+    problem = set_problem(ann)
+    _ = ann.put("{problem}/tests/a", "1\n1\n", :text)
+    reply = simulate(() => {
+      sent = ann.put("{problem}/format", "line N", :text)
+      wait(1s)
+      sent
+    })
+
+    is_changed = ann.get("{problem}/format").body == "line N"
+    if reply.end is :status(200) { expect is_changed }
+    expect settled_status(ann, "{problem}/tests/a")
+      == if is_changed { "rejected" } else { "accepted" }
+  })
+}
+
+test "when formats and files race, the last file is judged by the last format" with scenarios {
+  set_time_limit(5m)
+  with_server(() => {
+    ann = sign_up("ann")
+    problem = set_problem(ann)
+    (bo, path) = (add_tester(ann, problem, "bo"), "{problem}/tests/a")
+    _ = bo.put(path, "7\n", :text)
+    statuses = simulate(only: [], () => tasks.map_index(4, n => {
+      if n % 2 == 0 {
+        ann.put("{problem}/format", "line N\nN == {n}", :text).status()
+      } else {
+        bo.put(path, "{n}\n", :text).status()
+      }
+    }))
+
+    expect statuses.all(status => status == 200) and settled_status(ann, path) == "rejected"
+    (format, input) = (ann.get("{problem}/format").body, ann.get("{path}/input").body)
+    expect ann.get(path).text_at("verdict.message")
+      == "expected {format.lines()[1]}, but N is {input.trim()}"
   })
 }

@@ -2,7 +2,9 @@
 import server/private_rows { Private }
 import server/saved_state { Tx }
 import server/store
-import ./test_file { TestFile }
+import ./checking/checker
+import ./checking/plan { Plan }
+import ./test_file { Checked, TestFile }
 
 pub type Title = Text where 1 <= it.char_count() <= 200
 
@@ -10,6 +12,14 @@ pub data Problem { title: Title, creator: Text, format: Format? = none }
 
 // `revision` goes up by one each time that a format is saved.
 pub data Format { source: Text, revision: Int }
+
+pub fn Format.to_plan(self) -> Plan {
+  plan.compile(@source) catch _ { panic("a format is saved only if it compiles") }
+}
+
+pub fn Format.check_file(self, input: [u8]) -> Checked {
+  Checked { revision: @revision, verdict: checker.check_file(@to_plan(), input) }
+}
 
 pub data ProblemIndexes { creator: store.Index<Text> }
 
@@ -75,6 +85,7 @@ pub fn State.remove_test(edit self, problem: Str, name: Str) {
 
 pub State is saved_state.Stored {
   keeps_members = true
+  keeps_jobs = true
 
   fn rules(before: State, after: State, edit tx: Tx) {
     State { problems: _, roles: _, tests: _, chunks: _ } = after  // A new table needs rules too.
@@ -135,8 +146,11 @@ fn guard_tests(before: State, after: State, edit tx: Tx) {
     )
   tx.guard_rule("a test belongs to the problem that it's filed under", has_problem)
 
-  by_staff =
-    tests.all_changes(before.tests, ((id, _), _, _) => before.role(id, tx.user_id) is not none)
+  by_staff = tests.all_changes(before.tests, ((id, _), old_row, new_row) => {
+    before.role(id, tx.user_id) is not none
+      or (tx.user_id == "" and is_recheck(id, old_row, new_row))
+  })
+
   tx.guard_rule("only its staff change a problem's tests", by_staff)
 
   few_tests = tests.all_changes(before.tests, ((id, _), _, _) => tests.count_under(id) <= 1_000)
@@ -152,4 +166,11 @@ fn guard_tests(before: State, after: State, edit tx: Tx) {
     few_bytes,
     message: "You may store at most 20 GiB of tests.",
   )
+}
+
+fn is_recheck(problem: Str, old_row: Private<TestFile>?, new_row: Private<TestFile>?) -> Bool {
+  reader = private_rows.read_as(problem)
+  old_row?.read(reader) is some(earlier)
+    and new_row?.read(reader) is some(later)
+    and later.differs_only_in_verdict(earlier)
 }

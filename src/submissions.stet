@@ -5,9 +5,8 @@ import unicode
 import server/http { Request, Response, SignedIn }
 import server/verbs { Verbs }
 import ./access { Viewer }
-import ./checking/checker
 import ./checking/verdict { Doubt, Rejection }
-import ./formats
+import ./rechecks
 import ./state { database }
 import ./test_file { Checked, TestFile }
 
@@ -83,9 +82,7 @@ fn submit(
   format = database.read(request, state => access.admit(state, caller, id, :submit).problem.format)
 
   // A check can take seconds, so it comes before the change, which other writers wait for.
-  checked = request.compute(() => format.map(it => {
-    Checked { revision: it.revision, verdict: checker.check_file(formats.plan_of(it), body.bytes) }
-  }))
+  checked = request.compute(() => format.map(it => it.check_file(body.bytes)))
 
   database.write(request, caller, (state, tx) => {
     viewer = access.admit(state, caller, id, :submit)
@@ -93,6 +90,7 @@ fn submit(
     if replaced is some(earlier) { viewer.permit_removing(earlier) }
     file = TestFile(tx.new_id(), body.bytes.size, tx.user_id, checked)
     state.put_test(id, name, file, body.bytes)
+    if viewer.problem.format?.revision != format?.revision { rechecks.schedule(edit tx, id, name) }
     http.json_of(if replaced is none { 201 } else { 200 }, view_of(viewer, name, file))
   })
 }

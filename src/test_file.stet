@@ -32,3 +32,19 @@ pub fn TestFile.verdict_for(self, revision: Int?) -> Verdict? {
   checked = try @checked
   if revision == checked.revision { checked.verdict } else { none }
 }
+
+// Records what a recheck of `upload` found, given the format's `revision` now. The file or the
+// format may have been replaced while it ran.
+pub fn TestFile.record(edit self, upload: Str, take checked: Checked, revision: Int?) {
+  claim if upload == @upload and revision == (old checked).revision {
+    @verdict_for(revision) == (old checked).verdict
+  } else {
+    self == old self
+  }
+
+  if upload == @upload and revision == checked.revision { @checked = checked }
+}
+
+pub fn TestFile.differs_only_in_verdict(self, other: TestFile) -> Bool {
+  self == TestFile { ..other, checked: @checked }
+}
