@@ -26,12 +26,12 @@ pub fn find_viewer(state: State, caller: http.SignedIn<Text>, id: Str) -> Viewer
   Viewer { reader, member: caller.id, role: try state.role(id, caller.id), problem }
 }
 
-pub type Action = see_problem | see_staff | submit | manage
+pub type Action = see_problem | see_staff | see_coverage | submit | manage
 
 table may(role: Role, action: Action) -> Bool {
-  :setter | _                                     => true
-  :tester | :see_problem or :see_staff or :submit => true
-  _       | _                                     => false
+  :setter | _ => true
+  :tester | :see_problem or :see_staff or :see_coverage or :submit => true
+  _       | _ => false
 }
 
 // A problem that the caller may not know of gets 404, as if it didn't exist.

@@ -15,6 +15,7 @@ import ./accounts
 import ./formats
 import ./problems
 import ./rechecks
+import ./reports
 import ./staff
 import ./state { database }
 import ./submissions
@@ -33,6 +34,7 @@ fn add_routes(edit router: http.Router<Text>) {
   staff.add_routes(edit router)
   formats.add_routes(edit router)
   submissions.add_routes(edit router)
+  reports.add_routes(edit router)
   rechecks.add_worker(edit router)
   router.health("/healthz", () => true)
 }

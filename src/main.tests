@@ -223,3 +223,29 @@ test "when formats and files race, the last file is judged by the last format" w
       == "expected {format.lines()[1]}, but N is {input.trim()}"
   })
 }
+
+test "the untested extremes follow the tests and the format" with scenarios {
+  with_server(() => {
+    ann = sign_up("ann")
+    expect ann.get("{start_problem(ann)}/coverage").status() == 409
+
+    problem = set_problem(ann)
+    path = "{problem}/coverage"
+    _ = ann.put("{problem}/tests/a", "3\n1 1 9\n", :text)
+    _ = ann.put("{problem}/tests/b", "1\n5\n", :text)
+    _ = ann.put("{problem}/tests/c", "2\n5 5 \n", :text)
+    report = ann.get(path)
+    expect report.json_at("tests") == `{"accepted":2,"rejected":1,"undecided":0,"pending":0}`
+    expect report.json_at("subtasks") == `[{"name":"small","tests":1}]`
+    expect report.json_at("untested")
+      == `[{"limit":"N <= 2","kind":"maximum","of":"N","subtask":"small","tests":0}]`
+
+    _ = ann.delete("{problem}/tests/b")
+    expect ann.get(path).text_at("untested.0.limit") == "1 <= N"
+
+    _ = ann.put("{problem}/format", "line N\nline A[N]\nA <= 9\nN <= 4", :text)
+    wait_for(1m, () => ann.get(path).int_at("tests.pending") == 0)
+    expect ann.get(path).json_at("untested")
+      == `[{"limit":"N <= 4","kind":"maximum","of":"N","tests":0}]`
+  })
+}

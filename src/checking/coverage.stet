@@ -1,4 +1,5 @@
 // Finds which of a format's minimums and maximums its tests reach.
+import json { Json }
 import ./plan { ExtremeKind, Plan }
 import ./verdict { Acceptance }
 
@@ -10,13 +11,15 @@ pub data Coverage {
 
 // `tests` is how many reach the extreme, or are in the subtask.
 pub data ExtremeCount {
-  condition: Size,
+  condition: Size = 0,  // its position in `Plan.conditions`
   limit: Text,
   kind: ExtremeKind,
   of: Text,
   subtask: Text?,
   tests: Int,
 }
+
+pub ExtremeCount is Json { skip condition }
 
 pub data SubtaskCount { name: Text, tests: Int }
 
