@@ -6,54 +6,73 @@ import server/private_rows { Private, Reader }
 import ./state { Format, Problem, Role, State }
 import ./test_file { Checked, TestFile }
 
-// Someone who may see a problem.
+// Someone who may see a problem. One with no role is a contestant.
 pub check Viewer {
   reader: Reader,
   member: Text,
-  pub readonly role: Role,
+  pub readonly role: Role?,
   pub readonly problem: Problem,
 }
 
 // Returns none if there's no such problem, or the caller may not know of it.
 pub fn find_viewer(state: State, caller: http.SignedIn<Text>, id: Str) -> Viewer? {
   claim if result is some(found) {
-    found.reader.owner == id and some(found.role) == state.role(id, caller.id)
+    found.reader.owner == id and found.role == state.role(id, caller.id)
   }
+
+  claim if result is some(found) and found.role is none { found.problem.is_published }
 
   reader = private_rows.read_as(id)
   stored = try state.problems.get(id)
   problem = try stored.read(reader)
-  Viewer { reader, member: caller.id, role: try state.role(id, caller.id), problem }
+  role = state.role(id, caller.id)
+  if role is none and not problem.is_published { return none }
+  Viewer { reader, member: caller.id, role, problem }
 }
 
 pub type Action = see_problem | see_staff | see_coverage | submit | manage
 
-table may(role: Role, action: Action) -> Bool {
-  :setter | _ => true
-  :tester | :see_problem or :see_staff or :see_coverage or :submit => true
-  _       | _ => false
+table may(role: Role?, action: Action) -> Bool {
+  _             | :see_problem                           => true
+  some(:setter) | _                                      => true
+  some(:tester) | :see_staff or :see_coverage or :submit => true
+  _             | _                                      => false
 }
 
 // A problem that the caller may not know of gets 404, as if it didn't exist.
 pub fn admit(state: State, caller: http.SignedIn<Text>, id: Str, action: Action) -> Viewer {
+  claim if succeeds and action is not :see_problem { state.role(id, caller.id) is not none }
+  claim if succeeds and action is :manage { state.role(id, caller.id) == :setter }
+
   viewer = error.found(find_viewer(state, caller, id))
   if not may(viewer.role, action) { fail error.forbidden(code: "not_allowed") }
   viewer
 }
 
-fn Viewer.read_test(self, stored: Private<TestFile>) -> TestFile? { stored.read(@reader) }
+fn Viewer.read_test(self, stored: Private<TestFile>) -> TestFile? {
+  file = try stored.read(@reader)
+  if @role is not none or not file.is_hidden { file } else { none }
+}
 
 pub fn Viewer.find_test(self, state: State, name: Str) -> TestFile? {
+  claim if @role is none and result is some(file) { not file.is_hidden }
+
   @read_test(try state.tests.get((@reader.owner, name)))
 }
 
 // The tests that the viewer may see, in the order of their names.
 pub fn Viewer.tests(self, state: State) -> List<(Text, TestFile)> {
+  claim if @role is none {
+    every found in result { not found.1.is_hidden }
+  }
+
   rows = state.tests.all().under(@reader.owner).to_list()
   rows.filter_map((((_, name), stored)) => (name, try @read_test(stored)))
 }
 
 pub fn Viewer.find_input(self, state: State, name: Str) -> List<u8>? {
+  claim if @role is none and result is not none { @find_test(state, name)?.is_hidden == false }
+
   _ = try @find_test(state, name)
   read_input(state, @reader, name)
 }
@@ -69,7 +88,7 @@ fn read_input(state: State, reader: Reader, name: Str) -> List<u8> {
 
 // Fails unless the viewer may delete or replace this test.
 pub fn Viewer.permit_removing(self, file: TestFile) {
-  if @role is not :setter and file.submitter != @member {
+  if @role is not :setter and (file.submitter != @member or not file.is_hidden) {
     fail error.forbidden(code: "not_allowed")
   }
 }

@@ -249,3 +249,32 @@ test "the untested extremes follow the tests and the format" with scenarios {
       == `[{"limit":"N <= 4","kind":"maximum","of":"N","tests":0}]`
   })
 }
+
+test "a contestant sees a published problem's samples, and no other test" with scenarios {
+  with_server(() => {
+    (ann, cy) = (sign_up("ann"), sign_up("cy"))
+    problem = set_problem(ann)
+    bo = add_tester(ann, problem, "bo")
+    (sample, secret) = ("{problem}/tests/sample", "{problem}/tests/secret")
+    for path in [sample, secret] { _ = bo.put(path, "1\n1\n", :text) }
+    expect bo.patch(sample, `{"is_hidden":false}`).status() == 403
+    expect ann.patch(sample, `{"is_hidden":false}`).status() == 200
+    expect cy.get(sample).status() == 404 and cy.get("/published").int_at("problems.size") == 0
+
+    expect ann.patch(problem, `{"is_published":true}`).status() == 200
+    expect cy.get("/published").text_at("problems.0.title") == "Roads"
+    expect cy.get("{problem}/tests").json_at("tests") == "[{ann.get(sample).body}]"
+    expect cy.get("{sample}/input").body == "1\n1\n"
+    expect cy.get(secret).status() == 404 and cy.get("{secret}/input").status() == 404
+    expect cy.get("{problem}/coverage").status() == 403 and cy.delete(sample).status() == 403
+
+    // A sample is rechecked like any other test.
+    _ = ann.put("{problem}/format", "line N", :text)
+    expect settled_status(cy, sample) == "rejected"
+
+    // Nobody has said that the file which replaces a sample may be shown.
+    expect bo.put(sample, "2\n", :text).status() == 403
+    expect ann.put(sample, "2\n", :text).status() == 200
+    expect cy.get("{sample}/input").status() == 404
+  })
+}

@@ -10,17 +10,19 @@ import ./state { database, Problem, Role, Title }
 pub fn add_routes(edit router: http.Router<Text>) {
   router.write("POST /problems", create)
   router.read("GET /problems", list)
+  router.read("GET /published", list_published)
   router.read("GET /problems/:id", show)
   router.write("PATCH /problems/:id", change)
   router.write("DELETE /problems/:id", delete)
 }
 
-data ProblemView is Json { id: Text, title: Text, role: Role, revision: Int? }
+data ProblemView is Json { id: Text, title: Text, is_published: Bool, role: Role?, revision: Int? }
 
 fn view_of(id: Str, viewer: Viewer) -> ProblemView {
   ProblemView {
     id,
     title: viewer.problem.title,
+    is_published: viewer.problem.is_published,
     role: viewer.role,
     revision: viewer.problem.format?.revision,
   }
@@ -53,16 +55,28 @@ fn list(caller: SignedIn<Text>, request: Request, wanted: Wanted) -> ProblemPage
   })
 }
 
+fn list_published(caller: SignedIn<Text>, request: Request, wanted: Wanted) -> ProblemPage {
+  database.read(request, state => {
+    rows = state.problems.all_by(it => it.published).reversed()
+    page = rows.page(wanted.from, wanted.limit, (id, _) => {
+      view_of(id, try access.find_viewer(state, caller, id))
+    })
+
+    ProblemPage { problems: page.items, next: page.next }
+  })
+}
+
 fn show(caller: SignedIn<Text>, request: Request, id: Str) -> ProblemView {
   database.read(request, state => view_of(id, access.admit(state, caller, id, :see_problem)))
 }
 
-data Changes is Json { title: Title? }
+data Changes is Json { title: Title?, is_published: Bool? }
 
 fn change(caller: SignedIn<Text>, request: Request, id: Str, changes: Changes) -> Response {
   database.write(request, caller, (state, _) => {
     var problem = access.admit(state, caller, id, :manage).problem
     if changes.title is some(title) { problem.title = title }
+    if changes.is_published is some(is_published) { problem.is_published = is_published }
     state.problems.put(id, Private(id, problem))
     http.json_of(200, view_of(id, access.admit(state, caller, id, :see_problem)))
   })

@@ -8,7 +8,7 @@ import ./test_file { Checked, TestFile }
 
 pub type Title = Text where 1 <= it.char_count() <= 200
 
-pub data Problem { title: Title, creator: Text, format: Format? = none }
+pub data Problem { title: Title, creator: Text, is_published: Bool = false, format: Format? = none }
 
 // `revision` goes up by one each time that a format is saved.
 pub data Format { source: Text, revision: Int }
@@ -21,11 +21,12 @@ pub fn Format.check_file(self, input: [u8]) -> Checked {
   Checked { revision: @revision, verdict: checker.check_file(@to_plan(), input) }
 }
 
-pub data ProblemIndexes { creator: store.Index<Text> }
+pub data ProblemIndexes { creator: store.Index<Text>, published: store.Index<Text> }
 
 pub ProblemIndexes is store.Indexes<Text, Private<Problem>> {
-  fn add_keys(edit self, _id: Text, stored: Private<Problem>) {
+  fn add_keys(edit self, id: Text, stored: Private<Problem>) {
     @creator.add(stored.read_for_index(@creator).creator)
+    if stored.read_for_index(@published).is_published { @published.add(id) }
   }
 }
 
@@ -153,6 +154,14 @@ fn guard_tests(before: State, after: State, edit tx: Tx) {
 
   tx.guard_rule("only its staff change a problem's tests", by_staff)
 
+  shown_by_setter = tests.all_changes(before.tests, ((id, _), old_row, new_row) => {
+    before.role(id, tx.user_id) == :setter
+      or is_recheck(id, old_row, new_row)
+      or not is_sample(id, new_row)
+  })
+
+  tx.guard_rule("only a setter shows a test to contestants", shown_by_setter)
+
   few_tests = tests.all_changes(before.tests, ((id, _), _, _) => tests.count_under(id) <= 1_000)
   tx.guard_rule(
     "a problem's tests are limited",
@@ -173,4 +182,8 @@ fn is_recheck(problem: Str, old_row: Private<TestFile>?, new_row: Private<TestFi
   old_row?.read(reader) is some(earlier)
     and new_row?.read(reader) is some(later)
     and later.differs_only_in_verdict(earlier)
+}
+
+fn is_sample(problem: Str, row: Private<TestFile>?) -> Bool {
+  row?.read(private_rows.read_as(problem)) is some(file) and not file.is_hidden
 }

@@ -72,3 +72,11 @@ test "a problem has at most 1,000 tests, and a member at most 20 GiB" {
   expect is_allowed("bo", state => add_test(edit state, "1", 20 << 30))
   expect not is_allowed("bo", state => add_test(edit state, "1", (20 << 30) + 1))
 }
+
+test "only a setter shows a test to contestants" {
+  user = each("ann", "bo", "")
+  var sample = TestFile("0", 0, "bo", none)
+  sample.is_hidden = false
+  expect is_allowed(user, state => state.tests.put(("p", "0"), Private("p", sample)))
+    == (user == "ann")
+}

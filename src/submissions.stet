@@ -3,6 +3,7 @@ import error
 import json { Json }
 import unicode
 import server/http { Request, Response, SignedIn }
+import server/private_rows { Private }
 import server/verbs { Verbs }
 import ./access { Viewer }
 import ./checking/verdict { Doubt, Rejection }
@@ -15,6 +16,7 @@ const whole_files = http.Options { max_body: 32 << 20, memory: 2 << 30, time_lim
 pub fn add_routes(edit router: http.Router<Text>) {
   router.read("GET /problems/:id/tests", list)
   router.read("GET /problems/:id/tests/:name", show)
+  router.write("PATCH /problems/:id/tests/:name", set_visibility)
   router.write("DELETE /problems/:id/tests/:name", delete)
   router.with(whole_files, group => {
     group.write("PUT /problems/:id/tests/:name", submit)
@@ -30,7 +32,7 @@ fn is_test_name(name: Str) -> Bool {
     and name.chars.all(c => unicode.is_letter(c) or c is '0'..='9' | '.' | '_' | '-')
 }
 
-data TestView is Json { name: Text, bytes: Size, verdict: VerdictView }
+data TestView is Json { name: Text, bytes: Size, is_hidden: Bool, verdict: VerdictView }
 
 type VerdictView = pending | accepted(Membership) | rejected(Rejection) | undecided(Doubt)
 VerdictView is Json { tag = :member("status") }
@@ -44,7 +46,7 @@ fn view_of(viewer: Viewer, name: Str, file: TestFile) -> TestView {
     some(:undecided(doubt)) => :undecided(doubt)
   }
 
-  TestView { name, bytes: file.size, verdict: shown }
+  TestView { name, bytes: file.size, is_hidden: file.is_hidden, verdict: shown }
 }
 
 data TestList is Json { tests: List<TestView> }
@@ -92,6 +94,24 @@ fn submit(
     state.put_test(id, name, file, body.bytes)
     if viewer.problem.format?.revision != format?.revision { rechecks.schedule(edit tx, id, name) }
     http.json_of(if replaced is none { 201 } else { 200 }, view_of(viewer, name, file))
+  })
+}
+
+data Visibility is Json { is_hidden: Bool }
+
+fn set_visibility(
+  caller: SignedIn<Text>,
+  request: Request,
+  id: Str,
+  name: TestName,
+  wanted: Visibility,
+) -> Response {
+  database.write(request, caller, (state, _) => {
+    viewer = access.admit(state, caller, id, :manage)
+    var file = error.found(viewer.find_test(state, name))
+    file.is_hidden = wanted.is_hidden
+    state.tests.put((id, name), Private(id, file))
+    http.json_of(200, view_of(viewer, name, file))
   })
 }
 

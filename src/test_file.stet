@@ -11,6 +11,7 @@ pub type TestFile {
   pub readonly upload: Text,
   pub readonly size: Size,
   pub readonly submitter: Text,
+  pub is_hidden: Bool = true,
   checked: Checked?,
 }
 
