@@ -1,7 +1,10 @@
 // These tests run the real server on a simulated network, disk and clock.
 import json
 import tasks
+import server/access_test { Customer }
+import server/request_search
 import server/scenarios { TestClient, anonymous, as_user, power_loss, start, wait, wait_for }
+import server/two_worlds
 
 fn with_server(scenario: fn()) { scenarios.run(main, scenario) }
 
@@ -277,4 +280,51 @@ test "a contestant sees a published problem's samples, and no other test" with s
     expect ann.put(sample, "2\n", :text).status() == 200
     expect cy.get("{sample}/input").status() == 404
   })
+}
+
+test "a contestant can't tell that there's a hidden test" with scenarios {
+  set_time_limit(5m)
+  two_worlds.run(with_server, worlds => {
+    (ann, cy) = (sign_up("ann"), sign_up("cy"))
+    problem = set_problem(ann)
+    _ = ann.put("{problem}/tests/sample", "1\n1\n", :text)
+    _ = ann.patch("{problem}/tests/sample", `{"is_hidden":false}`)
+    _ = ann.patch(problem, `{"is_published":true}`)
+    _ = worlds.secretly(
+      owner: ann,
+      outsiders: [cy, anonymous()],
+      () => ann.put("{problem}/tests/secret", "3\n9 9 9\n", :text),
+    )
+    _ = cy.delete("{problem}/staff/ann")
+    _ = anonymous().delete("{problem}/staff/ann")
+    worlds.also_get(["{problem}/tests/secret", "{problem}/tests/secret/input"])
+  })
+}
+
+// One club's unpublished problem, with a setter, a tester, and a tester who will be dismissed.
+fn set_up_club(name: Str) -> Customer {
+  setter = sign_up(name)
+  problem = start_problem(setter, "{name}'s problem")
+  (tester, spare) =
+    (add_tester(setter, problem, "{name}-tester"), add_tester(setter, problem, "{name}-spare"))
+  _ = setter.put("{problem}/format", "line N  # by {name}", :text)
+  _ = tester.put("{problem}/tests/{name}.in", "{name}\n", :text)
+  Customer {
+    people: [setter, tester],
+    leavers: [(spare, setter.new_request("DELETE", "{problem}/staff/{name}-spare", ""))],
+  }
+}
+
+test "each route keeps an unpublished problem to its staff" with scenarios {
+  set_time_limit(10m)
+
+  // A setter may appoint any member to their own problem, by name.
+  access_test.run(with_server, set_up_club, [
+    :shared_input("PUT /problems/:id/staff/:name", "name"),
+  ])
+}
+
+test "no sequence of requests breaks a rule" (seed: request_search.Seed) with scenarios {
+  set_time_limit(5m)
+  request_search.run(with_server, seed, set_up_club)
 }
