@@ -1,0 +1,84 @@
+// Runs the largest files through the built server, on real sockets and a real disk. It's given the
+// program's path in PROGRAM, a free port in PORT, and that port's address in URL.
+import exec
+import settings
+import tasks
+import web
+
+const largest_file = 32 << 20
+
+// The most vertices of a path whose file is within that size.
+const vertices = 2_235_000
+
+const trees = """
+  line N
+  repeat N - 1 as i
+    line U V
+  end
+  1 <= U, V <= N
+  tree(N, U, V)
+  subtask small
+    N <= 1000
+  end
+  subtask path
+    U == i
+    V == i + 1
+    permutation(U)
+  end
+  """
+
+// Starts the server, and waits until it says that it's ready.
+fn start() -> exec.Child {
+  program = settings.program("PROGRAM") else panic("PROGRAM isn't set")
+  options = exec.Start { output: :pipe, error: :inherit, overrides: exec.any_environment() }
+  :started(server) = exec.start(program, options) else panic("the server didn't start")
+  if Exec.stream(server, :output)?.next() is none { panic("the server didn't start") }
+  server
+}
+
+fn put(api: web.Client, path: Url, text: Str) -> u16? {
+  api.send(path, web.Request { method: "PUT", body: :bytes("text/plain", text) }).status()
+}
+
+fn await_verdict(api: web.Client, path: Url, expected: Str) {
+  for _ in 0..600 {
+    shown = api.get(path).lossy_text()
+    if shown.contains(expected) { return }
+    if not shown.contains("pending") { break }
+    _ = tasks.sleep(200ms)
+  }
+
+  panic("a test didn't get the verdict that it should")
+}
+
+fn main() {
+  url = settings.url("URL") else panic("URL isn't set")
+  var api = web.Client { site: web.site(url), timeout: 2m }, server = start()
+  joined = api.post("/join", :json(`{"name":"ann","password":"a long password"}`)).json()
+  api.auth = web.bearer_from_secret(joined.at("token").text(), url)
+  id = api.post("/problems", :json(`{"title":"Trees"}`)).json().at("id").text()
+  if put(api, "/problems/{id}/format", trees) != 200 { panic("the format was refused") }
+
+  var path = "{vertices}\n"
+  for vertex in 1..vertices { path += "{vertex} {vertex + 1}\n" }
+  if put(api, "/problems/{id}/tests/path", path) != 201 { panic("the tree wasn't stored") }
+  await_verdict(api, "/problems/{id}/tests/path", `"subtasks":["path"]`)
+
+  // No file has more values than this one, and none may have a byte more.
+  count = largest_file / 2
+  dense = "1 ".repeat(count - 1) + "2\n"
+  if put(api, "/problems/{id}/tests/dense", dense) != 201 { panic("the list wasn't stored") }
+  if put(api, "/problems/{id}/tests/over", dense + "\n") != 413 { panic("the limit isn't kept") }
+
+  // The server is killed as the rechecks begin.
+  _ = put(api, "/problems/{id}/format", "line A[{count}]\n0 <= A <= 1")
+  _ = exec.stop(server, :kill, 0s)
+  server = start()
+  await_verdict(api, "/problems/{id}/tests/dense", `"line":1,"column":33554431,`)
+  await_verdict(api, "/problems/{id}/tests/path", `"line":1,"column":1,`)
+
+  download = api.request("/problems/{id}/tests/path/input", web.Request { max_body: largest_file })
+  if download.text() != path { panic("the tree came back changed") }
+
+  if exec.stop(server, :term, 30s) is not :exited(0) { panic("the server didn't stop cleanly") }
+}
