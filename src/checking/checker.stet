@@ -76,6 +76,7 @@ fn Run.read_steps(edit self, format: Plan, steps: [Step]) {
 }
 
 fn Run.read_loop(edit self, format: Plan, repeat: Loop, body: [Step]) {
+  @spend(effort.of_formula(repeat.size))
   size = @size_of(repeat)
   @memory.values[repeat.start] = size
   @arrive(format, repeat.start, @input.offset)
@@ -101,13 +102,16 @@ fn Run.size_of(self, repeat: Loop) -> Int {
   Int(size)
 }
 
-// Runs a point's actions. A fault that they find is reported at `offset`.
-fn Run.arrive(edit self, format: Plan, point: Point, offset: Size) {
-  @effort_left -= @efforts[point]
+fn Run.spend(edit self, amount: Int) {
+  @effort_left -= amount
   if @effort_left < 0 {
     fail Doubt { message: "this format takes too much work for this file" }
   }
+}
 
+// Runs a point's actions. A fault that they find is reported at `offset`.
+fn Run.arrive(edit self, format: Plan, point: Point, offset: Size) {
+  @spend(@efforts[point])
   for action in format.actions[point] {
     match action {
       :compare(limit) => @judge_limit(format, limit, offset)
@@ -115,9 +119,12 @@ fn Run.arrive(edit self, format: Plan, point: Point, offset: Size) {
       :check_vertex(condition, vertex) => @watch(format, condition, offset, (watcher, memory) => {
         watcher.demand_in_range(vertex.evaluate_argument(memory))
       })
-      :add_entry(condition, a, b) => @watch(format, condition, offset, (watcher, memory) => {
-        watcher.add(a.evaluate_argument(memory), b.evaluate_argument(memory))
-      })
+      :add_entry(condition, a, b) => {
+        if @watchers[condition] is not none { @spend(effort.per_entry) }
+        @watch(format, condition, offset, (watcher, memory) => {
+          watcher.add(a.evaluate_argument(memory), b.evaluate_argument(memory))
+        })
+      }
       :finish_promise(condition) => {
         @watch(format, condition, offset, (watcher, _) => watcher.finish())
         @watchers[condition] = none

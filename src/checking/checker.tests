@@ -163,3 +163,11 @@ test "a check that would take too long is undecided, even if it reads nothing" {
   expect check_file(idle, "100\n", max_effort: 1_000) is :accepted(_)
   expect check_file(idle, "1000000000000000000\n", max_effort: 1_000) is :undecided(_)
 }
+
+test "working out a size counts as effort, and a promise that's already broken doesn't" {
+  slow_size = plan.compile("line N\nrepeat N\nrepeat 0{" + N - N".repeat(20)}\nend\nend")
+  expect check_file(slow_size, "100\n", max_effort: 5_000) is :undecided(_)
+
+  promised = plan.compile("line A[100]\nsubtask a\ndistinct(A)\nend")
+  expect check_file(promised, "1 ".repeat(99) + "1\n", max_effort: 5_000) is :accepted(_)
+}

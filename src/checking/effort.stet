@@ -6,6 +6,9 @@ import ./plan { Action }
 // A unit is a few nanoseconds.
 pub const per_file = 2_000_000_000
 
+// This pays for the memory of a promise's entry, so it stops once the promise is broken.
+pub const per_entry = 200
+
 // The effort of arriving once at a point. An action that stores a value is charged for the memory.
 pub fn of_point(actions: [Action]) -> Int { 2 + actions.sum(action => of_action(action)) }
 
@@ -13,14 +16,14 @@ fn of_action(action: Action) -> Int {
   match action {
     :compare(limit) => 2 + of_formula(limit.left.formula) + of_formula(limit.right.formula)
     :begin_promise(_, _, size) => 50 + of_formula(size)
-    :add_entry(_, a, b) => 200 + of_formula(a) + of_formula(b)
+    :add_entry(_, a, b) => 2 + of_formula(a) + of_formula(b)
     :check_vertex(_, formula) | :add_to_sum(_, formula) => 2 + of_formula(formula)
     :add_to_list(_) => 50
     :finish_promise(_) | :clear_list(_) | :clear_sum(_) => 1
   }
 }
 
-fn of_formula(formula: Formula) -> Int {
+pub fn of_formula(formula: Formula) -> Int {
   match formula {
     :constant(_) | :value(_) | :sum(_) => 1
     :element(_, index) => 2 + of_formula(index)
