@@ -51,6 +51,7 @@ pub data Side { text: Text, formula: Formula }
 
 const max_conditions = 1_000
 const max_subtasks = 100
+const max_subtask_name = 40  // Each accepted test stores its subtasks' names.
 
 pub fn compile(source: Str) -> Plan {
   outline = syntax.parse(source)
@@ -158,6 +159,10 @@ fn Planner.add_subtask(edit self, subtask: syntax.Subtask) {
   Name { offset, text } = subtask.name
   if @subtasks.has(text) {
     fail Mistake { offset, message: "there's already a subtask {text}" }
+  }
+
+  if text.char_count() > max_subtask_name {
+    fail Mistake { offset, message: "a subtask's name has at most {max_subtask_name} characters" }
   }
 
   if @subtasks.size == max_subtasks {

@@ -39,6 +39,8 @@ test "a limit compares values that are current together" {
 
 test "subtasks have their own names, and a format's size is bounded" {
   expect compile("subtask a\nend\nsubtask a\nend") fails Mistake { offset: 22, .. }
+  expect compile("subtask {"가".repeat(40)}\nend").subtasks.size == 1
+  expect compile("subtask {"가".repeat(41)}\nend") fails Mistake { offset: 8, .. }
   subtasks = List.filled_by(101, i => "subtask {i}\nend\n")
   expect compile(subtasks[..100].join("")).subtasks.size == 100
   expect compile(subtasks.join("")) fails Mistake { .. }
