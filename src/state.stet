@@ -102,11 +102,10 @@ fn guard_problems(before: State, after: State, edit tx: Tx) {
     problems.all_changes(before.problems, (id, _, row) => row is none or row?.owner == id)
   tx.guard_rule("a problem is filed under its own id", is_filed_right)
 
-  by_setter = problems.all_changes(
-    before.problems,
-    (id, _, _) => may_manage(before, id, tx.user_id),
-  ) and roles.all_changes(before.roles, ((id, _), _, _) => may_manage(before, id, tx.user_id))
-  tx.guard_rule("only its setters change a problem or its staff", by_setter)
+  user = tx.user_id
+  owns_problems = problems.all_changes(before.problems, (id, _, _) => may_manage(before, id, user))
+  owns_roles = roles.all_changes(before.roles, ((id, _), _, _) => may_manage(before, id, user))
+  tx.guard_rule("only its setters change a problem or its staff", owns_problems and owns_roles)
 
   has_setter = roles.all_changes(before.roles, ((id, _), _, _) => {
     not problems.has(id) or roles.all().under(id).values().has(:setter)
@@ -137,15 +136,15 @@ fn may_manage(state: State, problem: Str, member: Str) -> Bool {
 fn guard_tests(before: State, after: State, edit tx: Tx) {
   State { problems, tests, .. } = after
 
-  has_problem = tests.all_changes(
-    before.tests,
-    ((id, _), _, row) => row is none or (row?.owner == id and problems.has(id)),
-  )
-    and problems.all_changes(
-      before.problems,
-      (id, _, row) => row is not none or tests.count_under(id) == 0,
-    )
-  tx.guard_rule("a test belongs to the problem that it's filed under", has_problem)
+  has_problem = tests.all_changes(before.tests, ((id, _), _, row) => {
+    row is none or (row?.owner == id and problems.has(id))
+  })
+
+  no_orphans = problems.all_changes(before.problems, (id, _, row) => {
+    row is not none or tests.count_under(id) == 0
+  })
+
+  tx.guard_rule("a test belongs to the problem that it's filed under", has_problem and no_orphans)
 
   by_staff = tests.all_changes(before.tests, ((id, _), old_row, new_row) => {
     before.role(id, tx.user_id) is not none

@@ -314,6 +314,7 @@ fn Planner.resolve(edit self, expression: Expression) -> Resolved {
       point = @point_of(Name { offset, text: expression.text })
       Resolved { formula: :value(point), ready: point }
     }
+    // allow(may-not-terminate): each call is given a smaller part of the expression.
     :element(name, index) => @resolve_element(name, index)
     :call(name, arguments) => @resolve_call(name, arguments)
     :negative(inner) => {

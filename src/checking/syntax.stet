@@ -261,6 +261,8 @@ fn Line.infix(edit self, least_strength: Int) -> Infix? {
 
 fn Line.expression(edit self, least_strength: Int = 1) -> Expression {
   offset = @offset()
+
+  // allow(may-not-terminate): each level consumes a byte, and a line has at most max_line_bytes.
   var left = @operand()
   while @infix(least_strength) is some(infix) {
     // Only powers group from the right.
