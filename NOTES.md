@@ -4,11 +4,13 @@
 The spec is a short brief. These are the guesses that the owner is likeliest to want changed.
 - **Who is a contestant?** Here it's anyone who is signed in and isn't a setter or a tester of that
   problem. Anyone may sign up, and start a problem of their own.
-- **Are numbers always whole?** Here they are, and they fit in 64 signed bits.
-- **Where is the fault when no one value is to blame,** as in a graph that isn't connected, or a sum
-  that's too large? Here it's at the end of the list or the block that the promise is about.
+- **Is an input only whole numbers?** Here it is, and they fit in 64 signed bits. A format can't
+  describe decimals, strings, or a line whose shape depends on a query's type.
+- **Where is the fault when a condition is about a whole list,** as with `connected`, a sum or
+  `A[1] == 0`? Here it's just after the list's last value, so any other fault in the list comes first.
 - **When is a bound that depends on the input reached?** Here `K <= N` is reached by any accepted
   test in which K equals N, however small N is.
+- **May contestants read the format?** Here they may once the problem is published, comments and all.
 
 ## Rules that must always hold
 1. A file that breaks one of the format's promises is never accepted, and one that keeps them all is
@@ -20,3 +22,28 @@ The spec is a short brief. These are the guesses that the owner is likeliest to 
 5. Changing a format rechecks every stored test, and nobody is shown a verdict from the old format.
 6. Contestants never see a hidden test, or learn that it's there.
 7. Only a problem's setters and testers can change it or its tests.
+
+## Other rules
+- Lines and columns count from 1. A bad value is reported at its first character.
+- A condition on several values is broken at the one that's read last. If two are broken at the same
+  place, the one that's written first is reported.
+- An empty list takes no space, but its line still needs its LF. A negative size is a fault.
+- Division rounds down, so `-7 % 2` is 1.
+- A name, even a counter's, is declared once in a format. Only `subtask` changes what a condition
+  means, and not being inside a `repeat`.
+- `100,000` in a format is a mistake, since a comma separates values.
+- Subtasks are independent, so a test may be in several, or none. A condition on an empty list is met.
+- Rejected and undecided files are stored and rechecked, but are in no subtask, and reach no extreme.
+- `M <= min(a, b)` declares two maximums, and `max(a, b) <= M` two minimums.
+- A subtask's extreme is reached only by a test in that subtask. The main limits are reported once,
+  and not for each subtask.
+- A file that replaces a test is hidden, even if the old one wasn't.
+- A hidden test, or an unpublished problem, gets 404 for a contestant who asks to see it.
+- A write that repeats an `idempotency-key` gets its first reply, with the verdict as it was then.
+- A test's name has up to 100 letters, digits, dots, dashes and underscores, and no dot first.
+- A format has at most 64 KiB, 500 bytes on a line, 16 nested repeats, 1,000 conditions, and 100
+  subtasks with names of up to 40 characters.
+- A check is undecided after a fixed amount of work, which is several seconds' worth, or about nine
+  million entries over all of its structural promises.
+- A problem has at most 1,000 tests and 200 staff. A member may start 1,000 problems, and store 20 GiB.
+- Accounts can't be deleted.

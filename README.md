@@ -1,3 +1,134 @@
 # Contest Input Format Checker
 
-An HTTP service that checks a contest's test files against each problem's input format.
+An HTTP service for a programming contest's staff. Setters describe a problem's input, and testers
+submit files. The service finds each file's first fault, sorts the good ones into subtasks, and
+reports which minimums and maximums no test reaches.
+
+## Running it
+
+    stet build && tmp/main
+
+It listens on 127.0.0.1:8080 and keeps its data in data/. Set `HOST`, `PORT` and `DATA` to change
+those, and `HOSTS` to the names that it's reached by.
+
+```sh
+URL=http://127.0.0.1:8080
+field() { sed -E "s/.*\"$1\":\"([^\"]*)\".*/\1/"; }
+TOKEN=$(curl -s $URL/join --json '{"name":"minji","password":"a long password"}' | field token)
+api() { curl -s -w '\n' -H "Authorization: Bearer $TOKEN" "$@"; }
+PROBLEM=$URL/problems/$(api $URL/problems --json '{"title":"도로 정비"}' | field id)
+
+api -T - $PROBLEM/format <<'END'
+line N M          # 도시와 도로의 수
+repeat M
+  line U V
+end
+
+2 <= N <= 10^5
+N - 1 <= M <= 200_000
+1 <= U, V <= N
+connected(N, U, V)
+
+subtask small
+  N <= 1000
+end
+subtask tree
+  tree(N, U, V)
+end
+END
+
+printf '3 2\n1 2\n2 3\n' | api -T - $PROBLEM/tests/01.in
+# … "verdict":{"status":"accepted","subtasks":["small","tree"]}}
+printf '3 2\n1 2 \n2 3\n' | api -T - $PROBLEM/tests/02.in
+# … "verdict":{"status":"rejected","line":2,"column":4,"fault":"stray_space", …
+api $PROBLEM/coverage
+# … "untested":[{"limit":"2 <= N","kind":"minimum","of":"N","tests":0}, …
+```
+
+Send a file with `curl -T`, since `-d` drops its line breaks.
+
+## Formats
+
+A format has one statement on each line, and `#` starts a comment. Names may be in Hangul.
+
+| Layout | Reads |
+|-|-|
+| `line N M` | A line of two integers |
+| `line K A[K]` | An integer, and then a list of that many on the same line |
+| `repeat M` … `end` | The lines inside, M times. Repeats can be nested |
+| `A[N as i]`, `repeat M as i` | The same, with a counter that starts at 1 |
+
+Files are read strictly. There's one space between values, every line ends with LF, and nothing
+follows the last line. A number fits in 64 signed bits, and isn't spelled `+1`, `01` or `-0`.
+
+| Condition | Holds if |
+|-|-|
+| `1 <= U, V <= N` | It's true of every U and V. The signs are `<=`, `<`, `>=`, `>`, `==` and `!=` |
+| `permutation(P)` | The list has each number from 1 to its length |
+| `distinct(A)`, `distinct(X, Y)` | No value, or no pair, appears twice |
+| `increasing(A)`, `nondecreasing(A)` | It's in that order. For the reverse, write `increasing(-A)` |
+| `connected(N, U, V)` | The undirected edges join all of the vertices 1 to N |
+| `tree(N, U, V)` | They do so with no cycle |
+| `simple(N, U, V)` | They're between vertices 1 to N, with no loop or repeated edge |
+
+Sizes, bounds and arguments are expressions, with `+ - * / % ^`, `min(a, b)`, `max(a, b)`, `sum(a)`,
+and `K[i]` for an element of a list that has already ended. So `permutation(P + 1)` counts from 0,
+and `tree(N, P, i + 1)` checks the parents in `line P[N - 1 as i]`.
+
+**A sum or a structural promise covers the innermost list or repeat around its values.** If
+`repeat T` holds `line N` and `line A[N]`, then `sum(N)` is over all of the cases, while `sum(A)` and
+`distinct(A)` are about each case by itself.
+
+Conditions between `subtask NAME` and `end` decide who is in that subtask, and reject no file. Each
+inequality declares an extreme, and an accepted test reaches it by meeting it with nothing to spare.
+
+## Routes
+
+All but the first two rows need a token. Whoever starts a problem is its first setter. A problem's
+setters and testers are its staff, and everyone else is a contestant, who can see it only once it's
+published. A test is hidden until a setter says otherwise.
+
+| Route | Who | What |
+|-|-|-|
+| `POST /join`, `POST /login` | Anyone | Takes `name` and `password`, and returns a `token` |
+| `GET /healthz` | Anyone | Whether the service is up |
+| `POST /logout` | Members | Ends the session |
+| `POST /problems` | Members | Takes a `title` |
+| `GET /problems`, `GET /published` | Members | The problems that you work on, or all published ones. Pass `next` as `?from=` for more |
+| `GET /problems/:id`, `GET …/format` | Staff, contestants | The problem, and its format's text |
+| `PATCH /problems/:id` | Setters | Takes `title` or `is_published` |
+| `DELETE /problems/:id` | Setters | Deletes a problem that has no tests left |
+| `PUT …/format` | Setters | Saves the body as the format, and rechecks every test. A mistake gets 422, with its `line` and `column` |
+| `GET …/staff` | Staff | Their names and roles |
+| `PUT`, `DELETE …/staff/:name` | Setters | Takes a `role`, which is `setter` or `tester` |
+| `PUT`, `DELETE …/tests/:name` | Staff | Checks and stores the body, of up to 32 MiB. A tester can replace or delete only their own hidden tests |
+| `PATCH …/tests/:name` | Setters | Takes `is_hidden` |
+| `GET …/tests`, `…/tests/:name`, `…/tests/:name/input` | Staff, contestants | Verdicts, and a test's bytes. Contestants get no hidden ones |
+| `GET …/coverage` | Staff | The `untested` and `reached` extremes, and how many tests each subtask has |
+
+A verdict's `status` is one of these:
+- `accepted`, with its `subtasks`.
+- `rejected`, with the `line`, `column`, `fault` and `message` of its first fault.
+- `pending`, while it waits for a recheck, or for the problem's first format.
+- `undecided`, if the format can't be worked out for this file. It may divide by zero, index outside
+  a list, pass 128 bits as `2^N` can, or take too much work. The `message` says which.
+
+## How it's checked
+
+Proved, for every input:
+- A fault's line and column are right for the byte that it's at.
+- A comparison of two numbers is met just when it's true, and reached just when there's nothing to
+  spare. A condition that's broken once stays broken for that file.
+- Given how each condition fared, an accepted file meets all of the main ones, and is in exactly the
+  subtasks whose conditions it meets.
+- Given what each accepted file reached, the untested extremes are exactly those that none reached.
+- A test gives out a verdict only for the revision of the format that it was checked against. A
+  recheck that was overtaken by a new file or format changes nothing.
+- The functions through which routes read tests give a contestant no hidden one, nor its bytes.
+
+Checked on every change to the data: only setters change a problem or unhide a test, only staff
+change its tests, a problem keeps a setter, and the quotas hold.
+
+Only tested: parsing formats, reading files and finding which byte is at fault, arithmetic, the
+structural promises, that rechecks happen despite races and crashes, that each route asks for the
+current revision and the right permission, and that no reply hints at a hidden test.
