@@ -3,7 +3,9 @@ import json
 import tasks
 import server/access_test { Customer }
 import server/request_search
-import server/scenarios { TestClient, anonymous, as_user, power_loss, start, wait, wait_for }
+import server/scenarios {
+  TestClient, anonymous, as_user, power_loss, set_disk_fault, start, wait, wait_for,
+}
 import server/two_worlds
 
 fn with_server(scenario: fn()) { scenarios.run(main, scenario) }
@@ -327,4 +329,26 @@ test "each route keeps an unpublished problem to its staff" with scenarios {
 test "no sequence of requests breaks a rule" (seed: request_search.Seed) with scenarios {
   set_time_limit(5m)
   request_search.run(with_server, seed, set_up_club)
+}
+
+test "a file that's being checked as the format changes is checked again" with scenarios {
+  set_time_limit(5m)
+  with_server(() => {
+    ann = sign_up("ann")
+    problem = set_problem(ann)
+
+    // The file arrives while the new format is still being saved, so it's checked by the old one.
+    set_disk_fault(:slow(1s))
+    (_, submitted) = tasks.all(
+      () => ann.put("{problem}/format", "line N", :text),
+      () => {
+        wait(300ms)
+        ann.put("{problem}/tests/a", "5\n", :text)
+      },
+    )
+
+    set_disk_fault(:ok)
+    expect submitted.text_at("verdict.status") == "pending"
+    expect settled_status(ann, "{problem}/tests/a") == "accepted"
+  })
 }
