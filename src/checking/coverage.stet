@@ -29,6 +29,8 @@ pub fn measure(format: Plan, accepted: [Acceptance]) -> Coverage {
     is_missed(format, accepted, at) == result.untested.any(found => found.condition == at)
   }
 
+  claim every found in result.untested { is_labeled(found, format) }
+
   extremes = count_extremes(format, accepted)
   Coverage {
     untested: extremes.filter(extreme => extreme.tests == 0),
@@ -75,5 +77,11 @@ fn count_extremes(format: Plan, accepted: [Acceptance]) -> List<ExtremeCount> {
 }
 
 spec fn is_true(count: ExtremeCount, format: Plan, accepted: [Acceptance]) -> Bool {
-  (count.tests == 0) == is_missed(format, accepted, count.condition)
+  (count.tests == 0) == is_missed(format, accepted, count.condition) and is_labeled(count, format)
+}
+
+spec fn is_labeled(count: ExtremeCount, format: Plan) -> Bool {
+  format.conditions.get(count.condition) is some(condition)
+    and count.limit == condition.text
+    and count.subtask == condition.subtask
 }
