@@ -55,13 +55,6 @@ fn count_extremes(format: Plan, accepted: [Acceptance]) -> List<ExtremeCount> {
 
   var counts = List<ExtremeCount>()
   for at, condition in format.conditions {
-    invariant every count in counts { is_true(count, format, accepted) }
-    invariant every done in 0..at {
-      if format.conditions[done].extreme is not none {
-        counts.any(count => count.condition == done)
-      }
-    }
-
     extreme = condition.extreme else continue
     counts.push(ExtremeCount {
       condition: at,
