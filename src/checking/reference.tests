@@ -1,0 +1,264 @@
+// A slow validator for any format, written from README.md and NOTES.md. It reads the file first,
+// and then asks of every condition, at every place, how it fares there.
+import ./checker
+import ./coverage
+import ./plan { Plan }
+import ./reader { FaultKind }
+import ./syntax { Expression, Outline, Promise, Relation }
+import ./transcript { Cause, Event, Flaw, Mark, Node, Reading, Transcript, Unworkable }
+
+// An extreme is described as in "maximum of N: N <= 5 in small".
+pub type Answer =
+  | accepted(subtasks: List<Text>, reached: List<Text>, untested: List<Text>)
+  | rejected(line: Int, column: Int, cause: Cause)
+  | undecided
+
+// `subtask` is empty for a main condition. `mark` is where its last value is read.
+data Rule { subtask: Text, mark: Mark, demand: Demand }
+type Demand = limit(Expression, Relation, Expression) | promise(Promise)
+type Finding = fine | tight | broken | unworkable
+
+pub type Reference { pub readonly nodes: List<Node>, rules: List<Rule>, subtasks: List<Text> }
+
+pub fn Reference.new(source: Str) -> Reference {
+  Outline { layout, conditions, subtasks } = syntax.parse(source)
+  nodes = transcript.nodes_of(layout)
+  blank = Transcript(nodes)
+  rules = rules_of(conditions, "", blank)
+    + subtasks.flat_map(it => rules_of(it.conditions, it.name.text, blank))
+  Reference { nodes, rules, subtasks: subtasks.map(it => it.name.text) }
+}
+
+fn rules_of(conditions: [syntax.Condition], subtask: Str, blank: Transcript) -> List<Rule> {
+  var rules = List<Rule>()
+  for condition in conditions {
+    match condition {
+      :promise(it) => {
+        rules.push(Rule { subtask, mark: blank.last_read(it.arguments), demand: :promise(it) })
+      }
+      :compare(it) => {
+        (on_left, on_right) = match it.relation.symbol[0] {
+          '<' => ("max", "min")
+          '>' => ("min", "max")
+          else => ("", "")
+        }
+
+        for a in spread(it.left, on_left) {
+          for b in spread(it.right, on_right) {
+            demand = Demand.limit(a, it.relation, b)
+            rules.push(Rule { subtask, mark: blank.last_read([a, b]), demand })
+          }
+        }
+      }
+    }
+  }
+
+  rules
+}
+
+// Puts its arguments in the place of each call of `function`.
+fn spread(sides: [Expression], function: Str) -> List<Expression> {
+  sides.flat_map(side => match side.form {
+    :call(name, arguments) if name.text == function => spread(arguments, function)
+    else => [side]
+  })
+}
+
+pub fn Reference.answer(self, file: Str) -> Answer {
+  var reading = Reading { file, found: Transcript(@nodes) }, cut_short: Answer? = none
+  reading.follow(@nodes, []) catch e {
+    cut_short = match e {
+      Flaw(flaw) => rejection(file, flaw.offset, flaw.cause)
+      Unworkable(_) => :undecided
+    }
+  }
+
+  var findings = List.filled(@rules.size, List<Finding>())
+  for event in reading.found.events {
+    for at, rule in @rules {
+      finding = judge(rule, reading.found, event) catch _ { :unworkable }
+      if finding is :broken and rule.subtask == "" {
+        return rejection(
+          file,
+          event.offset,
+          if rule.demand is :promise(_) { :promise } else { :limit },
+        )
+      }
+
+      findings[at].push(finding)
+    }
+  }
+
+  if cut_short is some(answer) { return answer }
+  if reading.at < file.size { return rejection(file, reading.at, :spacing) }
+  @sum_up(findings, reading.found)
+}
+
+fn rejection(file: Str, offset: Size, cause: Cause) -> Answer {
+  lines = file[..offset].split('\n').list()
+  :rejected(lines.size, lines[lines.size - 1].size + 1, cause)
+}
+
+fn Reference.sum_up(self, findings: [List<Finding>], found: Transcript) -> Answer {
+  var missed = List<Text>(), reached = List<Text>(), untested = List<Text>()
+  for at, rule in @rules {
+    if findings[at].has(:broken) { missed.push(rule.subtask) }
+  }
+
+  for at, rule in @rules {
+    counts = not missed.has(rule.subtask)
+    if counts and findings[at].has(:unworkable) { return :undecided }
+    extreme = extreme_of(rule, found) else continue
+    if counts and findings[at].has(:tight) { reached.push(extreme) } else { untested.push(extreme) }
+  }
+
+  :accepted(@subtasks.filter(name => not missed.has(name)), reached.sorted(), untested.sorted())
+}
+
+fn extreme_of(rule: Rule, found: Transcript) -> Text? {
+  :limit(a, relation, b) = rule.demand else return none
+  if relation is :equal | :unequal { return none }
+  is_of_left = found.last_read([a]) == rule.mark
+  kind = if is_of_left == relation.symbol.starts_with("<") { "maximum" } else { "minimum" }
+  of = if is_of_left { a.text } else { b.text }
+  "{kind} of {of}: {a.text} {relation.symbol} {b.text} in {rule.subtask}"
+}
+
+fn judge(rule: Rule, found: Transcript, event: Event) -> Finding {
+  match rule.demand {
+    :promise(promise) => if is_kept(promise, rule.mark, found, event) { :fine } else { :broken }
+    :limit(_, _, _) if event.mark != rule.mark => :fine
+    :limit(left, relation, right) => {
+      (a, b) = (found.work_out(left, event.turns), found.work_out(right, event.turns))
+      (is_true, is_tight) = match relation.symbol {
+        "<=" => (a <= b, a == b)
+        ">=" => (a >= b, a == b)
+        "<" => (a < b, a.checked_add(1) == b)
+        ">" => (a > b, b.checked_add(1) == a)
+        "==" => (a == b, false)
+        else => (a != b, false)
+      }
+
+      if not is_true { :broken } else if is_tight { :tight } else { :fine }
+    }
+  }
+}
+
+// Whether nothing up to `event` rules out the promise, whose entries are complete at `mark`.
+fn is_kept(promise: Promise, mark: Mark, found: Transcript, event: Event) -> Bool {
+  list = found.loop_around(mark) else panic("a promise is about a list")
+  is_over = event.mark == :end(list)
+  if not is_over and found.loop_around(event.mark) != list { return true }
+
+  run = found.run_of(mark, event.turns)
+  is_graph = promise.arguments.size == 3
+  size = if is_graph { argument(found, promise.arguments[0], event) } else { run.size }
+  terms = promise.arguments.last_items(2)
+  turn = event.turns.last() else 0
+  so_far = if is_over { run[..] } else { run.first_items(turn - Int(event.mark != mark)) }
+  entries = so_far.map(it => terms.map(term => argument(found, term, it)))
+
+  // A vertex is at fault as soon as it's read, even if its edge isn't complete.
+  just_read = terms.filter(term => is_graph and found.last_read([term]) == event.mark)
+  values = entries.flat_map(it => it) + just_read.map(term => argument(found, term, event))
+  is_numbered = is_graph or promise.name.text == "permutation"
+  if is_numbered and not values.all(value => 1 <= value <= size) { return false }
+  fits(promise.name.text, size, entries, is_over)
+}
+
+fn argument(found: Transcript, term: Expression, event: Event) -> Int {
+  Int.of(found.work_out(term, event.turns)) else fail Unworkable {}
+}
+
+fn fits(shape: Str, size: Int, entries: [List<Int>], is_over: Bool) -> Bool {
+  match shape {
+    "distinct" | "permutation" => is_distinct(entries)
+    "increasing" => entries.is_sorted() and is_distinct(entries)
+    "nondecreasing" => entries.is_sorted()
+    "simple" => is_distinct(entries + entries.map(edge => edge.reversed()))
+    else => {
+      has_cycle = any at in 0..entries.size {
+        reachable(entries[at][0], entries[..at]).has(entries[at][1])
+      }
+
+      not (shape == "tree" and has_cycle) and (not is_over or reachable(1, entries).size == size)
+    }
+  }
+}
+
+fn is_distinct(entries: [List<Int>]) -> Bool {
+  entries.all(entry => entries.count(it => it == entry) == 1)
+}
+
+fn reachable(from: Int, edges: [List<Int>]) -> Set<Int> {
+  var vertices = Set.of([from])
+  for _ in edges {
+    for edge in edges {
+      if edge.any(it => vertices.has(it)) { vertices.extend(edge) }
+    }
+  }
+
+  vertices
+}
+
+// What the real checker and the real report say about a file.
+pub fn real_answer(format: Plan, file: Str) -> Answer {
+  match checker.check_file(format, file) {
+    :undecided(_) => :undecided
+    :rejected(it) => :rejected(it.line, it.column, cause_of(it.fault))
+    :accepted(it) => {
+      report = coverage.measure(format, [it])
+      :accepted(it.subtasks, described(report.reached), described(report.untested))
+    }
+  }
+}
+
+fn described(extremes: [coverage.ExtremeCount]) -> List<Text> {
+  extremes.map(it => "{it.kind.name} of {it.of}: {it.limit} in {it.subtask else ""}").sorted()
+}
+
+table cause_of(kind: FaultKind) -> Cause {
+  :stray_space or :stray_character or :extra_input => :spacing
+  :missing_value or :missing_newline               => :spacing
+  :malformed_number                                => :spelling
+  :oversized_number                                => :oversized
+  :impossible_size                                 => :size
+  :out_of_range                                    => :limit
+  :broken_promise                                  => :promise
+}
+
+const forests = """
+  line T
+  repeat T as t
+    line N P[N - 1 as i]
+    line K[N]
+    repeat N as j
+      line W[K[j]]
+    end
+  end
+  1 <= N <= min(4, 5 - t)
+  sum(N) <= 7
+  tree(N, P, i + 1)
+  -100 <= W < 1000
+  increasing(W)
+  subtask light
+    sum(sum(W)) <= 1000
+  end
+  subtask paths
+    permutation(P)
+  end
+  """
+
+test "the checker agrees on nested cases, and after any one slip in typing them" {
+  (format, reference) = (plan.compile(forests), Reference(forests))
+  file = "2\n3 1 1\n2 0 1\n-100 25\n\n999\n2 1\n1 1\n70\n7\n"
+  expect reference.answer(file) is :accepted(["light"], [_, _], [_, _, _, _, _])
+  for at in 0..=file.size {
+    for typed in ["", " ", "\n", "\r", "0", "2", "3", "-"] {
+      for resume in at..=min(at + 1, file.size) {
+        damaged = "{file[..at]}{typed}{file[resume..]}"
+        expect (damaged, real_answer(format, damaged)) == (damaged, reference.answer(damaged))
+      }
+    }
+  }
+}

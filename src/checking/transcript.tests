@@ -1,0 +1,203 @@
+// The first half of a slow validator for any format, which reference.tests completes. It writes
+// down all that a file holds, and works out an expression by searching that. It shares only the
+// parser with the checker, and keeps no latest value or running total that could go stale.
+import ./syntax { Count, Expression, Operator, Part }
+
+// A place in a layout. A loop is known by where its size is written.
+pub type Mark = start | value(Text) | turn(Size) | end(Size)
+
+// `within` is the innermost loop around the place.
+data Place { mark: Mark, name: Text? = none, within: Size? = none }
+
+// A visit to a place. `turns` has the counter of each loop around it, outermost first.
+pub data Event { mark: Mark, turns: List<Int>, offset: Size, value: Int = 0 }
+
+pub type Transcript { places: List<Place>, pub events: List<Event> }
+
+pub data Unworkable {}
+
+// A layout in which a list is just a loop.
+pub type Node = value(Text) | line_end | repeat(Count, List<Node>)
+
+pub fn nodes_of(parts: [Part]) -> List<Node> {
+  var nodes = List<Node>()
+  for written in parts {
+    match written {
+      :repeat(count, body) => nodes.push(:repeat(count, nodes_of(body)))
+      :line(items) => {
+        for item in items {
+          value = Node.value(item.name.text)
+          nodes.push(if item.count is some(count) { :repeat(count, [value]) } else { value })
+        }
+
+        nodes.push(:line_end)
+      }
+    }
+  }
+
+  nodes
+}
+
+fn places_in(nodes: [Node], within: Size?) -> List<Place> {
+  var places = List<Place>()
+  for node in nodes {
+    match node {
+      :line_end => {}
+      :value(name) => places.push(Place { mark: :value(name), name, within })
+      :repeat(count, body) => {
+        id = count.size.offset
+        places.push(Place { mark: :turn(id), name: count.counter?.text, within: id })
+        places.append(places_in(body, id))
+        places.push(Place { mark: :end(id), within })
+      }
+    }
+  }
+
+  places
+}
+
+pub fn Transcript.new(nodes: [Node]) -> Transcript {
+  Transcript {
+    places: [Place { mark: :start }] + places_in(nodes, none),
+    events: [Event { mark: :start, turns: [], offset: 0 }],
+  }
+}
+
+fn Transcript.mark_of(self, name: Str) -> Mark {
+  @places.first_where(it => it.name == name)?.mark else panic("no such name")
+}
+
+pub fn Transcript.loop_around(self, mark: Mark) -> Size? {
+  (try @places.first_where(it => it.mark == mark)).within
+}
+
+fn Transcript.end_around(self, mark: Mark) -> Mark {
+  :end(@loop_around(mark) else panic("it isn't in a loop"))
+}
+
+// Where the last thing that these expressions need is read.
+pub fn Transcript.last_read(self, expressions: [Expression]) -> Mark {
+  needed = expressions.map(expression => match expression.form {
+    :number(_) => Mark.start
+    :name => @mark_of(expression.text)
+    :negative(inner) => @last_read([inner])
+    :binary(_, left, right) => @last_read([left, right])
+    :call(name, arguments) if name.text == "sum" => @end_around(@last_read(arguments))
+    :call(_, arguments) => @last_read(arguments)
+    :element(name, index) => {
+      (list, position) = (@mark_of(name.text), @last_read([index]))
+      is_own_counter = index.form is :name and position is :turn(id) and @loop_around(list) == id
+      if is_own_counter { list } else { @latest([@end_around(list), position]) }
+    }
+  })
+
+  @latest(needed)
+}
+
+fn Transcript.latest(self, marks: [Mark]) -> Mark {
+  @places.last_where(it => marks.has(it.mark))?.mark else panic("no such place")
+}
+
+// The visits to `mark` in one run of its loop: the run that `turns` is in, or comes after.
+pub fn Transcript.run_of(self, mark: Mark, turns: [Int]) -> List<Event> {
+  @events.filter(it => it.mark == mark and leads_to(it.turns[..it.turns.size - 1], turns))
+}
+
+fn leads_to(outer: [Int], turns: [Int]) -> Bool { turns.first_items(outer.size) == outer }
+
+pub fn Transcript.work_out(self, expression: Expression, turns: [Int]) -> i128 fails Unworkable {
+  match expression.form {
+    :number(number) => number
+    :name => {
+      mark = @mark_of(expression.text)
+      @events.first_where(it => it.mark == mark and leads_to(it.turns, turns))?.value
+        else panic("it has no one value here")
+    }
+    :negative(inner) => calculate(:subtract, 0, @work_out(inner, turns))
+    :binary(operator, a, b) => calculate(operator, @work_out(a, turns), @work_out(b, turns))
+    :call(name, [a, b]) => {
+      operator: Operator = if name.text == "min" { :least } else { :greatest }
+      calculate(operator, @work_out(a, turns), @work_out(b, turns))
+    }
+    :call(_, terms) => {
+      var total: i128 = 0
+      for event in @run_of(@last_read(terms), turns) {
+        total = calculate(:add, total, @work_out(terms[0], event.turns))
+      }
+
+      total
+    }
+    :element(name, index) => {
+      position = @work_out(index, turns)
+      for at, event in @run_of(@mark_of(name.text), turns) {
+        if at + 1 == position { return event.value }
+      }
+
+      fail Unworkable {}
+    }
+  }
+}
+
+fn calculate(operator: Operator, a: i128, b: i128) -> i128 {
+  answer: i128? = match operator {
+    :add => a.checked_add(b)
+    :subtract => a.checked_sub(b)
+    :multiply => a.checked_mul(b)
+    :divide => if b == 0 { none } else if b == -1 { a.checked_mul(-1) } else { a.floor_div(b) }
+    :remainder => if b == 0 { none } else if b == -1 { 0 } else { a.floor_mod(b) }
+    :power => if b == 2 { a.checked_mul(a) } else { panic("only squares are modeled") }
+    :least => if a < b { a } else { b }
+    :greatest => if a < b { b } else { a }
+  }
+
+  answer else fail Unworkable {}
+}
+
+// Why a file isn't accepted. `spacing` is any fault between numbers, or a missing one.
+pub type Cause = spacing | spelling | oversized | size | limit | promise
+pub data Flaw { offset: Size, cause: Cause }
+
+pub data Reading { file: Text, found: Transcript, at: Size = 0 }
+
+// Reads as far as the file follows the layout, and judges no condition.
+pub fn Reading.follow(edit self, nodes: [Node], turns: [Int]) fails Flaw | Unworkable {
+  for node in nodes {
+    match node {
+      :line_end => @pass('\n')
+      :value(name) => {
+        if @at > 0 and @file[@at - 1].is_digit() { @pass(' ') }
+        offset = @at
+        value = @number()
+        @found.events.push(Event { mark: :value(name), turns, offset, value })
+      }
+      :repeat(count, body) => {
+        (id, size) = (count.size.offset, @found.work_out(count.size, turns))
+        if not 0 <= size <= Int.max_value() { fail Flaw { offset: @at, cause: :size } }
+        for turn in 1..=Int(size) {
+          inner = turns + [turn]
+          @found.events.push(Event { mark: :turn(id), turns: inner, offset: @at, value: turn })
+          @follow(body, inner)
+        }
+
+        @found.events.push(Event { mark: :end(id), turns, offset: @file[..@at].trim_end().size })
+      }
+    }
+  }
+}
+
+fn Reading.pass(edit self, byte: u8) {
+  if @file.get(@at) != byte { fail Flaw { offset: @at, cause: :spacing } }
+  @at += 1
+}
+
+fn Reading.number(edit self) -> Int {
+  offset = @at
+  while @file.get(@at) is some(33..=126) { @at += 1 }
+  word = @file[offset..@at]
+  if word.is_empty() { fail Flaw { offset, cause: :spacing } }
+  if word.to_int() is some(value) and "{value}" == word { return value }
+
+  digits = word.trim_prefix("-").bytes
+  is_number = digits is ['1'..='9', ..] and digits.all(byte => byte.is_digit())
+  fail Flaw { offset, cause: if is_number { :oversized } else { :spelling } }
+}
