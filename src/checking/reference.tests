@@ -152,7 +152,8 @@ fn is_kept(promise: Promise, mark: Mark, found: Transcript, event: Event) -> Boo
 
   run = found.run_of(mark, event.turns)
   is_graph = promise.arguments.size == 3
-  size = if is_graph { argument(found, promise.arguments[0], event) } else { run.size }
+  length = found.run_of(:turn(list), event.turns).first()?.size else 0
+  size = if is_graph { argument(found, promise.arguments[0], event) } else { length }
   terms = promise.arguments.last_items(2)
   turn = event.turns.last() else 0
   so_far = if is_over { run[..] } else { run.first_items(turn - Int(event.mark != mark)) }
@@ -261,4 +262,10 @@ test "the checker agrees on nested cases, and after any one slip in typing them"
       }
     }
   }
+}
+
+test "a permutation that's cut short is judged by the length that it should have" {
+  (source, file) = ("line P[3]\npermutation(P)", "2\n")
+  expect Reference(source).answer(file) == :rejected(1, 2, :spacing)
+  expect real_answer(plan.compile(source), file) == :rejected(1, 2, :spacing)
 }

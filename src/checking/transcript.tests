@@ -9,8 +9,9 @@ pub type Mark = start | value(Text) | turn(Size) | end(Size)
 // `within` is the innermost loop around the place.
 data Place { mark: Mark, name: Text? = none, within: Size? = none }
 
-// A visit to a place. `turns` has the counter of each loop around it, outermost first.
-pub data Event { mark: Mark, turns: List<Int>, offset: Size, value: Int = 0 }
+// A visit to a place. `turns` has the counter of each loop around it, outermost first. A turn has
+// the `size` of its loop.
+pub data Event { mark: Mark, turns: List<Int>, offset: Size, value: Int = 0, size: Int = 0 }
 
 pub type Transcript { places: List<Place>, pub events: List<Event> }
 
@@ -171,11 +172,12 @@ pub fn Reading.follow(edit self, nodes: [Node], turns: [Int]) fails Flaw | Unwor
         @found.events.push(Event { mark: :value(name), turns, offset, value })
       }
       :repeat(count, body) => {
-        (id, size) = (count.size.offset, @found.work_out(count.size, turns))
-        if not 0 <= size <= Int.max_value() { fail Flaw { offset: @at, cause: :size } }
-        for turn in 1..=Int(size) {
-          inner = turns + [turn]
-          @found.events.push(Event { mark: :turn(id), turns: inner, offset: @at, value: turn })
+        id = count.size.offset
+        size = Int.of(@found.work_out(count.size, turns)) else -1
+        if size < 0 { fail Flaw { offset: @at, cause: :size } }
+        for value in 1..=size {
+          inner = turns + [value]
+          @found.events.push(Event { mark: :turn(id), turns: inner, offset: @at, value, size })
           @follow(body, inner)
         }
 

@@ -1,0 +1,212 @@
+// Draws formats, and files for them, and compares the checker with the validator in
+// reference.tests.
+import random { Rng }
+import ./plan
+import ./reference { Answer, Reference }
+import ./transcript { Event, Node, Transcript }
+
+// What can be written at one place in a layout: single values, and lists that have ended.
+data Scope { values: List<Text> = [], lists: List<Text> = [] }
+
+// Writes a layout, and a condition for each place in it. Each is valid, so all have to compile.
+type Setter { rng: Rng, names: Int = 0, conditions: List<Text> = [] }
+
+fn Setter.one_of(edit self, choices: [Text]) -> Text { choices[@rng.below(choices.size)] }
+
+fn Setter.name(edit self, prefix: Str) -> Text {
+  @names += 1
+  "{prefix}{@names}"
+}
+
+fn Setter.operand(edit self, scope: Scope) -> Text {
+  match @rng.below(6) {
+    0 if not scope.lists.is_empty() => "{@one_of(scope.lists)}[{@operand(scope)}]"
+    1..=3 if not scope.values.is_empty() => @one_of(scope.values)
+    else => "{@rng.between(1, 4)}"
+  }
+}
+
+// An expression that needs `subject`.
+fn Setter.term(edit self, subject: Str, scope: Scope) -> Text {
+  sign = @one_of(["+", "-", "*", "/", "%"])
+  match @rng.below(14) {
+    0 => "{@term(subject, scope)} {sign} {@operand(scope)}"
+    1 => "{@operand(scope)} {sign} ({@term(subject, scope)})"
+    2 => "{@one_of(["min", "max"])}({@operand(scope)}, {@term(subject, scope)})"
+    3 => @one_of(["-{subject}", "{subject}^2"])
+    else => subject
+  }
+}
+
+// Brings `value` into scope, and puts a limit on it.
+fn Setter.introduce(edit self, value: Str, edit scope: Scope) {
+  (near, other) = (@term(value, scope), @operand(scope))
+  far = if other.to_int() is none { @term(other, scope) } else { other }
+  sign = @one_of(["<=", "<=", ">=", ">=", "<", ">", "==", "!="])
+  condition = match @rng.below(6) {
+    0 => "0 < {near}, {far} <= {@rng.between(3, 12)}"
+    1 | 2 => "{far} {sign} {near}"
+    else => "{near} {sign} {far}"
+  }
+
+  @conditions.push(condition)
+  scope.values.push(value)
+}
+
+// Makes a promise about a loop, whose own values are `own`.
+fn Setter.promise(edit self, own: [Text], inner: Scope, outer: Scope) -> Text {
+  (first, second) = (@one_of(own), @one_of(own + own + inner.values))
+  (a, b) = (@term(first, inner), @term(second, inner))
+  pair = @one_of(["{a}, {b}", "{b}, {a}"])
+  match @rng.below(10) {
+    0..=3 => "{@one_of(["distinct", "permutation", "increasing", "nondecreasing"])}({a})"
+    4 => "distinct({pair})"
+    else => "{@one_of(["simple", "connected", "tree"])}({@operand(outer)}, {pair})"
+  }
+}
+
+// Returns the loop's count, as in "N as i", and the scope inside it.
+fn Setter.open_loop(edit self, outer: Scope) -> (Text, Scope) {
+  var count = @operand(outer) + @one_of(["", "", "", " - 1"]), inner = copy outer
+  if @rng.chance(0.5) {
+    counter = @name("i")
+    count += " as {counter}"
+    @introduce(counter, edit inner)
+  }
+
+  (count, inner)
+}
+
+fn Setter.close_loop(edit self, inner: Scope, edit outer: Scope) {
+  own = inner.values[outer.values.size..]
+  if own.is_empty() { return }
+
+  (promise, summed) = (@promise(own, inner, outer), @one_of(own))
+  @conditions.extend([promise, promise])  // There are fewer loops than values.
+  names = own.filter(it => not it.contains("(") and not it.contains("["))
+  outer.lists.extend(names)
+  @introduce("sum({@term(summed, inner)})", edit outer)
+  if @rng.choice(names) is some(name) and @rng.chance(0.2) { @introduce("{name}[1]", edit outer) }
+}
+
+fn Setter.item(edit self, edit scope: Scope) -> Text {
+  name = @name("A")
+  if @rng.chance(0.6) {
+    @introduce(name, edit scope)
+    return name
+  }
+
+  var (count, inner) = @open_loop(scope)
+  @introduce(name, edit inner)
+  if count.cut_text(" as ").1 is some(counter) { inner.values.push("{name}[{counter}]") }
+  @close_loop(inner, edit scope)
+  "{name}[{count}]"
+}
+
+fn Setter.layout(edit self, edit scope: Scope, depth: Size) -> Text {
+  var text = ""
+  for at in 0..@rng.between(1, 1 + depth) {
+    if depth > 0 and @rng.chance(if at == 0 { 0.2 } else { 0.6 }) {
+      var (count, inner) = @open_loop(scope)
+      text += "repeat {count}\n{@layout(edit inner, depth - 1)}end\n"
+      @close_loop(inner, edit scope)
+    } else {
+      text += "line"
+      for _ in 0..@rng.between(1, 2) { text += " {@item(edit scope)}" }
+      text += "\n"
+    }
+  }
+
+  text
+}
+
+fn Setter.some_conditions(edit self, least: Int) -> Text {
+  count = min(@rng.between(least, 2), @conditions.size)
+  @rng.sample(@conditions, count).map(it => "{it}\n").join("")
+}
+
+fn draw_format(seed: u64) -> Text {
+  var setter = Setter { rng: random.new(seed) }, scope = Scope {}
+  var text = setter.layout(edit scope, 2) + setter.some_conditions(0)
+  for name in ["a", "b", "c"] { text += "subtask {name}\n{setter.some_conditions(1)}end\n" }
+  text
+}
+
+// Writes a file that follows a layout, until a size is too large or can't be worked out.
+type Tester { rng: Rng, written: Transcript, file: Text = "" }
+
+const rare_values = [0, 0, 0, -1, 4, 10, 137, -25, Int.max_value(), Int.min_value()]
+
+fn Tester.follow(edit self, nodes: [Node], turns: [Int]) fails transcript.Unworkable {
+  for node in nodes {
+    if @file.size > 200 { fail transcript.Unworkable {} }
+    match node {
+      :line_end => @file += "\n"
+      :value(name) => {
+        rare = rare_values[@rng.below(rare_values.size)]
+        value = if @rng.chance(0.1) { rare } else { @rng.between(1, 3) }
+        @file += if @file.is_empty() or @file.ends_with("\n") { "{value}" } else { " {value}" }
+        @written.events.push(Event { mark: :value(name), turns, offset: 0, value })
+      }
+      :repeat(count, body) => {
+        var turn = 1
+        while turn <= @written.work_out(count.size, turns) {
+          (mark, inner) = (transcript.Mark.turn(count.size.offset), turns + [turn])
+          @written.events.push(Event { mark, turns: inner, offset: 0, value: turn })
+          @follow(body, inner)
+          turn += 1
+        }
+      }
+    }
+  }
+}
+
+const slips: List<Text> = [
+  "", "", " ", "\n", "\r", "\t", "0", "2", "-", "+", "99999999999999999999",
+]
+
+// One file in four has a slip in typing.
+fn draw_file(nodes: [Node], edit rng: Rng) -> Text {
+  var tester = Tester { rng: random.new(rng.next()), written: Transcript(nodes) }
+  tester.follow(nodes, []) catch _ {}  // A file that stops short is worth checking too.
+  file = tester.file
+  if rng.chance(0.75) { return file }
+
+  at = rng.between(0, file.size)
+  resume = min(at + rng.below(2), file.size)
+  "{file[..at]}{slips[rng.below(slips.size)]}{file[resume..]}"
+}
+
+// Returns the answers that the two agreed on.
+fn compare_on(seed: u64) -> List<Answer> {
+  var rng = random.new(seed), answers = List<Answer>()
+  source = draw_format(rng.next())
+  (format, model) = (plan.compile(source), Reference(source))
+  for _ in 0..12 {
+    file = draw_file(model.nodes, edit rng)
+    (real, answer) = (reference.real_answer(format, file), model.answer(file))
+    if real != answer { Console.print("The format:\n{source}\nThe file:\n{file}") }
+    expect real == answer
+    answers.push(answer)
+  }
+
+  answers
+}
+
+test "the checker agrees on a drawn format" (seed: u64) { _ = compare_on(seed) }
+
+// The counts show that the drawing hasn't decayed into files that are all rejected at once.
+test "the checker agrees on 2,000 formats, whose files get every kind of answer" {
+  set_time_limit(120s)
+  answers = List.filled_by(2_000, seed => compare_on(u64(seed))).flat_map(it => it)
+  for cause in transcript.Cause.all {
+    expect answers.count(it => it is :rejected(_, _, found) and found == cause) >= 20
+  }
+
+  for size in 0..=3 {
+    expect answers.count(it => it is :accepted(subtasks, _, _) and subtasks.size == size) >= 200
+  }
+
+  expect answers.count(it => it is :accepted(_, [_, ..], [_, ..])) >= 1_000
+  expect answers.count(it => it is :undecided) >= 100
+}
