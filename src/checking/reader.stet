@@ -36,7 +36,7 @@ pub fn position_of(file: [u8], offset: Size) -> Position {
 }
 
 pub type Reader {
-  file: [u8],
+  pub readonly file: [u8],
   pub readonly offset: Size = 0,
   pub readonly end_of_last_value: Size = 0,
 } where offset <= file.size
@@ -48,8 +48,42 @@ pub data Token { offset: Size, value: Int }
 
 const visible = ascii_set_where(c => c is '!'..='~')
 
+// Where the value after `from` has to start, or none if the space before it is missing.
+pub spec fn value_start(file: [u8], from: Int) -> Int? {
+  if from == 0 or file.get(from - 1) == '\n' { return from }
+  if file.get(from) == ' ' { from + 1 } else { none }
+}
+
+// The whole run of visible characters at `start`.
+pub spec fn word_at(file: [u8], start: Int) -> [u8] {
+  if 0 <= start <= file.size { file[start..file.skip(start, visible)] } else { [] }
+}
+
 // Reads the next number on this line. `name` is what a fault calls it.
 pub fn Reader.number(edit self, name: Str) -> Token {
+  claim @file == old @file
+
+  // The number is the one that its bytes spell, and nothing else is passed over.
+  claim if succeeds {
+    value_start(@file, old @offset) == result.offset
+      and word_at(@file, result.offset) == signed_decimal(result.value)
+      and @offset == result.offset + signed_decimal(result.value).size
+      and @end_of_last_value == @offset
+  }
+
+  // No number is refused if it fits in 64 bits, and is spelled and spaced as it should be.
+  claim every number: Int {
+    if value_start(@file, old @offset) is some(start)
+        and word_at(@file, start) == signed_decimal(number) {
+      succeeds
+    }
+  }
+
+  // A bad value is at fault at its first character, and a missing space where it should be.
+  claim if fails fault {
+    fault.offset == (value_start(@file, old @offset) else old @offset)
+  }
+
   offset = @skip_value(name)
   text = @file[offset..@offset]
   if not is_plain_number(text) {
@@ -66,12 +100,21 @@ pub fn Reader.number(edit self, name: Str) -> Token {
 }
 
 fn is_plain_number(text: [u8]) -> Bool {
+  claim if result {
+    parsed_int(text) is some(number) and text == signed_decimal(number)
+  }
+
   digits = text.strip_prefix("-") else text
+  proof one_decimal(digits)
   first = digits.first() else return false
   digits.all(byte => byte.is_digit()) and (first != '0' or text.size == 1)
 }
 
 pub fn Reader.end_line(edit self) {
+  claim @file == old @file and @end_of_last_value == old @end_of_last_value
+  claim succeeds == (@file.get(old @offset) == '\n')
+  claim if fails fault { fault.offset == old @offset } else { @offset == old @offset + 1 }
+
   match @file.get(@offset) {
     some('\n') => @offset += 1
     none => fail @fault(:missing_newline, "the end of the line")
@@ -80,6 +123,9 @@ pub fn Reader.end_line(edit self) {
 }
 
 pub fn Reader.end_file(self) {
+  claim succeeds == (@offset == @file.size)
+  claim if fails fault { fault.offset == @offset }
+
   if @offset < @file.size { fail @surplus("the end of the file") }
 }
 
