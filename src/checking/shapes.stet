@@ -1,6 +1,6 @@
 // Structural promises. Each is judged one entry at a time, so that it's broken at the first entry
 // that rules it out.
-import graph { UnionFind }
+import ./pieces { Pieces }
 
 pub table Shape | usage: Str {
   distinct      | "distinct(A) or distinct(X, Y)"
@@ -32,7 +32,7 @@ pub type Watcher {
   size: Int,
   previous: Int? = none,
   seen: Set<(Int, Int)> = Set(),
-  pieces: Pieces = Pieces {},
+  pieces: Pieces = Pieces(),
 }
 
 pub fn Watcher.new(shape: Shape, size: Int) -> Watcher { Watcher { shape, size } }
@@ -69,7 +69,7 @@ pub fn Watcher.add(edit self, a: Int, b: Int) {
 pub fn Watcher.finish(self) {
   if @shape is :connected | :tree {
     if @size < 1 { fail Breach { reason: "it has no vertices" } }
-    count = @size - @pieces.joins
+    count = @pieces.count(@size)
     if count != 1 { fail Breach { reason: "it's in {count} pieces" } }
   }
 }
@@ -81,20 +81,3 @@ pub fn Watcher.demand_in_range(self, value: Int) {
 }
 
 fn out_of_order(last: Int, next: Int) -> Breach { Breach { reason: "{next} comes after {last}" } }
-
-// A graph's connected components. Vertices are numbered as they appear, so that the memory follows
-// the number of edges, and not the largest label.
-type Pieces { numbers: Map<Int, Size> = Map(), sets: UnionFind = UnionFind(), joins: Size = 0 }
-
-// Returns false if the two were already connected.
-fn Pieces.join(edit self, a: Int, b: Int) -> Bool {
-  (first, second) = (@number_of(a), @number_of(b))
-  were_apart = @sets.union(first, second)
-  if were_apart { @joins += 1 }
-  were_apart
-}
-
-fn Pieces.number_of(edit self, vertex: Int) -> Size {
-  next = @numbers.size
-  @numbers.get_or_insert(vertex, next)
-}

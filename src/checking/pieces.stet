@@ -1,0 +1,70 @@
+// A graph's connected components, as its edges are added.
+part proofs/pieces
+
+import graph { UnionFind }
+
+// Whether a path leads from one vertex to the other. It avoids the last edge, or crosses it once.
+pub spec fn are_joined(edges: [(Int, Int)], from: Int, to: Int) -> Bool {
+  (a, b) = edges.last() else return from == to
+  rest = edges[..edges.size - 1]
+  are_joined(rest, from, to)
+    or (are_joined(rest, from, a) and are_joined(rest, b, to))
+    or (are_joined(rest, from, b) and are_joined(rest, a, to))
+}
+
+pub spec fn are_within(edges: [(Int, Int)], vertices: Int) -> Bool {
+  every edge in edges { 1 <= edge.0 <= vertices and 1 <= edge.1 <= vertices }
+}
+
+pub spec fn is_connected(edges: [(Int, Int)], vertices: Int) -> Bool {
+  vertices >= 1 and every vertex in 1..=vertices { are_joined(edges, 1, vertex) }
+}
+
+// Vertices are numbered as they appear, so that the memory follows the number of edges, and not the
+// largest label.
+pub type Pieces {
+  numbers: Map<Int, Size> = Map(),
+  sets: UnionFind = UnionFind(),
+  joins: Size = 0,
+  pub readonly edges: ProofOnly<List<(Int, Int)>> = proof_only([]),
+}
+  claim mirrors(@numbers, @sets, @edges)
+  claim @joins == joins_in(@edges)
+
+pub fn Pieces.new() -> Pieces {
+  claim result.edges.size == 0
+
+  Pieces {}
+}
+
+// Returns false if the two were already connected.
+pub fn Pieces.join(edit self, a: Int, b: Int) -> Bool {
+  claim result == not are_joined(old @edges, a, b)
+  claim @edges == old @edges + [(a, b)]
+
+  proof joined_by_leader(@edges, a, b)
+  (first, second) = (@number_of(a), @number_of(b))
+  were_apart = @sets.union(first, second)
+  if were_apart { @joins += 1 }
+  @edges = proof_only(@edges + [(a, b)])
+  were_apart
+}
+
+// How many pieces the vertices from 1 to `vertices` are in.
+pub fn Pieces.count(self, vertices: Int) -> Int {
+  claim if vertices >= 1 and are_within(@edges, vertices) {
+    (result == 1) == is_connected(@edges, vertices)
+  } by {
+    connected_by_joins(@edges, vertices)
+  }
+
+  vertices - @joins
+}
+
+fn Pieces.number_of(edit self, vertex: Int) -> Size {
+  claim @edges == old @edges and @numbers.get(vertex) == result
+  claim every other, number in old @numbers { @numbers.get(other) == number }
+
+  next = @numbers.size
+  @numbers.get_or_insert(vertex, next)
+}
