@@ -12,6 +12,12 @@ pub spec fn are_joined(edges: [(Int, Int)], from: Int, to: Int) -> Bool {
     or (are_joined(rest, from, b) and are_joined(rest, a, to))
 }
 
+pub spec fn join_alike(edges: [(Int, Int)], others: [(Int, Int)]) -> Bool {
+  every from: Int {
+    every to: Int { are_joined(edges, from, to) == are_joined(others, from, to) }
+  }
+}
+
 pub spec fn are_within(edges: [(Int, Int)], vertices: Int) -> Bool {
   every edge in edges { 1 <= edge.0 <= vertices and 1 <= edge.1 <= vertices }
 }
@@ -41,8 +47,8 @@ pub fn Pieces.new() -> Pieces {
 pub fn Pieces.join(edit self, a: Int, b: Int) -> Bool {
   claim result == not are_joined(old @edges, a, b)
   claim @edges == old @edges + [(a, b)]
+  claim if not result { join_alike(@edges, old @edges) }
 
-  proof joined_by_leader(@edges, a, b)
   (first, second) = (@number_of(a), @number_of(b))
   were_apart = @sets.union(first, second)
   if were_apart { @joins += 1 }

@@ -22,23 +22,98 @@ pub table takes(shape: Shape, arguments: Size) -> Bool {
   _                              | _                => false
 }
 
+// What each promise means. In a list of single values, the second of each entry is 0.
+pub spec fn holds(shape: Shape, size: Int, entries: [(Int, Int)]) -> Bool {
+  holds_so_far(shape, size, entries)
+    and if shape is :connected | :tree { pieces.is_connected(entries, size) }
+}
+
+// The part of a promise that no later entry could mend.
+pub spec fn holds_so_far(shape: Shape, size: Int, entries: [(Int, Int)]) -> Bool {
+  every at in 0..entries.size {
+    may_follow(shape, size, entries[..at], entries[at].0, entries[at].1)
+  }
+}
+
+pub spec fn may_follow(shape: Shape, size: Int, earlier: [(Int, Int)], a: Int, b: Int) -> Bool {
+  is_edge = 1 <= a <= size and 1 <= b <= size
+  is_new = every it in earlier { it.0 != a or it.1 != b }
+  match shape {
+    :distinct => is_new
+    :permutation => 1 <= a <= size and is_new
+    :increasing => every it in earlier { it.0 < a }
+    :nondecreasing => every it in earlier { it.0 <= a }
+    :simple => is_edge and a != b and is_new and every it in earlier { it.0 != b or it.1 != a }
+    :connected => is_edge
+    :tree => is_edge and not pieces.are_joined(earlier, a, b)
+  }
+}
+
+// A list that keeps its promise is never refused part of the way through.
+pub proof fn no_entry_is_refused_early(
+  shape: Shape,
+  size: Int,
+  entries: [(Int, Int)],
+  count: Size,
+) {
+  require holds(shape, size, entries), count <= entries.size
+  claim holds_so_far(shape, size, entries[..count])
+}
+
+// A permutation leaves no number out.
+pub proof fn permutation_has_each_number(entries: [(Int, Int)], number: Int) {
+  require holds(:permutation, entries.size, entries), every entry in entries { entry.1 == 0 }
+  require 1 <= number <= entries.size
+  claim any entry in entries { entry.0 == number }
+
+  if every entry in entries { entry.0 != number } {
+    pigeonhole_in_range(entries + [(number, 0)], entry => entry.0, 1, entries.size + 1)
+  }
+}
+
 // Why a promise is broken.
 pub data Breach { reason: Text }
 
 // Watches one list. `size` is a graph's number of vertices, or else the list's length. It comes
 // from the file, so nothing is allocated by it.
 pub type Watcher {
-  shape: Shape,
-  size: Int,
+  pub readonly shape: Shape,
+  pub readonly size: Int,
+  pub readonly entries: ProofOnly<List<(Int, Int)>> = proof_only([]),
   previous: Int? = none,
   seen: Set<(Int, Int)> = Set(),
   pieces: Pieces = Pieces(),
 }
+  claim holds_so_far(@shape, @size, @entries)
+  claim @previous == @entries.last()?.0
+  claim if @shape is :increasing | :nondecreasing and @previous is some(last) {
+    every entry in @entries { entry.0 <= last }
+  }
+  claim if @shape is :distinct | :permutation {
+    every entry: (Int, Int) { @seen.has(entry) == @entries.has(entry) }
+  }
+  claim if @shape is :simple {
+    every edge: (Int, Int) {
+      @seen.has(edge)
+        == (edge.0 < edge.1 and (@entries.has(edge) or @entries.has((edge.1, edge.0))))
+    }
+  }
+  claim if @shape is :connected | :tree {
+    pieces.are_within(@pieces.edges, @size) and pieces.join_alike(@pieces.edges, @entries)
+  }
 
-pub fn Watcher.new(shape: Shape, size: Int) -> Watcher { Watcher { shape, size } }
+pub fn Watcher.new(shape: Shape, size: Int) -> Watcher {
+  claim result.shape == shape and result.size == size and result.entries.size == 0
+
+  Watcher { shape, size }
+}
 
 // `b` is the other end of an edge, or the second of a pair. It's 0 in a list of single values.
 pub fn Watcher.add(edit self, a: Int, b: Int) {
+  claim @shape == old @shape and @size == old @size
+  claim succeeds == may_follow(@shape, @size, old @entries, a, b)
+  claim if succeeds { @entries == old @entries + [(a, b)] }
+
   if @shape.is_graph() {
     @demand_in_range(a)
     @demand_in_range(b)
@@ -63,10 +138,13 @@ pub fn Watcher.add(edit self, a: Int, b: Int) {
   }
 
   @previous = a
+  @entries = proof_only(@entries + [(a, b)])
 }
 
 // Judges what only the whole list can show.
 pub fn Watcher.finish(self) {
+  claim succeeds == holds(@shape, @size, @entries)
+
   if @shape is :connected | :tree {
     if @size < 1 { fail Breach { reason: "it has no vertices" } }
     count = @pieces.count(@size)

@@ -45,6 +45,7 @@ spec fn mirrors(numbers: Map<Int, Size>, sets: UnionFind, edges: [(Int, Int)]) -
 }
 
 proof fn joined_by_leader(edges: [(Int, Int)], from: Int, to: Int) {
+  about are_joined(edges, from, to)
   claim are_joined(edges, from, to) == (leader(edges, from) == leader(edges, to))
 
   if edges.last() is some((a, b)) {
