@@ -29,7 +29,22 @@ pub fn measure(format: Plan, accepted: [Acceptance]) -> Coverage {
     is_missed(format, accepted, at) == result.untested.any(found => found.condition == at)
   }
 
-  claim every found in result.untested { is_labeled(found, format) }
+  // Every other extreme is reported as reached.
+  claim every at, condition in format.conditions {
+    (condition.extreme is not none and not is_missed(format, accepted, at))
+      == result.reached.any(found => found.condition == at)
+  }
+
+  // Each is listed once, as the format declares it, with the number of tests that reach it.
+  claim every found in result.untested { is_true(found, format, accepted) }
+  claim every found in result.reached { is_true(found, format, accepted) }
+  claim is_in_order(result.untested) and is_in_order(result.reached)
+
+  // Each subtask is listed with the number of tests that are in it.
+  claim result.subtasks.map(subtask => subtask.name) == format.subtasks
+  claim every subtask in result.subtasks {
+    subtask.tests == accepted.count(file => file.subtasks.has(subtask.name))
+  }
 
   extremes = count_extremes(format, accepted)
   Coverage {
@@ -49,12 +64,15 @@ spec fn is_missed(format: Plan, accepted: [Acceptance], at: Size) -> Bool {
 
 fn count_extremes(format: Plan, accepted: [Acceptance]) -> List<ExtremeCount> {
   claim every count in result { is_true(count, format, accepted) }
+  claim is_in_order(result)
   claim every at in 0..format.conditions.size {
     if format.conditions[at].extreme is not none { result.any(count => count.condition == at) }
   }
 
   var counts = List<ExtremeCount>()
   for at, condition in format.conditions {
+    invariant every count in counts { count.condition < at }
+
     extreme = condition.extreme else continue
     counts.push(ExtremeCount {
       condition: at,
@@ -70,11 +88,15 @@ fn count_extremes(format: Plan, accepted: [Acceptance]) -> List<ExtremeCount> {
 }
 
 spec fn is_true(count: ExtremeCount, format: Plan, accepted: [Acceptance]) -> Bool {
-  (count.tests == 0) == is_missed(format, accepted, count.condition) and is_labeled(count, format)
+  format.conditions.get(count.condition) is some(condition)
+    and condition.extreme is some(extreme)
+    and (count.limit, count.subtask) == (condition.text, condition.subtask)
+    and (count.kind, count.of) == (extreme.kind, extreme.of)
+    and count.tests == accepted.count(file => file.reached.has(count.condition))
 }
 
-spec fn is_labeled(count: ExtremeCount, format: Plan) -> Bool {
-  format.conditions.get(count.condition) is some(condition)
-    and count.limit == condition.text
-    and count.subtask == condition.subtask
+spec fn is_in_order(counts: [ExtremeCount]) -> Bool {
+  every later in 0..counts.size {
+    every earlier in 0..later { counts[earlier].condition < counts[later].condition }
+  }
 }

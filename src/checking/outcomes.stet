@@ -70,7 +70,18 @@ pub fn conclude(format: Plan, outcomes: [Outcome]) -> Verdict {
     }
   }
 
+  // It reaches exactly the limits that it meets with nothing to spare, in the subtasks that it's
+  // in.
+  claim if result is :accepted(found) {
+    every at: Size {
+      found.reached.has(at)
+        == (outcomes.get(at) is some(:reached)
+          and meets(format.conditions, outcomes, format.conditions[at].subtask))
+    }
+  }
+
   claim if outcomes.all(outcome => outcome is not :unknown(_)) { result is :accepted(_) }
+  claim result is not :rejected(_)
 
   // A condition that's unknown doesn't matter in a subtask that the file has missed anyway.
   for at, condition in format.conditions {
@@ -88,6 +99,7 @@ pub fn conclude(format: Plan, outcomes: [Outcome]) -> Verdict {
 
 fn reached_limits(conditions: [Condition], outcomes: [Outcome]) -> List<Size> {
   require outcomes.size == conditions.size
+  claim every at in result { at < conditions.size }
   claim every at in 0..conditions.size {
     result.has(at)
       == (outcomes[at] is :reached and not misses(conditions, outcomes, conditions[at].subtask))
