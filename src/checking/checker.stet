@@ -9,6 +9,12 @@ import ./shapes { Breach, Watcher }
 import ./verdict { Doubt, Rejection, Verdict }
 
 pub fn check_file(format: Plan, file: [u8], max_effort: Int = effort.per_file) -> Verdict {
+  // Whatever the format, no file is accepted with a stray space or character, or a bad number.
+  claim if result is :accepted(_) { reader.is_tidy(file, file.size) and file.last() != ' ' }
+
+  // Nor does one of those come before the place where a file is rejected.
+  claim if result is :rejected(found) { passes_no_slip(found, file) }
+
   var run = Run {
     input: Reader(file),
     memory: Memory {
@@ -32,7 +38,15 @@ pub fn check_file(format: Plan, file: [u8], max_effort: Int = effort.per_file) -
   outcomes.conclude(format, run.outcomes)
 }
 
+spec fn passes_no_slip(found: Rejection, file: [u8]) -> Bool {
+  any offset in 0..=file.size {
+    reader.is_tidy(file, offset) and reader.is_position(file, offset, found.line, found.column)
+  }
+}
+
 fn locate(fault: Fault, file: [u8]) -> Rejection {
+  claim if reader.is_tidy(file, fault.offset) { passes_no_slip(result, file) }
+
   position = reader.position_of(file, fault.offset)
   Rejection {
     line: position.line,
@@ -59,7 +73,13 @@ fn Run.read_file(edit self, format: Plan) {
 }
 
 fn Run.read_steps(edit self, format: Plan, steps: [Step]) {
+  claim @input.file == old @input.file
+  claim if (old @input).is_tidy() and succeeds { @input.is_tidy() }
+  claim if (old @input).is_tidy() and fails Fault(it) { reader.is_tidy(@input.file, it.offset) }
+
   for step in steps {
+    invariant @input.file == old @input.file and if (old @input).is_tidy() { @input.is_tidy() }
+
     match step {
       :line(items) => {
         @read_steps(format, items)
@@ -76,11 +96,17 @@ fn Run.read_steps(edit self, format: Plan, steps: [Step]) {
 }
 
 fn Run.read_loop(edit self, format: Plan, repeat: Loop, body: [Step]) {
+  claim @input.file == old @input.file
+  claim if (old @input).is_tidy() and succeeds { @input.is_tidy() }
+  claim if (old @input).is_tidy() and fails Fault(it) { reader.is_tidy(@input.file, it.offset) }
+
   @spend(effort.of_formula(repeat.size))
   size = @size_of(repeat)
   @memory.values[repeat.start] = size
   @arrive(format, repeat.start, @input.offset)
   for done in 0..size {
+    invariant @input.file == old @input.file and if (old @input).is_tidy() { @input.is_tidy() }
+
     @memory.values[repeat.turn] = done + 1
     @arrive(format, repeat.turn, @input.offset)
     @read_steps(format, body)
@@ -111,6 +137,9 @@ fn Run.spend(edit self, amount: Int) {
 
 // Runs a point's actions. A fault that they find is reported at `offset`.
 fn Run.arrive(edit self, format: Plan, point: Point, offset: Size) {
+  claim identical(@input, old @input)
+  claim if fails Fault(fault) { fault.offset == offset }
+
   @spend(@efforts[point])
   for action in format.actions[point] {
     match action {

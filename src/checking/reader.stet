@@ -23,16 +23,19 @@ pub type FaultKind =
 // the same as counting characters.
 pub fn position_of(file: [u8], offset: Size) -> Position {
   require offset <= file.size
-  claim result.line == 1 + file[..offset].count(byte => byte == '\n')
-
-  // The column is the distance from the nearest line break, or else from the start of the file.
-  claim 1 <= result.column <= offset + 1
-  claim result.column == offset + 1 or file[offset - result.column] == '\n'
-  claim every at in offset + 1 - result.column..offset { file[at] != '\n' }
+  claim is_position(file, offset, result.line, result.column)
 
   before = file[..offset]
   line_start = if before.find_last('\n') is some(at) { at + 1 } else { 0 }
   Position { line: 1 + before.count(byte => byte == '\n'), column: offset - line_start + 1 }
+}
+
+// The column is the distance from the nearest line break, or else from the start of the file.
+pub spec fn is_position(file: [u8], offset: Int, line: Int, column: Int) -> Bool {
+  1 <= column <= offset + 1 <= file.size + 1
+    and line == 1 + file[..offset].count(byte => byte == '\n')
+    and (column == offset + 1 or file[offset - column] == '\n')
+    and every at in offset + 1 - column..offset { file[at] != '\n' }
 }
 
 pub type Reader {
@@ -59,6 +62,30 @@ pub spec fn word_at(file: [u8], start: Int) -> [u8] {
   if 0 <= start <= file.size { file[start..file.skip(start, visible)] } else { [] }
 }
 
+// Whether the bytes before `end` have no stray space or character, and no bad or oversized number.
+pub spec fn is_tidy(file: [u8], end: Int) -> Bool {
+  end <= file.size and every at in 0..end { is_in_place(file, at) }
+}
+
+pub spec fn is_in_place(file: [u8], at: Int) -> Bool {
+  is_after_word = file.get(at - 1) is some('!'..='~')
+  match file.get(at) {
+    some('\n') => file.get(at - 1) != ' '
+    some(' ') => is_after_word
+    some('!'..='~') => is_after_word or is_number(word_at(file, at))
+    else => false
+  }
+}
+
+pub spec fn is_number(word: [u8]) -> Bool {
+  any number: Int { word == signed_decimal(number) }
+}
+
+// This stays true until the first fault.
+pub spec fn Reader.is_tidy(self) -> Bool {
+  is_tidy(@file, @offset) and @file.get(@offset - 1) != ' ' and @end_of_last_value <= @offset
+}
+
 // Reads the next number on this line. `name` is what a fault calls it.
 pub fn Reader.number(edit self, name: Str) -> Token {
   claim @file == old @file
@@ -82,6 +109,10 @@ pub fn Reader.number(edit self, name: Str) -> Token {
   // A bad value is at fault at its first character, and a missing space where it should be.
   claim if fails fault {
     fault.offset == (value_start(@file, old @offset) else old @offset)
+  }
+
+  claim if (old self).is_tidy() {
+    if fails fault { is_tidy(@file, fault.offset) } else { @is_tidy() }
   }
 
   offset = @skip_value(name)
@@ -112,6 +143,7 @@ fn is_plain_number(text: [u8]) -> Bool {
 
 pub fn Reader.end_line(edit self) {
   claim @file == old @file and @end_of_last_value == old @end_of_last_value
+  claim if (old self).is_tidy() { @is_tidy() }
   claim succeeds == (@file.get(old @offset) == '\n')
   claim if fails fault { fault.offset == old @offset } else { @offset == old @offset + 1 }
 
