@@ -116,6 +116,12 @@ fn Run.read_loop(edit self, format: Plan, repeat: Loop, body: [Step]) {
 }
 
 fn Run.size_of(self, repeat: Loop) -> Int {
+  claim match repeat.size.value_in(@memory) {
+    some(exact) if 0 <= exact <= Int.max_value() => succeeds and result == exact
+    some(_) => fails Fault { kind: :impossible_size, .. }
+    none => fails Doubt
+  }
+
   size = repeat.size.evaluate(@memory) catch trouble {
     fail verdict.doubt_about(repeat.size_text, trouble)
   }
@@ -167,6 +173,25 @@ fn Run.arrive(edit self, format: Plan, point: Point, offset: Size) {
 }
 
 fn Run.judge_limit(edit self, format: Plan, limit: Limit, offset: Size) {
+  require limit.condition < @outcomes.size
+  spec at = limit.condition
+  claim @memory == old @memory and @outcomes == (old @outcomes).with_item_at(at, @outcomes[at])
+
+  // A limit is judged on its sides' exact values. It rejects the file only if it's a main one, and
+  // it's never met if a side has no value.
+  claim if limit.left.formula.value_in(@memory) is some(left)
+      and limit.right.formula.value_in(@memory) is some(right) {
+    if not outcomes.holds(left, limit.relation, right) and format.conditions[at].subtask is none {
+      fails Fault { kind: :out_of_range, .. }
+    } else {
+      succeeds
+        and @outcomes[at]
+          == (old @outcomes)[at].and_then(outcomes.compare(left, limit.relation, right))
+    }
+  } else {
+    succeeds and not outcomes.is_met(@outcomes[at])
+  }
+
   (a, b) = (
     limit.left.formula.evaluate(@memory),
     limit.right.formula.evaluate(@memory),

@@ -25,9 +25,9 @@ pub fn Outcome.and_then(self, next: Outcome) -> Outcome {
   if rank(next) > rank(self) { next } else { self }
 }
 
-spec fn is_met(outcome: Outcome) -> Bool { outcome is :kept | :reached }
+pub spec fn is_met(outcome: Outcome) -> Bool { outcome is :kept | :reached }
 
-spec fn holds(a: Int, relation: Relation, b: Int) -> Bool {
+pub spec fn holds(a: Int, relation: Relation, b: Int) -> Bool {
   match relation {
     :at_most => a <= b
     :at_least => a >= b
