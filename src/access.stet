@@ -3,6 +3,7 @@
 import error
 import server/http
 import server/private_rows { Private, Reader }
+import server/saved_state { Tx }
 import ./state { Format, Problem, Role, State }
 import ./test_file { Checked, TestFile }
 
@@ -22,12 +23,16 @@ pub fn find_viewer(state: State, caller: http.SignedIn<Text>, id: Str) -> Viewer
 
   claim if result is some(found) and found.role is none { found.problem.is_published }
 
+  viewer_for(state, caller.id, id)
+}
+
+fn viewer_for(state: State, member: Str, id: Str) -> Viewer? {
   reader = private_rows.read_as(id)
   stored = try state.problems.get(id)
   problem = try stored.read(reader)
-  role = state.role(id, caller.id)
+  role = state.role(id, member)
   if role is none and not problem.is_published { return none }
-  Viewer { reader, member: caller.id, role, problem }
+  Viewer { reader, member, role, problem }
 }
 
 pub type Action = see_problem | see_staff | see_coverage | submit | manage
@@ -44,7 +49,16 @@ pub fn admit(state: State, caller: http.SignedIn<Text>, id: Str, action: Action)
   claim if succeeds and action is not :see_problem { state.role(id, caller.id) is not none }
   claim if succeeds and action is :manage { state.role(id, caller.id) == :setter }
 
-  viewer = error.found(find_viewer(state, caller, id))
+  permit(find_viewer(state, caller, id), action)
+}
+
+// Like `admit`, for the member that a change is made for, who is the one that `State.rules` judges.
+pub fn admit_writer(state: State, tx: Tx, id: Str, action: Action) -> Viewer {
+  permit(viewer_for(state, tx.user_id, id), action)
+}
+
+fn permit(take found: Viewer?, action: Action) -> Viewer {
+  viewer = error.found(found)
   if not may(viewer.role, action) { fail error.forbidden(code: "not_allowed") }
   viewer
 }

@@ -35,7 +35,7 @@ fn save(caller: SignedIn<Text>, request: Request, id: Str, body: http.Body) -> R
   }
 
   database.write(request, caller, (state, tx) => {
-    var problem = access.admit(state, caller, id, :manage).problem
+    var problem = access.admit_writer(state, tx, id, :manage).problem
     revision = (problem.format?.revision else 0) + 1
     problem.format = Format { source, revision }
     state.problems.put(id, Private(id, problem))

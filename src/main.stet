@@ -23,6 +23,7 @@ import ./submissions
 // Nothing else can look inside a stored row.
 claim never uses private_rows.read_as except [
   access.find_viewer,
+  access.admit_writer,
   access.find_stale_test,
   access.record_recheck,
   state.State.rules,

@@ -35,7 +35,7 @@ fn create(caller: SignedIn<Text>, request: Request, new: NewProblem) -> Response
     id = tx.new_id()
     state.problems.insert(id, Private(id, Problem { title: new.title, creator: tx.user_id }))
     state.roles.insert((id, tx.user_id), :setter)
-    Created(view_of(id, access.admit(state, caller, id, :see_problem))).respond()
+    Created(view_of(id, access.admit_writer(state, tx, id, :see_problem))).respond()
   })
 }
 
@@ -73,18 +73,18 @@ fn show(caller: SignedIn<Text>, request: Request, id: Str) -> ProblemView {
 data Changes is Json { title: Title?, is_published: Bool? }
 
 fn change(caller: SignedIn<Text>, request: Request, id: Str, changes: Changes) -> Response {
-  database.write(request, caller, (state, _) => {
-    var problem = access.admit(state, caller, id, :manage).problem
+  database.write(request, caller, (state, tx) => {
+    var problem = access.admit_writer(state, tx, id, :manage).problem
     if changes.title is some(title) { problem.title = title }
     if changes.is_published is some(is_published) { problem.is_published = is_published }
     state.problems.put(id, Private(id, problem))
-    http.json_of(200, view_of(id, access.admit(state, caller, id, :see_problem)))
+    http.json_of(200, view_of(id, access.admit_writer(state, tx, id, :see_problem)))
   })
 }
 
 fn delete(caller: SignedIn<Text>, request: Request, id: Str) -> Response {
-  database.write(request, caller, (state, _) => {
-    _ = access.admit(state, caller, id, :manage)
+  database.write(request, caller, (state, tx) => {
+    _ = access.admit_writer(state, tx, id, :manage)
     if state.tests.count_under(id) > 0 {
       fail error.conflict("delete the problem's tests first", code: "has_tests")
     }

@@ -40,7 +40,7 @@ fn appoint(
   wanted: Appointment,
 ) -> Response {
   database.write(request, caller, (state, tx) => {
-    _ = access.admit(state, caller, id, :manage)
+    _ = access.admit_writer(state, tx, id, :manage)
     member = error.found(tx.members.by_name(name))
     if state.role(id, member.id) == :setter and wanted.role is :tester {
       tx.withhold_stored_responses(member.id)
@@ -53,7 +53,7 @@ fn appoint(
 
 fn dismiss(caller: SignedIn<Text>, request: Request, id: Str, name: Str) -> Response {
   database.write(request, caller, (state, tx) => {
-    _ = access.admit(state, caller, id, :manage)
+    _ = access.admit_writer(state, tx, id, :manage)
     member = error.found(tx.members.by_name(name))
     _ = error.found(state.role(id, member.id))
     state.roles.remove((id, member.id))

@@ -67,7 +67,12 @@ pub State is store.Tables
 
 pub const database = saved_state.Database<State>.new()
 
-pub fn State.role(self, problem: Str, member: Str) -> Role? { @roles.get((problem, member)) }
+pub fn State.role(self, problem: Str, member: Str) -> Role? {
+  // The rules and the routes both call this, so they would agree on a mistake in it.
+  claim result == @roles.row((problem, member))
+
+  @roles.get((problem, member))
+}
 
 const chunk_bytes = 64 << 10
 
@@ -88,24 +93,45 @@ pub State is saved_state.Stored {
   keeps_members = true
   keeps_jobs = true
 
+  // These are proved for every route and job, as well as checked on each change.
   fn rules(before: State, after: State, edit tx: Tx) {
     State { problems: _, roles: _, tests: _, chunks: _ } = after  // A new table needs rules too.
-    guard_problems(before, after, edit tx)
-    guard_tests(before, after, edit tx)
+
+    filed_right =
+      tx.keeps_rule("a problem is filed under its own id", is_filed_right(before, after))
+    proved require filed_right
+
+    by_setter = tx.keeps_rule(
+      "only its setters change a problem or its staff",
+      may_change_problems(tx.user_id, before, after),
+    )
+    proved require by_setter
+
+    in_problem = tx.keeps_rule(
+      "a test belongs to the problem that it's filed under",
+      keeps_tests_in_problems(before, after),
+    )
+    proved require in_problem
+
+    by_staff = tx.keeps_rule(
+      "only its staff change a problem's tests",
+      may_change_tests(tx.user_id, before, after),
+    )
+    proved require by_staff
+
+    shown_by_setter = tx.keeps_rule(
+      "only a setter shows a test to contestants",
+      may_show_tests(tx.user_id, before, after),
+    )
+    proved require shown_by_setter
+
+    refuse_past_limits(before, after, edit tx)
   }
 }
 
-fn guard_problems(before: State, after: State, edit tx: Tx) {
-  State { problems, roles, .. } = after
-
-  is_filed_right =
-    problems.all_changes(before.problems, (id, _, row) => row is none or row?.owner == id)
-  tx.guard_rule("a problem is filed under its own id", is_filed_right)
-
-  user = tx.user_id
-  owns_problems = problems.all_changes(before.problems, (id, _, _) => may_manage(before, id, user))
-  owns_roles = roles.all_changes(before.roles, ((id, _), _, _) => may_manage(before, id, user))
-  tx.guard_rule("only its setters change a problem or its staff", owns_problems and owns_roles)
+// Routes leave these refusals to the store, so a client can meet them, and gets 409.
+fn refuse_past_limits(before: State, after: State, edit tx: Tx) {
+  State { problems, roles, tests, .. } = after
 
   has_setter = roles.all_changes(before.roles, ((id, _), _, _) => {
     not problems.has(id) or roles.all().under(id).values().has(:setter)
@@ -126,40 +152,6 @@ fn guard_problems(before: State, after: State, edit tx: Tx) {
     few_problems,
     message: "You may start at most 1,000 problems.",
   )
-}
-
-fn may_manage(state: State, problem: Str, member: Str) -> Bool {
-  not state.problems.has(problem) or state.role(problem, member) == :setter
-}
-
-// Chunks have no rule, since `put_test` and `remove_test` change them only along with their test.
-fn guard_tests(before: State, after: State, edit tx: Tx) {
-  State { problems, tests, .. } = after
-
-  has_problem = tests.all_changes(before.tests, ((id, _), _, row) => {
-    row is none or (row?.owner == id and problems.has(id))
-  })
-
-  no_orphans = problems.all_changes(before.problems, (id, _, row) => {
-    row is not none or tests.count_under(id) == 0
-  })
-
-  tx.guard_rule("a test belongs to the problem that it's filed under", has_problem and no_orphans)
-
-  by_staff = tests.all_changes(before.tests, ((id, _), old_row, new_row) => {
-    before.role(id, tx.user_id) is not none
-      or (tx.user_id == "" and is_recheck(id, old_row, new_row))
-  })
-
-  tx.guard_rule("only its staff change a problem's tests", by_staff)
-
-  shown_by_setter = tests.all_changes(before.tests, ((id, _), old_row, new_row) => {
-    before.role(id, tx.user_id) == :setter
-      or is_recheck(id, old_row, new_row)
-      or not is_sample(id, new_row)
-  })
-
-  tx.guard_rule("only a setter shows a test to contestants", shown_by_setter)
 
   few_tests = tests.all_changes(before.tests, ((id, _), _, _) => tests.count_under(id) <= 1_000)
   tx.guard_rule(
@@ -174,6 +166,43 @@ fn guard_tests(before: State, after: State, edit tx: Tx) {
     few_bytes,
     message: "You may store at most 20 GiB of tests.",
   )
+}
+
+fn is_filed_right(before: State, after: State) -> Bool {
+  after.problems.all_changes(before.problems, (id, _, row) => row is none or row?.owner == id)
+}
+
+fn may_change_problems(user: Str, before: State, after: State) -> Bool {
+  after.problems.all_changes(before.problems, (id, _, _) => may_manage(before, id, user))
+    and after.roles.all_changes(before.roles, ((id, _), _, _) => may_manage(before, id, user))
+}
+
+fn may_manage(state: State, problem: Str, member: Str) -> Bool {
+  not state.problems.has(problem) or state.role(problem, member) == :setter
+}
+
+fn keeps_tests_in_problems(before: State, after: State) -> Bool {
+  has_problem = after.tests.all_changes(before.tests, ((id, _), _, row) => {
+    row is none or (row?.owner == id and after.problems.has(id))
+  })
+
+  has_problem and after.problems.all_changes(before.problems, (id, _, row) => {
+    row is not none or after.tests.count_under(id) == 0
+  })
+}
+
+fn may_change_tests(user: Str, before: State, after: State) -> Bool {
+  after.tests.all_changes(before.tests, ((id, _), old_row, new_row) => {
+    before.role(id, user) is not none or (user == "" and is_recheck(id, old_row, new_row))
+  })
+}
+
+fn may_show_tests(user: Str, before: State, after: State) -> Bool {
+  after.tests.all_changes(before.tests, ((id, _), old_row, new_row) => {
+    before.role(id, user) == :setter
+      or is_recheck(id, old_row, new_row)
+      or not is_sample(id, new_row)
+  })
 }
 
 fn is_recheck(problem: Str, old_row: Private<TestFile>?, new_row: Private<TestFile>?) -> Bool {

@@ -87,7 +87,7 @@ fn submit(
   checked = request.compute(() => format.map(it => it.check_file(body.bytes)))
 
   database.write(request, caller, (state, tx) => {
-    viewer = access.admit(state, caller, id, :submit)
+    viewer = access.admit_writer(state, tx, id, :submit)
     replaced = viewer.find_test(state, name)
     if replaced is some(earlier) { viewer.permit_removing(earlier) }
     file = TestFile(tx.new_id(), body.bytes.size, tx.user_id, checked)
@@ -106,8 +106,8 @@ fn set_visibility(
   name: TestName,
   wanted: Visibility,
 ) -> Response {
-  database.write(request, caller, (state, _) => {
-    viewer = access.admit(state, caller, id, :manage)
+  database.write(request, caller, (state, tx) => {
+    viewer = access.admit_writer(state, tx, id, :manage)
     var file = error.found(viewer.find_test(state, name))
     file.is_hidden = wanted.is_hidden
     state.tests.put((id, name), Private(id, file))
@@ -116,8 +116,8 @@ fn set_visibility(
 }
 
 fn delete(caller: SignedIn<Text>, request: Request, id: Str, name: TestName) -> Response {
-  database.write(request, caller, (state, _) => {
-    viewer = access.admit(state, caller, id, :submit)
+  database.write(request, caller, (state, tx) => {
+    viewer = access.admit_writer(state, tx, id, :submit)
     viewer.permit_removing(error.found(viewer.find_test(state, name)))
     state.remove_test(id, name)
     http.empty(204)
