@@ -45,6 +45,8 @@ pub fn schedule_all(state: State, edit tx: Tx, problem: Str) {
   for (_, name) in state.tests.all().under(problem).keys() { schedule(edit tx, problem, name) }
 }
 
+pub fn count_waiting(tx: Tx, problem: Str) -> Int { Rechecks {}.count_for(tx, problem) }
+
 data Finding { upload: Text, checked: Checked }
 
 fn check_again(job: jobs.Job<Recheck>) -> Finding? {

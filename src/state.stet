@@ -4,6 +4,7 @@ import server/saved_state { Tx }
 import server/store
 import ./checking/checker
 import ./checking/plan { Plan }
+import ./rechecks
 import ./test_file { Checked, TestFile }
 
 pub type Title = Text where 1 <= it.char_count() <= 200
@@ -80,6 +81,10 @@ pub fn State.put_test(edit self, problem: Str, name: Str, take file: TestFile, i
   @remove_test(problem, name)
   @tests.insert((problem, name), Private(problem, file))
   for position, chunk in input.chunks(chunk_bytes) {
+    invariant every key: (Text, Text, Int) {
+      (key.0 == problem and key.1 == name) or identical(@chunks.row(key), (old @chunks).row(key))
+    }
+
     @chunks.put((problem, name, position), Private(problem, copy chunk))
   }
 }
@@ -93,7 +98,7 @@ pub State is saved_state.Stored {
   keeps_members = true
   keeps_jobs = true
 
-  // These are proved for every route and job, as well as checked on each change.
+  // All are checked on each change. A `keeps_rule` is also proved, for every route and job.
   fn rules(before: State, after: State, edit tx: Tx) {
     State { problems: _, roles: _, tests: _, chunks: _ } = after  // A new table needs rules too.
 
@@ -125,6 +130,23 @@ pub State is saved_state.Stored {
     )
     proved require shown_by_setter
 
+    revised =
+      tx.keeps_rule("a changed format gets a later revision", revises_formats(before, after))
+    proved require revised
+
+    current = tx.keeps_rule(
+      "a new verdict is for the current format",
+      stores_current_verdicts(before, after),
+    )
+    proved require current
+
+    with_test = tx.keeps_rule(
+      "a test's bytes change only along with it",
+      keeps_bytes_with_tests(before, after),
+    )
+    proved require with_test
+
+    tx.guard_rule("a change queues the rechecks that it needs", queues_rechecks(before, after, tx))
     refuse_past_limits(before, after, edit tx)
   }
 }
@@ -205,13 +227,62 @@ fn may_show_tests(user: Str, before: State, after: State) -> Bool {
   })
 }
 
+// A verdict names its format by revision, so one that was used again would bring old verdicts back.
+fn revises_formats(before: State, after: State) -> Bool {
+  after.problems.all_changes(before.problems, (id, old_row, new_row) => {
+    earlier = opened(id, old_row)?.format else return true
+    problem = opened(id, new_row) else return true
+    problem.format is some(later) and (later == earlier or later.revision > earlier.revision)
+  })
+}
+
+fn stores_current_verdicts(before: State, after: State) -> Bool {
+  after.tests.all_changes(before.tests, ((id, _), old_row, new_row) => {
+    file = opened(id, new_row) else return true
+    file.is_unchecked()
+      or file.verdict_for(opened(id, after.problems.get(id))?.format?.revision) is not none
+      or (opened(id, old_row) is some(earlier) and file.differs_only_in_visibility(earlier))
+  })
+}
+
+// A verdict names its bytes by `upload`. A test that's removed leaves none for the next of its
+// name.
+fn keeps_bytes_with_tests(before: State, after: State) -> Bool {
+  are_new_uploads = after.chunks.all_changes(before.chunks, ((id, name, _), _, _) => {
+    opened(id, after.tests.get((id, name)))?.upload
+      != opened(id, before.tests.get((id, name)))?.upload
+  })
+
+  are_new_uploads and after.tests.all_changes(before.tests, (key, _, row) => {
+    row is not none or after.chunks.count_under(key) == 0
+  })
+}
+
+fn queues_rechecks(before: State, after: State, tx: Tx) -> Bool {
+  for_formats = after.problems.all_changes(before.problems, (id, old_row, new_row) => {
+    opened(id, new_row)?.format == opened(id, old_row)?.format
+      or rechecks.count_waiting(tx, id) >= after.tests.count_under(id)
+  })
+
+  for_formats and after.tests.all_changes(before.tests, ((id, _), old_row, new_row) => {
+    file = opened(id, new_row) else return true
+    not file.is_unchecked()
+      or opened(id, old_row)?.upload == file.upload
+      or opened(id, after.problems.get(id))?.format is none
+      or rechecks.count_waiting(tx, id) > 0
+  })
+}
+
 fn is_recheck(problem: Str, old_row: Private<TestFile>?, new_row: Private<TestFile>?) -> Bool {
-  reader = private_rows.read_as(problem)
-  old_row?.read(reader) is some(earlier)
-    and new_row?.read(reader) is some(later)
+  opened(problem, old_row) is some(earlier)
+    and opened(problem, new_row) is some(later)
     and later.differs_only_in_verdict(earlier)
 }
 
 fn is_sample(problem: Str, row: Private<TestFile>?) -> Bool {
-  row?.read(private_rows.read_as(problem)) is some(file) and not file.is_hidden
+  opened(problem, row) is some(file) and not file.is_hidden
+}
+
+fn opened<T: Copy>(problem: Str, row: Private<T>?) -> T? {
+  (try row).read(private_rows.read_as(problem))
 }

@@ -1,14 +1,18 @@
 // These tests break each rule in `State.rules` on purpose. The routes never do, so nothing else
 // would notice if a rule were weakened or removed.
 
-const roads = Problem { title: "Roads", creator: "ann" }
+const roads = Problem {
+  title: "Roads",
+  creator: "ann",
+  format: Format { source: "line N", revision: 2 },
+}
 
 // Ann sets the problem "p", and Bo tests it.
 fn club() -> State {
   var state = State {}
   add_problem(edit state, "p")
   state.roles.put(("p", "bo"), :tester)
-  add_test(edit state, "0")
+  state.put_test("p", "0", TestFile("0", 0, "bo", none), "1\n")
   state
 }
 
@@ -21,10 +25,11 @@ fn add_test(edit state: State, name: Str, size: Size = 0) {
   state.tests.put(("p", name), Private("p", TestFile(name, size, "bo", none)))
 }
 
-fn is_allowed(user_id: Str, make_edit: fn(edit State)) -> Bool {
+fn is_allowed(user_id: Str, make_edit: fn(edit State), has_recheck: Bool = true) -> Bool {
   before = club()
   var after = copy before, tx = saved_state.fake_tx(user_id, Moment.epoch())
   make_edit(edit after)
+  if has_recheck { rechecks.schedule(edit tx, "p", "0") }
   saved_state.run_rules(before, after, edit tx)
   tx.broken_rule is none
 }
@@ -63,7 +68,7 @@ test "only its staff change a problem's tests" {
   is_staff = user == "ann" or user == "bo"
   expect is_allowed(user, state => add_test(edit state, "1")) == is_staff
   expect is_allowed(user, state => add_test(edit state, "0", 5)) == is_staff
-  expect is_allowed(user, state => state.tests.remove(("p", "0"))) == is_staff
+  expect is_allowed(user, state => state.remove_test("p", "0")) == is_staff
 }
 
 test "a problem has at most 1,000 tests, and a member at most 20 GiB" {
@@ -79,4 +84,40 @@ test "only a setter shows a test to contestants" {
   sample.is_hidden = false
   expect is_allowed(user, state => state.tests.put(("p", "0"), Private("p", sample)))
     == (user == "ann")
+}
+
+fn set_format(edit state: State, format: Format?) {
+  state.problems.put("p", Private("p", Problem { ..roads, format }))
+}
+
+test "a changed format gets a later revision" {
+  format = Format { source: "line M", revision: each(1, 2, 3) }
+  expect is_allowed("ann", state => set_format(edit state, format)) == (format.revision == 3)
+
+  // The next format would start again from 1.
+  expect not is_allowed("ann", state => set_format(edit state, none))
+}
+
+test "a change queues the rechecks that it needs" {
+  format = Format { source: "line M", revision: 3 }
+  expect not is_allowed("ann", state => set_format(edit state, format), has_recheck: false)
+  expect not is_allowed("ann", state => add_test(edit state, "1"), has_recheck: false)
+}
+
+test "a new verdict is for the current format" {
+  checked = Format { source: "line N", revision: each(1, 2, 3) }.check_file("1\n")
+  row = Private("p", TestFile("0", 0, "bo", checked))
+  expect is_allowed(each("ann", ""), state => state.tests.put(("p", "0"), row))
+    == (checked.revision == 2)
+}
+
+test "a test's bytes change only along with it" {
+  chunk = Private("p", copy "2\n".bytes)
+  key = each(("p", "0", 0), ("p", "0", 1), ("p", "none", 0))
+  expect not is_allowed("ann", state => state.chunks.put(key, chunk))
+  expect not is_allowed("ann", state => state.chunks.remove(("p", "0", 0)))
+  expect not is_allowed("ann", state => state.tests.remove(("p", "0")))
+
+  file = TestFile(each("0", "new"), 2, "ann", none)
+  expect is_allowed("ann", state => state.put_test("p", "0", file, "2\n")) == (file.upload == "new")
 }

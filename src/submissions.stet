@@ -90,9 +90,13 @@ fn submit(
     viewer = access.admit_writer(state, tx, id, :submit)
     replaced = viewer.find_test(state, name)
     if replaced is some(earlier) { viewer.permit_removing(earlier) }
-    file = TestFile(tx.new_id(), body.bytes.size, tx.user_id, checked)
+    upload = tx.new_id()
+    if replaced?.upload == upload { panic("an id is never given twice") }
+
+    is_current = viewer.problem.format?.revision == checked?.revision
+    file = TestFile(upload, body.bytes.size, tx.user_id, if is_current { checked } else { none })
     state.put_test(id, name, file, body.bytes)
-    if viewer.problem.format?.revision != format?.revision { rechecks.schedule(edit tx, id, name) }
+    if not is_current { rechecks.schedule(edit tx, id, name) }
     http.json_of(if replaced is none { 201 } else { 200 }, view_of(viewer, name, file))
   })
 }

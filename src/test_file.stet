@@ -49,3 +49,9 @@ pub fn TestFile.record(edit self, upload: Str, take checked: Checked, revision: 
 pub fn TestFile.differs_only_in_verdict(self, other: TestFile) -> Bool {
   self == TestFile { ..other, checked: @checked }
 }
+
+pub fn TestFile.differs_only_in_visibility(self, other: TestFile) -> Bool {
+  self == TestFile { ..other, is_hidden: @is_hidden }
+}
+
+pub fn TestFile.is_unchecked(self) -> Bool { @checked is none }
