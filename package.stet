@@ -7,4 +7,5 @@ limits src/main.stet
   // `including` lets an operator link a subfolder to another disk, which they name in MORE_DATA.
   may edit ($DATA or data) including $MORE_DATA
   only src/rechecks may use src/access.find_stale_test, src/access.record_recheck
+  only src/access, src/state may use src/test_file.TestFile.verdict_for
   nobody may use saved_state.Tx.skip_proof

@@ -4,6 +4,7 @@ import error
 import server/http
 import server/private_rows { Private, Reader }
 import server/saved_state { Tx }
+import ./checking/verdict { Verdict }
 import ./state { Format, Problem, Role, State }
 import ./test_file { Checked, TestFile }
 
@@ -17,13 +18,18 @@ pub check Viewer {
 
 // Returns none if there's no such problem, or the caller may not know of it.
 pub fn find_viewer(state: State, caller: http.SignedIn<Text>, id: Str) -> Viewer? {
-  claim if result is some(found) {
-    found.reader.owner == id and found.role == state.role(id, caller.id)
-  }
-
+  claim if result is some(found) { found.is_for(state, caller.id, id) }
   claim if result is some(found) and found.role is none { found.problem.is_published }
 
   viewer_for(state, caller.id, id)
+}
+
+// Whether the viewer has what's stored now about this member and this problem.
+pub spec fn Viewer.is_for(self, state: State, member: Str, id: Str) -> Bool {
+  @reader.owner == id
+    and @member == member
+    and @role == state.role(id, member)
+    and state.problems.row(id)?.read(@reader) == @problem
 }
 
 fn viewer_for(state: State, member: Str, id: Str) -> Viewer? {
@@ -48,12 +54,15 @@ table may(role: Role?, action: Action) -> Bool {
 pub fn admit(state: State, caller: http.SignedIn<Text>, id: Str, action: Action) -> Viewer {
   claim if succeeds and action is not :see_problem { state.role(id, caller.id) is not none }
   claim if succeeds and action is :manage { state.role(id, caller.id) == :setter }
+  claim if succeeds { result.is_for(state, caller.id, id) }
 
   permit(find_viewer(state, caller, id), action)
 }
 
 // Like `admit`, for the member that a change is made for, who is the one that `State.rules` judges.
 pub fn admit_writer(state: State, tx: Tx, id: Str, action: Action) -> Viewer {
+  claim if succeeds { result.is_for(state, tx.user_id, id) }
+
   permit(viewer_for(state, tx.user_id, id), action)
 }
 
@@ -68,8 +77,20 @@ fn Viewer.read_test(self, stored: Private<TestFile>) -> TestFile? {
   if @role is not none or not file.is_hidden { file } else { none }
 }
 
+// The problem's test of this name, whoever is asking.
+pub spec fn Viewer.stored_test(self, state: State, name: Str) -> TestFile? {
+  state.tests.row((@reader.owner, name))?.read(@reader)
+}
+
+// Staff get every test, and contestants get every one that isn't hidden.
+pub spec fn Viewer.visible_test(self, state: State, name: Str) -> TestFile? {
+  file = try @stored_test(state, name)
+  if @role is none and file.is_hidden { none } else { file }
+}
+
 pub fn Viewer.find_test(self, state: State, name: Str) -> TestFile? {
   claim if @role is none and result is some(file) { not file.is_hidden }
+  claim result == @visible_test(state, name)
 
   @read_test(try state.tests.get((@reader.owner, name)))
 }
@@ -80,12 +101,35 @@ pub fn Viewer.tests(self, state: State) -> List<(Text, TestFile)> {
     every found in result { not found.1.is_hidden }
   }
 
+  claim every found in result { @visible_test(state, found.0) == found.1 }
+  claim every name: Text {
+    if @visible_test(state, name) is some(file) { result.has((name, file)) }
+  }
+
+  claim every later in 0..result.size {
+    every earlier in 0..later { result[earlier].0 < result[later].0 }
+  }
+
   rows = state.tests.all().under(@reader.owner).to_list()
+  prove every row in rows { row.0.0 == @reader.owner }
+  prove every later in 0..rows.size {
+    every earlier in 0..later { rows[earlier].0 != rows[later].0 }
+  }
+
+  prove every later in 0..rows.size {
+    every earlier in 0..later { rows[earlier].0 < rows[later].0 }
+  }
+
+  prove every later in 0..rows.size {
+    every earlier in 0..later { rows[earlier].0.1 < rows[later].0.1 }
+  }
+
   rows.filter_map((((_, name), stored)) => (name, try @read_test(stored)))
 }
 
 pub fn Viewer.find_input(self, state: State, name: Str) -> List<u8>? {
   claim if @role is none and result is not none { @find_test(state, name)?.is_hidden == false }
+  claim (result is none) == (@visible_test(state, name) is none)
 
   _ = try @find_test(state, name)
   read_input(state, @reader, name)
@@ -98,6 +142,15 @@ fn read_input(state: State, reader: Reader, name: Str) -> List<u8> {
   }
 
   input
+}
+
+// Returns none while the test waits to be checked. package.stet gives routes no other way to a
+// verdict, so none can ask for an old format's.
+pub fn Viewer.verdict_on(self, file: TestFile) -> Verdict? {
+  claim result
+    == if @problem.format is some(format) { file.verdict_for(format.revision) } else { none }
+
+  file.verdict_for(@problem.format?.revision)
 }
 
 // Fails unless the viewer may delete or replace this test.

@@ -31,7 +31,7 @@ fn show(caller: SignedIn<Text>, request: Request, id: Str) -> Report {
 
     var tests = Tally {}, accepted = List<Acceptance>()
     for (_, file) in viewer.tests(state) {
-      match file.verdict_for(format.revision) {
+      match viewer.verdict_on(file) {
         some(:accepted(found)) => accepted.push(found)
         some(:rejected(_)) => tests.rejected += 1
         some(:undecided(_)) => tests.undecided += 1

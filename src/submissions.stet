@@ -39,7 +39,7 @@ VerdictView is Json { tag = :member("status") }
 data Membership { subtasks: List<Text> }
 
 fn view_of(viewer: Viewer, name: Str, file: TestFile) -> TestView {
-  shown: VerdictView = match file.verdict_for(viewer.problem.format?.revision) {
+  shown: VerdictView = match viewer.verdict_on(file) {
     none => :pending
     some(:accepted(found)) => :accepted(Membership { subtasks: found.subtasks })
     some(:rejected(rejection)) => :rejected(rejection)
