@@ -3,10 +3,10 @@ import error
 import json { Json }
 import server/http { Request, SignedIn }
 import server/verbs { Verbs }
-import ./access
+import ./access { Viewer }
 import ./checking/coverage { ExtremeCount, SubtaskCount }
-import ./checking/verdict { Acceptance }
-import ./state { database }
+import ./checking/verdict { Acceptance, Verdict }
+import ./state { database, Format, State }
 
 pub fn add_routes(edit router: http.Router<Text>) {
   router.read("GET /problems/:id/coverage", show)
@@ -21,7 +21,7 @@ data Report is Json {
   reached: List<ExtremeCount>,
 }
 
-data Tally { accepted: Int = 0, rejected: Int = 0, undecided: Int = 0, pending: Int = 0 }
+data Tally { accepted: Int, rejected: Int, undecided: Int, pending: Int }
 
 fn show(caller: SignedIn<Text>, request: Request, id: Str) -> Report {
   database.read(request, state => {
@@ -29,18 +29,38 @@ fn show(caller: SignedIn<Text>, request: Request, id: Str) -> Report {
     format = viewer.problem.format
       else fail error.conflict("the problem has no format yet", code: "no_format")
 
-    var tests = Tally {}, accepted = List<Acceptance>()
-    for (_, file) in viewer.tests(state) {
-      match viewer.verdict_on(file) {
-        some(:accepted(found)) => accepted.push(found)
-        some(:rejected(_)) => tests.rejected += 1
-        some(:undecided(_)) => tests.undecided += 1
-        none => tests.pending += 1
-      }
-    }
-
-    tests.accepted = accepted.size
-    coverage.Coverage { subtasks, untested, reached } = coverage.measure(format.to_plan(), accepted)
-    Report { revision: format.revision, tests, subtasks, untested, reached }
+    report_on(state, viewer, format)
   })
+}
+
+fn report_on(state: State, viewer: Viewer, format: Format) -> Report {
+  proved require viewer.role is not none and viewer.problem.format == format
+
+  // An extreme is untested exactly when no stored test reaches it, whether hidden or not.
+  claim every at, condition in format.to_plan().conditions {
+    result.untested.any(found => found.condition == at)
+      == (condition.extreme is not none and every name: Text {
+        not reaches(viewer.stored_test(state, name)?.verdict_for(format.revision), at)
+      })
+  }
+
+  verdicts = viewer.tests(state).map(((_, file)) => viewer.verdict_on(file))
+  accepted = verdicts.filter_map(it => acceptance_in(it))
+  tests = Tally {
+    accepted: accepted.size,
+    rejected: verdicts.count(it => it is some(:rejected(_))),
+    undecided: verdicts.count(it => it is some(:undecided(_))),
+    pending: verdicts.count(it => it is none),
+  }
+
+  coverage.Coverage { subtasks, untested, reached } = coverage.measure(format.to_plan(), accepted)
+  Report { revision: format.revision, tests, subtasks, untested, reached }
+}
+
+fn acceptance_in(given: Verdict?) -> Acceptance? {
+  if given is some(:accepted(found)) { found } else { none }
+}
+
+spec fn reaches(given: Verdict?, condition: Size) -> Bool {
+  given is some(:accepted(found)) and found.reached.has(condition)
 }
