@@ -13,6 +13,7 @@ import server/saved_state_disk
 import ./access
 import ./accounts
 import ./formats
+import ./privacy
 import ./problems
 import ./rechecks
 import ./reports

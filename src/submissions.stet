@@ -8,7 +8,7 @@ import server/verbs { Verbs }
 import ./access { Viewer }
 import ./checking/verdict { Doubt, Rejection }
 import ./rechecks
-import ./state { database }
+import ./state { database, State }
 import ./test_file { Checked, TestFile }
 
 const whole_files = http.Options { max_body: 32 << 20, memory: 2 << 30, time_limit: 2m }
@@ -32,11 +32,11 @@ fn is_test_name(name: Str) -> Bool {
     and name.chars.all(c => unicode.is_letter(c) or c is '0'..='9' | '.' | '_' | '-')
 }
 
-data TestView is Json { name: Text, bytes: Size, is_hidden: Bool, verdict: VerdictView }
+pub data TestView is Json { name: Text, bytes: Size, is_hidden: Bool, verdict: VerdictView }
 
-type VerdictView = pending | accepted(Membership) | rejected(Rejection) | undecided(Doubt)
+pub type VerdictView = pending | accepted(Membership) | rejected(Rejection) | undecided(Doubt)
 VerdictView is Json { tag = :member("status") }
-data Membership { subtasks: List<Text> }
+pub data Membership { subtasks: List<Text> }
 
 fn view_of(viewer: Viewer, name: Str, file: TestFile) -> TestView {
   shown: VerdictView = match viewer.verdict_on(file) {
@@ -49,27 +49,34 @@ fn view_of(viewer: Viewer, name: Str, file: TestFile) -> TestView {
   TestView { name, bytes: file.size, is_hidden: file.is_hidden, verdict: shown }
 }
 
-data TestList is Json { tests: List<TestView> }
+pub data TestList is Json { tests: List<TestView> }
+
+// privacy.stet proves that these three say nothing of a hidden test. So put any new logic here, and
+// not in their handlers.
+pub fn list_for(state: State, caller: SignedIn<Text>, id: Str) -> TestList {
+  viewer = access.admit(state, caller, id, :see_problem)
+  TestList { tests: viewer.tests(state).map(((name, file)) => view_of(viewer, name, file)) }
+}
+
+pub fn test_for(state: State, caller: SignedIn<Text>, id: Str, name: Str) -> TestView {
+  viewer = access.admit(state, caller, id, :see_problem)
+  view_of(viewer, name, error.found(viewer.find_test(state, name)))
+}
+
+pub fn input_for(state: State, caller: SignedIn<Text>, id: Str, name: Str) -> List<u8> {
+  error.found(access.admit(state, caller, id, :see_problem).find_input(state, name))
+}
 
 fn list(caller: SignedIn<Text>, request: Request, id: Str) -> TestList {
-  database.read(request, state => {
-    viewer = access.admit(state, caller, id, :see_problem)
-    TestList { tests: viewer.tests(state).map(((name, file)) => view_of(viewer, name, file)) }
-  })
+  database.read(request, state => list_for(state, caller, id))
 }
 
 fn show(caller: SignedIn<Text>, request: Request, id: Str, name: TestName) -> TestView {
-  database.read(request, state => {
-    viewer = access.admit(state, caller, id, :see_problem)
-    view_of(viewer, name, error.found(viewer.find_test(state, name)))
-  })
+  database.read(request, state => test_for(state, caller, id, name))
 }
 
 fn download(caller: SignedIn<Text>, request: Request, id: Str, name: TestName) -> Response {
-  input = database.read(request, state => {
-    error.found(access.admit(state, caller, id, :see_problem).find_input(state, name))
-  })
-
+  input = database.read(request, state => input_for(state, caller, id, name))
   http.user_file_download("text/plain", name, input)
 }
 
