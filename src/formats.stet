@@ -35,11 +35,12 @@ fn save(caller: SignedIn<Text>, request: Request, id: Str, body: http.Body) -> R
   }
 
   database.write(request, caller, (state, tx) => {
-    var problem = access.admit_writer(state, tx, id, :manage).problem
+    viewer = access.admit_writer(state, tx, id, :manage)
+    var problem = viewer.problem
     revision = (problem.format?.revision else 0) + 1
     problem.format = Format { source, revision }
     state.problems.put(id, Private(id, problem))
-    rechecks.schedule_all(state, edit tx, id)
+    rechecks.schedule_all(edit tx, id, viewer.tests(state))
     http.json_of(200, Saved { revision })
   })
 }

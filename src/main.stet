@@ -37,7 +37,7 @@ fn add_routes(edit router: http.Router<Text>) {
   formats.add_routes(edit router)
   submissions.add_routes(edit router)
   reports.add_routes(edit router)
-  rechecks.add_worker(edit router)
+  rechecks.add_workers(edit router)
   router.health("/healthz", () => true)
 }
 

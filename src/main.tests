@@ -284,14 +284,20 @@ test "a contestant sees a published problem's samples, and no other test" with s
   })
 }
 
+// Starts a problem that contestants can see, with a test called "sample".
+fn publish_problem(setter: TestClient) -> Text {
+  problem = set_problem(setter)
+  _ = setter.put("{problem}/tests/sample", "1\n1\n", :text)
+  expect setter.patch("{problem}/tests/sample", `{"is_hidden":false}`).status() == 200
+  expect setter.patch(problem, `{"is_published":true}`).status() == 200
+  problem
+}
+
 test "a contestant can't tell that there's a hidden test" with scenarios {
   set_time_limit(5m)
   two_worlds.run(with_server, worlds => {
     (ann, cy) = (sign_up("ann"), sign_up("cy"))
-    problem = set_problem(ann)
-    _ = ann.put("{problem}/tests/sample", "1\n1\n", :text)
-    _ = ann.patch("{problem}/tests/sample", `{"is_hidden":false}`)
-    _ = ann.patch(problem, `{"is_published":true}`)
+    problem = publish_problem(ann)
     _ = worlds.secretly(
       owner: ann,
       outsiders: [cy, anonymous()],
@@ -300,6 +306,71 @@ test "a contestant can't tell that there's a hidden test" with scenarios {
     _ = cy.delete("{problem}/staff/ann")
     _ = anonymous().delete("{problem}/staff/ann")
     worlds.also_get(["{problem}/tests/secret", "{problem}/tests/secret/input"])
+  })
+}
+
+test "a contestant can't tell a sample that's hidden again or replaced from one that's deleted"
+    with scenarios {
+  set_time_limit(5m)
+  is_replaced = each(false, true)
+  two_worlds.run(with_server, worlds => {
+    (ann, cy) = (sign_up("ann"), sign_up("cy"))
+    problem = publish_problem(ann)
+    sample = "{problem}/tests/sample"
+    expect cy.get(sample).status() == 200 and cy.get("{sample}/input").status() == 200
+    _ = worlds.secretly_either(
+      owner: ann,
+      outsiders: [cy],
+      () => if is_replaced {
+        ann.put(sample, "1\n9\n", :text)
+      } else {
+        ann.patch(sample, `{"is_hidden":true}`)
+      },
+      () => ann.delete(sample),
+    )
+    _ = cy.delete("{problem}/staff/ann")
+    worlds.also_get([sample, "{sample}/input"])
+  })
+}
+
+test "a contestant who watches a sample's recheck can't tell that hidden tests have them too"
+    with scenarios {
+  set_time_limit(5m)
+  two_worlds.run(with_server, worlds => {
+    (ann, cy) = (sign_up("ann"), sign_up("cy"))
+    problem = publish_problem(ann)
+    _ = worlds.secretly(owner: ann, outsiders: [cy], () => {
+      for name in 1..=4 { _ = ann.put("{problem}/tests/{name}", "1\n9\n", :text) }
+      ann.put("{problem}/tests/sample2", "1\n9\n", :text)
+    })
+
+    // Each recheck now takes a while, as a large file's does. The format rejects only hidden tests.
+    set_disk_fault(:slow(1s))
+    _ = ann.put("{problem}/format", "line N\nline A\nA < 9", :text)
+    for _ in 0..12 {
+      _ = cy.get("{problem}/tests")
+      wait(700ms)
+    }
+
+    set_disk_fault(:ok)
+    expect settled_status(cy, "{problem}/tests/sample") == "accepted"
+    wait(1m)
+    _ = cy.delete("{problem}/staff/ann")
+  })
+}
+
+test "a test that's unhidden while it's pending stops waiting behind hidden ones" with scenarios {
+  with_server(() => {
+    ann = sign_up("ann")
+    problem = set_problem(ann)
+    for name in 10..=39 { _ = ann.put("{problem}/tests/{name}", "1\n", :text) }
+
+    set_disk_fault(:slow(1s))
+    _ = ann.put("{problem}/format", "line N", :text)
+    shown = ann.patch("{problem}/tests/39", `{"is_hidden":false}`)
+    expect shown.text_at("verdict.status") == "pending"
+    expect settled_status(ann, "{problem}/tests/39") == "accepted"
+    expect ann.get("{problem}/coverage").int_at("tests.pending") >= 15
   })
 }
 

@@ -10,7 +10,7 @@ import server/saved_state { Tx }
 import server/store
 import ./access
 import ./state { database, State }
-import ./test_file { Checked }
+import ./test_file { Checked, TestFile }
 
 data Recheck { problem: Text, name: Text }
 Recheck is Json { is_saved = true }
@@ -22,30 +22,46 @@ Rechecks is jobs.Queue {
   Value = Recheck
 }
 
-pub fn add_worker(edit router: http.Router<Text>) {
-  router.background(() => {
-    options = jobs.Options {
-      give_up: :not_ever,
-      max_concurrent: 2,
-      try_timeout: 10m,
-      limits: tasks.Limits { cpu: :total(2m) },
-    }
+// Contestants can see how long a sample is pending, so it mustn't wait behind hidden tests.
+data SampleRechecks {}
 
-    Rechecks {}.run(database, :exact, check_again, save, options)
-  })
+SampleRechecks is jobs.Queue {
+  name = "sample_rechecks"
+  Value = Recheck
 }
 
-pub fn schedule(edit tx: Tx, problem: Str, name: Str) {
-  Rechecks {}.add(edit tx, problem, Recheck { problem, name })
+pub fn add_workers(edit router: http.Router<Text>) {
+  router.background(() => Rechecks {}.run(database, :exact, check_again, save, options()))
+  router.background(() => SampleRechecks {}.run(database, :exact, check_again, save, options()))
+}
+
+fn options() -> jobs.Options {
+  jobs.Options {
+    give_up: :not_ever,
+    max_concurrent: 2,
+    try_timeout: 10m,
+    limits: tasks.Limits { cpu: :total(2m) },
+  }
+}
+
+pub fn schedule(edit tx: Tx, problem: Str, name: Str, is_hidden: Bool) {
+  if is_hidden {
+    Rechecks {}.add(edit tx, problem, Recheck { problem, name })
+  } else {
+    SampleRechecks {}.add(edit tx, problem, Recheck { problem, name })
+  }
 }
 
 // The new jobs take the place of any that an earlier format left waiting.
-pub fn schedule_all(state: State, edit tx: Tx, problem: Str) {
+pub fn schedule_all(edit tx: Tx, problem: Str, tests: [(Text, TestFile)]) {
   Rechecks {}.remove_for(edit tx, problem)
-  for (_, name) in state.tests.all().under(problem).keys() { schedule(edit tx, problem, name) }
+  SampleRechecks {}.remove_for(edit tx, problem)
+  for (name, file) in tests { schedule(edit tx, problem, name, file.is_hidden) }
 }
 
-pub fn count_waiting(tx: Tx, problem: Str) -> Int { Rechecks {}.count_for(tx, problem) }
+pub fn count_waiting(tx: Tx, problem: Str) -> Int {
+  Rechecks {}.count_for(tx, problem) + SampleRechecks {}.count_for(tx, problem)
+}
 
 data Finding { upload: Text, checked: Checked }
 

@@ -29,7 +29,7 @@ fn is_allowed(user_id: Str, make_edit: fn(edit State), has_recheck: Bool = true)
   before = club()
   var after = copy before, tx = saved_state.fake_tx(user_id, Moment.epoch())
   make_edit(edit after)
-  if has_recheck { rechecks.schedule(edit tx, "p", "0") }
+  if has_recheck { rechecks.schedule(edit tx, "p", "0", is_hidden: true) }
   saved_state.run_rules(before, after, edit tx)
   tx.broken_rule is none
 }

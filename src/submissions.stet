@@ -103,7 +103,7 @@ fn submit(
     is_current = viewer.problem.format?.revision == checked?.revision
     file = TestFile(upload, body.bytes.size, tx.user_id, if is_current { checked } else { none })
     state.put_test(id, name, file, body.bytes)
-    if not is_current { rechecks.schedule(edit tx, id, name) }
+    if not is_current { rechecks.schedule(edit tx, id, name, file.is_hidden) }
     http.json_of(if replaced is none { 201 } else { 200 }, view_of(viewer, name, file))
   })
 }
@@ -120,6 +120,10 @@ fn set_visibility(
   database.write(request, caller, (state, tx) => {
     viewer = access.admit_writer(state, tx, id, :manage)
     var file = error.found(viewer.find_test(state, name))
+    if file.is_hidden and not wanted.is_hidden and viewer.verdict_on(file) is none {
+      rechecks.schedule(edit tx, id, name, is_hidden: false)  // It was waiting among hidden tests.
+    }
+
     file.is_hidden = wanted.is_hidden
     state.tests.put((id, name), Private(id, file))
     http.json_of(200, view_of(viewer, name, file))
