@@ -423,3 +423,133 @@ test "a file that's being checked as the format changes is checked again" with s
     expect settled_status(ann, "{problem}/tests/a") == "accepted"
   })
 }
+
+// Ann is a setter, Bo a tester and Cy a contestant. Each file is one number, and each format is
+// `N <= limit`, with a subtask for 1.
+type Person = ann | bo | cy
+type Slot = a | b
+type Small = Int where 1 <= it <= 3
+
+type Move =
+  | submit(Person, Slot, Small)
+  | delete(Person, Slot)
+  | show(Slot)
+  | hide(Slot)
+  | limit(Small)
+  | crash
+
+type Moves = List<Move> where it.size <= 12
+
+data ModelTest { number: Small, submitter: Person, is_hidden: Bool = true }
+data Model { limit: Small, tests: Map<Slot, ModelTest> }
+
+fn Model.may_write(self, person: Person, slot: Slot) -> Bool {
+  match person {
+    :ann => true
+    :bo => @tests.get(slot).map(it => it.submitter == :bo and it.is_hidden) else true
+    :cy => false
+  }
+}
+
+// Returns whether the move is allowed.
+fn Model.make(edit self, move: Move) -> Bool {
+  match move {
+    :submit(submitter, slot, number) => {
+      if not @may_write(submitter, slot) { return false }
+      @tests[slot] = ModelTest { number, submitter }
+    }
+    :delete(person, slot) =>
+      return @may_write(person, slot) and @tests.swap_remove(slot) is not none
+    :show(slot) | :hide(slot) => {
+      edit stored = @tests.get(slot) else return false
+      stored.is_hidden = move is :hide(_)
+    }
+    :limit(limit) => @limit = limit
+    :crash => {}
+  }
+
+  true
+}
+
+fn make_on_server(move: Move, problem: Str, clients: [TestClient]) -> Bool {
+  (ann, tests) = (clients[0], "{problem}/tests")
+  reply = match move {
+    :submit(by, slot, number) => clients[Int(by)].put("{tests}/{slot.name}", "{number}\n", :text)
+    :delete(by, slot) => clients[Int(by)].delete("{tests}/{slot.name}")
+    :show(slot) => ann.patch("{tests}/{slot.name}", `{"is_hidden":false}`)
+    :hide(slot) => ann.patch("{tests}/{slot.name}", `{"is_hidden":true}`)
+    :limit(n) => ann.put("{problem}/format", "line N\nN <= {n}\nsubtask one\nN == 1\nend", :text)
+    :crash => {
+      power_loss()
+      start([])
+      return true
+    }
+  }
+
+  expect reply.status() is 200 | 201 | 204 | 403 | 404
+  reply.status() < 400
+}
+
+// A verdict may be pending, but it's never an old format's or an old file's.
+fn Model.expect_tests(self, problem: Str, client: TestClient, is_staff: Bool) {
+  var count = 0
+  for slot in Slot.all {
+    path = "{problem}/tests/{slot.name}"
+    (shown, input) = (client.get(path), client.get("{path}/input"))
+    if @tests.get(slot) is some(it) and (is_staff or not it.is_hidden) {
+      status = shown.text_at("verdict.status")
+      expect status == "pending"
+        or status == if it.number <= @limit { "accepted" } else { "rejected" }
+      expect input.body == "{it.number}\n"
+      count += 1
+    } else {
+      expect shown.status() == 404 and input.status() == 404
+    }
+  }
+
+  expect client.get("{problem}/tests").int_at("tests.size") == count
+}
+
+fn Model.expect_coverage(self, problem: Str, client: TestClient) {
+  wait_for(30m, () => client.get("{problem}/coverage").int_at("tests.pending") == 0)
+  (report, numbers) = (client.get("{problem}/coverage"), @tests.values().map(it => it.number))
+  expect report.int_at("tests.accepted") == numbers.count(number => number <= @limit)
+  expect report.int_at("tests.rejected") == numbers.count(number => number > @limit)
+  expect report.int_at("subtasks.0.tests") == numbers.count(number => number == 1)
+  expect report.int_at("untested.size") == Int(not numbers.has(@limit))
+}
+
+test "the server agrees with a plain model of one problem" (moves: Moves) with scenarios {
+  set_time_limit(5m)
+  with_server(() => {
+    ann = sign_up("ann")
+    problem = start_problem(ann)
+    clients = [ann, add_tester(ann, problem, "bo"), sign_up("cy")]
+    _ = ann.patch(problem, `{"is_published":true}`)
+
+    var model = Model { limit: 2, tests: Map() }
+    opening: List<Move> = [:limit(2), :submit(:bo, :a, 2), :submit(:bo, :b, 3), :show(:a)]
+    for move in opening + moves {
+      expect make_on_server(move, problem, clients) == model.make(move)
+      model.expect_tests(problem, clients[1], is_staff: true)
+      model.expect_tests(problem, clients[2], is_staff: false)
+      model.expect_coverage(problem, clients[1])
+    }
+  })
+}
+
+test "while a recheck waits, nobody is shown the old verdict" with scenarios {
+  with_server(() => {
+    (ann, cy) = (sign_up("ann"), sign_up("cy"))
+    problem = publish_problem(ann)
+    set_disk_fault(:slow(1s))
+    _ = ann.put("{problem}/format", "line N\nline A\n1 <= N\nA <= 1 / (N - 1)", :text)
+    expect cy.get("{problem}/tests").text_at("tests.0.verdict.status") == "pending"
+    report = ann.get("{problem}/coverage")
+    expect report.json_at("tests") == `{"accepted":0,"rejected":0,"undecided":0,"pending":1}`
+    expect report.int_at("reached.size") == 0
+
+    expect settled_status(cy, "{problem}/tests/sample") == "undecided"
+    expect ann.get("{problem}/coverage").int_at("tests.undecided") == 1
+  })
+}
