@@ -171,3 +171,17 @@ test "working out a size counts as effort, and a promise that's already broken d
   promised = plan.compile("line A[100]\nsubtask a\ndistinct(A)\nend")
   expect check_file(promised, "1 ".repeat(99) + "1\n", max_effort: 5_000) is :accepted(_)
 }
+
+fn message_for(source: Str, file: [u8]) -> Text? {
+  if verdict_on(source, file) is :rejected(it) { it.message } else { none }
+}
+
+test "of two faults at one place, an inner list's comes first, and then the one written first" {
+  expect message_for("line N\nN <= 2\nN <= 1", "3\n") == "expected N <= 2, but N is 3"
+  expect message_for(cases + "sum(N) == 0\nsum(A) == 0", "1\n1\n5\n")
+    == "expected sum(A) == 0, but sum(A) is 5"
+}
+
+test "an empty list's fault is just after the value before it" {
+  expect summary("line N\nline A[N]\nsum(A) >= 1", "0\n\n") == "1:2 out_of_range"
+}

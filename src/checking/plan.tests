@@ -69,3 +69,18 @@ test "a promise is about a list, and has the arguments that its shape takes" {
   )
   expect compile(layout + wrong) fails Mistake { .. }
 }
+
+// A stored verdict has the positions of the limits that it reached. If this order changes, old
+// verdicts will name the wrong extremes until every test has been rechecked.
+test "conditions keep the positions that stored verdicts know them by" {
+  source = """
+    line N A[N]
+    subtask small
+      N <= 2
+    end
+    distinct(A)
+    1 <= N, A <= min(8, 9)
+    """
+  expect compile(source).conditions.map(it => it.text)
+    == ["distinct(A)", "1 <= N", "1 <= A", "N <= 8", "N <= 9", "A <= 8", "A <= 9", "N <= 2"]
+}
