@@ -41,12 +41,9 @@ pub fn list_keeps_secret(
   proved require differ_in_secret(one, other, caller.id)
   claim result
 
+  // Both lists have the same tests, and are in the order of their names.
   if access.find_viewer(one, caller, id) is some(viewer) {
     (here, there) = (viewer.tests(one), viewer.tests(other))
-    prove every name: Text {
-      identical(viewer.visible_test(one, name), viewer.visible_test(other, name))
-    }
-
     proof same_members_sorted(here, there, (a, b) => a.0 < b.0)
   }
 

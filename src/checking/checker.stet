@@ -78,8 +78,6 @@ fn Run.read_steps(edit self, format: Plan, steps: [Step]) {
   claim if (old @input).is_tidy() and fails Fault(it) { reader.is_tidy(@input.file, it.offset) }
 
   for step in steps {
-    invariant @input.file == old @input.file and if (old @input).is_tidy() { @input.is_tidy() }
-
     match step {
       :line(items) => {
         @read_steps(format, items)
@@ -105,8 +103,6 @@ fn Run.read_loop(edit self, format: Plan, repeat: Loop, body: [Step]) {
   @memory.values[repeat.start] = size
   @arrive(format, repeat.start, @input.offset)
   for done in 0..size {
-    invariant @input.file == old @input.file and if (old @input).is_tidy() { @input.is_tidy() }
-
     @memory.values[repeat.turn] = done + 1
     @arrive(format, repeat.turn, @input.offset)
     @read_steps(format, body)

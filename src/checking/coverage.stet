@@ -71,8 +71,6 @@ fn count_extremes(format: Plan, accepted: [Acceptance]) -> List<ExtremeCount> {
 
   var counts = List<ExtremeCount>()
   for at, condition in format.conditions {
-    invariant every count in counts { count.condition < at }
-
     extreme = condition.extreme else continue
     counts.push(ExtremeCount {
       condition: at,

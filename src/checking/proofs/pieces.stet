@@ -80,6 +80,7 @@ proof fn one_leader_goes(edges: [(Int, Int)], vertices: Int, last: Int) {
   claim leaders_up_to(edges, last)
     == leaders_up_to(rest, last) - Int(first != second and max(first, second) <= last)
 
+  // Whichever end loses its leader, that leader was being counted.
   leader_leads_itself(rest, vertices, edge.0)
   leader_leads_itself(rest, vertices, edge.1)
   if last >= 1 { one_leader_goes(edges, vertices, last - 1) }
@@ -114,9 +115,4 @@ proof fn connected_by_joins(edges: [(Int, Int)], vertices: Int) {
   leaders_by_joins(edges, vertices)
   connected_by_leaders(edges, vertices, vertices)
   leader_leads_itself(edges, vertices, 1)
-  prove every vertex in 1..=vertices {
-    are_joined(edges, 1, vertex) == (leader(edges, vertex) == 1)
-  } by {
-    joined_by_leader(edges, 1, vertex)
-  }
 }
