@@ -11,6 +11,10 @@ The spec is a short brief. These are the guesses that the owner is likeliest to 
 - **When is a bound that depends on the input reached?** Here `K <= N` is reached by any accepted
   test in which K equals N, however small N is.
 - **May contestants read the format?** Here they may once the problem is published, comments and all.
+- **May a repeated write show an old verdict?** A write that repeats an `idempotency-key` gets its
+  first reply, with the verdict as it was then. Here that's a receipt, and doesn't count against rule 5.
+- **Does rule 6 cover the server's load?** Here it doesn't. A sample's recheck never queues behind
+  those of tests that were hidden when the format changed, but they share processors and a disk.
 
 ## Rules that must always hold
 1. A file that breaks one of the format's promises is never accepted, and one that keeps them all is
@@ -26,20 +30,22 @@ The spec is a short brief. These are the guesses that the owner is likeliest to 
 ## Other rules
 - Lines and columns count from 1. A bad value is reported at its first character.
 - A condition on several values is broken at the one that's read last. If two are broken at the same
-  place, the one that's written first is reported.
+  value, or at the end of the same list, the one that's written first is reported. An inner list's
+  end comes before an outer one's.
+- A condition on the whole of an empty list is broken just after the last value before that list.
 - An empty list takes no space, but its line still needs its LF. A negative size is a fault.
 - Division rounds down, so `-7 % 2` is 1.
 - A name, even a counter's, is declared once in a format. Only `subtask` changes what a condition
   means, and not being inside a `repeat`.
 - `100,000` in a format is a mistake, since a comma separates values.
-- Subtasks are independent, so a test may be in several, or none. A condition on an empty list is met.
+- Subtasks are independent, so a test may be in several, or none. A limit on an empty list's values is
+  met.
 - Rejected and undecided files are stored and rechecked, but are in no subtask, and reach no extreme.
 - `M <= min(a, b)` declares two maximums, and `max(a, b) <= M` two minimums.
 - A subtask's extreme is reached only by a test in that subtask. The main limits are reported once,
   and not for each subtask.
 - A file that replaces a test is hidden, even if the old one wasn't.
 - A hidden test, or an unpublished problem, gets 404 for a contestant who asks to see it.
-- A write that repeats an `idempotency-key` gets its first reply, with the verdict as it was then.
 - A test's name has up to 100 letters, digits, dots, dashes and underscores, and no dot first.
 - A format has at most 64 KiB, 500 bytes on a line, 16 nested repeats, 1,000 conditions, and 100
   subtasks with names of up to 40 characters.

@@ -115,20 +115,46 @@ A verdict's `status` is one of these:
 
 ## How it's checked
 
-Proved, for every input:
-- A fault's line and column are right for the byte that it's at.
-- A comparison of two numbers is met just when it's true, and reached just when there's nothing to
-  spare. A condition that's broken once stays broken for that file.
-- Given how each condition fared, an accepted file meets all of the main ones, and is in exactly the
-  subtasks whose conditions it meets.
-- Given what each accepted file reached, the untested extremes are exactly those that none reached.
-- A test gives out a verdict only for the revision of the format that it was checked against. A
-  recheck that was overtaken by a new file or format changes nothing.
-- The functions through which routes read tests give a contestant no hidden one, nor its bytes.
+The proofs are about calls that return, and take the store and the other libraries on trust.
 
-Checked on every change to the data: only setters change a problem or unhide a test, only staff
-change its tests, a problem keeps a setter, and the quotas hold.
+**Proved about checking a file,** for every input:
+- Whatever the format, an accepted file has no stray space or character, and no misspelled or
+  oversized number. A rejected file has none before the line and column that are reported.
+- A number that's read is the one that its bytes spell, and any that fits in 64 bits and is properly
+  written is read. A bad one is at fault at its first character, and a fault's line and column are
+  right for its byte.
+- Arithmetic is exact. It fails only where a step has no answer, or none that fits in 128 bits.
+- Each time that a limit is judged, it's met just when it's true, and reached just when there's
+  nothing to spare. It rejects the file just when it's false and is outside any subtask.
+- Given a list's entries, each of the seven structural promises holds just when its definition does.
+- Given how each condition fared, an accepted file meets all of the main ones, is in exactly the
+  subtasks whose conditions it meets, and is credited with exactly the extremes that it reached there.
 
-Only tested: parsing formats, reading files and finding which byte is at fault, arithmetic, the
-structural promises, that rechecks happen despite races and crashes, that each route asks for the
-current revision and the right permission, and that no reply hints at a hidden test.
+Those proofs stop short of saying that a file is accepted just when it keeps its format. **It's only
+tested** that a format is parsed as it's meant, that lines and lists have the declared layout, and
+that each condition is judged at the right places, on the right values, with its result kept. For
+that, the checker and the coverage report are compared with a slow validator on 24,000 files for
+2,000 drawn formats. That validator shares the parser, which has examples of its own, and one
+hand-written validator shares nothing.
+
+**Proved about the saved data,** for every route and job, and checked on each change too:
+- Only a problem's setters change it or its staff, or unhide a test. Only its staff change its tests,
+  apart from a recheck, which changes just a verdict.
+- A changed format gets a later revision, and a new verdict is stored only under the current one.
+- A test's bytes change only when the test is replaced or deleted, and a deleted test leaves none.
+
+**Proved about what's read:**
+- Someone on the staff who is let in gets every test, and a contestant gets just the unhidden ones.
+- A route gets a test's verdict only if it's stored under the format's current revision.
+- An extreme is untested exactly when no stored test's current verdict reaches it. Given the accepted
+  verdicts, each extreme is listed once with its labels and count, and each subtask with its count.
+- No hidden test makes any difference to a contestant's list of tests, to what they're told of one
+  test, or to whether and how a download is refused. This doesn't cover other routes, or timing.
+
+**Checked on each change, and not proved:** a problem keeps a setter, the quotas hold, and a new
+format queues at least as many rechecks as there are tests.
+
+**Only tested, on the server:** that valid requests succeed, that a test's bytes come back as they
+were sent, that the verdict that's stored is the checker's for those bytes, that rechecks finish
+despite races and crashes, that handlers send what the proved functions return, and that no other
+reply hints at a hidden test.
