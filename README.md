@@ -133,7 +133,7 @@ The proofs are about calls that return, and take the store and the other librari
 Those proofs stop short of saying that a file is accepted just when it keeps its format. **It's only
 tested** that a format is parsed as it's meant, that lines and lists have the declared layout, and
 that each condition is judged at the right places, on the right values, with its result kept. For
-that, the checker and the coverage report are compared with a slow validator on 24,000 files for
+that, the checker and the coverage report are compared with a slow validator on about 24,000 files for
 2,000 drawn formats. That validator shares the parser, which has examples of its own, and one
 hand-written validator shares nothing.
 

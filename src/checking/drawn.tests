@@ -1,6 +1,7 @@
 // Draws formats, and files for them, and compares the checker with the validator in
 // reference.tests.
 import random { Rng }
+import ./checker
 import ./plan
 import ./reference { Answer, Reference }
 import ./transcript { Event, Node, Transcript }
@@ -139,7 +140,10 @@ const rare_values = [0, 0, 0, -1, 4, 10, 137, -25, Int.max_value(), Int.min_valu
 
 fn Tester.follow(edit self, nodes: [Node], turns: [Int]) fails transcript.Unworkable {
   for node in nodes {
-    if @file.size > 200 { fail transcript.Unworkable {} }
+    if @file.size > 200 or @written.events.size > transcript.max_events {
+      fail transcript.Unworkable {}
+    }
+
     match node {
       :line_end => @file += "\n"
       :value(name) => {
@@ -184,7 +188,14 @@ fn compare_on(seed: u64) -> List<Answer> {
   (format, model) = (plan.compile(source), Reference(source))
   for _ in 0..12 {
     file = draw_file(model.nodes, edit rng)
-    (real, answer) = (reference.real_answer(format, file), model.answer(file))
+    answer = model.answer(file)
+    if answer is :too_long {
+      // Each place costs the checker some effort, so it can't reach the end with so little.
+      expect checker.check_file(format, file, max_effort: transcript.max_events) is not :accepted(_)
+      continue
+    }
+
+    real = reference.real_answer(format, file)
     if real != answer { Console.print("The format:\n{source}\nThe file:\n{file}") }
     expect real == answer
     answers.push(answer)
@@ -199,6 +210,7 @@ test "the checker agrees on a drawn format" (seed: u64) { _ = compare_on(seed) }
 test "the checker agrees on 2,000 formats, whose files get every kind of answer" {
   set_time_limit(120s)
   answers = List.filled_by(2_000, seed => compare_on(u64(seed))).flat_map(it => it)
+  expect answers.size >= 23_900
   for cause in transcript.Cause.all {
     expect answers.count(it => it is :rejected(_, _, found) and found == cause) >= 20
   }
@@ -209,4 +221,8 @@ test "the checker agrees on 2,000 formats, whose files get every kind of answer"
 
   expect answers.count(it => it is :accepted(_, [_, ..], [_, ..])) >= 1_000
   expect answers.count(it => it is :undecided) >= 100
+}
+
+test "the checker agrees on a format with a vast repeat whose body reads nothing" {
+  expect compare_on(786_560).has(:rejected(4, 1, :size))
 }

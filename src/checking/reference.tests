@@ -12,6 +12,7 @@ pub type Answer =
   | accepted(subtasks: List<Text>, reached: List<Text>, untested: List<Text>)
   | rejected(line: Int, column: Int, cause: Cause)
   | undecided
+  | too_long
 
 // `subtask` is empty for a main condition. `mark` is where its last value is read.
 data Rule { subtask: Text, mark: Mark, demand: Demand }
@@ -70,6 +71,7 @@ pub fn Reference.answer(self, file: Str) -> Answer {
     cut_short = match e {
       Flaw(flaw) => rejection(file, flaw.offset, flaw.cause)
       Unworkable(_) => :undecided
+      transcript.TooLong(_) => return :too_long
     }
   }
 
@@ -268,4 +270,10 @@ test "a permutation that's cut short is judged by the length that it should have
   (source, file) = ("line P[3]\npermutation(P)", "2\n")
   expect Reference(source).answer(file) == :rejected(1, 2, :spacing)
   expect real_answer(plan.compile(source), file) == :rejected(1, 2, :spacing)
+}
+
+test "a loop that reads nothing, and turns for ever, stops both" {
+  (source, file) = ("line N\nrepeat N\nrepeat 0\nline A\nend\nend", "{Int.max_value()}\n")
+  expect Reference(source).answer(file) == :too_long
+  expect checker.check_file(plan.compile(source), file, max_effort: 10_000) is :undecided(_)
 }

@@ -17,6 +17,10 @@ pub type Transcript { places: List<Place>, pub events: List<Event> }
 
 pub data Unworkable {}
 
+// A loop that reads nothing can turn 2^63 times in a short file, which is too many to write down.
+pub data TooLong {}
+pub const max_events = 1_000
+
 // A layout in which a list is just a loop.
 pub type Node = value(Text) | line_end | repeat(Count, List<Node>)
 
@@ -161,7 +165,7 @@ pub data Flaw { offset: Size, cause: Cause }
 pub data Reading { file: Text, found: Transcript, at: Size = 0 }
 
 // Reads as far as the file follows the layout, and judges no condition.
-pub fn Reading.follow(edit self, nodes: [Node], turns: [Int]) fails Flaw | Unworkable {
+pub fn Reading.follow(edit self, nodes: [Node], turns: [Int]) fails Flaw | Unworkable | TooLong {
   for node in nodes {
     match node {
       :line_end => @pass('\n')
@@ -176,6 +180,7 @@ pub fn Reading.follow(edit self, nodes: [Node], turns: [Int]) fails Flaw | Unwor
         size = Int.of(@found.work_out(count.size, turns)) else -1
         if size < 0 { fail Flaw { offset: @at, cause: :size } }
         for value in 1..=size {
+          if @found.events.size >= max_events { fail TooLong {} }
           inner = turns + [value]
           @found.events.push(Event { mark: :turn(id), turns: inner, offset: @at, value, size })
           @follow(body, inner)
