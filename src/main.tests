@@ -553,3 +553,13 @@ test "while a recheck waits, nobody is shown the old verdict" with scenarios {
     expect ann.get("{problem}/coverage").int_at("tests.undecided") == 1
   })
 }
+
+test "two limits with a comma between them aren't saved as four others" with scenarios {
+  with_server(() => {
+    ann = sign_up("ann")
+    source = "line N M\nsubtask small\n  N <= 100, M <= 200\nend"
+    refused = ann.put("{start_problem(ann)}/format", source, :text)
+    expect refused.status() == 422
+    expect (refused.int_at("line"), refused.int_at("column")) == (3, 13)
+  })
+}
