@@ -1,0 +1,39 @@
+const layout = "line N M\nline A[N] K\n"
+const signs: List<Text> = ["<=", "<", ">=", ">", "==", "!="]
+
+// Whether the line is either refused, or has the same conditions as `meant`.
+fn is_never_misread(line: Str, meant: Str) -> Bool {
+  mistake_in(layout + line) is not none
+    or plan.compile(layout + line).conditions == plan.compile(layout + meant).conditions
+}
+
+// The ways in which a statement puts limits on `subject`.
+fn limits_on(subject: Str) -> List<Text> {
+  var limits = List<Text>()
+  for sign in signs {
+    for bound in ["100", "-10^9", "N", "min(N - 1, 5)"] {
+      limits.extend(["{subject} {sign} {bound}", "1 {sign} {subject} {sign} {bound}"])
+    }
+  }
+
+  limits
+}
+
+test "a comma between two conditions never changes what they mean" {
+  (subject, other) = (each("M", "M, K"), each("K", "sum(A)"))
+  for first in limits_on(subject) {
+    for second in limits_on(other) {
+      (line, meant) = ("{first}, {second}", "{first}\n{second}")
+      expect mistake_in(layout + meant) is none
+      expect is_never_misread(line, meant)
+      expect is_never_misread("subtask a\n{line}\nend", "subtask a\n{meant}\nend")
+    }
+  }
+}
+
+test "a comma inside a number never changes what it means" {
+  grouped = each("100,000", "100, 000", "10,0000", "1,0000,0000", "1,00,000")
+  (number, sign) = (grouped.replace(",", "").replace(" ", ""), each("<=", "<", ">=", ">", "=="))
+  expect is_never_misread("N {sign} {grouped}", "N {sign} {number}")
+  expect is_never_misread("{grouped} {sign} N", "{number} {sign} N")
+}
