@@ -37,7 +37,9 @@ The spec is a short brief. These are the guesses that the owner is likeliest to 
 - Division rounds down, so `-7 % 2` is 1.
 - A name, even a counter's, is declared once in a format. Only `subtask` changes what a condition
   means, and not being inside a `repeat`.
-- `100,000` in a format is a mistake, since a comma separates values.
+- `100,000` in a format is a mistake, since a comma separates values. So are two fixed numbers on one
+  side of any sign but `!=`.
+- A stored format keeps its meaning, even if a comma in it would be refused in a new one.
 - Subtasks are independent, so a test may be in several, or none. A limit on an empty list's values is
   met.
 - Rejected and undecided files are stored and rechecked, but are in no subtask, and reach no extreme.

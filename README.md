@@ -71,6 +71,10 @@ follows the last line. A number fits in 64 signed bits, and isn't spelled `+1`, 
 | `tree(N, U, V)` | They do so with no cycle |
 | `simple(N, U, V)` | They're between vertices 1 to N, with no loop or repeated edge |
 
+A comma separates values, and never conditions, so `N <= 100, M <= 200` is refused. Several values
+can stand between two signs only in a range that starts from a fixed number. Write any other range
+on two lines, as in `-N <= X, Y` and `X, Y <= N`.
+
 Sizes, bounds and arguments are expressions, with `+ - * / % ^`, `min(a, b)`, `max(a, b)`, `sum(a)`,
 and `K[i]` for an element of a list that has already ended. So `permutation(P + 1)` counts from 0,
 and `tree(N, P, i + 1)` checks the parents in `line P[N - 1 as i]`.

@@ -6,6 +6,7 @@ import server/http { Request, Response, SignedIn }
 import server/private_rows { Private }
 import server/verbs { Verbs }
 import ./access
+import ./checking/commas
 import ./checking/plan
 import ./checking/syntax { Mistake }
 import ./rechecks
@@ -46,6 +47,7 @@ fn save(caller: SignedIn<Text>, request: Request, id: Str, body: http.Body) -> R
 }
 
 fn mistake_in(source: Str) -> Mistake? {
+  commas.refuse_unclear(syntax.parse(source)) catch mistake { return mistake }
   _ = plan.compile(source) catch mistake { return mistake }
   none
 }

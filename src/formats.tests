@@ -24,7 +24,7 @@ test "a comma between two conditions never changes what they mean" {
   for first in limits_on(subject) {
     for second in limits_on(other) {
       (line, meant) = ("{first}, {second}", "{first}\n{second}")
-      expect mistake_in(layout + meant) is none
+      if subject == "M" { expect mistake_in(layout + meant) is none }
       expect is_never_misread(line, meant)
       expect is_never_misread("subtask a\n{line}\nend", "subtask a\n{meant}\nend")
     }
@@ -36,4 +36,22 @@ test "a comma inside a number never changes what it means" {
   (number, sign) = (grouped.replace(",", "").replace(" ", ""), each("<=", "<", ">=", ">", "=="))
   expect is_never_misread("N {sign} {grouped}", "N {sign} {number}")
   expect is_never_misread("{grouped} {sign} N", "{number} {sign} N")
+}
+
+test "a comma between values is allowed wherever it can't be meant otherwise" {
+  line = each(
+    "1 <= N, M <= 10^5",
+    "-10^9 < A, K, M - 1 <= N <= 100",
+    "100 >= N, M > 0",
+    "-N <= M, K\nM, K <= N",
+    "K <= N, 100",
+    "A != 0, 1",
+  )
+  expect mistake_in(layout + line) is none
+}
+
+test "a stored format still checks files, though its comma would be refused" {
+  stored = Format { source: "line N X Y\n-N <= X, Y <= N", revision: 1 }
+  expect mistake_in(stored.source) is not none
+  expect stored.check_file("2 -2 2\n").verdict is :accepted(_)
 }

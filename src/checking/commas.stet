@@ -1,0 +1,60 @@
+// Refuses a comma that its setter may not mean as one between values. These aren't the parser's
+// rules, because a format that's already saved has to go on compiling.
+import ./syntax { Comparison, Condition, Expression, Mistake, Outline, Relation }
+
+pub fn refuse_unclear(outline: Outline) {
+  refuse_among(outline.conditions)
+  for subtask in outline.subtasks { refuse_among(subtask.conditions) }
+}
+
+fn refuse_among(conditions: [Condition]) {
+  for at, condition in conditions {
+    :compare(first) = condition else continue
+
+    // An expression has its offset, so two sides are equal only where a chain shares one.
+    if conditions.get(at + 1) is some(:compare(second)) and second.left == first.right {
+      refuse_run_on(first, second.relation)
+    }
+
+    if first.relation is not :unequal {
+      refuse_split_number(first.left)
+      refuse_split_number(first.right)
+    }
+  }
+}
+
+// Otherwise "N <= 100, M <= 200" would also mean that N is at most M.
+fn refuse_run_on(first: Comparison, next: Relation) {
+  [_, after_comma, ..] = first.right else return
+  is_range =
+    first.left.all(is_fixed) and not first.right.any(is_fixed) and go_one_way(first.relation, next)
+  if not is_range {
+    message = "put each condition on its own line, unless it's a range like 1 <= U, V <= N"
+    fail Mistake { offset: after_comma.offset, message }
+  }
+}
+
+table go_one_way(first: Relation, second: Relation) -> Bool {
+  :at_most or :less     | :at_most or :less     => true
+  :at_least or :greater | :at_least or :greater => true
+  _                     | _                     => false
+}
+
+// Otherwise "N <= 10,0000" would mean that N is at most both 10 and 0.
+fn refuse_split_number(side: [Expression]) {
+  if side.filter(is_fixed) is [_, second, ..] {
+    message = "only != takes several fixed numbers, and a long number is written as in 100_000"
+    fail Mistake { offset: second.offset, message }
+  }
+}
+
+// Whether it's the same for every file.
+fn is_fixed(expression: Expression) -> Bool {
+  match expression.form {
+    :number(_) => true
+    :name | :element(_, _) => false
+    :call(_, arguments) => arguments.all(argument => is_fixed(argument))
+    :negative(inner) => is_fixed(inner)
+    :binary(_, left, right) => is_fixed(left) and is_fixed(right)
+  }
+}
