@@ -185,3 +185,11 @@ test "of two faults at one place, an inner list's comes first, and then the one 
 test "an empty list's fault is just after the value before it" {
   expect summary("line N\nline A[N]\nsum(A) >= 1", "0\n\n") == "1:2 out_of_range"
 }
+
+test "a promise is judged at the ends of 64 bits" {
+  (least, greatest) = (Int.min_value(), Int.max_value())
+  expect summary("line A[2]\nincreasing(-A)", "0 {least}\n") == "accepted"
+  expect summary("line A[2]\nincreasing(-A)", "{least} 0\n") == "1:22 broken_promise"
+  expect summary("line P[2]\npermutation(P + 1)", "{greatest} 0 \n") == "1:1 broken_promise"
+  expect summary(edges + "tree(N, U + 1, V + 1)", "2 1\n{greatest} 0\n") == "2:1 broken_promise"
+}
