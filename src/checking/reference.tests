@@ -155,25 +155,21 @@ fn is_kept(promise: Promise, mark: Mark, found: Transcript, event: Event) -> Boo
   run = found.run_of(mark, event.turns)
   is_graph = promise.arguments.size == 3
   length = found.run_of(:turn(list), event.turns).first()?.size else 0
-  size = if is_graph { argument(found, promise.arguments[0], event) } else { length }
+  size = if is_graph { found.work_out(promise.arguments[0], event.turns) } else { length }
   terms = promise.arguments.last_items(2)
   turn = event.turns.last() else 0
   so_far = if is_over { run[..] } else { run.first_items(turn - Int(event.mark != mark)) }
-  entries = so_far.map(it => terms.map(term => argument(found, term, it)))
+  entries = so_far.map(it => terms.map(term => found.work_out(term, it.turns)))
 
   // A vertex is at fault as soon as it's read, even if its edge isn't complete.
   just_read = terms.filter(term => is_graph and found.last_read([term]) == event.mark)
-  values = entries.flat_map(it => it) + just_read.map(term => argument(found, term, event))
+  values = entries.flat_map(it => it) + just_read.map(term => found.work_out(term, event.turns))
   is_numbered = is_graph or promise.name.text == "permutation"
   if is_numbered and not values.all(value => 1 <= value <= size) { return false }
   fits(promise.name.text, size, entries, is_over)
 }
 
-fn argument(found: Transcript, term: Expression, event: Event) -> Int {
-  Int.of(found.work_out(term, event.turns)) else fail Unworkable {}
-}
-
-fn fits(shape: Str, size: Int, entries: [List<Int>], is_over: Bool) -> Bool {
+fn fits(shape: Str, size: i128, entries: [List<i128>], is_over: Bool) -> Bool {
   match shape {
     "distinct" | "permutation" => is_distinct(entries)
     "increasing" => entries.is_sorted() and is_distinct(entries)
@@ -189,11 +185,11 @@ fn fits(shape: Str, size: Int, entries: [List<Int>], is_over: Bool) -> Bool {
   }
 }
 
-fn is_distinct(entries: [List<Int>]) -> Bool {
+fn is_distinct(entries: [List<i128>]) -> Bool {
   entries.all(entry => entries.count(it => it == entry) == 1)
 }
 
-fn reachable(from: Int, edges: [List<Int>]) -> Set<Int> {
+fn reachable(from: i128, edges: [List<i128>]) -> Set<i128> {
   var vertices = Set.of([from])
   for _ in edges {
     for edge in edges {
@@ -276,4 +272,24 @@ test "a loop that reads nothing, and turns for ever, stops both" {
   (source, file) = ("line N\nrepeat N\nrepeat 0\nline A\nend\nend", "{Int.max_value()}\n")
   expect Reference(source).answer(file) == :too_long
   expect checker.check_file(plan.compile(source), file, max_effort: 10_000) is :undecided(_)
+}
+
+test "the checker agrees on every promise whose arguments pass 64 bits" {
+  promise = each(
+    "distinct(U * 10_000_000_000^2)",
+    "distinct(U * V, V * 10_000_000_000^2)",
+    "permutation(U + 1)",
+    "increasing(-U)",
+    "nondecreasing(U * V)",
+    "simple(10_000_000_000^2, U + 1, -V)",
+    "connected(2, U + 1, V + 1)",
+    "tree(10_000_000_000^2, U + 1, -V)",
+  )
+  source = "repeat 2\nline U V\nend\n" + each(promise, "subtask a\n{promise}\nend")
+  (format, reference) = (plan.compile(source), Reference(source))
+  values = [Int.min_value(), -1, 0, 1, Int.max_value()]
+  lines = values.flat_map(u => values.map(v => "{u} {v}\n"))
+  for file in lines.flat_map(first => lines.map(second => first + second)) {
+    expect (file, real_answer(format, file)) == (file, reference.answer(file))
+  }
 }
