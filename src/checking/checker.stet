@@ -148,12 +148,12 @@ fn Run.arrive(edit self, format: Plan, point: Point, offset: Size) {
       :compare(limit) => @judge_limit(format, limit, offset)
       :begin_promise(condition, shape, size) => @begin_promise(condition, shape, size)
       :check_vertex(condition, vertex) => @watch(format, condition, offset, (watcher, memory) => {
-        watcher.demand_in_range(vertex.evaluate_argument(memory))
+        watcher.demand_in_range(vertex.evaluate(memory))
       })
       :add_entry(condition, a, b) => {
         if @watchers[condition] is not none { @spend(effort.per_entry) }
         @watch(format, condition, offset, (watcher, memory) => {
-          watcher.add(a.evaluate_argument(memory), b.evaluate_argument(memory))
+          watcher.add(a.evaluate(memory), b.evaluate(memory))
         })
       }
       :finish_promise(condition) => {
@@ -212,9 +212,7 @@ fn Run.judge_limit(edit self, format: Plan, limit: Limit, offset: Size) {
 }
 
 fn Run.begin_promise(edit self, condition: Size, shape: shapes.Shape, size: Formula) {
-  count = size.evaluate_argument(@memory) catch trouble {
-    return @record(condition, :unknown(trouble))
-  }
+  count = size.evaluate(@memory) catch trouble { return @record(condition, :unknown(trouble)) }
 
   @watchers[condition] = Watcher(shape, count)
 }

@@ -154,7 +154,7 @@ test "a promise starts afresh in each case, and a subtask needs it in all of the
 }
 
 test "a promise whose arguments can't be worked out leaves the file undecided" {
-  expect summary("line A[2]\ndistinct(A * 2)", "9223372036854775807 1\n") == "undecided"
+  expect summary("line A[2]\ndistinct(A^3)", "9223372036854775807 1\n") == "undecided"
   expect summary(edges + "tree(1 / N, U, V)", "0 0\n") == "undecided"
 }
 

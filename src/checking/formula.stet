@@ -20,7 +20,6 @@ pub table Trouble   | description: Str {
   zero_divisor      | "it divides by zero"
   negative_exponent | "it has a negative exponent"
   missing_element   | "an index is outside its list"
-  wide_argument     | "an argument doesn't fit in 64 bits"
 }
 
 // A formula's exact value. It's none if any part has no value, or one that needs over 128 bits.
@@ -54,10 +53,6 @@ pub fn Formula.evaluate(self, memory: Memory) -> i128 {
     }
     :binary(operator, left, right) => apply(operator, left.evaluate(memory), right.evaluate(memory))
   }
-}
-
-pub fn Formula.evaluate_argument(self, memory: Memory) -> Int {
-  Int.of(@evaluate(memory)) else fail Trouble.wide_argument
 }
 
 pub fn Memory.add_to_sum(edit self, slot: Size, term: Formula) {

@@ -4,7 +4,7 @@ part proofs/pieces
 import graph { UnionFind }
 
 // Whether a path leads from one vertex to the other. It avoids the last edge, or crosses it once.
-pub spec fn are_joined(edges: [(Int, Int)], from: Int, to: Int) -> Bool {
+pub spec fn are_joined(edges: [(i128, i128)], from: i128, to: i128) -> Bool {
   (a, b) = edges.last() else return from == to
   rest = edges[..edges.size - 1]
   are_joined(rest, from, to)
@@ -12,27 +12,27 @@ pub spec fn are_joined(edges: [(Int, Int)], from: Int, to: Int) -> Bool {
     or (are_joined(rest, from, b) and are_joined(rest, a, to))
 }
 
-pub spec fn join_alike(edges: [(Int, Int)], others: [(Int, Int)]) -> Bool {
-  every from: Int {
-    every to: Int { are_joined(edges, from, to) == are_joined(others, from, to) }
+pub spec fn join_alike(edges: [(i128, i128)], others: [(i128, i128)]) -> Bool {
+  every from: i128 {
+    every to: i128 { are_joined(edges, from, to) == are_joined(others, from, to) }
   }
 }
 
-pub spec fn are_within(edges: [(Int, Int)], vertices: Int) -> Bool {
+pub spec fn are_within(edges: [(i128, i128)], vertices: i128) -> Bool {
   every edge in edges { 1 <= edge.0 <= vertices and 1 <= edge.1 <= vertices }
 }
 
-pub spec fn is_connected(edges: [(Int, Int)], vertices: Int) -> Bool {
+pub spec fn is_connected(edges: [(i128, i128)], vertices: i128) -> Bool {
   vertices >= 1 and every vertex in 1..=vertices { are_joined(edges, 1, vertex) }
 }
 
 // Vertices are numbered as they appear, so that the memory follows the number of edges, and not the
 // largest label.
 pub type Pieces {
-  numbers: Map<Int, Size> = Map(),
+  numbers: Map<i128, Size> = Map(),
   sets: UnionFind = UnionFind(),
   joins: Size = 0,
-  pub readonly edges: ProofOnly<List<(Int, Int)>> = proof_only([]),
+  pub readonly edges: ProofOnly<List<(i128, i128)>> = proof_only([]),
 }
   claim mirrors(@numbers, @sets, @edges)
   claim @joins == joins_in(@edges)
@@ -44,7 +44,7 @@ pub fn Pieces.new() -> Pieces {
 }
 
 // Returns false if the two were already connected.
-pub fn Pieces.join(edit self, a: Int, b: Int) -> Bool {
+pub fn Pieces.join(edit self, a: i128, b: i128) -> Bool {
   claim result == not are_joined(old @edges, a, b)
   claim @edges == old @edges + [(a, b)]
   claim if not result { join_alike(@edges, old @edges) }
@@ -57,7 +57,7 @@ pub fn Pieces.join(edit self, a: Int, b: Int) -> Bool {
 }
 
 // How many pieces the vertices from 1 to `vertices` are in.
-pub fn Pieces.count(self, vertices: Int) -> Int {
+pub fn Pieces.count(self, vertices: i128) -> i128 {
   claim if vertices >= 1 and are_within(@edges, vertices) {
     (result == 1) == is_connected(@edges, vertices)
   } by {
@@ -67,7 +67,7 @@ pub fn Pieces.count(self, vertices: Int) -> Int {
   vertices - @joins
 }
 
-fn Pieces.number_of(edit self, vertex: Int) -> Size {
+fn Pieces.number_of(edit self, vertex: i128) -> Size {
   claim @edges == old @edges and @numbers.get(vertex) == result
   claim every other, number in old @numbers { @numbers.get(other) == number }
 

@@ -23,19 +23,25 @@ pub table takes(shape: Shape, arguments: Size) -> Bool {
 }
 
 // What each promise means. In a list of single values, the second of each entry is 0.
-pub spec fn holds(shape: Shape, size: Int, entries: [(Int, Int)]) -> Bool {
+pub spec fn holds(shape: Shape, size: i128, entries: [(i128, i128)]) -> Bool {
   holds_so_far(shape, size, entries)
     and if shape is :connected | :tree { pieces.is_connected(entries, size) }
 }
 
 // The part of a promise that no later entry could mend.
-pub spec fn holds_so_far(shape: Shape, size: Int, entries: [(Int, Int)]) -> Bool {
+pub spec fn holds_so_far(shape: Shape, size: i128, entries: [(i128, i128)]) -> Bool {
   every at in 0..entries.size {
     may_follow(shape, size, entries[..at], entries[at].0, entries[at].1)
   }
 }
 
-pub spec fn may_follow(shape: Shape, size: Int, earlier: [(Int, Int)], a: Int, b: Int) -> Bool {
+pub spec fn may_follow(
+  shape: Shape,
+  size: i128,
+  earlier: [(i128, i128)],
+  a: i128,
+  b: i128,
+) -> Bool {
   is_edge = 1 <= a <= size and 1 <= b <= size
   is_new = every it in earlier { it.0 != a or it.1 != b }
   match shape {
@@ -52,8 +58,8 @@ pub spec fn may_follow(shape: Shape, size: Int, earlier: [(Int, Int)], a: Int, b
 // A list that keeps its promise is never refused part of the way through.
 pub proof fn no_entry_is_refused_early(
   shape: Shape,
-  size: Int,
-  entries: [(Int, Int)],
+  size: i128,
+  entries: [(i128, i128)],
   count: Size,
 ) {
   require holds(shape, size, entries), count <= entries.size
@@ -61,7 +67,7 @@ pub proof fn no_entry_is_refused_early(
 }
 
 // A permutation leaves no number out.
-pub proof fn permutation_has_each_number(entries: [(Int, Int)], number: Int) {
+pub proof fn permutation_has_each_number(entries: [(i128, i128)], number: i128) {
   require holds(:permutation, entries.size, entries), every entry in entries { entry.1 == 0 }
   require 1 <= number <= entries.size
   claim any entry in entries { entry.0 == number }
@@ -78,10 +84,10 @@ pub data Breach { reason: Text }
 // from the file, so nothing is allocated by it.
 pub type Watcher {
   pub readonly shape: Shape,
-  pub readonly size: Int,
-  pub readonly entries: ProofOnly<List<(Int, Int)>> = proof_only([]),
-  previous: Int? = none,
-  seen: Set<(Int, Int)> = Set(),
+  pub readonly size: i128,
+  pub readonly entries: ProofOnly<List<(i128, i128)>> = proof_only([]),
+  previous: i128? = none,
+  seen: Set<(i128, i128)> = Set(),
   pieces: Pieces = Pieces(),
 }
   claim holds_so_far(@shape, @size, @entries)
@@ -90,10 +96,10 @@ pub type Watcher {
     every entry in @entries { entry.0 <= last }
   }
   claim if @shape is :distinct | :permutation {
-    every entry: (Int, Int) { @seen.has(entry) == @entries.has(entry) }
+    every entry: (i128, i128) { @seen.has(entry) == @entries.has(entry) }
   }
   claim if @shape is :simple {
-    every edge: (Int, Int) {
+    every edge: (i128, i128) {
       @seen.has(edge)
         == (edge.0 < edge.1 and (@entries.has(edge) or @entries.has((edge.1, edge.0))))
     }
@@ -102,14 +108,14 @@ pub type Watcher {
     pieces.are_within(@pieces.edges, @size) and pieces.join_alike(@pieces.edges, @entries)
   }
 
-pub fn Watcher.new(shape: Shape, size: Int) -> Watcher {
+pub fn Watcher.new(shape: Shape, size: i128) -> Watcher {
   claim result.shape == shape and result.size == size and result.entries.size == 0
 
   Watcher { shape, size }
 }
 
 // `b` is the other end of an edge, or the second of a pair. It's 0 in a list of single values.
-pub fn Watcher.add(edit self, a: Int, b: Int) {
+pub fn Watcher.add(edit self, a: i128, b: i128) {
   claim @shape == old @shape and @size == old @size
   claim succeeds == may_follow(@shape, @size, old @entries, a, b)
   claim if succeeds { @entries == old @entries + [(a, b)] }
@@ -152,10 +158,10 @@ pub fn Watcher.finish(self) {
   }
 }
 
-pub fn Watcher.demand_in_range(self, value: Int) {
+pub fn Watcher.demand_in_range(self, value: i128) {
   if value < 1 or value > @size {
     fail Breach { reason: "{value} isn't between 1 and {@size}" }
   }
 }
 
-fn out_of_order(last: Int, next: Int) -> Breach { Breach { reason: "{next} comes after {last}" } }
+fn out_of_order(last: i128, next: i128) -> Breach { Breach { reason: "{next} comes after {last}" } }

@@ -2,7 +2,7 @@
 // least vertex, and an edge between two pieces takes one leader away.
 part of pieces
 
-spec fn leader(edges: [(Int, Int)], vertex: Int) -> Int {
+spec fn leader(edges: [(i128, i128)], vertex: i128) -> i128 {
   claim result <= vertex
 
   (a, b) = edges.last() else return vertex
@@ -11,13 +11,13 @@ spec fn leader(edges: [(Int, Int)], vertex: Int) -> Int {
   if own == max(first, second) { min(first, second) } else { own }
 }
 
-spec fn joins_in(edges: [(Int, Int)]) -> Int {
+spec fn joins_in(edges: [(i128, i128)]) -> Int {
   (a, b) = edges.last() else return 0
   rest = edges[..edges.size - 1]
   joins_in(rest) + Int(leader(rest, a) != leader(rest, b))
 }
 
-spec fn leaders_up_to(edges: [(Int, Int)], last: Int) -> Int {
+spec fn leaders_up_to(edges: [(i128, i128)], last: i128) -> Int {
   claim result >= 0
 
   if last < 1 {
@@ -28,15 +28,15 @@ spec fn leaders_up_to(edges: [(Int, Int)], last: Int) -> Int {
 }
 
 // The sets are the graph's pieces. A vertex or a number that isn't in use yet stands alone.
-spec fn mirrors(numbers: Map<Int, Size>, sets: UnionFind, edges: [(Int, Int)]) -> Bool {
+spec fn mirrors(numbers: Map<i128, Size>, sets: UnionFind, edges: [(i128, i128)]) -> Bool {
   (every number: Int {
     if number >= numbers.size { sets.smallest_in_set(number) == number }
   })
-    and (every vertex: Int {
+    and (every vertex: i128 {
       if not numbers.has(vertex) { leader(edges, vertex) == vertex }
     })
     and every vertex, number in numbers {
-      sets.smallest_in_set(number) < numbers.size and every other: Int {
+      sets.smallest_in_set(number) < numbers.size and every other: i128 {
         (leader(edges, other) == leader(edges, vertex))
           == (numbers.get(other) is some(it)
             and sets.smallest_in_set(it) == sets.smallest_in_set(number))
@@ -44,7 +44,7 @@ spec fn mirrors(numbers: Map<Int, Size>, sets: UnionFind, edges: [(Int, Int)]) -
     }
 }
 
-proof fn joined_by_leader(edges: [(Int, Int)], from: Int, to: Int) {
+proof fn joined_by_leader(edges: [(i128, i128)], from: i128, to: i128) {
   about are_joined(edges, from, to)
   claim are_joined(edges, from, to) == (leader(edges, from) == leader(edges, to))
 
@@ -58,7 +58,7 @@ proof fn joined_by_leader(edges: [(Int, Int)], from: Int, to: Int) {
   }
 }
 
-proof fn leader_leads_itself(edges: [(Int, Int)], vertices: Int, vertex: Int) {
+proof fn leader_leads_itself(edges: [(i128, i128)], vertices: i128, vertex: i128) {
   require are_within(edges, vertices), vertex >= 1
   claim leader(edges, vertex) >= 1 and leader(edges, leader(edges, vertex)) == leader(edges, vertex)
 
@@ -70,7 +70,7 @@ proof fn leader_leads_itself(edges: [(Int, Int)], vertices: Int, vertex: Int) {
   }
 }
 
-proof fn one_leader_goes(edges: [(Int, Int)], vertices: Int, last: Int) {
+proof fn one_leader_goes(edges: [(i128, i128)], vertices: i128, last: i128) {
   require are_within(edges, vertices), edges.size > 0
 
   spec rest = edges[..edges.size - 1]
@@ -86,7 +86,7 @@ proof fn one_leader_goes(edges: [(Int, Int)], vertices: Int, last: Int) {
   if last >= 1 { one_leader_goes(edges, vertices, last - 1) }
 }
 
-proof fn leaders_by_joins(edges: [(Int, Int)], vertices: Int) {
+proof fn leaders_by_joins(edges: [(i128, i128)], vertices: i128) {
   require are_within(edges, vertices), vertices >= 0
   decreases edges.size + vertices
   claim leaders_up_to(edges, vertices) == vertices - joins_in(edges)
@@ -99,7 +99,7 @@ proof fn leaders_by_joins(edges: [(Int, Int)], vertices: Int) {
   }
 }
 
-proof fn connected_by_leaders(edges: [(Int, Int)], vertices: Int, last: Int) {
+proof fn connected_by_leaders(edges: [(i128, i128)], vertices: i128, last: i128) {
   require are_within(edges, vertices), last >= 1
   claim leaders_up_to(edges, last) >= 1
   claim (leaders_up_to(edges, last) == 1) == every vertex in 1..=last { leader(edges, vertex) == 1 }
@@ -108,7 +108,7 @@ proof fn connected_by_leaders(edges: [(Int, Int)], vertices: Int, last: Int) {
   if last > 1 { connected_by_leaders(edges, vertices, last - 1) }
 }
 
-proof fn connected_by_joins(edges: [(Int, Int)], vertices: Int) {
+proof fn connected_by_joins(edges: [(i128, i128)], vertices: i128) {
   require are_within(edges, vertices), vertices >= 1
   claim is_connected(edges, vertices) == (joins_in(edges) == vertices - 1)
 
