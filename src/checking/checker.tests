@@ -193,3 +193,9 @@ test "a promise is judged at the ends of 64 bits" {
   expect summary("line P[2]\npermutation(P + 1)", "{greatest} 0 \n") == "1:1 broken_promise"
   expect summary(edges + "tree(N, U + 1, V + 1)", "2 1\n{greatest} 0\n") == "2:1 broken_promise"
 }
+
+test "a long sorted list is within the effort that's allowed" {
+  // This is ten million values, with the list and the effort both scaled down.
+  sorted = plan.compile("line A[1000]\nnondecreasing(A)")
+  expect check_file(sorted, "1 ".repeat(999) + "1\n", effort.per_file / 10_000) is :accepted(_)
+}
