@@ -199,3 +199,23 @@ test "a long sorted list is within the effort that's allowed" {
   sorted = plan.compile("line A[1000]\nnondecreasing(A)")
   expect check_file(sorted, "1 ".repeat(999) + "1\n", effort.per_file / 10_000) is :accepted(_)
 }
+
+// The lines are as short as they can be on average in 32 MiB that keeps the promise.
+fn densest_use(shape: shapes.Shape, count: Size) -> (Text, List<Text>) {
+  list = "line A\nend\n1 <= A <= 10^9\n{shape.name}"
+  graph = "line U V\nend\n1 <= U, V <= 10^9\n{shape.name}"
+  match shape {
+    :nondecreasing => ("{list}(A)", List.filled_by(count, _ => "1\n"))
+    :distinct | :permutation | :increasing =>
+      ("{list}(A - 100_000)", List.filled_by(count, at => "{100_001 + at}\n"))
+    :connected => ("{graph}(2, U, V)", List.filled_by(count, _ => "1 2\n"))
+    :simple | :tree =>
+      ("{graph}({count + 1}, U, V - 100_000)", List.filled_by(count, at => "1 {100_002 + at}\n"))
+  }
+}
+
+test "no file that may be uploaded is too much work for its limits and one promise" {
+  (body, lines) = densest_use(each(shapes.Shape.all), 1_000)
+  (format, file) = (plan.compile("repeat {lines.size}\n{body}"), lines.join(""))
+  expect check_file(format, file, effort.per_file * file.size / (32 << 20)) is :accepted(_)
+}
