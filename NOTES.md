@@ -52,6 +52,6 @@ The spec is a short brief. These are the guesses that the owner is likeliest to 
 - A format has at most 64 KiB, 500 bytes on a line, 16 nested repeats, 1,000 conditions, and 100
   subtasks with names of up to 40 characters.
 - A check is undecided after a fixed amount of work, which is several seconds' worth, or about nine
-  million entries over all of its structural promises.
+  million entries over all of its structural promises, apart from `increasing` and `nondecreasing`.
 - A problem has at most 1,000 tests and 200 staff. A member may start 1,000 problems, and store 20 GiB.
 - Accounts can't be deleted.

@@ -151,7 +151,7 @@ fn Run.arrive(edit self, format: Plan, point: Point, offset: Size) {
         watcher.demand_in_range(vertex.evaluate(memory))
       })
       :add_entry(condition, a, b) => {
-        if @watchers[condition] is not none { @spend(effort.per_entry) }
+        if @watchers[condition] is some(watcher) { @spend(effort.of_entry(watcher.shape)) }
         @watch(format, condition, offset, (watcher, memory) => {
           watcher.add(a.evaluate(memory), b.evaluate(memory))
         })

@@ -2,12 +2,17 @@
 // gets the same verdict however busy the server is.
 import ./formula { Formula }
 import ./plan { Action }
+import ./shapes { Shape }
 
 // A unit is a few nanoseconds.
 pub const per_file = 2_000_000_000
 
-// This pays for the memory of a promise's entry, so it stops once the promise is broken.
-pub const per_entry = 200
+// This pays for the memory of a promise's entry, so it stops once the promise is broken. An order
+// keeps only its latest value.
+pub table of_entry(shape: Shape) -> Int {
+  :increasing or :nondecreasing => 0
+  _                             => 200
+}
 
 // The effort of arriving once at a point. An action that stores a value is charged for the memory.
 pub fn of_point(actions: [Action]) -> Int { 2 + actions.sum(action => of_action(action)) }
