@@ -3,13 +3,21 @@
 ## Open questions
 The spec is a short brief. These are the guesses that the owner is likeliest to want changed.
 - **Who is a contestant?** Here it's anyone who is signed in and isn't a setter or a tester of that
-  problem. Anyone may sign up, and start a problem of their own.
+  problem.
+- **Should only the club be able to start problems?** Here anyone may sign up and start 1,000.
+  Problems take turns at rechecks, and a check can take seconds, so a stranger with 20 slow problems
+  makes each of the club's tests wait a minute. They can also put any member on their staff, and a
+  tester can't leave. A limit for each member wouldn't help while sign-up is open.
+- **Should a huge power count as over its limit?** Here it has no value past 128 bits. So a subtask
+  with just `K^N <= 10^6` leaves a large test undecided, and in no subtask, until `N <= 20` is added.
 - **Is an input only whole numbers?** Here it is, and they fit in 64 signed bits. A format can't
   describe decimals, strings, or a line whose shape depends on a query's type.
 - **Where is the fault when a condition is about a whole list,** as with `connected`, a sum or
   `A[1] == 0`? Here it's just after the list's last value, so any other fault in the list comes first.
+  That's so even if `sum(N) <= 10^5` was passed many cases earlier.
 - **When is a bound that depends on the input reached?** Here `K <= N` is reached by any accepted
-  test in which K equals N, however small N is.
+  test in which K equals N, however small N is. So with `K <= N <= 10^5`, nothing need be untested
+  though no K is over 1. And a bound that no value can equal, as in `2 * N <= 9`, is never reached.
 - **May contestants read the format?** Here they may once the problem is published, comments and all.
 - **May a repeated write show an old verdict?** A write that repeats an `idempotency-key` gets its
   first reply, with the verdict as it was then. Here that's a receipt, and doesn't count against rule 5.
@@ -29,12 +37,17 @@ The spec is a short brief. These are the guesses that the owner is likeliest to 
 
 ## Other rules
 - Lines and columns count from 1. A bad value is reported at its first character.
+- On a line that's short of values, one space after the last isn't stray. The fault is the missing
+  value, in the next column.
+- A condition that can't be worked out isn't a fault, so a later fault still rejects the file.
 - A condition on several values is broken at the one that's read last. If two are broken at the same
   value, or at the end of the same list, the one that's written first is reported. An inner list's
   end comes before an outer one's.
 - A condition on the whole of an empty list is broken just after the last value before that list.
 - An empty list takes no space, but its line still needs its LF. A negative size is a fault.
 - Division rounds down, so `-7 % 2` is 1.
+- The digits of a number in a format have to be below 2^63, so the least value is written `-2^63`.
+- A chain compares only neighbors, so `A != B != C` lets A equal C.
 - A name, even a counter's, is declared once in a format. Only `subtask` changes what a condition
   means, and not being inside a `repeat`.
 - `100,000` in a format is a mistake, since a comma separates values. So are two fixed numbers on one
