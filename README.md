@@ -128,18 +128,21 @@ The proofs are about calls that return, and take the store and the other librari
   written is read. A bad one is at fault at its first character, and a fault's line and column are
   right for its byte.
 - Arithmetic is exact. It fails only where a step has no answer, or none that fits in 128 bits.
-- Each time that a limit is judged, it's met just when it's true, and reached just when there's
-  nothing to spare. It rejects the file just when it's false and is outside any subtask.
+- A limit whose sides can be worked out is met just when it's true, and reached just when there's
+  nothing to spare. It rejects the file just when it's false and is outside any subtask. A limit
+  that can't be worked out is never met, and rejects nothing.
 - Given a list's entries, each of the seven structural promises holds just when its definition does.
 - Given how each condition fared, an accepted file meets all of the main ones, is in exactly the
   subtasks whose conditions it meets, and is credited with exactly the extremes that it reached there.
 
-Those proofs stop short of saying that a file is accepted just when it keeps its format. **It's only
-tested** that a format is parsed as it's meant, that lines and lists have the declared layout, and
-that each condition is judged at the right places, on the right values, with its result kept. For
-that, the checker and the coverage report are compared with a slow validator on about 24,000 files for
-2,000 drawn formats. That validator shares the parser, which has examples of its own, and one
-hand-written validator shares nothing.
+Those proofs stop short of saying that a file is accepted just when it keeps its format, or that
+the place that's reported is its first fault.
+
+**It's only tested** that a format is parsed as it's meant, that lines and lists have the declared
+layout, and that each condition is judged at the right places, on the right values, with its result
+kept. For that, the checker and the coverage report are compared with a slow validator on about
+24,000 files for 2,000 drawn formats. That validator shares the parser, which has examples of its
+own, and one hand-written validator shares nothing.
 
 **Proved about the saved data,** for every route and job, and checked on each change too:
 - Only a problem's setters change it or its staff, or unhide a test. Only its staff change its tests,
@@ -149,7 +152,8 @@ hand-written validator shares nothing.
 
 **Proved about what's read:**
 - Someone on the staff who is let in gets every test, and a contestant gets just the unhidden ones.
-- A route gets a test's verdict only if it's stored under the format's current revision.
+- A route gets a test's verdict only if it's stored under the format's current revision. But a write
+  that repeats an `idempotency-key` gets its first reply again, with the verdict as it was then.
 - An extreme is untested exactly when no stored test's current verdict reaches it. Given the accepted
   verdicts, each extreme is listed once with its labels and count, and each subtask with its count.
 - No hidden test makes any difference to a contestant's list of tests, to what they're told of one
@@ -158,7 +162,8 @@ hand-written validator shares nothing.
 **Checked on each change, and not proved:** a problem keeps a setter, the quotas hold, and a new
 format queues at least as many rechecks as there are tests.
 
-**Only tested, on the server:** that valid requests succeed, that a test's bytes come back as they
-were sent, that the verdict that's stored is the checker's for those bytes, that rechecks finish
-despite races and crashes, that handlers send what the proved functions return, and that no other
-reply hints at a hidden test.
+**Only tested, on the server:** that valid requests succeed, that a tester can change only their own
+hidden tests, that an unpublished problem is kept to its staff, that a test's bytes come back as
+they were sent, that the verdict that's stored is the checker's for those bytes, that rechecks
+finish despite races and crashes, that handlers send what the proved functions return, and that no
+other reply hints at a hidden test.
