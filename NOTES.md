@@ -2,27 +2,15 @@
 
 ## Open questions
 The spec is a short brief. These are the guesses that the owner is likeliest to want changed.
-- **Who is a contestant?** Here it's anyone who is signed in and isn't a setter or a tester of that
-  problem.
 - **Should only the club be able to start problems?** Here anyone may sign up and start 1,000.
   Problems take turns at rechecks, and a check can take seconds, so a stranger with 20 slow problems
   makes each of the club's tests wait a minute. They can also put any member on their staff, and a
   tester can't leave. A limit for each member wouldn't help while sign-up is open.
 - **Should a huge power count as over its limit?** Here it has no value past 128 bits. So a subtask
   with just `K^N <= 10^6` leaves a large test undecided, and in no subtask, until `N <= 20` is added.
-- **Is an input only whole numbers?** Here it is, and they fit in 64 signed bits. A format can't
-  describe decimals, strings, or a line whose shape depends on a query's type.
-- **Where is the fault when a condition is about a whole list,** as with `connected`, a sum or
-  `A[1] == 0`? Here it's just after the list's last value, so any other fault in the list comes first.
-  That's so even if `sum(N) <= 10^5` was passed many cases earlier.
 - **When is a bound that depends on the input reached?** Here `K <= N` is reached by any accepted
   test in which K equals N, however small N is. So with `K <= N <= 10^5`, nothing need be untested
-  though no K is over 1. And a bound that no value can equal, as in `2 * N <= 9`, is never reached.
-- **May contestants read the format?** Here they may once the problem is published, comments and all.
-- **May a repeated write show an old verdict?** A write that repeats an `idempotency-key` gets its
-  first reply, with the verdict as it was then. Here that's a receipt, and doesn't count against rule 5.
-- **Does rule 6 cover the server's load?** Here it doesn't. A sample's recheck never queues behind
-  those of tests that were hidden when the format changed, but they share processors and a disk.
+  though no K is over 1.
 
 ## Rules that must always hold
 1. A file that breaks one of the format's promises is never accepted, and one that keeps them all is
@@ -36,6 +24,14 @@ The spec is a short brief. These are the guesses that the owner is likeliest to 
 7. Only a problem's setters and testers can change it or its tests.
 
 ## Other rules
+- A contestant is anyone who is signed in and isn't a setter or a tester of that problem.
+- Contestants may read a published problem's format, comments and all.
+- A write that repeats an `idempotency-key` gets its first reply, with the verdict as it was then.
+  That's a receipt, and doesn't count against rule 5.
+- Rule 6 doesn't cover the server's load. A sample's recheck never queues behind those of tests that
+  were hidden when the format changed, but they share processors and a disk.
+- An input is only whole numbers, which fit in 64 signed bits. A format can't describe decimals,
+  strings, or a line whose shape depends on a query's type.
 - Lines and columns count from 1. A bad value is reported at its first character.
 - On a line that's short of values, one space after the last isn't stray. The fault is the missing
   value, in the next column.
@@ -43,6 +39,9 @@ The spec is a short brief. These are the guesses that the owner is likeliest to 
 - A condition on several values is broken at the one that's read last. If two are broken at the same
   value, or at the end of the same list, the one that's written first is reported. An inner list's
   end comes before an outer one's.
+- A condition on a whole list, such as `connected`, a sum or `A[1] == 0`, is broken just after the
+  list's last value, so any other fault in the list comes first. That's so even if `sum(N) <= 10^5`
+  was passed many cases earlier.
 - A condition on the whole of an empty list is broken just after the last value before that list.
 - An empty list takes no space, but its line still needs its LF. A negative size is a fault.
 - Division rounds down, so `-7 % 2` is 1.
@@ -57,6 +56,7 @@ The spec is a short brief. These are the guesses that the owner is likeliest to 
   met.
 - Rejected and undecided files are stored and rechecked, but are in no subtask, and reach no extreme.
 - `M <= min(a, b)` declares two maximums, and `max(a, b) <= M` two minimums.
+- A bound that no value can equal, as in `2 * N <= 9`, stays untested.
 - A subtask's extreme is reached only by a test in that subtask. The main limits are reported once,
   and not for each subtask.
 - A file that replaces a test is hidden, even if the old one wasn't.
