@@ -219,3 +219,23 @@ test "no file that may be uploaded is too much work for its limits and one promi
   (format, file) = (plan.compile("repeat {lines.size}\n{body}"), lines.join(""))
   expect check_file(format, file, effort.per_file * file.size / (32 << 20)) is :accepted(_)
 }
+
+test "a huge power keeps a valid test out of its own subtask, and no other" {
+  format = "line N K\n1 <= N, K <= 10^18\nsubtask brute\nK^N <= 10^6\nend\nsubtask two\nK == 2\nend"
+  expect summary(format, each("6 10\n", "1000 1\n")) == "accepted brute"
+  expect summary(format, "127 2\n") == "accepted two"
+  expect summary(format, "1000000000000000000 1000\n") == "accepted"
+}
+
+test "a huge power breaks a main limit in the usual place, unless it's negative" {
+  format = "line N K\nK^N <= 10^6"
+  expect summary(format, each("127 2\n", "200 -2\n", "127 2 \n")) == "1:5 out_of_range"
+  expect summary(format, "201 -2\n") == "accepted"
+}
+
+test "a huge power can be joined to other numbers" {
+  format = "line N K\n0 <= K <= 2^N - 1\nsubtask s\nK * 2^N <= 10^7\nend"
+  expect summary(format, "200 5\n") == "accepted"
+  expect summary(format, each("200 0\n", "3 7\n")) == "accepted s"
+  expect summary(format, "3 8\n") == "1:3 out_of_range"
+}

@@ -42,3 +42,10 @@ test "a subtask's extreme is reached only by a file in that subtask" {
   expect outside.subtasks == [SubtaskCount { name: "small", tests: 1 }]
   expect coverage_of(format, ["5 1\n", "5 1\n"]).reached is [ExtremeCount { tests: 2, .. }]
 }
+
+test "a test with a huge power reaches the extremes that it's at" {
+  format = "line N K\n1 <= N, K <= 10^18\nsubtask brute\nK^N <= 10^6\nend\nsubtask two\nK == 2\nend"
+  report = coverage_of(format, ["6 10\n", "1000 1\n", "127 2\n", "1000000000000000000 1000\n"])
+  expect report.reached.map(it => "{it.limit}: {it.tests}")
+    == ["1 <= K: 1", "N <= 10^18: 1", "K^N <= 10^6: 1"]
+}
