@@ -131,12 +131,12 @@ fn judge(rule: Rule, found: Transcript, event: Event) -> Finding {
     :promise(promise) => if is_kept(promise, rule.mark, found, event) { :fine } else { :broken }
     :limit(_, _, _) if event.mark != rule.mark => :fine
     :limit(left, relation, right) => {
-      (a, b) = (found.work_out(left, event.turns), found.work_out(right, event.turns))
+      (a, b) = (found.work_out_side(left, event.turns), found.work_out_side(right, event.turns))
       (is_true, is_tight) = match relation.symbol {
-        "<=" => (a <= b, a == b)
-        ">=" => (a >= b, a == b)
-        "<" => (a < b, a.checked_add(1) == b)
-        ">" => (a > b, b.checked_add(1) == a)
+        "<=" => (a.compare(b) <= 0, a == b)
+        ">=" => (a.compare(b) >= 0, a == b)
+        "<" => (a.compare(b) < 0, a.add_int(1) == b)
+        ">" => (a.compare(b) > 0, b.add_int(1) == a)
         "==" => (a == b, false)
         else => (a != b, false)
       }

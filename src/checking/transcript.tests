@@ -1,6 +1,7 @@
 // The first half of a slow validator for any format, which reference.tests completes. It writes
 // down all that a file holds, and works out an expression by searching that. It shares only the
 // parser with the checker, and keeps no latest value or running total that could go stale.
+import big { Integer }
 import ./syntax { Count, Expression, Operator, Part }
 
 // A place in a layout. A loop is known by where its size is written.
@@ -143,6 +144,32 @@ pub fn Transcript.work_out(self, expression: Expression, turns: [Int]) -> i128 f
   }
 }
 
+// A limit's side has no bound on its size, but what goes into a power, a division, a sum or an
+// index has to fit in 128 bits.
+pub fn Transcript.work_out_side(self, side: Expression, turns: [Int]) -> Integer fails Unworkable {
+  match side.form {
+    :negative(inner) => @work_out_side(inner, turns).neg()
+    :binary(:add, a, b) => @work_out_side(a, turns).add(@work_out_side(b, turns))
+    :binary(:subtract, a, b) => @work_out_side(a, turns).sub(@work_out_side(b, turns))
+    :binary(:multiply, a, b) => @work_out_side(a, turns).mul(@work_out_side(b, turns))
+    :binary(:power, a, b) => raise(@work_out(a, turns), @work_out(b, turns))
+    :call(name, [a, b]) => {
+      (first, second) = (@work_out_side(a, turns), @work_out_side(b, turns))
+      if (first.compare(second) < 0) == (name.text == "min") { first } else { second }
+    }
+    else => Integer.from_i128(@work_out(side, turns))
+  }
+}
+
+// Nothing can write out 2^10^18, so an exponent past this one stands for any that's as odd or even.
+// That's right for a limit with one power and up to 15 other numbers of 64 bits.
+const max_exact_exponent = 1_000
+
+fn raise(base: i128, exponent: i128) -> Integer {
+  if exponent < 0 { fail Unworkable {} }
+  Integer.from_i128(base).pow(Size(min(exponent, max_exact_exponent + exponent % 2)))
+}
+
 fn calculate(operator: Operator, a: i128, b: i128) -> i128 {
   answer: i128? = match operator {
     :add => a.checked_add(b)
@@ -150,7 +177,7 @@ fn calculate(operator: Operator, a: i128, b: i128) -> i128 {
     :multiply => a.checked_mul(b)
     :divide => if b == 0 { none } else if b == -1 { a.checked_mul(-1) } else { a.floor_div(b) }
     :remainder => if b == 0 { none } else if b == -1 { 0 } else { a.floor_mod(b) }
-    :power => if b == 2 { a.checked_mul(a) } else { panic("only squares are modeled") }
+    :power => raise(a, b).to_i128()
     :least => if a < b { a } else { b }
     :greatest => if a < b { b } else { a }
   }
