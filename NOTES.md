@@ -6,8 +6,8 @@ The spec is a short brief. These are the guesses that the owner is likeliest to 
   Problems take turns at rechecks, and a check can take seconds, so a stranger with 20 slow problems
   makes each of the club's tests wait a minute. They can also put any member on their staff, and a
   tester can't leave. A limit for each member wouldn't help while sign-up is open.
-- **Should a huge power count as over its limit?** Here it has no value past 128 bits. So a subtask
-  with just `K^N <= 10^6` leaves a large test undecided, and in no subtask, until `N <= 20` is added.
+- **Should a negative exponent make a fraction?** Here arithmetic is on whole numbers, so with N = -1,
+  `K^N <= 10^6` leaves a test undecided.
 - **When is a bound that depends on the input reached?** Here `K <= N` is reached by any accepted
   test in which K equals N, however small N is. So with `K <= N <= 10^5`, nothing need be untested
   though no K is over 1.
@@ -22,6 +22,7 @@ The spec is a short brief. These are the guesses that the owner is likeliest to 
 5. Changing a format rechecks every stored test, and nobody is shown a verdict from the old format.
 6. Contestants never see a hidden test, or learn that it's there.
 7. Only a problem's setters and testers can change it or its tests.
+8. A limit that's judged gets the answer that exact arithmetic gives.
 
 ## Other rules
 - A contestant is anyone who is signed in and isn't a setter or a tester of that problem.
@@ -44,7 +45,10 @@ The spec is a short brief. These are the guesses that the owner is likeliest to 
   was passed many cases earlier.
 - A condition on the whole of an empty list is broken just after the last value before that list.
 - An empty list takes no space, but its line still needs its LF. A negative size is a fault.
-- Division rounds down, so `-7 % 2` is 1.
+- Division rounds down, so `-7 % 2` is 1. `0^0` is 1.
+- A fixed number past 128 bits, such as `10^40`, is allowed wherever a limit's huge power is. Anywhere
+  else it's a mistake.
+- A fault's message gives a value past 128 bits as "over 10^38" or "under -10^38".
 - The digits of a number in a format have to be below 2^63, so the least value is written `-2^63`.
 - A chain compares only neighbors, so `A != B != C` lets A equal C.
 - A name, even a counter's, is declared once in a format. Only `subtask` changes what a condition

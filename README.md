@@ -79,6 +79,14 @@ Sizes, bounds and arguments are expressions, with `+ - * / % ^`, `min(a, b)`, `m
 and `K[i]` for an element of a list that has already ended. So `permutation(P + 1)` counts from 0,
 and `tree(N, P, i + 1)` checks the parents in `line P[N - 1 as i]`.
 
+Arithmetic is exact, and has 128 bits. **A limit may go past that,** as `K^N <= 10^6` and
+`K <= 2^N - 1` do. It's judged as in mathematics, however large its power, so long as:
+- just one of its powers passes 128 bits, and
+- whatever passes 128 bits goes only into `+`, `-`, `*`, `min` and `max`.
+
+So `2^N % 7 == 1` and `sum(2^A) <= 10^6` leave a large test undecided, and `2^N <= 3^K` may. No
+answer is ever guessed.
+
 **A sum or a structural promise covers the innermost list or repeat around its values.** If
 `repeat T` holds `line N` and `line A[N]`, then `sum(N)` is over all of the cases, while `sum(A)` and
 `distinct(A)` are about each case by itself.
@@ -115,7 +123,8 @@ A verdict's `status` is one of these:
 - `rejected`, with the `line`, `column`, `fault` and `message` of its first fault.
 - `pending`, while it waits for a recheck, or for the problem's first format.
 - `undecided`, if the format can't be worked out for this file. It may divide by zero, index outside
-  a list, pass 128 bits as `2^N` can, or take too much work. The `message` says which.
+  a list, have a negative exponent, pass 128 bits where that isn't allowed, or take too much work.
+  The `message` says which.
 
 ## How it's checked
 
@@ -128,9 +137,10 @@ The proofs are about calls that return, and take the store and the other librari
   written is read. A bad one is at fault at its first character, and a fault's line and column are
   right for its byte.
 - Arithmetic is exact. It fails only where a step has no answer, or none that fits in 128 bits.
-- A limit whose sides can be worked out is met just when it's true, and reached just when there's
-  nothing to spare. It rejects the file just when it's false and is outside any subtask. A limit
-  that can't be worked out is never met, and rejects nothing.
+- A limit that's judged is met just when it's true in mathematics, however large its sides, and
+  reached just when there's nothing to spare. It rejects the file just when it's false and is outside
+  any subtask. One that isn't judged is never met, and rejects nothing. A limit whose every step has
+  an answer within 128 bits is judged. That one with a single huge power is judged is only tested.
 - Given a list's entries, each of the seven structural promises holds just when its definition does.
 - Given how each condition fared, an accepted file meets all of the main ones, is in exactly the
   subtasks whose conditions it meets, and is credited with exactly the extremes that it reached there.
@@ -141,8 +151,8 @@ the place that's reported is its first fault.
 **It's only tested** that a format is parsed as it's meant, that lines and lists have the declared
 layout, and that each condition is judged at the right places, on the right values, with its result
 kept. For that, the checker and the coverage report are compared with a slow validator on about
-24,000 files for 2,000 drawn formats. That validator shares the parser, which has examples of its
-own, and one hand-written validator shares nothing.
+24,000 files for 2,000 drawn formats, and on 6,000 drawn limits with large powers. That validator
+shares the parser, which has examples of its own, and one hand-written validator shares nothing.
 
 **Proved about the saved data,** for every route and job, and checked on each change too:
 - Only a problem's setters change it or its staff, or unhide a test. Only its staff change its tests,

@@ -6,6 +6,7 @@ import ./outcomes { Outcome }
 import ./plan { Limit, Loop, Plan, Point, Step }
 import ./reader { Fault, Reader }
 import ./shapes { Breach, Watcher }
+import ./vast
 import ./verdict { Doubt, Rejection, Verdict }
 
 pub fn check_file(format: Plan, file: [u8], max_effort: Int = effort.per_file) -> Verdict {
@@ -173,42 +174,64 @@ fn Run.judge_limit(edit self, format: Plan, limit: Limit, offset: Size) {
   spec at = limit.condition
   claim @memory == old @memory and @outcomes == (old @outcomes).with_item_at(at, @outcomes[at])
 
-  // A limit is judged on its sides' exact values. It rejects the file only if it's a main one, and
-  // it's never met if a side has no value.
-  claim if limit.left.formula.value_in(@memory) is some(left)
-      and limit.right.formula.value_in(@memory) is some(right) {
-    if not outcomes.holds(left, limit.relation, right) and format.conditions[at].subtask is none {
-      fails Fault { kind: :out_of_range, .. }
-    } else {
-      succeeds
-        and @outcomes[at]
-          == (old @outcomes)[at].and_then(outcomes.compare(left, limit.relation, right))
+  // A limit may be left open only if a side has no value within 128 bits. Otherwise it's judged on
+  // its sides' true values, however large, and rejects the file only if it's a main one.
+  spec is_short = limit.left.formula.value_in(old @memory) is not none
+    and limit.right.formula.value_in(old @memory) is not none
+  claim (not is_short and fails Doubt)
+    or (not is_short and succeeds and outcomes.is_left_open((old @outcomes)[at], @outcomes[at]))
+    or match true_outcome_of(limit, @memory) {
+      none => false
+      some(:broken) if format.conditions[at].subtask is none => fails Fault {
+        kind: :out_of_range,
+        ..,
+      }
+      some(exact) => succeeds and @outcomes[at] == (old @outcomes)[at].and_then(exact)
     }
-  } else {
-    succeeds and not outcomes.is_met(@outcomes[at])
-  }
 
-  (a, b) = (
-    limit.left.formula.evaluate(@memory),
-    limit.right.formula.evaluate(@memory),
+  (a, b) = (limit.left.formula, limit.right.formula)
+  var outcome = outcomes.compare(
+    a.evaluate(@memory),
+    limit.relation,
+    b.evaluate(@memory),
   ) catch trouble {
-    return @record(limit.condition, :unknown(trouble))
+    :unknown(trouble)
   }
 
-  outcome = outcomes.compare(a, limit.relation, b)
+  // Longer numbers are a few times slower, so they're used only where they're needed.
+  if outcome is :unknown(:overflow) {
+    @spend(effort.of_vast_limit(a, b))
+    outcome = outcomes.compare(vast.lead(a, b, @memory), limit.relation, 0) catch trouble {
+      :unknown(trouble)
+    }
+  }
+
   condition = format.conditions[limit.condition]
   if outcome is :broken and condition.subtask is none {
-    var message = "expected {condition.text}", joint = ", but"
-    for (side, value) in [(limit.left, a), (limit.right, b)] {
-      if side.formula is :constant(_) { continue }
-      message += "{joint} {side.text} is {value}"
-      joint = " and"
-    }
-
-    fail Fault { offset, kind: :out_of_range, message }
+    fail Fault { offset, kind: :out_of_range, message: explain(condition.text, limit, @memory) }
   }
 
   @record(limit.condition, outcome)
+}
+
+spec fn true_outcome_of(limit: Limit, memory: Memory) -> Outcome? {
+  left = try limit.left.formula.true_value_in(memory)
+  outcomes.true_outcome(left, limit.relation, try limit.right.formula.true_value_in(memory))
+}
+
+fn explain(expected: Str, broken: Limit, memory: Memory) -> Text {
+  (a, b) = vast.evaluate_sides(broken.left.formula, broken.right.formula, memory) catch _ {
+    panic("a limit is broken only if its sides can be worked out")
+  }
+
+  var message = "expected {expected}", joint = ", but"
+  for (side, value) in [(broken.left, a), (broken.right, b)] {
+    if side.formula is :constant(_) { continue }
+    message += "{joint} {side.text} is {value.describe()}"
+    joint = " and"
+  }
+
+  message
 }
 
 fn Run.begin_promise(edit self, condition: Size, shape: shapes.Shape, size: Formula) {

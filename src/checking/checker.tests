@@ -83,10 +83,10 @@ test "a test is in each subtask whose limits all of its values meet" {
 }
 
 test "a limit that can't be worked out is neither met nor broken" {
-  expect summary("line N K\nK <= 2^N", "200 1\n") == "undecided"
+  expect summary("line N K\nK <= 2^N % 7", "200 1\n") == "undecided"
   expect summary("line N K\nN % K == 0\n1 <= K", "4 0\n") == "1:3 out_of_range"
 
-  format = "line N K\nsubtask a\nK <= 2^N\nK <= 5\nend"
+  format = "line N K\nsubtask a\nK <= 2^N % 7\nK <= 5\nend"
   expect summary(format, "200 1\n") == "undecided"
   expect summary(format, "200 6\n") == "accepted"
 }
@@ -238,4 +238,40 @@ test "a huge power can be joined to other numbers" {
   expect summary(format, "200 5\n") == "accepted"
   expect summary(format, each("200 0\n", "3 7\n")) == "accepted s"
   expect summary(format, "3 8\n") == "1:3 out_of_range"
+}
+
+test "two huge powers aren't guessed at" {
+  format = "line N K\n2^N <= 3^K"
+  expect verdict_on(format, each("200 200\n", "1000001 1000000\n")) is not :rejected(_)
+  expect verdict_on(format, each("400 200\n", "2000000 1000000\n")) is not :accepted(_)
+}
+
+test "a huge power is exact where the longest line's other numbers cancel it" {
+  (format, least) = ("line A N\n2^N - A{"*A".repeat(243)} == 0", Int.min_value())
+  expect summary(format, "{least} {63 * 244}\n") == "accepted"
+  expect summary(format, "{least} {each(63 * 244 - 1, 63 * 244 + 1, Int.max_value())}\n")
+    == "1:22 out_of_range"
+}
+
+test "a negative exponent still has no value, and 0^0 is 1" {
+  expect summary("line N K\nK^N <= 10^6", "-1 2\n") == "undecided"
+  expect summary("line N K\nK^N == 1", "0 0\n") == "accepted"
+}
+
+test "a fault's message gives a side's value only if it's short" {
+  expect message_for("line N\n2^N <= 9", "127\n") == "expected 2^N <= 9, but 2^N is over 10^38"
+  expect message_for("line N\n-2^N > N", "999\n")
+    == "expected -2^N > N, but -2^N is under -10^38 and N is 999"
+  expect message_for("line N\nmin(2^N, 7) <= 5", "999\n")
+    == "expected min(2^N, 7) <= 5, but min(2^N, 7) is 7"
+}
+
+test "a huge power of every value in a file isn't too much work, but a product of many is" {
+  file = "9 ".repeat(999) + "9\n"
+  allowed = effort.per_file * file.size / (32 << 20)
+  expect check_file(plan.compile("line A[1000]\n1 <= A <= A^99 - 1"), file, allowed) is :accepted(_)
+
+  product = plan.compile("line A\n3^A{"*3^A".repeat(120)} >= 1")
+  expect check_file(product, "0\n", allowed) is :accepted(_)
+  expect check_file(product, "15000\n", allowed) is :undecided(_)
 }

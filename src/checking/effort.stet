@@ -3,6 +3,7 @@
 import ./formula { Formula }
 import ./plan { Action }
 import ./shapes { Shape }
+import ./vast
 
 // A unit is a few nanoseconds.
 pub const per_file = 2_000_000_000
@@ -13,6 +14,10 @@ pub table of_entry(shape: Shape) -> Int {
   :increasing or :nondecreasing => 0
   _                             => 200
 }
+
+// What a limit costs on top of its formulas, each time that it passes 128 bits. Multiplying long
+// numbers takes the square of their length.
+pub fn of_vast_limit(left: Formula, right: Formula) -> Int { vast.length(left, right).pow(2) }
 
 // The effort of arriving once at a point. An action that stores a value is charged for the memory.
 pub fn of_point(actions: [Action]) -> Int { 2 + actions.sum(action => of_action(action)) }

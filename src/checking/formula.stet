@@ -36,6 +36,14 @@ pub spec fn Formula.value_in(self, memory: Memory) -> Int? {
   }
 }
 
+// Its value in mathematics, where numbers have no limit. It's none if any part has no value.
+pub spec fn Formula.true_value_in(self, memory: Memory) -> Int? {
+  claim if @value_in(memory) is some(value) { result == value }
+
+  :binary(operator, left, right) = self else return @value_in(memory)
+  answer_of(operator, try left.true_value_in(memory), try right.true_value_in(memory))
+}
+
 pub fn Formula.evaluate(self, memory: Memory) -> i128 {
   claim if @value_in(memory) is some(value) { succeeds and result == value } else { fails }
 

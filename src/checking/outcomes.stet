@@ -38,13 +38,22 @@ pub spec fn holds(a: Int, relation: Relation, b: Int) -> Bool {
   }
 }
 
-pub fn compare(a: i128, relation: Relation, b: i128) -> Outcome {
-  claim if holds(a, relation, b) { is_met(result) } else { result is :broken }
+// How a limit fares in mathematics, where numbers have no limit.
+pub spec fn true_outcome(a: Int, relation: Relation, b: Int) -> Outcome {
+  if not holds(a, relation, b) { return :broken }
 
   // An extreme is reached only by a value that couldn't go one step further.
-  claim if relation is not :equal and relation is not :unequal and is_met(result) {
-    (result is :reached) == not (holds(a - 1, relation, b) and holds(a + 1, relation, b))
-  }
+  has_room = holds(a - 1, relation, b) and holds(a + 1, relation, b)
+  if relation is :equal | :unequal or has_room { :kept } else { :reached }
+}
+
+// Whether a judgment has left a condition neither met nor newly broken.
+pub spec fn is_left_open(before: Outcome, after: Outcome) -> Bool {
+  not is_met(after) and (after is :broken) == (before is :broken)
+}
+
+pub fn compare(a: i128, relation: Relation, b: i128) -> Outcome {
+  claim result == true_outcome(a, relation, b)
 
   match relation {
     :at_most => if a > b { :broken } else if a == b { :reached } else { :kept }

@@ -2,6 +2,7 @@
 import ./formula { Formula }
 import ./shapes { Shape }
 import ./syntax { Count, Expression, Mistake, Name, Operator, Part, Relation }
+import ./vast
 
 // A place in the layout: the start of the file, a value, or the start, a turn or the end of a loop.
 // Points are numbered in the order that they're written.
@@ -227,7 +228,7 @@ fn extreme_of(left: Str, relation: Relation, right: Str, is_right_later: Bool) -
 
 // A limit is judged as soon as both of its sides are known.
 fn Planner.add_limit(edit self, a: Expression, relation: Relation, b: Expression, subtask: Text?) {
-  (left, right) = (@resolve(a), @resolve(b))
+  (left, right) = (@resolve(a, may_be_vast: true), @resolve(b, may_be_vast: true))
   ready = @meeting_point(left.ready, right.ready, a.offset)
   text = "{a.text} {relation.symbol} {b.text}"
   extreme = extreme_of(a.text, relation, b.text, right.ready > left.ready)
@@ -306,7 +307,8 @@ fn constant(number: i128) -> Resolved {
   Resolved { formula: :constant(number), ready: start_of_file }
 }
 
-fn Planner.resolve(edit self, expression: Expression) -> Resolved {
+// `may_be_vast` is for the parts of a limit that vast.stet can work out past 128 bits.
+fn Planner.resolve(edit self, expression: Expression, may_be_vast: Bool = false) -> Resolved {
   offset = expression.offset
   match expression.form {
     :number(number) => constant(number)
@@ -316,12 +318,12 @@ fn Planner.resolve(edit self, expression: Expression) -> Resolved {
     }
     // allow(may-not-terminate): each call is given a smaller part of the expression.
     :element(name, index) => @resolve_element(name, index)
-    :call(name, arguments) => @resolve_call(name, arguments)
+    :call(name, arguments) => @resolve_call(name, arguments, may_be_vast)
     :negative(inner) => {
-      operand = @resolve(inner)
-      @combine(:subtract, constant(0), operand, offset)
+      operand = @resolve(inner, may_be_vast)
+      @combine(:subtract, constant(0), operand, offset, may_be_vast)
     }
-    :binary(operator, left, right) => @resolve_binary(operator, left, right, offset)
+    :binary(operator, left, right) => @resolve_binary(operator, left, right, offset, may_be_vast)
   }
 }
 
@@ -370,10 +372,15 @@ fn Planner.resolve_sum(edit self, written_term: Expression) -> Resolved {
   Resolved { formula: :sum(slot), ready: end }
 }
 
-fn Planner.resolve_call(edit self, name: Name, arguments: [Expression]) -> Resolved {
+fn Planner.resolve_call(
+  edit self,
+  name: Name,
+  arguments: [Expression],
+  may_be_vast: Bool,
+) -> Resolved {
   match (name.text[..], arguments) {
-    ("min", [a, b]) => @resolve_binary(:least, a, b, name.offset)
-    ("max", [a, b]) => @resolve_binary(:greatest, a, b, name.offset)
+    ("min", [a, b]) => @resolve_binary(:least, a, b, name.offset, may_be_vast)
+    ("max", [a, b]) => @resolve_binary(:greatest, a, b, name.offset, may_be_vast)
     ("sum", [term]) => @resolve_sum(term)
     else => fail Mistake { offset: name.offset, message: "expected min(a, b), max(a, b) or sum(a)" }
   }
@@ -385,9 +392,11 @@ fn Planner.resolve_binary(
   a: Expression,
   b: Expression,
   offset: Size,
+  may_be_vast: Bool,
 ) -> Resolved {
-  (left, right) = (@resolve(a), @resolve(b))
-  @combine(operator, left, right, offset)
+  takes_vast = may_be_vast and vast.can_join(operator)
+  (left, right) = (@resolve(a, takes_vast), @resolve(b, takes_vast))
+  @combine(operator, left, right, offset, may_be_vast)
 }
 
 fn Planner.combine(
@@ -396,17 +405,17 @@ fn Planner.combine(
   take left: Resolved,
   take right: Resolved,
   offset: Size,
+  may_be_vast: Bool,
 ) -> Resolved {
-  if left.formula is :constant(a) and right.formula is :constant(b) {
-    number = formula.apply(operator, a, b) catch trouble {
-      fail Mistake { offset, message: "this can't be worked out: {trouble.description}" }
-    }
-
-    return constant(number)
+  ready = @meeting_point(left.ready, right.ready, offset)
+  whole = Resolved { formula: :binary(operator, left.formula, right.formula), ready }
+  :binary(_, :constant(a), :constant(b)) = whole.formula else return whole
+  number = formula.apply(operator, a, b) catch trouble {
+    if trouble is :overflow and may_be_vast { return whole }
+    fail Mistake { offset, message: "this can't be worked out: {trouble.description}" }
   }
 
-  ready = @meeting_point(left.ready, right.ready, offset)
-  Resolved { formula: :binary(operator, left.formula, right.formula), ready }
+  constant(number)
 }
 
 // Returns the point at which the values at both `a` and `b` are known.

@@ -30,6 +30,12 @@ test "a size that can never be worked out is refused" {
   expect compile("line A[gcd(1, 2)]") fails Mistake { offset: 7, .. }
 }
 
+test "a fixed number may pass 128 bits only where a limit can use it" {
+  expect compile("line N\n-10^40 <= N * 2^200 <= max(10^40 + 1, 5)").conditions.size == 2
+  wrong = each("N <= 10^40 / 2", "N <= 2^10^40", "sum(A * 10^40) <= 1", "distinct(A + 10^40)")
+  expect compile("line N A[N]\n{wrong}") fails Mistake { .. }
+}
+
 test "a limit compares values that are current together" {
   expect compile("line N A[N]\n1 <= A, N <= 5").conditions.map(it => it.text)
     == ["1 <= A", "1 <= N", "A <= 5", "N <= 5"]

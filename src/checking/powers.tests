@@ -75,7 +75,9 @@ test "a limit with several powers gets the exact answer or none" {
   var drawer = Drawer { rng: random.new(2), exponents: exact_exponents }
   for round in 0..3_000 {
     (one, other) = (drawer.side(1 + round % 2, round % 3), drawer.side(1, round % 5 / 3))
-    for (input, real, exact) in drawer.answers(one, other) {
+
+    // A bare min or max would make two limits, and one may be left open while the other is broken.
+    for (input, real, exact) in drawer.answers("0 + {one}", "0 + {other}") {
       if real is not :undecided { expect (input, real) == (input, exact) }
     }
   }
