@@ -563,3 +563,26 @@ test "two limits with a comma between them aren't saved as four others" with sce
     expect (refused.int_at("line"), refused.int_at("column")) == (3, 13)
   })
 }
+
+test "a maximum that two limits imply is untested until an accepted test reaches it"
+    with scenarios {
+  with_server(() => {
+    ann = sign_up("ann")
+    problem = start_problem(ann)
+    _ = ann.put("{problem}/format", "line N K\n1 <= N <= 10^5\n1 <= K <= N", :text)
+    _ = ann.put("{problem}/tests/a", "1 1\n", :text)
+    _ = ann.put("{problem}/tests/b", "100000 1\n", :text)
+    missed = `[{"limit":"K <= 100000","kind":"maximum","of":"K","tests":0,"implied":true}]`
+    expect ann.get("{problem}/coverage").json_at("untested") == missed
+
+    expect ann.put("{problem}/tests/c", "5 100000\n", :text).text_at("verdict.status") == "rejected"
+    expect ann.get("{problem}/coverage").json_at("untested") == missed
+
+    _ = ann.put("{problem}/tests/d", "100000 100000\n", :text)
+    report = ann.get("{problem}/coverage")
+    expect report.json_at("untested") == "[]"
+    expect report.json_at("reached.3") == `{"limit":"K <= N","kind":"maximum","of":"K","tests":2}`
+    expect report.json_at("reached.4")
+      == `{"limit":"K <= 100000","kind":"maximum","of":"K","tests":1,"implied":true}`
+  })
+}

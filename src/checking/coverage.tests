@@ -49,3 +49,30 @@ test "a test with a huge power reaches the extremes that it's at" {
   expect report.reached.map(it => "{it.limit}: {it.tests}")
     == ["1 <= K: 1", "N <= 10^18: 1", "K^N <= 10^6: 1"]
 }
+
+test "a chain of limits implies extremes, and each strict sign tightens them" {
+  format = "line N Q\nrepeat Q\nline L R\nend\n1 <= L < R <= N <= 100"
+  expect coverage_of(format, []).untested[4..].map(it => it.limit)
+    == ["L <= 99", "2 <= R", "R <= 100", "2 <= N"]
+  expect untested(format, ["100 2\n1 2\n5 100\n"])
+    == ["maximum of L: L <= 99", "minimum of N: 2 <= N"]
+}
+
+test "nothing is implied by a subtask, or where a written limit is as tight" {
+  format = "line N K\n1 <= N <= 100\n1 <= K <= min(N, 20)\nsubtask s\nN <= 10\nend"
+  expect coverage_of(format, []).untested.map(it => it.limit)
+    == ["1 <= N", "N <= 100", "1 <= K", "K <= N", "K <= 20", "N <= 10"]
+}
+
+test "a value may pass an extreme that's implied through an empty list" {
+  expect coverage_of("line N K A[N]\nK <= A <= 100\nsubtask all\nend", ["0 500\n"]) is Coverage {
+    untested: [_, _, ExtremeCount { limit: "K <= 100", .. }],
+    subtasks: [SubtaskCount { tests: 1, .. }],
+    ..,
+  }
+
+  // It's still reached if another case is at it.
+  cases = "repeat 2\nline N K A[N]\nend\nK <= A <= 100"
+  expect coverage_of(cases, ["0 500\n0 100\n", "0 100\n0 500\n"]).reached
+    is [ExtremeCount { limit: "K <= 100", tests: 2, .. }]
+}
