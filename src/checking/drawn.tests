@@ -2,6 +2,7 @@
 // reference.tests.
 import random { Rng }
 import ./checker
+import ./coverage
 import ./plan
 import ./reference { Answer, Reference }
 import ./transcript { Event, Node, Transcript }
@@ -183,8 +184,13 @@ fn draw_file(nodes: [Node], edit rng: Rng) -> Text {
 
 // Returns the answers that the two agreed on.
 fn compare_on(seed: u64) -> List<Answer> {
-  var rng = random.new(seed), answers = List<Answer>()
+  var rng = random.new(seed)
   source = draw_format(rng.next())
+  compare_files(source, edit rng)
+}
+
+fn compare_files(source: Str, edit rng: Rng) -> List<Answer> {
+  var answers = List<Answer>()
   (format, model) = (plan.compile(source), Reference(source))
   for _ in 0..12 {
     file = draw_file(model.nodes, edit rng)
@@ -225,4 +231,46 @@ test "the checker agrees on 2,000 formats, whose files get every kind of answer"
 
 test "the checker agrees on a format with a vast repeat whose body reads nothing" {
   expect compare_on(786_560).has(:rejected(4, 1, :size))
+}
+
+// Mostly bare names, with fixed numbers, and things that look like either but don't count.
+fn Setter.chain_term(edit self) -> Text {
+  match @rng.below(10) {
+    0 => @one_of(["i", "j", "A[j]", "L + 0", "-M", "min(M, 3)", "max(1, K)", "10^40"])
+    1..=3 => @one_of(["0", "1", "2", "3", "2^2", "-1", "10"])
+    else => @one_of(["N", "K", "M", "L", "A"])
+  }
+}
+
+fn Setter.chain(edit self) -> Text {
+  var text = @chain_term()
+  for _ in 0..@rng.between(1, 3) {
+    text += " {@one_of(["<=", "<=", "<=", ">=", ">=", ">=", "<", ">", "==", "!="])} {@chain_term()}"
+  }
+
+  text + "\n"
+}
+
+test "the checker agrees on the extremes that 3,000 formats' chains of limits imply" {
+  set_time_limit(120s)
+  var setter = Setter { rng: random.new(1) }, reached = 0, missed = 0
+  for round in 0..3_000 {
+    var source = "line N K M\nrepeat N as i\nline L A[K - 1 as j]\nend\n"
+    for _ in 0..=round % 4 { source += setter.chain() }
+    source += "subtask a\n{setter.chain()}end\n"
+
+    // Many of these formats accept no file, but they still have a report.
+    model = Reference(source)
+    listed = coverage.measure(plan.compile(source), []).untested
+    implied = model.implied.map(it => it.description).sorted()
+    expect (source, reference.described(listed[model.count_written()..])) == (source, implied)
+
+    for answer in compare_files(source, edit setter.rng) {
+      :accepted(_, at, short_of) = answer else continue
+      reached += implied.count(it => at.has(it))
+      missed += implied.count(it => short_of.has(it))
+    }
+  }
+
+  expect reached >= 100 and missed >= 100
 }

@@ -19,7 +19,15 @@ data Rule { subtask: Text, mark: Mark, demand: Demand }
 type Demand = limit(Expression, Relation, Expression) | promise(Promise)
 type Finding = fine | tight | broken | unworkable
 
-pub type Reference { pub readonly nodes: List<Node>, rules: List<Rule>, subtasks: List<Text> }
+// An extreme that the main limits imply. A file reaches it if any `name` is `number`.
+pub data Implied { description: Text, name: Text, number: i128 }
+
+pub type Reference {
+  pub readonly nodes: List<Node>,
+  rules: List<Rule>,
+  pub readonly implied: List<Implied>,
+  subtasks: List<Text>,
+}
 
 pub fn Reference.new(source: Str) -> Reference {
   Outline { layout, conditions, subtasks } = syntax.parse(source)
@@ -27,7 +35,8 @@ pub fn Reference.new(source: Str) -> Reference {
   blank = Transcript(nodes)
   rules = rules_of(conditions, "", blank)
     + subtasks.flat_map(it => rules_of(it.conditions, it.name.text, blank))
-  Reference { nodes, rules, subtasks: subtasks.map(it => it.name.text) }
+  implied = implied_by(rules, blank, is_maximum: false) + implied_by(rules, blank, is_maximum: true)
+  Reference { nodes, rules, implied, subtasks: subtasks.map(it => it.name.text) }
 }
 
 fn rules_of(conditions: [syntax.Condition], subtask: Str, blank: Transcript) -> List<Rule> {
@@ -62,6 +71,62 @@ fn spread(sides: [Expression], function: Str) -> List<Expression> {
   sides.flat_map(side => match side.form {
     :call(name, arguments) if name.text == function => spread(arguments, function)
     else => [side]
+  })
+}
+
+// A main inequality, as a step from a value toward its maximum, or else toward its minimum.
+data Step { from: Text, to: Expression, is_strict: Bool }
+
+fn steps_in(rules: [Rule], blank: Transcript, is_maximum: Bool) -> List<Step> {
+  rules.filter_map(rule => {
+    :limit(a, relation, b) = rule.demand else return none
+    if rule.subtask != "" or relation is :equal | :unequal { return none }
+    (from, to) = if relation.symbol.starts_with("<") == is_maximum { (a, b) } else { (b, a) }
+    if from.form is not :name or blank.last_read([from]) is not :value(_) { return none }
+    Step { from: from.text, to, is_strict: not relation.symbol.ends_with("=") }
+  })
+}
+
+// Every way to go on from `name`, without taking a step from any value twice.
+fn chains_from(name: Str, steps: [Step]) -> List<List<Step>> {
+  others = steps.filter(it => it.from != name)
+  var chains = List<List<Step>>()
+  for first in steps.filter(it => it.from == name) {
+    chains.push([first])
+    for rest in chains_from(first.to.text, others) { chains.push([first] + rest) }
+  }
+
+  chains
+}
+
+fn is_in_strict_circle(name: Str, steps: [Step]) -> Bool {
+  chains_from(name, steps)
+    .any(chain => chain.last()?.to.text == name and chain.any(it => it.is_strict))
+}
+
+fn implied_by(rules: [Rule], blank: Transcript, is_maximum: Bool) -> List<Implied> {
+  (steps, outward) = (steps_in(rules, blank, is_maximum), if is_maximum { 1 } else { -1 })
+  Set.of(steps.map(it => it.from)).keys().filter_map(name => {
+    var ends = List<(i128, Size)>()
+    for chain in chains_from(name, steps) {
+      end = chain[chain.size - 1].to
+      if blank.last_read([end]) is not :start { continue }
+      fixed = blank.work_out(end, []) catch _ { continue }
+
+      // Each time around such a circle is tighter, so there's no tightest.
+      if chain.any(it => is_in_strict_circle(it.from, steps)) { return none }
+      ends.push((fixed - outward * chain.count(it => it.is_strict), chain.size))
+    }
+
+    (number, length) = try ends.min_by(it => (outward * it.0, it.1))
+    if length == 1 { return none }
+    description = if is_maximum {
+      "maximum of {name}: {name} <= {number} in "
+    } else {
+      "minimum of {name}: {number} <= {name} in "
+    }
+
+    Implied { description, name, number }
   })
 }
 
@@ -114,7 +179,17 @@ fn Reference.sum_up(self, findings: [List<Finding>], found: Transcript) -> Answe
     if counts and findings[at].has(:tight) { reached.push(extreme) } else { untested.push(extreme) }
   }
 
+  for Implied { description, name, number } in @implied {
+    is_reached = found.events.any(it => it.mark == :value(name) and it.value == number)
+    if is_reached { reached.push(description) } else { untested.push(description) }
+  }
+
   :accepted(@subtasks.filter(name => not missed.has(name)), reached.sorted(), untested.sorted())
+}
+
+// How many extremes the format's own limits declare.
+pub fn Reference.count_written(self) -> Size {
+  @rules.count(rule => extreme_of(rule, Transcript(@nodes)) is not none)
 }
 
 fn extreme_of(rule: Rule, found: Transcript) -> Text? {
@@ -212,7 +287,7 @@ pub fn real_answer(format: Plan, file: Str) -> Answer {
   }
 }
 
-fn described(extremes: [coverage.ExtremeCount]) -> List<Text> {
+pub fn described(extremes: [coverage.ExtremeCount]) -> List<Text> {
   extremes.map(it => "{it.kind.name} of {it.of}: {it.limit} in {it.subtask else ""}").sorted()
 }
 
