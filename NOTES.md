@@ -8,9 +8,6 @@ The spec is a short brief. These are the guesses that the owner is likeliest to 
   tester can't leave. A limit for each member wouldn't help while sign-up is open.
 - **Should a negative exponent make a fraction?** Here arithmetic is on whole numbers, so with N = -1,
   `K^N <= 10^6` leaves a test undecided.
-- **When is a bound that depends on the input reached?** Here `K <= N` is reached by any accepted
-  test in which K equals N, however small N is. So with `K <= N <= 10^5`, nothing need be untested
-  though no K is over 1.
 
 ## Rules that must always hold
 1. A file that breaks one of the format's promises is never accepted, and one that keeps them all is
@@ -18,7 +15,7 @@ The spec is a short brief. These are the guesses that the owner is likeliest to 
 2. A rejected file is reported with the line and column of its first fault, even if that's a stray
    space or an oversized number.
 3. A test belongs to exactly those subtasks whose limits it meets.
-4. A minimum or a maximum is reported as untested exactly when no accepted test reaches it.
+4. An extreme, written or implied, is reported as untested exactly when no accepted test reaches it.
 5. Changing a format rechecks every stored test, and nobody is shown a verdict from the old format.
 6. Contestants never see a hidden test, or learn that it's there.
 7. Only a problem's setters and testers can change it or its tests.
@@ -61,6 +58,13 @@ The spec is a short brief. These are the guesses that the owner is likeliest to 
 - Rejected and undecided files are stored and rechecked, but are in no subtask, and reach no extreme.
 - `M <= min(a, b)` declares two maximums, and `max(a, b) <= M` two minimums.
 - A bound that no value can equal, as in `2 * N <= 9`, stays untested.
+- `K <= N` is reached by any accepted test in which K equals N, however small N is.
+- Implied extremes are listed in the order that the limits between bare names and fixed numbers first
+  name their values, with each value's minimum before its maximum.
+- `K == 5`, `A[i] <= 5` and a bound past 128 bits neither imply an extreme nor take one's place.
+- A bound that a circle such as `A < B < A` tightens for ever isn't an extreme.
+- A format that was saved before there were implied extremes lists none, and its tests keep their
+  verdicts, until it's saved again.
 - A subtask's extreme is reached only by a test in that subtask. The main limits are reported once,
   and not for each subtask.
 - A file that replaces a test is hidden, even if the old one wasn't.

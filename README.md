@@ -94,6 +94,12 @@ answer is ever guessed.
 Conditions between `subtask NAME` and `end` decide who is in that subtask, and reject no file. Each
 inequality declares an extreme, and an accepted test reaches it by meeting it with nothing to spare.
 
+**Main limits also imply extremes.** `1 <= L < R <= 100` implies `L <= 99` and `2 <= R`, which are
+listed after the written ones, with `"implied":true`. They come from following `<=`, `<`, `>=` and `>`
+between bare names, other than counters, to a fixed number. A value gets its tightest minimum and
+maximum, unless a written one is as tight. An accepted test reaches one by having that value equal to
+that number, and no verdict depends on it.
+
 ## Routes
 
 All but the first two rows need a token. Whoever starts a problem is its first setter. A problem's
@@ -149,10 +155,11 @@ Those proofs stop short of saying that a file is accepted just when it keeps its
 the place that's reported is its first fault.
 
 **It's only tested** that a format is parsed as it's meant, that lines and lists have the declared
-layout, and that each condition is judged at the right places, on the right values, with its result
-kept. For that, the checker and the coverage report are compared with a slow validator on about
-24,000 files for 2,000 drawn formats, and on 6,000 drawn limits with large powers. That validator
-shares the parser, which has examples of its own, and one hand-written validator shares nothing.
+layout, that the right extremes are implied, and that each condition is judged at the right places, on
+the right values, with its result kept. For that, the checker and the coverage report are compared
+with a slow validator on about 24,000 files for 2,000 drawn formats, on 6,000 drawn limits with large
+powers, and on 3,000 formats with chains of limits. That validator shares the parser, which has
+examples of its own, and one hand-written validator shares nothing.
 
 **Proved about the saved data,** for every route and job, and checked on each change too:
 - Only a problem's setters change it or its staff, or unhide a test. Only its staff change its tests,

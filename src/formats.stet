@@ -39,7 +39,7 @@ fn save(caller: SignedIn<Text>, request: Request, id: Str, body: http.Body) -> R
     viewer = access.admit_writer(state, tx, id, :manage)
     var problem = viewer.problem
     revision = (problem.format?.revision else 0) + 1
-    problem.format = Format { source, revision }
+    problem.format = Format { source, revision, has_implied_extremes: true }
     state.problems.put(id, Private(id, problem))
     rechecks.schedule_all(edit tx, id, viewer.tests(state))
     http.json_of(200, Saved { revision })

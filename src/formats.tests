@@ -55,3 +55,8 @@ test "a stored format still checks files, though its comma would be refused" {
   expect mistake_in(stored.source) is not none
   expect stored.check_file("2 -2 2\n").verdict is :accepted(_)
 }
+
+test "a format from before implied extremes lists none, since its verdicts can't reach them" {
+  stored = Format { source: "line N K\nK <= N <= 5", revision: 1 }
+  expect stored.to_plan().conditions.map(it => it.text) == ["K <= N", "N <= 5"]
+}

@@ -11,11 +11,14 @@ pub type Title = Text where 1 <= it.char_count() <= 200
 
 pub data Problem { title: Title, creator: Text, is_published: Bool = false, format: Format? = none }
 
-// `revision` goes up by one each time that a format is saved.
-pub data Format { source: Text, revision: Int }
+// `revision` goes up by one each time that a format is saved. One that was saved before there were
+// implied extremes has none, since its stored verdicts don't say which of them they reach.
+pub data Format { source: Text, revision: Int, has_implied_extremes: Bool = false }
 
 pub fn Format.to_plan(self) -> Plan {
-  plan.compile(@source) catch _ { panic("a format is saved only if it compiles") }
+  plan.compile(@source, @has_implied_extremes) catch _ {
+    panic("a format is saved only if it compiles")
+  }
 }
 
 pub fn Format.check_file(self, input: [u8]) -> Checked {

@@ -147,6 +147,7 @@ fn Run.arrive(edit self, format: Plan, point: Point, offset: Size) {
   for action in format.actions[point] {
     match action {
       :compare(limit) => @judge_limit(format, limit, offset)
+      :look_for_extreme(condition, number) => @look_for_extreme(condition, point, number)
       :begin_promise(condition, shape, size) => @begin_promise(condition, shape, size)
       :check_vertex(condition, vertex) => @watch(format, condition, offset, (watcher, memory) => {
         watcher.demand_in_range(vertex.evaluate(memory))
@@ -232,6 +233,18 @@ fn explain(expected: Str, broken: Limit, memory: Memory) -> Text {
   }
 
   message
+}
+
+// An implied extreme can't be broken. With `K <= A <= 100`, K may be 500 if the list A is empty.
+fn Run.look_for_extreme(edit self, condition: Size, point: Point, number: i128) {
+  require condition < @outcomes.size
+  claim @outcomes == (old @outcomes).with_item_at(condition, @outcomes[condition])
+  claim if outcomes.is_met((old @outcomes)[condition]) {
+    @outcomes[condition]
+      == if @memory.values[point] == number { :reached } else { (old @outcomes)[condition] }
+  }
+
+  if @memory.values[point] == number { @record(condition, :reached) }
 }
 
 fn Run.begin_promise(edit self, condition: Size, shape: shapes.Shape, size: Formula) {

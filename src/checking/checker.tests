@@ -275,3 +275,10 @@ test "a huge power of every value in a file isn't too much work, but a product o
   expect check_file(product, "0\n", allowed) is :accepted(_)
   expect check_file(product, "15000\n", allowed) is :undecided(_)
 }
+
+test "implied extremes never make a check too much work" {
+  (source, allowed) = ("line N A[N]\n1 <= A <= N <= 3", each(0..100))
+  verdicts = [false, true].map(it => check_file(plan.compile(source, it), "3 1 2 3\n", allowed))
+  expect (verdicts[0] is :accepted(_)) == (verdicts[1] is :accepted(_))
+  if allowed == 99 { expect verdicts[1] is :accepted(_) }
+}

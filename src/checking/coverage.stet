@@ -17,6 +17,7 @@ pub data ExtremeCount {
   of: Text,
   subtask: Text?,
   tests: Int,
+  implied: Bool?,  // true, or else left out
 }
 
 pub ExtremeCount is Json { skip condition }
@@ -79,6 +80,7 @@ fn count_extremes(format: Plan, accepted: [Acceptance]) -> List<ExtremeCount> {
       of: extreme.of,
       subtask: condition.subtask,
       tests: accepted.count(found => found.reached.has(at)),
+      implied: if extreme.is_implied { true } else { none },
     })
   }
 
@@ -90,6 +92,7 @@ spec fn is_true(count: ExtremeCount, format: Plan, accepted: [Acceptance]) -> Bo
     and condition.extreme is some(extreme)
     and (count.limit, count.subtask) == (condition.text, condition.subtask)
     and (count.kind, count.of) == (extreme.kind, extreme.of)
+    and (count.implied == true) == extreme.is_implied
     and count.tests == accepted.count(file => file.reached.has(count.condition))
 }
 

@@ -248,7 +248,8 @@ fn Setter.chain(edit self) -> Text {
     text += " {@one_of(["<=", "<=", "<=", ">=", ">=", ">=", "<", ">", "==", "!="])} {@chain_term()}"
   }
 
-  text + "\n"
+  // Most of a file's values are from 1 to 3, so these ends make extremes that it can reach.
+  @one_of(["{text}\n", "1 <= {text} <= 3\n"])
 }
 
 test "the checker agrees on the extremes that 3,000 formats' chains of limits imply" {
@@ -261,9 +262,9 @@ test "the checker agrees on the extremes that 3,000 formats' chains of limits im
 
     // Many of these formats accept no file, but they still have a report.
     model = Reference(source)
-    listed = coverage.measure(plan.compile(source), []).untested
+    listed = coverage.measure(plan.compile(source), []).untested.filter(it => it.implied == true)
     implied = model.implied.map(it => it.description).sorted()
-    expect (source, reference.described(listed[model.count_written()..])) == (source, implied)
+    expect (source, reference.described(listed)) == (source, implied)
 
     for answer in compare_files(source, edit setter.rng) {
       :accepted(_, at, short_of) = answer else continue

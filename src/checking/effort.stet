@@ -25,6 +25,8 @@ pub fn of_point(actions: [Action]) -> Int { 2 + actions.sum(action => of_action(
 fn of_action(action: Action) -> Int {
   match action {
     :compare(limit) => 2 + of_formula(limit.left.formula) + of_formula(limit.right.formula)
+    // This mustn't change a verdict, and there are at most two for each value that's read.
+    :look_for_extreme(_, _) => 0
     :begin_promise(_, _, size) => 50 + of_formula(size)
     :add_entry(_, a, b) => 2 + of_formula(a) + of_formula(b)
     :check_vertex(_, formula) | :add_to_sum(_, formula) => 2 + of_formula(formula)

@@ -1,5 +1,6 @@
 // Turns a format's text into a plan for reading a file in one pass.
 import ./formula { Formula }
+import ./implied { Implied, Link, Term }
 import ./shapes { Shape }
 import ./syntax { Count, Expression, Mistake, Name, Operator, Part, Relation }
 import ./vast
@@ -27,16 +28,19 @@ pub data Field { name: Text, point: Point }
 // `turn` is its counter.
 pub data Loop { size: Formula, size_text: Text, start: Point, turn: Point, end: Point }
 
-// A condition with no subtask is one that every file has to meet.
+// A condition with no subtask is one that every file has to meet. An implied extreme is a condition
+// that every file does meet, and comes after the written ones.
 pub data Condition { text: Text, subtask: Text?, extreme: Extreme? = none }
 
 // Each inequality declares one. `K <= N` is a maximum of K, if K is read after N.
-pub data Extreme { kind: ExtremeKind, of: Text }
+pub data Extreme { kind: ExtremeKind, of: Text, is_implied: Bool = false }
 pub type ExtremeKind = minimum | maximum
 
-// A promise is known by its position in `Plan.conditions`, and a sum by its slot.
+// A promise or an implied extreme is known by its position in `Plan.conditions`, and a sum by its
+// slot.
 pub type Action =
   | compare(Limit)
+  | look_for_extreme(Size, i128)
   | begin_promise(Size, Shape, Formula)
   | check_vertex(Size, Formula)
   | add_entry(Size, Formula, Formula)
@@ -54,12 +58,13 @@ const max_conditions = 1_000
 const max_subtasks = 100
 const max_subtask_name = 40  // Each accepted test stores its subtasks' names.
 
-pub fn compile(source: Str) -> Plan {
+pub fn compile(source: Str, has_implied_extremes: Bool = true) -> Plan {
   outline = syntax.parse(source)
   var planner = Planner {}
   steps = planner.add_parts(outline.layout)
   planner.add_conditions(outline.conditions, none)
   for subtask in outline.subtasks { planner.add_subtask(subtask) }
+  if has_implied_extremes { planner.add_implied_extremes() }
   Plan {
     steps,
     actions: planner.actions,
@@ -77,6 +82,7 @@ type Planner {
   loop_ends: Map<Point, Point> = Map(),
   actions: List<List<Action>> = [[]],
   conditions: List<Condition> = [],
+  links: List<Link> = [],
   subtasks: List<Text> = [],
   indexed: Set<Point> = Set(),
   sum_count: Size = 0,
@@ -239,6 +245,37 @@ fn Planner.add_limit(edit self, a: Expression, relation: Relation, b: Expression
     relation,
     right: Side { text: b.text, formula: right.formula },
   }))
+
+  if subtask is none
+      and @term_of(a, left.formula) is some(one)
+      and @term_of(b, right.formula) is some(other)
+      and implied.link(one, relation, other) is some(link) {
+    @links.push(link)
+  }
+}
+
+fn Planner.term_of(self, written: Expression, side: Formula) -> Term? {
+  match side {
+    :constant(number) => :fixed(number)
+    :value(point) if written.form is :name and not @is_counter(point) =>
+      :value(Field { name: written.text, point })
+    else => none
+  }
+}
+
+// A loop's turn is the point after its start.
+fn Planner.is_counter(self, point: Point) -> Bool {
+  @scopes[point] is some(start) and point == start + 1
+}
+
+// These don't count toward `max_conditions`.
+fn Planner.add_implied_extremes(edit self) {
+  for Implied { of, kind, number } in implied.find_extremes(@links, @actions.size) {
+    text = if kind is :maximum { "{of.name} <= {number}" } else { "{number} <= {of.name}" }
+    extreme = Extreme { kind, of: of.name, is_implied: true }
+    @actions[of.point].push(:look_for_extreme(@conditions.size, number))
+    @conditions.push(Condition { text, subtask: none, extreme })
+  }
 }
 
 // A promise starts afresh with each run of the innermost loop around its entries.

@@ -90,3 +90,28 @@ test "conditions keep the positions that stored verdicts know them by" {
   expect compile(source).conditions.map(it => it.text)
     == ["distinct(A)", "1 <= N", "1 <= A", "N <= 8", "N <= 9", "A <= 8", "A <= 9", "N <= 2"]
 }
+
+test "implied extremes come after every written condition, and keep their positions too" {
+  source = "line N K M\n9 >= N > M >= K > 0\nsubtask a\nN <= 2\nend"
+  expect compile(source).conditions[4..].map(it => it.text)
+    == ["N <= 2", "2 <= N", "1 <= M", "M <= 8", "K <= 8"]
+}
+
+fn implied_in(source: Str) -> List<Text> {
+  compile(source).conditions.filter(it => it.extreme?.is_implied == true).map(it => it.text)
+}
+
+test "a circle implies nothing where it tightens for ever, and nor does a bound past 128 bits" {
+  expect implied_in("line A B\nA <= B <= A <= 9") == ["B <= 9"]
+  expect implied_in("line A B C D E\nC <= A < B < A <= D <= E <= 10^30")
+    == ["D <= 1{"0".repeat(30)}"]
+  expect implied_in("line A B\nA < B <= {each("(-2)^127", "10^40")}") == []
+}
+
+test "the longest chain implies extremes that don't count as conditions, and can be a circle" {
+  layout = List.filled_by(999, at => "line A{at}\n").join("")
+  chain = List.filled_by(998, at => "A{at} < A{at + 1}\n").join("") + "A998 <= 5000\n"
+  found = implied_in(layout + chain + "0 <= A0")
+  expect (found.size, found[0], found[found.size - 1]) == (1_996, "A0 <= 4002", "998 <= A998")
+  expect implied_in(layout + chain + "A998 < A0") == []
+}

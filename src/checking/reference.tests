@@ -99,9 +99,14 @@ fn chains_from(name: Str, steps: [Step]) -> List<List<Step>> {
   chains
 }
 
+fn leads_to(name: Str, goal: Str, steps: [Step]) -> Bool {
+  name == goal or chains_from(name, steps).any(chain => chain.last()?.to.text == goal)
+}
+
 fn is_in_strict_circle(name: Str, steps: [Step]) -> Bool {
-  chains_from(name, steps)
-    .any(chain => chain.last()?.to.text == name and chain.any(it => it.is_strict))
+  steps.any(
+    it => it.is_strict and leads_to(name, it.from, steps) and leads_to(it.to.text, name, steps)
+  )
 }
 
 fn implied_by(rules: [Rule], blank: Transcript, is_maximum: Bool) -> List<Implied> {
@@ -185,11 +190,6 @@ fn Reference.sum_up(self, findings: [List<Finding>], found: Transcript) -> Answe
   }
 
   :accepted(@subtasks.filter(name => not missed.has(name)), reached.sorted(), untested.sorted())
-}
-
-// How many extremes the format's own limits declare.
-pub fn Reference.count_written(self) -> Size {
-  @rules.count(rule => extreme_of(rule, Transcript(@nodes)) is not none)
 }
 
 fn extreme_of(rule: Rule, found: Transcript) -> Text? {
