@@ -586,3 +586,41 @@ test "a maximum that two limits imply is untested until an accepted test reaches
       == `{"limit":"K <= 100000","kind":"maximum","of":"K","tests":1,"implied":true}`
   })
 }
+
+const club_key = "open-sesame-2027"
+
+fn with_club(scenario: fn()) {
+  scenarios.run(main, settings: ["CLUB_KEY={club_key}"], scenario)
+}
+
+fn problem_with_key(key: Str) -> Text {
+  json.object().put("title", "Roads").put("club_key", key).finish()
+}
+
+test "the club's key is needed to start a problem, and for nothing else" with scenarios {
+  with_club(() => {
+    (ann, bo, cy) = (sign_up("ann"), sign_up("bo"), sign_up("cy"))
+    expect ann.post("/problems", `{"title":"Roads"}`).status() == 403
+    expect ann.post("/problems", problem_with_key("open-sesame")).status() == 403
+    expect ann.get("/problems").int_at("problems.size") == 0
+
+    started = ann.post("/problems", problem_with_key(club_key))
+    expect started.status() == 201
+    problem = "/problems/{started.text_at("id")}"
+    expect ann.put("{problem}/staff/bo", `{"role":"setter"}`).status() == 200
+    expect bo.put("{problem}/format", list_format, :text).status() == 200
+    expect bo.put("{problem}/tests/a", "1\n1\n", :text).status() == 201
+    expect bo.patch(problem, `{"is_published":true}`).status() == 200
+    expect cy.get("{problem}/format").body == list_format
+  })
+}
+
+test "a club with no key ignores any that's sent" with scenarios {
+  with_server(() => {
+    ann = sign_up("ann")
+    expect ann.post("/problems", `{"title":"Roads"}`).status() == 201
+    expect ann.post("/problems", problem_with_key("open-sesame")).status() == 201
+    expect ann.post("/problems", problem_with_key(club_key)).status() == 201
+    expect ann.post("/problems", `{"title":"Roads","club_key":7}`).status() == 201
+  })
+}
