@@ -8,6 +8,8 @@ The spec is a short brief. These are the guesses that the owner is likeliest to 
   tester can't leave. A limit for each member wouldn't help while sign-up is open.
 - **Should a negative exponent make a fraction?** Here arithmetic is on whole numbers, so with N = -1,
   `K^N <= 10^6` leaves a test undecided.
+- **Should the club be able to remove a stranger's problems?** Here any that were started before
+  `CLUB_KEY` was set go on taking their turns at rechecks, and only their setters can delete them.
 
 ## Rules that must always hold
 1. A file that breaks one of the format's promises is never accepted, and one that keeps them all is
@@ -20,12 +22,17 @@ The spec is a short brief. These are the guesses that the owner is likeliest to 
 6. Contestants never see a hidden test, or learn that it's there.
 7. Only a problem's setters and testers can change it or its tests.
 8. A limit that's judged gets the answer that exact arithmetic gives.
+9. While `CLUB_KEY` is set, nobody starts a problem without it. The key is in no reply or log.
 
 ## Other rules
 - A contestant is anyone who is signed in and isn't a setter or a tester of that problem.
 - Contestants may read a published problem's format, comments and all.
 - A write that repeats an `idempotency-key` gets its first reply, with the verdict as it was then.
   That's a receipt, and doesn't count against rule 5.
+- `POST /problems` with a malformed body or title gets 400, whatever its key. A repeat of that request
+  needs the current key to get its receipt.
+- Setting or changing `CLUB_KEY` does nothing to the problems that are already there.
+- A setter can put any member on their staff, and a tester can't leave.
 - Rule 6 doesn't cover the server's load. A sample's recheck never queues behind those of tests that
   were hidden when the format changed, but they share processors and a disk.
 - An input is only whole numbers, which fit in 64 signed bits. A format can't describe decimals,

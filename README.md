@@ -11,6 +11,10 @@ reports which minimums and maximums no test reaches.
 It listens on 127.0.0.1:8080 and keeps its data in data/. Set `HOST`, `PORT` and `DATA` to change
 those, and `HOSTS` to the names that it's reached by.
 
+**Set `CLUB_KEY` before the service is public,** to a long random text that only the club knows.
+Starting a problem then takes that text. Without it, anyone who signs up can start problems, whose
+rechecks can hold up the club's. The service won't start if it's set but empty.
+
 ```sh
 URL=http://127.0.0.1:8080
 field() { sed -E "s/.*\"$1\":\"([^\"]*)\".*/\1/"; }
@@ -111,7 +115,7 @@ published. A test is hidden until a setter says otherwise.
 | `POST /join`, `POST /login` | Anyone | Takes `name` and `password`, and returns a `token` |
 | `GET /healthz` | Anyone | Whether the service is up |
 | `POST /logout` | Members | Ends the session |
-| `POST /problems` | Members | Takes a `title` |
+| `POST /problems` | Members | Takes a `title`, and `club_key` if `CLUB_KEY` is set. A missing or wrong key gets 403 |
 | `GET /problems`, `GET /published` | Members | The problems that you work on, or all published ones. Pass `next` as `?from=` for more |
 | `GET /problems/:id`, `GET …/format` | Staff, contestants | The problem, and its format's text |
 | `PATCH /problems/:id` | Setters | Takes `title` or `is_published` |
@@ -175,6 +179,10 @@ examples of its own, and one hand-written validator shares nothing.
   verdicts, each extreme is listed once with its labels and count, and each subtask with its count.
 - No hidden test makes any difference to a contestant's list of tests, to what they're told of one
   test, or to whether and how a download is refused. This doesn't cover other routes, or timing.
+
+**Proved about the club's key:** its check passes just when no key is set or the very same text is
+given. It's only tested that no route starts a problem without that check, that the setting is read
+properly, and that the key is in no reply, log or file.
 
 **Checked on each change, and not proved:** a problem keeps a setter, the quotas hold, and a new
 format queues at least as many rechecks as there are tests.

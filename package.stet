@@ -8,4 +8,5 @@ limits src/main.stet
   may edit ($DATA or data) including $MORE_DATA
   only src/rechecks may use src/access.find_stale_test, src/access.record_recheck
   only src/access, src/state may use src/test_file.TestFile.verdict_for
+  only src/access may use settings.Secret.expose
   nobody may use saved_state.Tx.skip_proof

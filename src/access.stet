@@ -1,12 +1,34 @@
 // Who may do what. Handlers look inside rows only through these functions, and don't test the
 // caller themselves.
 import error
+import settings
+import sha256
 import server/http
 import server/private_rows { Private, Reader }
 import server/saved_state { Tx }
 import ./checking/verdict { Verdict }
 import ./state { Format, Problem, Role, State }
 import ./test_file { Checked, TestFile }
+
+// If the club has no key, any member may start a problem.
+pub type Club { key: settings.Secret? }
+
+pub fn Club.from_settings() -> Club {
+  // `settings.secret` would take an empty variable for one that isn't set, and let everyone in.
+  text = Env.get("CLUB_KEY") else return Club { key: none }
+  if text == "" { fail settings.invalid("CLUB_KEY", "can't be empty") }
+  Club { key: settings.Secret.of(text) }
+}
+
+// Fails unless someone who offers this key may start a problem.
+pub fn Club.permit_starting(self, offered: Str?) {
+  claim succeeds
+    == if @key is some(key) { offered is some(it) and it.bytes == key.expose().bytes } else { true }
+
+  key = @key else return
+  if offered is some(it) and sha256.constant_time_eq(it, key.expose()) { return }
+  fail error.forbidden(code: "wrong_club_key")
+}
 
 // Someone who may see a problem. One with no role is a contestant.
 pub check Viewer {

@@ -652,7 +652,7 @@ test "no route starts a problem without the club's key" with scenarios {
       }
     }
 
-    expect scenarios.stored_rows("problems").size == 1
+    expect ann.get("/problems").int_at("problems.size") == 1
   })
 }
 

@@ -1,10 +1,11 @@
 // The routes for problems.
 import error
 import json { Json }
+import settings
 import server/http { Created, Reply, Request, Response, SignedIn }
 import server/private_rows { Private }
 import server/verbs { Verbs }
-import ./access { Viewer }
+import ./access { Club, Viewer }
 import ./state { database, Problem, Role, Title }
 
 pub fn add_routes(edit router: http.Router<Text>) {
@@ -28,9 +29,11 @@ fn view_of(id: Str, viewer: Viewer) -> ProblemView {
   }
 }
 
-data NewProblem is Json { title: Title }
+// A club with no key ignores `club_key`, so it may be any JSON.
+data NewProblem is Json { title: Title, club_key: json.Tree? }
 
 fn create(caller: SignedIn<Text>, request: Request, new: NewProblem) -> Response {
+  settings.Given<Club>.get().permit_starting(new.club_key?.as_text())
   database.write(request, caller, (state, tx) => {
     id = tx.new_id()
     state.problems.insert(id, Private(id, Problem { title: new.title, creator: tx.user_id }))
