@@ -70,6 +70,7 @@ fn count_extremes(format: Plan, accepted: [Acceptance]) -> List<ExtremeCount> {
     if format.conditions[at].extreme is not none { result.any(count => count.condition == at) }
   }
 
+  tests = count_reaching(accepted, format.conditions.size)
   var counts = List<ExtremeCount>()
   for at, condition in format.conditions {
     extreme = condition.extreme else continue
@@ -79,9 +80,29 @@ fn count_extremes(format: Plan, accepted: [Acceptance]) -> List<ExtremeCount> {
       kind: extreme.kind,
       of: extreme.of,
       subtask: condition.subtask,
-      tests: accepted.count(found => found.reached.has(at)),
+      tests: tests[at],
       implied: if extreme.is_implied { true } else { none },
     })
+  }
+
+  counts
+}
+
+// How many files reach each condition. Searching each file's list for each one takes too long,
+// since a format can imply 2,000 extremes.
+fn count_reaching(accepted: [Acceptance], conditions: Size) -> List<Int> {
+  claim result.size == conditions
+  claim every at in 0..conditions { result[at] == accepted.count(file => file.reached.has(at)) }
+
+  var counts = List.filled(conditions, 0)
+  for done, found in accepted {
+    invariant counts.size == conditions
+    invariant every at in 0..conditions {
+      counts[at] == accepted[..done].count(file => file.reached.has(at))
+    }
+
+    reached = Set.of(found.reached)
+    counts = List.filled_by(conditions, at => counts[at] + Int(reached.has(at)))
   }
 
   counts
