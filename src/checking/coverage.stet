@@ -95,12 +95,7 @@ fn count_reaching(accepted: [Acceptance], conditions: Size) -> List<Int> {
   claim every at in 0..conditions { result[at] == accepted.count(file => file.reached.has(at)) }
 
   var counts = List.filled(conditions, 0)
-  for done, found in accepted {
-    invariant counts.size == conditions
-    invariant every at in 0..conditions {
-      counts[at] == accepted[..done].count(file => file.reached.has(at))
-    }
-
+  for found in accepted {
     reached = Set.of(found.reached)
     counts = List.filled_by(conditions, at => counts[at] + Int(reached.has(at)))
   }

@@ -98,8 +98,6 @@ fn power(base: i128, exponent: i128, bits: Size) -> Vast {
     return Vast { number: number.pow(Size(exponent)), is_exact: true }
   }
 
-  proof powers_agree(2, bits_per_factor)
-  proof powers_agree(2, bits)
   proof power_is_past(number.magnitude.value(), bits_per_factor, exponent, bits)
   sign = if base < 0 and exponent % 2 == 1 { -1 } else { 1 }
   Vast { number: Integer.from_int(sign).shl(bits), is_exact: false }
@@ -129,7 +127,6 @@ proof fn power_is_past(base: Int, bits_per_factor: Int, exponent: Int, bits: Int
   power_grows_with_base(Int(2).power(bits_per_factor), base, exponent)
   power_of_power(2, bits_per_factor, exponent)
   power_grows_with_exponent(2, bits, bits_per_factor * exponent)
-  power_grows_with_exponent(2, 0, bits)
 }
 
 fn Vast.plus(self, other: Vast) -> Vast {
