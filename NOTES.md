@@ -2,10 +2,6 @@
 
 ## Open questions
 The spec is a short brief. These are the guesses that the owner is likeliest to want changed.
-- **Should only the club be able to start problems?** Here anyone may sign up and start 1,000.
-  Problems take turns at rechecks, and a check can take seconds, so a stranger with 20 slow problems
-  makes each of the club's tests wait a minute. They can also put any member on their staff, and a
-  tester can't leave. A limit for each member wouldn't help while sign-up is open.
 - **Should a negative exponent make a fraction?** Here arithmetic is on whole numbers, so with N = -1,
   `K^N <= 10^6` leaves a test undecided.
 - **Should the club be able to remove a stranger's problems?** Here any that were started before
@@ -29,8 +25,8 @@ The spec is a short brief. These are the guesses that the owner is likeliest to 
 - Contestants may read a published problem's format, comments and all.
 - A write that repeats an `idempotency-key` gets its first reply, with the verdict as it was then.
   That's a receipt, and doesn't count against rule 5.
-- `POST /problems` with a malformed body or title gets 400, whatever its key. A repeat of that request
-  needs the current key to get its receipt.
+- `POST /problems` with a malformed body or title gets 400, whatever its key.
+- A repeated `POST /problems` needs the current key to get its receipt.
 - Setting or changing `CLUB_KEY` does nothing to the problems that are already there.
 - A setter can put any member on their staff, and a tester can't leave.
 - Rule 6 doesn't cover the server's load. A sample's recheck never queues behind those of tests that

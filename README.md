@@ -102,7 +102,8 @@ inequality declares an extreme, and an accepted test reaches it by meeting it wi
 listed after the written ones, with `"implied":true`. They come from following `<=`, `<`, `>=` and `>`
 between bare names, other than counters, to a fixed number. A value gets its tightest minimum and
 maximum, unless a written one is as tight. An accepted test reaches one by having that value equal to
-that number, and no verdict depends on it.
+that number, and no verdict depends on it. A format that an earlier release saved lists them only
+once it's saved again.
 
 ## Routes
 
@@ -150,7 +151,7 @@ The proofs are about calls that return, and take the store and the other librari
 - A limit that's judged is met just when it's true in mathematics, however large its sides, and
   reached just when there's nothing to spare. It rejects the file just when it's false and is outside
   any subtask. One that isn't judged is never met, and rejects nothing. A limit whose every step has
-  an answer within 128 bits is judged. That one with a single huge power is judged is only tested.
+  an answer within 128 bits is judged. It's only tested that one with a single huge power is too.
 - Given a list's entries, each of the seven structural promises holds just when its definition does.
 - Given how each condition fared, an accepted file meets all of the main ones, is in exactly the
   subtasks whose conditions it meets, and is credited with exactly the extremes that it reached there.
