@@ -253,6 +253,13 @@ test "a huge power is exact where the longest line's other numbers cancel it" {
     == "1:22 out_of_range"
 }
 
+test "a power that's known by a bound settles only what's clear of that bound" {
+  // With five terms, 2^999 is known to be at least 2^640.
+  format = "line N\n2^N + 5 - 2^639 * 2"
+  expect message_for("{format} <= 0", "999\n")?.ends_with("is at least 5") == true
+  expect summary("{format} <= {each(5, 6, 100)}", "999\n") == "undecided"
+}
+
 test "a negative exponent still has no value, and 0^0 is 1" {
   expect summary("line N K\nK^N <= 10^6", "-1 2\n") == "undecided"
   expect summary("line N K\nK^N == 1", "0 0\n") == "accepted"
