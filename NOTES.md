@@ -2,16 +2,18 @@
 
 ## Open questions
 The spec is a short brief. These are the guesses that the owner is likeliest to want changed.
-- **Should a negative exponent make a fraction?** Here arithmetic is on whole numbers, so with N = -1,
-  `K^N <= 10^6` leaves a test undecided.
-- **Should the club be able to remove a stranger's problems?** Here any that were started before
-  `CLUB_KEY` was set go on taking their turns at rechecks, and only their setters can delete them.
+- **Where is a condition on an indexed word broken?** Here `W[1] == "a"` and `len(W[1]) == 3` are
+  broken just after the list, as `A[1] == 0` is. But `chars(W[K], "a-z")` is broken at its character.
+  If K is read after the list, any fault that's found before K is read is reported instead.
+- **Where is `permutation(X)` broken, if X is an option's value?** Its length is how many lines take
+  the option. Here a value that's repeated, below 1 or above the repeat's size is at fault itself.
+  Any other that's too large breaks it just after the repeat's last value.
 
 ## Rules that must always hold
 1. A file that breaks one of the format's promises is never accepted, and one that keeps them all is
    never rejected.
 2. A rejected file is reported with the line and column of its first fault, even if that's a stray
-   space or an oversized number.
+   space or an oversized number, or is inside a word.
 3. A test belongs to exactly those subtasks whose limits it meets.
 4. An extreme, written or implied, is reported as untested exactly when no accepted test reaches it.
 5. Changing a format rechecks every stored test, and nobody is shown a verdict from the old format.
@@ -19,6 +21,9 @@ The spec is a short brief. These are the guesses that the owner is likeliest to 
 7. Only a problem's setters and testers can change it or its tests.
 8. A limit that's judged gets the answer that exact arithmetic gives.
 9. While `CLUB_KEY` is set, nobody starts a problem without it. The key is in no reply or log.
+10. No condition, sum or extreme ever uses a value from an option that the line didn't take.
+11. A format that was valid before there were words and options keeps its verdicts and extremes,
+    whether it's stored or new.
 
 ## Other rules
 - A contestant is anyone who is signed in and isn't a setter or a tester of that problem.
@@ -27,19 +32,23 @@ The spec is a short brief. These are the guesses that the owner is likeliest to 
   That's a receipt, and doesn't count against rule 5.
 - `POST /problems` with a malformed body or title gets 400, whatever its key.
 - A repeated `POST /problems` needs the current key to get its receipt.
-- Setting or changing `CLUB_KEY` does nothing to the problems that are already there.
+- Setting or changing `CLUB_KEY` does nothing to the problems that are already there. Only
+  their setters can delete them.
 - A setter can put any member on their staff, and a tester can't leave.
 - Rule 6 doesn't cover the server's load. A sample's recheck never queues behind those of tests that
   were hidden when the format changed, but they share processors and a disk.
-- An input is only whole numbers, which fit in 64 signed bits. A format can't describe decimals,
-  strings, or a line whose shape depends on a query's type.
-- Lines and columns count from 1. A bad value is reported at its first character.
+- An input is only words, and whole numbers that fit in 64 signed bits. A format can't describe
+  decimals.
+- Lines and columns count from 1. A bad value is reported at its first character, except that `chars`
+  is broken at the first character outside its set, and a condition whose last-read part is a `len` or
+  a `count` just after that word. The earliest place wins, whichever condition is written first.
 - On a line that's short of values, one space after the last isn't stray. The fault is the missing
   value, in the next column.
 - A condition that can't be worked out isn't a fault, so a later fault still rejects the file.
 - A condition on several values is broken at the one that's read last. If two are broken at the same
-  value, or at the end of the same list, the one that's written first is reported. An inner list's
-  end comes before an outer one's.
+  character, or at the end of the same word or list, the one that's written first is reported. A
+  word's end comes before its list's, an inner list's before an outer one's, and each of those before
+  a stray space or character in the same column.
 - A condition on a whole list, such as `connected`, a sum or `A[1] == 0`, is broken just after the
   list's last value, so any other fault in the list comes first. That's so even if `sum(N) <= 10^5`
   was passed many cases earlier.
@@ -53,8 +62,17 @@ The spec is a short brief. These are the guesses that the owner is likeliest to 
 - A chain compares only neighbors, so `A != B != C` lets A equal C.
 - A name, even a counter's, is declared once in a format. Only `subtask` changes what a condition
   means, and not being inside a `repeat`.
-- `100,000` in a format is a mistake, since a comma separates values. So are two fixed numbers on one
-  side of any sign but `!=`.
+- `100,000` in a format is a mistake, since a comma separates values. So are two fixed numbers, or
+  two quoted words, on one side of any sign but `!=`.
+- A quoted word is compared only with a word from the file, so `"a" == "a"`, `len("a")` and
+  `distinct(W, "a")` are mistakes.
+- In a set, a dash straight after a range is a mistake unless it's last, as in `"a-c-e"`. A first or
+  last dash can be one end of a range, as in `"+--"`.
+- A tag without quotes is written as a file's number is, so `01`, `-0` and `1_000` are mistakes.
+- An option's `as` name has a value on every line of its block. So it can be indexed, be in a later
+  line's size, and be mixed with any option's values.
+- With the counter `i` of the repeat around its block, an option's `X[i]` is just X.
+- If an edge has one end in an option and the other before it, both are judged at the later one.
 - A stored format keeps its meaning, even if a comma in it would be refused in a new one.
 - Subtasks are independent, so a test may be in several, or none. A limit on an empty list's values is
   met.
