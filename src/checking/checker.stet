@@ -10,11 +10,15 @@ import ./vast
 import ./verdict { Doubt, Rejection, Verdict }
 
 pub fn check_file(format: Plan, file: [u8], max_effort: Int = effort.per_file) -> Verdict {
-  // Whatever the format, no file is accepted with a stray space or character, or a bad number.
-  claim if result is :accepted(_) { reader.is_tidy(file, file.size) and file.last() != ' ' }
+  // Whatever the format, no file is accepted with a stray space or character. Unless the format has
+  // words, none is accepted with anything but good numbers.
+  spec is_numeric = has_only_numbers(format.steps)
+  claim if result is :accepted(_) {
+    reader.is_tidy(file, file.size, is_numeric) and file.last() != ' '
+  }
 
   // Nor does one of those come before the place where a file is rejected.
-  claim if result is :rejected(found) { passes_no_slip(found, file) }
+  claim if result is :rejected(found) { passes_no_slip(found, file, is_numeric) }
 
   var run = Run {
     input: Reader(file),
@@ -39,14 +43,27 @@ pub fn check_file(format: Plan, file: [u8], max_effort: Int = effort.per_file) -
   outcomes.conclude(format, run.outcomes)
 }
 
-spec fn passes_no_slip(found: Rejection, file: [u8]) -> Bool {
+spec fn has_only_numbers(steps: [Step]) -> Bool {
+  every step in steps {
+    match step {
+      :line(inner) | :repeat(_, inner) => has_only_numbers(inner)
+      :value(_) => true
+      :word(_) => false
+    }
+  }
+}
+
+spec fn passes_no_slip(found: Rejection, file: [u8], is_numeric: Bool) -> Bool {
   any offset in 0..=file.size {
-    reader.is_tidy(file, offset) and reader.is_position(file, offset, found.line, found.column)
+    reader.is_tidy(file, offset, is_numeric)
+      and reader.is_position(file, offset, found.line, found.column)
   }
 }
 
 fn locate(fault: Fault, file: [u8]) -> Rejection {
-  claim if reader.is_tidy(file, fault.offset) { passes_no_slip(result, file) }
+  claim every is_numeric: Bool {
+    if reader.is_tidy(file, fault.offset, is_numeric) { passes_no_slip(result, file, is_numeric) }
+  }
 
   position = reader.position_of(file, fault.offset)
   Rejection {
@@ -75,8 +92,11 @@ fn Run.read_file(edit self, format: Plan) {
 
 fn Run.read_steps(edit self, format: Plan, steps: [Step]) {
   claim @input.file == old @input.file
-  claim if (old @input).is_tidy() and succeeds { @input.is_tidy() }
-  claim if (old @input).is_tidy() and fails Fault(it) { reader.is_tidy(@input.file, it.offset) }
+  spec is_numeric = has_only_numbers(format.steps)
+  claim if (old @input).is_tidy(is_numeric) and (not is_numeric or has_only_numbers(steps)) {
+    (if succeeds { @input.is_tidy(is_numeric) })
+      and if fails Fault(it) { reader.is_tidy(@input.file, it.offset, is_numeric) }
+  }
 
   for step in steps {
     match step {
@@ -90,14 +110,23 @@ fn Run.read_steps(edit self, format: Plan, steps: [Step]) {
         @memory.values[field.point] = token.value
         @arrive(format, field.point, token.offset)
       }
+      :word(field) => {
+        start = @input.word(field.name)
+        @memory.values[plan.end_of_word(field.point)] = @input.offset - start
+        @arrive(format, field.point, start)
+        @arrive(format, plan.end_of_word(field.point), @input.offset)
+      }
     }
   }
 }
 
 fn Run.read_loop(edit self, format: Plan, repeat: Loop, body: [Step]) {
   claim @input.file == old @input.file
-  claim if (old @input).is_tidy() and succeeds { @input.is_tidy() }
-  claim if (old @input).is_tidy() and fails Fault(it) { reader.is_tidy(@input.file, it.offset) }
+  spec is_numeric = has_only_numbers(format.steps)
+  claim if (old @input).is_tidy(is_numeric) and (not is_numeric or has_only_numbers(body)) {
+    (if succeeds { @input.is_tidy(is_numeric) })
+      and if fails Fault(it) { reader.is_tidy(@input.file, it.offset, is_numeric) }
+  }
 
   @spend(effort.of_formula(repeat.size))
   size = @size_of(repeat)

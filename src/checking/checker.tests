@@ -289,3 +289,29 @@ test "implied extremes never make a check too much work" {
   expect (verdicts[0] is :accepted(_)) == (verdicts[1] is :accepted(_))
   if allowed == 99 { expect verdicts[1] is :accepted(_) }
 }
+
+test "a word is any run of visible characters, and is spaced like any value" {
+  format = "line S:word K"
+  expect summary(format, "{each("a", "!~", "007", "-0", `"#\`, "9".repeat(99))} 1\n") == "accepted"
+  expect summary(format, "ab가 1\n") == "1:3 stray_character"
+  expect summary(format, "abc 01\n") == "1:5 malformed_number"
+  expect summary(format, " abc 1\n") == "1:1 stray_space"
+  expect summary(format, "\n") == "1:1 missing_value"
+  expect summary("line N W[N]:word", "3 a b\n") == "1:6 missing_value"
+}
+
+test "a condition on a length is broken just after the word, unless something is read later" {
+  format = "line S:word K\n1 <= K <= len(S) <= 5"
+  expect summary(format, "abcde 1\n") == "accepted"
+  expect summary(format, "abc 4\n") == "1:5 out_of_range"
+  expect summary(format, "abcdef 1\n") == "1:7 out_of_range"
+  expect summary("line W[3]:word\nincreasing(len(W))", "ab cd efg\n") == "1:6 broken_promise"
+  expect summary("line W[2]:word\nlen(W[1]) == 1", "ab c\n") == "1:5 out_of_range"
+}
+
+test "a length can be a size, an index or a term of a sum" {
+  expect summary("line S:word A[len(S)]\nA[len(S)] == 7", "abc 1 2 7\n") == "accepted"
+  rows = "line W[2]:word\nrepeat 2 as i\nline A[len(W[i])]\nend\nsum(len(W)) == 3"
+  expect summary(rows, "ab c\n1 2\n3\n") == "accepted"
+  expect summary(rows, "a bc\n1 2\n3\n") == "2:2 extra_input"
+}

@@ -2,7 +2,7 @@
 import ./plan { ExtremeKind, Field }
 import ./syntax { Relation }
 
-// A side of a limit that's a value's bare name, or a fixed number.
+// A side of a limit that's a value's bare name, the `len` of a word's, or a fixed number.
 pub type Term = value(Field) | fixed(i128)
 
 // It says that `low + gap <= high`.

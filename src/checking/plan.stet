@@ -1,15 +1,20 @@
 // Turns a format's text into a plan for reading a file in one pass.
+part plan_words
+
 import ./formula { Formula }
 import ./implied { Implied, Link, Term }
 import ./shapes { Shape }
 import ./syntax { Count, Expression, Mistake, Name, Operator, Part, Relation }
 import ./vast
 
-// A place in the layout: the start of the file, a value, or the start, a turn or the end of a loop.
-// Points are numbered in the order that they're written.
+// A place in the layout: the start of the file, a value, the end of a word, or the start, a turn or
+// the end of a loop. Points are numbered in the order that they're written.
 pub type Point = Size
 
 pub const start_of_file: Point = 0
+
+// The value there is the word's length.
+pub fn end_of_word(word: Point) -> Point { word + 1 }
 
 // `actions` has a list for each point, which is run whenever the file is read up to there.
 pub data Plan {
@@ -20,7 +25,7 @@ pub data Plan {
   sum_count: Size,
 }
 
-pub type Step = line(List<Step>) | repeat(Loop, List<Step>) | value(Field)
+pub type Step = line(List<Step>) | repeat(Loop, List<Step>) | value(Field) | word(Field)
 
 pub data Field { name: Text, point: Point }
 
@@ -77,6 +82,7 @@ pub fn compile(source: Str, has_implied_extremes: Bool = true) -> Plan {
 // A loop is known here by the point where it starts.
 type Planner {
   names: Map<Text, Point> = Map(),
+  words: Set<Point> = Set(),
   scopes: List<Point?> = [none],  // the innermost loop around each point
   open_loop: Point? = none,
   loop_ends: Map<Point, Point> = Map(),
@@ -136,7 +142,12 @@ fn Planner.add_items(edit self, items: [syntax.Item]) -> List<Step> {
 }
 
 fn Planner.add_field(edit self, item: syntax.Item) -> Step {
-  :value(Field { name: item.name.text, point: @declare(item.name) })
+  field = Field { name: item.name.text, point: @declare(item.name) }
+  if not item.is_word { return :value(field) }
+
+  @words.add(field.point)
+  _ = @add_point()  // the word's end
+  :word(field)
 }
 
 data OpenLoop { size: Formula, size_text: Text, start: Point, turn: Point }
@@ -259,6 +270,9 @@ fn Planner.term_of(self, written: Expression, side: Formula) -> Term? {
     :constant(number) => :fixed(number)
     :value(point) if written.form is :name and not @is_counter(point) =>
       :value(Field { name: written.text, point })
+    :value(point)
+      if written.form is :call(Name { text: "len", .. }, [word]) and word.form is :name =>
+        :value(Field { name: "len({word.text})", point })
     else => none
   }
 }
@@ -349,12 +363,13 @@ fn Planner.resolve(edit self, expression: Expression, may_be_vast: Bool = false)
   offset = expression.offset
   match expression.form {
     :number(number) => constant(number)
-    :name => {
-      point = @point_of(Name { offset, text: expression.text })
-      Resolved { formula: :value(point), ready: point }
+    :name | :element(_, _) => {
+      if @is_word(expression) { fail not_a_number(expression) }
+
+      // allow(may-not-terminate): each call is given a smaller part of the expression.
+      source = @source_of(expression)
+      @value_from(source, source.point)
     }
-    // allow(may-not-terminate): each call is given a smaller part of the expression.
-    :element(name, index) => @resolve_element(name, index)
     :call(name, arguments) => @resolve_call(name, arguments, may_be_vast)
     :negative(inner) => {
       operand = @resolve(inner, may_be_vast)
@@ -380,23 +395,38 @@ fn Planner.loop_around(self, point: Point, subject: Str, offset: Size) -> (Point
   (start, end)
 }
 
-fn Planner.resolve_element(edit self, name: Name, written_index: Expression) -> Resolved {
+// A value that's read at `point`. It's the latest one there, unless it has an index.
+data Source { point: Point, index: Resolved?, ready: Point }
+
+// `written` is a name or an element.
+fn Planner.source_of(edit self, written: Expression) -> Source {
+  :element(name, written_index) = written.form
+    else return @latest_at(@point_of(Name { offset: written.offset, text: written.text }))
+
   point = @point_of(name)
   index = @resolve(written_index)
 
   // With the counter of its own loop, A[i] is just A. A loop's turn is the point after its start.
   if @scopes[point] is some(scope) and index.formula == :value(scope + 1) {
-    return Resolved { formula: :value(point), ready: point }
+    return @latest_at(point)
   }
 
-  (start, end) = @loop_around(point, name.text, name.offset)
-  if @indexed.add(point) {
-    @actions[start].push(:clear_list(point))
-    @actions[point].push(:add_to_list(point))
+  (_, end) = @loop_around(point, name.text, name.offset)
+  Source { point, ready: @meeting_point(end, index.ready, name.offset), index }
+}
+
+fn Planner.latest_at(self, point: Point) -> Source { Source { point, index: none, ready: point } }
+
+// `kept_at` is the source's own point, or one that holds a number about it, such as its length.
+fn Planner.value_from(edit self, source: Source, kept_at: Point) -> Resolved {
+  index = source.index else return Resolved { formula: :value(kept_at), ready: source.ready }
+  if @indexed.add(kept_at) {
+    start = @scopes[source.point] else panic("only a value in a loop has an index")
+    @actions[start].push(:clear_list(kept_at))
+    @actions[source.point].push(:add_to_list(kept_at))
   }
 
-  ready = @meeting_point(end, index.ready, name.offset)
-  Resolved { formula: :element(point, index.formula), ready }
+  Resolved { formula: :element(kept_at, index.formula), ready: source.ready }
 }
 
 fn Planner.resolve_sum(edit self, written_term: Expression) -> Resolved {
@@ -419,7 +449,11 @@ fn Planner.resolve_call(
     ("min", [a, b]) => @resolve_binary(:least, a, b, name.offset, may_be_vast)
     ("max", [a, b]) => @resolve_binary(:greatest, a, b, name.offset, may_be_vast)
     ("sum", [term]) => @resolve_sum(term)
-    else => fail Mistake { offset: name.offset, message: "expected min(a, b), max(a, b) or sum(a)" }
+    ("len", [word]) => @resolve_length(word)
+    else => {
+      message = "expected min(a, b), max(a, b), sum(a) or len(S)"
+      fail Mistake { offset: name.offset, message }
+    }
   }
 }
 

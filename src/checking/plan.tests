@@ -115,3 +115,33 @@ test "the longest chain implies extremes that don't count as conditions, and can
   expect (found.size, found[0], found[found.size - 1]) == (1_996, "A0 <= 4002", "998 <= A998")
   expect implied_in(layout + chain + "A998 < A0") == []
 }
+
+test "a word isn't a number, and a number isn't a word" {
+  wrong = each(
+    "S == 5",
+    "S <= S",
+    "S + 1 == N",
+    "-S == N",
+    "min(S, S) == N",
+    "sum(W) == 1",
+    "A[S] == 1",
+    "W[1] < 5",
+    "increasing(W)",
+    "permutation(W)",
+    "tree(S, A, A)",
+    "line B[S]",
+    "line B:int",
+    "line B:word[2]",
+    "len(N) == 1",
+    "len(A[1]) == 1",
+    "len(S[1]) == 1",
+    "len(S, S) == 1",
+    "len(len(S)) == 1",
+  )
+  expect compile("line S:word N A[N] W[N]:word\n{wrong}") fails Mistake { offset: 29..=99, .. }
+}
+
+test "a word's length implies extremes as a bare name does, and an element's doesn't" {
+  expect implied_in("line S:word K\n1 <= K <= len( S )\nlen(S) <= 5") == ["K <= 5", "1 <= len(S)"]
+  expect implied_in("line K W[2 as i]:word\n1 <= K <= len(W[{each("i", "1")}]) <= 5") == []
+}

@@ -62,17 +62,18 @@ pub spec fn word_at(file: [u8], start: Int) -> [u8] {
   if 0 <= start <= file.size { file[start..file.skip(start, visible)] } else { [] }
 }
 
-// Whether the bytes before `end` have no stray space or character, and no bad or oversized number.
-pub spec fn is_tidy(file: [u8], end: Int) -> Bool {
-  end <= file.size and every at in 0..end { is_in_place(file, at) }
+// Whether the bytes before `end` have no stray space or character. If `is_numeric`, each value
+// there also has to be a number that's neither misspelled nor oversized.
+pub spec fn is_tidy(file: [u8], end: Int, is_numeric: Bool) -> Bool {
+  end <= file.size and every at in 0..end { is_in_place(file, at, is_numeric) }
 }
 
-pub spec fn is_in_place(file: [u8], at: Int) -> Bool {
+pub spec fn is_in_place(file: [u8], at: Int, is_numeric: Bool) -> Bool {
   is_after_word = file.get(at - 1) is some('!'..='~')
   match file.get(at) {
     some('\n') => file.get(at - 1) != ' '
     some(' ') => is_after_word
-    some('!'..='~') => is_after_word or is_number(word_at(file, at))
+    some('!'..='~') => is_after_word or not is_numeric or is_number(word_at(file, at))
     else => false
   }
 }
@@ -82,8 +83,10 @@ pub spec fn is_number(word: [u8]) -> Bool {
 }
 
 // This stays true until the first fault.
-pub spec fn Reader.is_tidy(self) -> Bool {
-  is_tidy(@file, @offset) and @file.get(@offset - 1) != ' ' and @end_of_last_value <= @offset
+pub spec fn Reader.is_tidy(self, is_numeric: Bool) -> Bool {
+  is_tidy(@file, @offset, is_numeric)
+    and @file.get(@offset - 1) != ' '
+    and @end_of_last_value <= @offset
 }
 
 // Reads the next number on this line. `name` is what a fault calls it.
@@ -111,8 +114,10 @@ pub fn Reader.number(edit self, name: Str) -> Token {
     fault.offset == (value_start(@file, old @offset) else old @offset)
   }
 
-  claim if (old self).is_tidy() {
-    if fails fault { is_tidy(@file, fault.offset) } else { @is_tidy() }
+  claim every is_numeric: Bool {
+    if (old self).is_tidy(is_numeric) {
+      if fails fault { is_tidy(@file, fault.offset, is_numeric) } else { @is_tidy(is_numeric) }
+    }
   }
 
   offset = @skip_value(name)
@@ -141,9 +146,42 @@ fn is_plain_number(text: [u8]) -> Bool {
   digits.all(byte => byte.is_digit()) and (first != '0' or text.size == 1)
 }
 
+// Moves past the next word on this line, and returns where it starts.
+pub fn Reader.word(edit self, name: Str) -> Size {
+  claim @file == old @file
+
+  // A word is read just when there's one in its place, and then all of it is.
+  claim succeeds
+    == (value_start(@file, old @offset) is some(start) and word_at(@file, start).size > 0)
+  claim if fails fault {
+    fault.offset == (value_start(@file, old @offset) else old @offset)
+  }
+
+  claim if succeeds {
+    value_start(@file, old @offset) == result
+      and @offset == result + word_at(@file, result).size
+      and @end_of_last_value == @offset
+  }
+
+  claim every is_numeric: Bool {
+    if (old self).is_tidy(is_numeric) {
+      (if fails fault { is_tidy(@file, fault.offset, is_numeric) })
+        and if succeeds {
+          is_tidy(@file, result, is_numeric)
+            and if not is_numeric or is_number(word_at(@file, result)) { @is_tidy(is_numeric) }
+        }
+    }
+  }
+
+  @skip_value(name)
+}
+
 pub fn Reader.end_line(edit self) {
   claim @file == old @file and @end_of_last_value == old @end_of_last_value
-  claim if (old self).is_tidy() { @is_tidy() }
+  claim every is_numeric: Bool {
+    if (old self).is_tidy(is_numeric) { @is_tidy(is_numeric) }
+  }
+
   claim succeeds == (@file.get(old @offset) == '\n')
   claim if fails fault { fault.offset == old @offset } else { @offset == old @offset + 1 }
 

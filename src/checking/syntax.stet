@@ -14,8 +14,8 @@ pub data Outline {
 
 pub type Part = line(List<Item>) | repeat(Count, List<Part>)
 
-// A value on a line, or with a count, a list of them.
-pub data Item { name: Name, count: Count? }
+// A value on a line, or with a count, a list of them. A value that isn't a word is a number.
+pub data Item { name: Name, count: Count?, is_word: Bool = false }
 
 // As in `N - 1 as i`.
 pub data Count { size: Expression, counter: Name? }
@@ -202,6 +202,8 @@ fn Line.items(edit self) -> List<Item> {
       @demand("]")
     }
 
+    item.is_word = @eat(":")
+    if item.is_word and not @eat_keyword("word") { fail @expected("'word'") }
     items.push(item)
   }
 
