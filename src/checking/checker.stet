@@ -3,11 +3,12 @@
 import ./effort
 import ./formula { Formula, Memory, Sum, Trouble }
 import ./outcomes { Outcome }
-import ./plan { Limit, Loop, Plan, Point, Step }
+import ./plan { CharacterCheck, Limit, Loop, Plan, Point, Step }
 import ./reader { Fault, Reader }
 import ./shapes { Breach, Watcher }
 import ./vast
 import ./verdict { Doubt, Rejection, Verdict }
+import ./words { Measure }
 
 pub fn check_file(format: Plan, file: [u8], max_effort: Int = effort.per_file) -> Verdict {
   // Whatever the format, no file is accepted with a stray space or character. Unless the format has
@@ -167,10 +168,13 @@ fn Run.spend(edit self, amount: Int) {
   }
 }
 
-// Runs a point's actions. A fault that they find is reported at `offset`.
+// Runs a point's actions. A fault that they find is reported at `offset`, unless it's a bad
+// character before there.
 fn Run.arrive(edit self, format: Plan, point: Point, offset: Size) {
   claim identical(@input, old @input)
-  claim if fails Fault(fault) { fault.offset == offset }
+  claim if fails Fault(fault) {
+    fault.offset == offset or (fault.kind is :bad_character and fault.offset < offset)
+  }
 
   @spend(@efforts[point])
   for action in format.actions[point] {
@@ -195,8 +199,46 @@ fn Run.arrive(edit self, format: Plan, point: Point, offset: Size) {
       :add_to_list(list) => @memory.lists[list].push(@memory.values[list])
       :clear_sum(slot) => @memory.sums[slot] = :total(0)
       :add_to_sum(slot, term) => @memory.add_to_sum(slot, term)
+      :measure(kept_at, measure, set) => @measure_word(kept_at, measure, set, offset)
+      :check_characters(checks) => @check_characters(format, checks, offset)
     }
   }
+}
+
+// The word has just been read, from `start`.
+fn Run.measure_word(edit self, kept_at: Point, measure: Measure, set: AsciiSet, start: Size) {
+  @spend(effort.of_measure(@input.offset - start))
+  @memory.values[kept_at] = measure.of(@input.file[start..@input.offset], start, set)
+}
+
+// Looks no further than `offset`, since another fault may come before a character that's past it.
+fn Run.check_characters(edit self, format: Plan, checks: [CharacterCheck], offset: Size) {
+  var earliest: Fault? = none
+  for wanted in checks {
+    found = first_outside(wanted, @memory) catch trouble {
+      @record(wanted.condition, :unknown(trouble))
+      continue
+    }
+
+    if found > offset { continue }
+    condition = format.conditions[wanted.condition]
+    if condition.subtask is not none {
+      @record(wanted.condition, :broken)
+    } else if found < (earliest?.offset else words.nowhere) {
+      message = "expected {condition.text}, but found '{Char(@input.file[found])}'"
+      earliest = Fault { offset: found, kind: :bad_character, message }
+    }
+  }
+
+  if earliest is some(fault) { fail fault }
+}
+
+fn first_outside(wanted: CharacterCheck, memory: Memory) -> Int {
+  if wanted.only_at is some((index, turn)) and index.evaluate(memory) != memory.values[turn] {
+    return words.nowhere
+  }
+
+  Int(wanted.first_outside.evaluate(memory))
 }
 
 fn Run.judge_limit(edit self, format: Plan, limit: Limit, offset: Size) {

@@ -315,3 +315,59 @@ test "a length can be a size, an index or a term of a sum" {
   expect summary(rows, "ab c\n1 2\n3\n") == "accepted"
   expect summary(rows, "a bc\n1 2\n3\n") == "2:2 extra_input"
 }
+
+const maze = """
+  line N M
+  repeat N
+    line G:word
+  end
+  len(G) == M
+  chars(G, ".#SE")
+  sum(count(G, "S")) == 1
+  subtask open
+    count(G, "#") == 0
+  end
+  """
+
+test "a grid is a word inside a repeat" {
+  expect summary(maze, "2 3\nS.#\n..E\n") == "accepted"
+  expect summary(maze, "2 3\nS..\n..E\n") == "accepted open"
+  expect summary(maze, "2 3\nS.#\n.x\n") == "3:2 bad_character"
+  expect summary(maze, "2 3\nS.# \n..E\n") == "2:4 stray_space"
+  expect summary(maze, "2 3\nS.#\n.E\n") == "3:3 out_of_range"
+  expect summary(maze, "2 3\nS.#\nS.E\n") == "3:4 out_of_range"
+}
+
+test "the earliest bad character wins, whichever condition is written first" {
+  (lower, early) = (`chars(S, "a-z")`, `chars(S, "a-cA-C")`)
+  format = "line S:word\nlen(S) <= 2\n" + each("{lower}\n{early}", "{early}\n{lower}")
+  expect summary(format, each("axA\n", "aAx\n", "aA가\n", "aX")) == "1:2 bad_character"
+  expect message_for(format, "axA\n") == "expected {early}, but found 'x'"
+  expect message_for("line S:word\n{lower}\n{early}", each("X\n", "aX\n"))
+    == "expected {lower}, but found 'X'"
+}
+
+test "a subtask's characters reject no file" {
+  format = "line W[2]:word\nsubtask binary\n" + `chars(W, "01")` + "\nend"
+  expect summary(format, "01 10\n") == "accepted binary"
+  expect summary(format, each("21 10\n", "01 12\n")) == "accepted"
+}
+
+test "an indexed word's bad character is reported where it is" {
+  walled = "line N\nrepeat N\nline G:word\nend\n" + `chars(G[1], "#")`
+  expect summary(walled, "2\n##\n..\n") == "accepted"
+  expect summary(walled, each("2\n#.\n..\n", "2\n#.\n ..\n")) == "2:2 bad_character"
+  expect summary(walled, "0\n") == "undecided"
+
+  picked = "line W[2]:word K\nK <= 1\n" + `chars(W[K], "a")`
+  expect summary(picked, "aa ab 1\n") == "accepted"
+  expect summary(picked, "aa ab 2\n") == "1:5 bad_character"
+}
+
+test "a long word is counted once for each set, and that counts as effort" {
+  file = "a".repeat(40_000) + " 1".repeat(100) + "\n"
+  once = "line S:word A[100]\n" + `1 <= A <= count(S, "a") <= 10^5`
+  expect check_file(plan.compile(once), file, max_effort: 15_000) is :accepted(_)
+  twice = once + ` + count(S, "b")`
+  expect check_file(plan.compile(twice), file, max_effort: 15_000) is :undecided(_)
+}

@@ -51,7 +51,7 @@ fn refuse_split_number(side: [Expression]) {
 // Whether it's the same for every file.
 fn is_fixed(expression: Expression) -> Bool {
   match expression.form {
-    :number(_) => true
+    :number(_) | :quoted(_) => true
     :name | :element(_, _) => false
     :call(_, arguments) => arguments.all(argument => is_fixed(argument))
     :negative(inner) => is_fixed(inner)

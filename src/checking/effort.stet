@@ -19,6 +19,9 @@ pub table of_entry(shape: Shape) -> Int {
 // numbers takes the square of their length.
 pub fn of_vast_limit(left: Formula, right: Formula) -> Int { vast.length(left, right).pow(2) }
 
+// What it costs to go once through a word's characters.
+pub fn of_measure(word_size: Size) -> Int { word_size / 4 }
+
 // The effort of arriving once at a point. An action that stores a value is charged for the memory.
 pub fn of_point(actions: [Action]) -> Int { 2 + actions.sum(action => of_action(action)) }
 
@@ -31,6 +34,12 @@ fn of_action(action: Action) -> Int {
     :add_entry(_, a, b) => 2 + of_formula(a) + of_formula(b)
     :check_vertex(_, formula) | :add_to_sum(_, formula) => 2 + of_formula(formula)
     :add_to_list(_) => 50
+    :measure(_, _, _) => 2
+    :check_characters(checks) => checks.sum(it => {
+      2
+        + of_formula(it.first_outside)
+        + if it.only_at is some((index, _)) { of_formula(index) } else { 0 }
+    })
     :finish_promise(_) | :clear_list(_) | :clear_sum(_) => 1
   }
 }

@@ -6,6 +6,7 @@ import ./implied { Implied, Link, Term }
 import ./shapes { Shape }
 import ./syntax { Count, Expression, Mistake, Name, Operator, Part, Relation }
 import ./vast
+import ./words { Measure }
 
 // A place in the layout: the start of the file, a value, the end of a word, or the start, a turn or
 // the end of a loop. Points are numbered in the order that they're written.
@@ -54,10 +55,20 @@ pub type Action =
   | add_to_list(Point)
   | clear_sum(Size)
   | add_to_sum(Size, Formula)
+  | measure(Point, Measure, AsciiSet)
+  | check_characters(List<CharacterCheck>)
 
 // `condition` is a position in `Plan.conditions`.
 pub data Limit { condition: Size, left: Side, relation: Relation, right: Side }
 pub data Side { text: Text, formula: Formula }
+
+// A `chars` condition. `only_at` is an index and a loop's turn, which have to be equal for it to
+// apply.
+pub data CharacterCheck {
+  condition: Size,
+  first_outside: Formula,
+  only_at: (Formula, Point)? = none,
+}
 
 const max_conditions = 1_000
 const max_subtasks = 100
@@ -91,6 +102,7 @@ type Planner {
   links: List<Link> = [],
   subtasks: List<Text> = [],
   indexed: Set<Point> = Set(),
+  measures: Map<(Point, Measure, Text), Point> = Map(),  // by the word, and the set as it's written
   sum_count: Size = 0,
 }
 
@@ -197,6 +209,7 @@ fn Planner.add_conditions(edit self, conditions: [syntax.Condition], subtask: Te
       :compare(comparison) => for left in comparison.left {
         for right in comparison.right { @add_limits(left, comparison.relation, right, subtask) }
       }
+      :promise(promise) if promise.name.text == "chars" => @add_chars(promise, subtask)
       :promise(promise) => @add_promise(promise, subtask)
     }
   }
@@ -324,7 +337,10 @@ fn shape_of(promise: syntax.Promise) -> Shape {
   offset = promise.name.offset
   shape = Shape.from_name(promise.name.text) else {
     names = Shape.all.map(it => it.name).join(", ")
-    fail Mistake { offset, message: "expected a comparison, or one of these promises: {names}" }
+    fail Mistake {
+      offset,
+      message: "expected a comparison, chars, or one of these promises: {names}",
+    }
   }
 
   if not shapes.takes(shape, promise.arguments.size) {
@@ -363,6 +379,7 @@ fn Planner.resolve(edit self, expression: Expression, may_be_vast: Bool = false)
   offset = expression.offset
   match expression.form {
     :number(number) => constant(number)
+    :quoted(_) => fail not_a_number(expression)
     :name | :element(_, _) => {
       if @is_word(expression) { fail not_a_number(expression) }
 
@@ -450,8 +467,9 @@ fn Planner.resolve_call(
     ("max", [a, b]) => @resolve_binary(:greatest, a, b, name.offset, may_be_vast)
     ("sum", [term]) => @resolve_sum(term)
     ("len", [word]) => @resolve_length(word)
+    ("count", [word, set]) => @resolve_count(word, set)
     else => {
-      message = "expected min(a, b), max(a, b), sum(a) or len(S)"
+      message = `expected min(a, b), max(a, b), sum(a), len(S) or count(S, "a-z")`
       fail Mistake { offset: name.offset, message }
     }
   }

@@ -137,6 +137,18 @@ test "a word isn't a number, and a number isn't a word" {
     "len(S[1]) == 1",
     "len(S, S) == 1",
     "len(len(S)) == 1",
+    `len("a") == 1`,
+    `N == "5"`,
+    `count(N, "1") == 1`,
+    `count(S, S) == 1`,
+    `count(S, "z-a") == 1`,
+    `count(S, "a")`,
+    `chars(S, "z-a")`,
+    `chars(N, "0-9")`,
+    `chars("a", "a")`,
+    `chars(S, S)`,
+    `chars(S, W, "a")`,
+    `chars(S, "a") == 1`,
   )
   expect compile("line S:word N A[N] W[N]:word\n{wrong}") fails Mistake { offset: 29..=99, .. }
 }

@@ -28,7 +28,59 @@ fn Planner.resolve_length(edit self, written: Expression) -> Resolved {
   @value_after(word, end_of_word(word.point))
 }
 
+fn Planner.resolve_count(edit self, written: Expression, set: Expression) -> Resolved {
+  word = @word_source(written)
+  @value_after(word, @add_measure(word.point, :count, set))
+}
+
 // A number about the whole of a word is ready only where that word ends.
 fn Planner.value_after(edit self, word: Source, kept_at: Point) -> Resolved {
   Resolved { ..@value_from(word, kept_at), ready: max(word.ready, end_of_word(word.point)) }
+}
+
+// Returns the point that holds the answer. The file is never read up to there.
+fn Planner.add_measure(edit self, word: Point, measure: Measure, set: Expression) -> Point {
+  key = (word, measure, copy set.text)
+  if @measures.get(key) is some(known) { return known }
+
+  kept_at = @add_point()
+  @measures[key] = kept_at
+  @actions[word].push(:measure(kept_at, measure, words.set_of(set)))
+  kept_at
+}
+
+fn Planner.add_chars(edit self, written: syntax.Promise, subtask: Text?) {
+  offset = written.name.offset
+  [subject, set] = written.arguments
+    else fail Mistake { offset, message: `expected chars(S, "a-z")` }
+  word = @word_source(subject)
+  kept_at = @add_measure(word.point, :first_outside, set)
+  condition = @add_condition(Condition { text: written.text, subtask }, offset)
+  latest = CharacterCheck { condition, first_outside: :value(kept_at) }
+  index = word.index else return @check_as_read(word.point, latest)
+
+  // If the index is known in time, the word is checked before the rest of its list can be at fault.
+  if @scopes[word.point] is some(start) and index.ready < start {
+    @check_as_read(word.point, CharacterCheck { ..latest, only_at: (index.formula, start + 1) })
+  }
+
+  element = @value_from(word, kept_at)
+  @check_first(element.ready, CharacterCheck { condition, first_outside: element.formula })
+}
+
+// A bad first character takes its turn among the word's other conditions. One that's further on
+// comes after all of those.
+fn Planner.check_as_read(edit self, word: Point, wanted: CharacterCheck) {
+  @actions[word].push(:check_characters([wanted]))
+  @check_first(end_of_word(word), wanted)
+}
+
+// A character that's before `point` is at fault before anything that's at it. One action has all
+// such checks, so that it can report the earliest.
+fn Planner.check_first(edit self, point: Point, take wanted: CharacterCheck) {
+  if edit @actions[point].first() is some(:check_characters(checks)) {
+    checks.push(wanted)
+  } else {
+    @actions[point].insert(0, :check_characters([wanted]))
+  }
 }

@@ -18,6 +18,7 @@ pub type FaultKind =
   | impossible_size
   | out_of_range
   | broken_promise
+  | bad_character
 
 // A column counts bytes. Any byte outside ASCII is a fault, so up to a file's first fault that's
 // the same as counting characters.

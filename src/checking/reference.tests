@@ -297,7 +297,7 @@ table cause_of(kind: FaultKind) -> Cause {
   :malformed_number                                => :spelling
   :oversized_number                                => :oversized
   :impossible_size                                 => :size
-  :out_of_range                                    => :limit
+  :out_of_range or :bad_character                  => :limit
   :broken_promise                                  => :promise
 }
 

@@ -46,6 +46,7 @@ pub data Expression { offset: Size, text: Text, form: Form }
 
 pub type Form =
   | number(Int)
+  | quoted(Text)
   | name
   | element(Name, Expression)
   | call(Name, List<Expression>)
@@ -293,6 +294,8 @@ fn Line.operand(edit self) -> Expression {
     :negative(@expression(Infix.caret.strength))
   } else if @input.peek_byte() is some('0'..='9') {
     :number(@number())
+  } else if @eat(`"`) {
+    :quoted(@rest_of_quotation(offset))
   } else {
     @named_form()
   }
@@ -313,6 +316,30 @@ fn Line.named_form(edit self) -> Form {
   } else {
     :name
   }
+}
+
+// Returns the word between the quotes, of which the first is at `offset`.
+fn Line.rest_of_quotation(edit self, offset: Size) -> Text {
+  var word = ""
+  while not @input.eat(`"`) {
+    at = @start + @input.offset()
+    is_escaped = @input.eat(`\`)
+    match @input.next() {
+      none => fail Mistake { offset, message: "this quotation isn't closed" }
+      some(c) if is_escaped and c is not '"' | '\\' => fail Mistake {
+        offset: at,
+        message: `the only escapes are \" and \\`,
+      }
+      some(c) if c is '!'..='~' => word.push_char(c)
+      else => fail Mistake { offset: at, message: "a word has only the characters from ! to ~" }
+    }
+  }
+
+  if word.is_empty() {
+    fail Mistake { offset, message: "a quotation can't be empty" }
+  }
+
+  word
 }
 
 fn Line.number(edit self) -> Int {

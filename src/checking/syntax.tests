@@ -2,6 +2,7 @@
 fn grouped(expression: Expression) -> Text {
   match expression.form {
     :number(value) => "{value}"
+    :quoted(word) => "<{word}>"
     :name => expression.text
     :element(name, index) => "{name.text}[{grouped(index)}]"
     :call(name, arguments) => "{name.text}({arguments.map(grouped).join(" ")})"
@@ -89,4 +90,10 @@ test "a line that says nothing, or too much, is refused" {
   expect parse("N = 5") fails Mistake { offset: 2, .. }
   expect parse("N <= 1e9") fails Mistake { offset: 6, .. }
   expect parse("line N, M") fails Mistake { offset: 6, .. }
+}
+
+test "a quotation holds a word's characters, with two escapes and no comment" {
+  expect grouped(expression_in(`count(S, "#\"\\,")  # "`)) == `count(S <#"\,>)`
+  expect expression_in(each(`""`, `"ab`, `"ab\"`, `"ab\`)) fails Mistake { offset: 0, .. }
+  expect expression_in(each(`"a b"`, `"a가"`, `"a\n"`, `"a\-"`)) fails Mistake { offset: 2, .. }
 }

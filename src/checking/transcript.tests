@@ -84,7 +84,7 @@ fn Transcript.end_around(self, mark: Mark) -> Mark {
 // Where the last thing that these expressions need is read.
 pub fn Transcript.last_read(self, expressions: [Expression]) -> Mark {
   needed = expressions.map(expression => match expression.form {
-    :number(_) => Mark.start
+    :number(_) | :quoted(_) => Mark.start
     :name => @mark_of(expression.text)
     :negative(inner) => @last_read([inner])
     :binary(_, left, right) => @last_read([left, right])
@@ -114,6 +114,7 @@ fn leads_to(outer: [Int], turns: [Int]) -> Bool { turns.first_items(outer.size) 
 pub fn Transcript.work_out(self, expression: Expression, turns: [Int]) -> i128 fails Unworkable {
   match expression.form {
     :number(number) => number
+    :quoted(_) => panic("a word isn't a number")
     :name => {
       mark = @mark_of(expression.text)
       @events.first_where(it => it.mark == mark and leads_to(it.turns, turns))?.value
