@@ -60,3 +60,8 @@ test "a format from before implied extremes lists none, since its verdicts can't
   stored = Format { source: "line N K\nK <= N <= 5", revision: 1 }
   expect stored.to_plan().conditions.map(it => it.text) == ["K <= N", "N <= 5"]
 }
+
+test "a word may differ from several quoted ones, and can't equal them" {
+  expect mistake_in("line S:word T:word\n" + `S, T != "a", "b"`) is none
+  expect mistake_in("line S:word\n" + `S == "a", "b"`) is some(Mistake { offset: 22, .. })
+}

@@ -8,7 +8,7 @@ import ./reader { Fault, Reader }
 import ./shapes { Breach, Watcher }
 import ./vast
 import ./verdict { Doubt, Rejection, Verdict }
-import ./words { Measure }
+import ./words { Measure, Spellings }
 
 pub fn check_file(format: Plan, file: [u8], max_effort: Int = effort.per_file) -> Verdict {
   // Whatever the format, no file is accepted with a stray space or character. Unless the format has
@@ -28,6 +28,7 @@ pub fn check_file(format: Plan, file: [u8], max_effort: Int = effort.per_file) -
       lists: List.filled(format.actions.size, List<Int>()),
       sums: List.filled(format.sum_count, Sum.total(0)),
     },
+    spellings: Spellings(format.quotations),
     outcomes: List.filled(format.conditions.size, Outcome.kept),
     watchers: List.filled(format.conditions.size, none),
     efforts: format.actions.map(actions => effort.of_point(actions)),
@@ -79,6 +80,7 @@ fn locate(fault: Fault, file: [u8]) -> Rejection {
 type Run {
   input: Reader,
   memory: Memory,
+  spellings: Spellings,
   outcomes: List<Outcome>,
   watchers: List<Watcher?>,
   efforts: List<Int>,
@@ -199,6 +201,8 @@ fn Run.arrive(edit self, format: Plan, point: Point, offset: Size) {
       :add_to_list(list) => @memory.lists[list].push(@memory.values[list])
       :clear_sum(slot) => @memory.sums[slot] = :total(0)
       :add_to_sum(slot, term) => @memory.add_to_sum(slot, term)
+      :number_word =>
+        @memory.values[point] = @spellings.number_of(@input.file[offset..@input.offset])
       :measure(kept_at, measure, set) => @measure_word(kept_at, measure, set, offset)
       :check_characters(checks) => @check_characters(format, checks, offset)
     }
@@ -280,7 +284,8 @@ fn Run.judge_limit(edit self, format: Plan, limit: Limit, offset: Size) {
 
   condition = format.conditions[limit.condition]
   if outcome is :broken and condition.subtask is none {
-    fail Fault { offset, kind: :out_of_range, message: explain(condition.text, limit, @memory) }
+    message = explain(condition.text, limit, @memory, @spellings)
+    fail Fault { offset, kind: :out_of_range, message }
   }
 
   @record(limit.condition, outcome)
@@ -291,7 +296,7 @@ spec fn true_outcome_of(limit: Limit, memory: Memory) -> Outcome? {
   outcomes.true_outcome(left, limit.relation, try limit.right.formula.true_value_in(memory))
 }
 
-fn explain(expected: Str, broken: Limit, memory: Memory) -> Text {
+fn explain(expected: Str, broken: Limit, memory: Memory, spellings: Spellings) -> Text {
   (a, b) = vast.evaluate_sides(broken.left.formula, broken.right.formula, memory) catch _ {
     panic("a limit is broken only if its sides can be worked out")
   }
@@ -299,7 +304,14 @@ fn explain(expected: Str, broken: Limit, memory: Memory) -> Text {
   var message = "expected {expected}", joint = ", but"
   for (side, value) in [(broken.left, a), (broken.right, b)] {
     if side.formula is :constant(_) { continue }
-    message += "{joint} {side.text} is {value.describe()}"
+    shown = if side.is_word {
+      number = side.formula.evaluate(memory) catch _ { panic("it has just been worked out") }
+      reader.excerpt(spellings.word_of(Size(number)))
+    } else {
+      value.describe()
+    }
+
+    message += "{joint} {side.text} is {shown}"
     joint = " and"
   }
 

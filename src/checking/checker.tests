@@ -371,3 +371,44 @@ test "a long word is counted once for each set, and that counts as effort" {
   twice = once + ` + count(S, "b")`
   expect check_file(plan.compile(twice), file, max_effort: 15_000) is :undecided(_)
 }
+
+test "words are compared by how they're spelled" {
+  format = "line N\nline W[N]:word\nchars(W, \"a-z0-9-\")\ndistinct(W)\nW != \"enD\"\n"
+    + "subtask agent\nW[1] == \"007\"\nend"
+  expect summary(format, "4\n007 7 -0 end\n") == "accepted agent"
+  expect summary(format, "2\n7 007\n") == "accepted"
+  expect summary(format, "3\nab c ab\n") == "2:6 broken_promise"
+  expect summary(format, "2\na enD\n") == "2:3 out_of_range"
+  expect summary(format, "2\na anD\n") == "2:5 bad_character"
+  expect summary("line S:word T:word\nS == T", "ab ab\n") == "accepted"
+  expect summary("line S:word T:word\nS == T", "ab aB\n") == "1:4 out_of_range"
+  expect summary("line W[2]:word\n\"a\" == W[1]", "b a\n") == "1:4 out_of_range"
+}
+
+test "a word and a number are distinct as a pair" {
+  format = "repeat 3\nline S:word K\nend\ndistinct({each("S, K", "K, S")})"
+  expect summary(format, "a 0\na 1\nb 0\n") == "accepted"
+  expect summary(format, "a 0\nb 1\na 0\n") == "3:3 broken_promise"
+}
+
+test "of two faults at a word's first character, the one that's written first is reported" {
+  (lower, other) = (`chars(S, "a-z")`, `S != "X"`)
+  expect summary("line S:word\n{lower}\n{other}", "X\n") == "1:1 bad_character"
+  expect summary("line S:word\n{other}\n{lower}", "X\n") == "1:1 out_of_range"
+}
+
+test "a fault quotes only the start of a long word" {
+  expect message_for("line S:word\nS == \"a\"", "b".repeat(5_000))
+    == "expected S == \"a\", but S is '{"b".repeat(32)}...'"
+}
+
+test "no list of words that may be uploaded is too much work for ordinary conditions" {
+  // Different words have about four characters each in 32 MiB.
+  (promise, file) = each(
+    ("", "1 ".repeat(999) + "1\n"),
+    ("distinct(W)", List.filled_by(1_000, at => "{1_000 + at}").join(" ") + "\n"),
+  )
+  limits = "1 <= len(W) <= 9\nchars(W, \"0-9\")\ncount(W, \"7\") <= 5\nW != \"0\""
+  format = plan.compile("line W[1000]:word\n{limits}\n{promise}")
+  expect check_file(format, file, effort.per_file * file.size / (32 << 20)) is :accepted(_)
+}

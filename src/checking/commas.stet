@@ -43,7 +43,7 @@ table go_one_way(first: Relation, second: Relation) -> Bool {
 // Otherwise "N <= 10,0000" would mean that N is at most both 10 and 0.
 fn refuse_split_number(side: [Expression]) {
   if side.filter(is_fixed) is [_, second, ..] {
-    message = "only != takes several fixed numbers, and a long number is written as in 100_000"
+    message = "only != takes several fixed values, and a long number is written as in 100_000"
     fail Mistake { offset: second.offset, message }
   }
 }

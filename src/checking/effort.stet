@@ -34,6 +34,8 @@ fn of_action(action: Action) -> Int {
     :add_entry(_, a, b) => 2 + of_formula(a) + of_formula(b)
     :check_vertex(_, formula) | :add_to_sum(_, formula) => 2 + of_formula(formula)
     :add_to_list(_) => 50
+    // Its memory is bounded by the file's size, whatever the format.
+    :number_word => 10
     :measure(_, _, _) => 2
     :check_characters(checks) => checks.sum(it => {
       2

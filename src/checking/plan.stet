@@ -17,13 +17,15 @@ pub const start_of_file: Point = 0
 // The value there is the word's length.
 pub fn end_of_word(word: Point) -> Point { word + 1 }
 
-// `actions` has a list for each point, which is run whenever the file is read up to there.
+// `actions` has a list for each point, which is run whenever the file is read up to there. A
+// quoted word is known by its position in `quotations`.
 pub data Plan {
   steps: List<Step>,
   actions: List<List<Action>>,
   conditions: List<Condition>,
   subtasks: List<Text>,
   sum_count: Size,
+  quotations: List<Text>,
 }
 
 pub type Step = line(List<Step>) | repeat(Loop, List<Step>) | value(Field) | word(Field)
@@ -55,12 +57,13 @@ pub type Action =
   | add_to_list(Point)
   | clear_sum(Size)
   | add_to_sum(Size, Formula)
+  | number_word
   | measure(Point, Measure, AsciiSet)
   | check_characters(List<CharacterCheck>)
 
 // `condition` is a position in `Plan.conditions`.
 pub data Limit { condition: Size, left: Side, relation: Relation, right: Side }
-pub data Side { text: Text, formula: Formula }
+pub data Side { text: Text, formula: Formula, is_word: Bool }
 
 // A `chars` condition. `only_at` is an index and a loop's turn, which have to be equal for it to
 // apply.
@@ -87,6 +90,7 @@ pub fn compile(source: Str, has_implied_extremes: Bool = true) -> Plan {
     conditions: planner.conditions,
     subtasks: planner.subtasks,
     sum_count: planner.sum_count,
+    quotations: planner.quotations.keys(),
   }
 }
 
@@ -103,6 +107,8 @@ type Planner {
   subtasks: List<Text> = [],
   indexed: Set<Point> = Set(),
   measures: Map<(Point, Measure, Text), Point> = Map(),  // by the word, and the set as it's written
+  numbered: Set<Point> = Set(),
+  quotations: Map<Text, Size> = Map(),
   sum_count: Size = 0,
 }
 
@@ -258,16 +264,22 @@ fn extreme_of(left: Str, relation: Relation, right: Str, is_right_later: Bool) -
 
 // A limit is judged as soon as both of its sides are known.
 fn Planner.add_limit(edit self, a: Expression, relation: Relation, b: Expression, subtask: Text?) {
-  (left, right) = (@resolve(a, may_be_vast: true), @resolve(b, may_be_vast: true))
+  is_word = relation is :equal | :unequal and (@is_word(a) or @is_word(b))
+  (left, right) = if is_word {
+    (@resolve_word(a), @resolve_word(b))
+  } else {
+    (@resolve(a, may_be_vast: true), @resolve(b, may_be_vast: true))
+  }
+
   ready = @meeting_point(left.ready, right.ready, a.offset)
   text = "{a.text} {relation.symbol} {b.text}"
   extreme = extreme_of(a.text, relation, b.text, right.ready > left.ready)
   condition = @add_condition(Condition { text, subtask, extreme }, a.offset)
   @actions[ready].push(:compare(Limit {
     condition,
-    left: Side { text: a.text, formula: left.formula },
+    left: Side { text: a.text, formula: left.formula, is_word },
     relation,
-    right: Side { text: b.text, formula: right.formula },
+    right: Side { text: b.text, formula: right.formula, is_word },
   }))
 
   if subtask is none
@@ -310,8 +322,8 @@ fn Planner.add_promise(edit self, promise: syntax.Promise, subtask: Text?) {
   offset = promise.name.offset
   shape = shape_of(promise)
   entry = if shape.is_graph() { promise.arguments[1..] } else { promise.arguments[..] }
-  first = @resolve(entry[0])
-  second = if entry is [_, written] { @resolve(written) } else { constant(0) }
+  first = @resolve_entry(shape, entry[0])
+  second = if entry is [_, written] { @resolve_entry(shape, written) } else { constant(0) }
   ready = @meeting_point(first.ready, second.ready, offset)
   (start, end) = @loop_around(ready, entry[0].text, entry[0].offset)
   size = if shape.is_graph() {
@@ -331,6 +343,10 @@ fn Planner.add_promise(edit self, promise: syntax.Promise, subtask: Text?) {
       @actions[vertex.ready].push(:check_vertex(condition, vertex.formula))
     }
   }
+}
+
+fn Planner.resolve_entry(edit self, shape: Shape, written: Expression) -> Resolved {
+  if shape is :distinct and @is_word(written) { @resolve_word(written) } else { @resolve(written) }
 }
 
 fn shape_of(promise: syntax.Promise) -> Shape {

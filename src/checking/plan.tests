@@ -139,6 +139,11 @@ test "a word isn't a number, and a number isn't a word" {
     "len(len(S)) == 1",
     `len("a") == 1`,
     `N == "5"`,
+    `N != S`,
+    `S < "a"`,
+    `"a" == "a"`,
+    `distinct(W, "a")`,
+    `distinct(S)`,
     `count(N, "1") == 1`,
     `count(S, S) == 1`,
     `count(S, "z-a") == 1`,

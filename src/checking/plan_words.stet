@@ -23,6 +23,18 @@ fn Planner.word_source(edit self, written: Expression) -> Source {
   @source_of(written)
 }
 
+// Two words get the same number just when they're spelled alike.
+fn Planner.resolve_word(edit self, written: Expression) -> Resolved {
+  if written.form is :quoted(text) {
+    next = @quotations.size
+    return constant(@quotations.get_or_insert(text, next))
+  }
+
+  word = @word_source(written)
+  if @numbered.add(word.point) { @actions[word.point].push(:number_word) }
+  @value_from(word, word.point)
+}
+
 fn Planner.resolve_length(edit self, written: Expression) -> Resolved {
   word = @word_source(written)
   @value_after(word, end_of_word(word.point))

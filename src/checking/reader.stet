@@ -261,7 +261,7 @@ fn describe_start(rest: [u8]) -> Text {
 
 const excerpt_bytes = 32
 
-fn excerpt(text: [u8]) -> Text {
+pub fn excerpt(text: [u8]) -> Text {
   ellipsis = if text.size > excerpt_bytes { "..." } else { "" }
   "'{text.first_items(excerpt_bytes).utf8_lossy()}{ellipsis}'"
 }

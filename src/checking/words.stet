@@ -50,3 +50,17 @@ pub fn Measure.of(self, word: [u8], start: Size, set: AsciiSet) -> Int {
     }
   }
 }
+
+// Gives each different word a number, so that words are compared just as numbers are.
+pub type Spellings { known: Map<[u8], ()> }
+
+// Each of the first words, which all differ, gets its position.
+pub fn Spellings.new(first: [Text]) -> Spellings {
+  Spellings { known: Map.of(first, word => (word.bytes, ())) }
+}
+
+pub fn Spellings.number_of(edit self, take word: [u8]) -> Size {
+  @known.position_or_insert(word, ())
+}
+
+pub fn Spellings.word_of(self, number: Size) -> [u8] { @known.key_at(number) }
