@@ -8,10 +8,15 @@ import ./reference { Answer, Reference }
 import ./transcript { Event, Node, Transcript }
 
 // What can be written at one place in a layout: single values, and lists that have ended.
-data Scope { values: List<Text> = [], lists: List<Text> = [] }
+data Scope {
+  values: List<Text> = [],
+  lists: List<Text> = [],
+  words: List<Text> = [],
+  word_lists: List<Text> = [],
+}
 
 // Writes a layout, and a condition for each place in it. Each is valid, so all have to compile.
-type Setter { rng: Rng, names: Int = 0, conditions: List<Text> = [] }
+type Setter { rng: Rng, has_only_numbers: Bool = true, names: Int = 0, conditions: List<Text> = [] }
 
 fn Setter.one_of(edit self, choices: [Text]) -> Text { choices[@rng.below(choices.size)] }
 
@@ -55,6 +60,36 @@ fn Setter.introduce(edit self, value: Str, edit scope: Scope) {
   scope.values.push(value)
 }
 
+const sets: List<Text> = [`"a"`, `"a-b"`, `"ab#"`, `"-0-9a-z"`, `"\"-a"`]
+
+const words: List<Text> = [
+  "a",
+  "a",
+  "a",
+  "b",
+  "aa",
+  "ab",
+  "ba",
+  "A",
+  "a#b",
+  "bb#",
+  "1",
+  "01",
+  "-",
+  `a"`,
+]
+
+// Brings `word` into scope with its length and a count, and puts conditions on them.
+fn Setter.introduce_word(edit self, word: Str, edit scope: Scope) {
+  other = @one_of(scope.words + [`"a"`, `"ab"`, `"A"`])
+  sign = @one_of(["==", "!=", "!="])
+  @conditions.push(@one_of(["{word} {sign} {other}", "{other} {sign} {word}"]))
+  for _ in 0..2 { @conditions.push("chars({word}, {@one_of(sets)})") }
+  scope.words.push(word)
+  @introduce("len({word})", edit scope)
+  @introduce("count({word}, {@one_of(sets)})", edit scope)
+}
+
 // Makes a promise about a loop, whose own values are `own`.
 fn Setter.promise(edit self, own: [Text], inner: Scope, outer: Scope) -> Text {
   (first, second) = (@one_of(own), @one_of(own + own + inner.values))
@@ -89,20 +124,44 @@ fn Setter.close_loop(edit self, inner: Scope, edit outer: Scope) {
   outer.lists.extend(names)
   @introduce("sum({@term(summed, inner)})", edit outer)
   if @rng.choice(names) is some(name) and @rng.chance(0.2) { @introduce("{name}[1]", edit outer) }
+  for word in inner.words[outer.words.size..] {
+    other = @one_of(inner.words + inner.values)
+    @conditions.push("distinct({@one_of([word, "{word}, {other}", "{other}, {word}"])})")
+    if word.contains("[") { continue }
+    outer.word_lists.push(word)
+    index = @one_of(outer.values.filter(it => not it.contains("[")) + ["1", "2"])
+    if @rng.chance(0.5) { @introduce_word("{word}[{index}]", edit outer) }
+  }
+}
+
+// Brings a number or a word into scope, and returns what follows its name in the layout.
+fn Setter.declare(edit self, name: Str, edit scope: Scope) -> Text {
+  if not @has_only_numbers and @rng.chance(0.4) {
+    @introduce_word(name, edit scope)
+    return ":word"
+  }
+
+  @introduce(name, edit scope)
+  if not scope.word_lists.is_empty() and @rng.chance(0.5) {
+    @introduce_word("{@one_of(scope.word_lists)}[{name}]", edit scope)
+  }
+
+  ""
 }
 
 fn Setter.item(edit self, edit scope: Scope) -> Text {
   name = @name("A")
-  if @rng.chance(0.6) {
-    @introduce(name, edit scope)
-    return name
-  }
+  if @rng.chance(0.6) { return name + @declare(name, edit scope) }
 
   var (count, inner) = @open_loop(scope)
-  @introduce(name, edit inner)
-  if count.cut_text(" as ").1 is some(counter) { inner.values.push("{name}[{counter}]") }
+  kind = @declare(name, edit inner)
+  if count.cut_text(" as ").1 is some(counter) {
+    edit same_kind = if kind == "" { inner.values } else { inner.words }
+    same_kind.push("{name}[{counter}]")
+  }
+
   @close_loop(inner, edit scope)
-  "{name}[{count}]"
+  "{name}[{count}]{kind}"
 }
 
 fn Setter.layout(edit self, edit scope: Scope, depth: Size) -> Text {
@@ -127,8 +186,8 @@ fn Setter.some_conditions(edit self, least: Int) -> Text {
   @rng.sample(@conditions, count).map(it => "{it}\n").join("")
 }
 
-fn draw_format(seed: u64) -> Text {
-  var setter = Setter { rng: random.new(seed) }, scope = Scope {}
+fn draw_format(seed: u64, has_only_numbers: Bool) -> Text {
+  var setter = Setter { rng: random.new(seed), has_only_numbers }, scope = Scope {}
   var text = setter.layout(edit scope, 2) + setter.some_conditions(0)
   for name in ["a", "b", "c"] { text += "subtask {name}\n{setter.some_conditions(1)}end\n" }
   text
@@ -150,8 +209,13 @@ fn Tester.follow(edit self, nodes: [Node], turns: [Int]) fails transcript.Unwork
       :value(name) => {
         rare = rare_values[@rng.below(rare_values.size)]
         value = if @rng.chance(0.1) { rare } else { @rng.between(1, 3) }
-        @file += if @file.is_empty() or @file.ends_with("\n") { "{value}" } else { " {value}" }
+        @write("{value}")
         @written.events.push(Event { mark: :value(name), turns, offset: 0, value })
+      }
+      :word(name) => {
+        word = words[@rng.below(words.size)]
+        @write(word)
+        @written.events.push(Event { mark: :value(name), turns, offset: 0, word })
       }
       :repeat(count, body) => {
         var turn = 1
@@ -164,6 +228,11 @@ fn Tester.follow(edit self, nodes: [Node], turns: [Int]) fails transcript.Unwork
       }
     }
   }
+}
+
+fn Tester.write(edit self, value: Str) {
+  if not @file.is_empty() and not @file.ends_with("\n") { @file += " " }
+  @file += value
 }
 
 const slips: List<Text> = [
@@ -183,9 +252,9 @@ fn draw_file(nodes: [Node], edit rng: Rng) -> Text {
 }
 
 // Returns the answers that the two agreed on.
-fn compare_on(seed: u64) -> List<Answer> {
+fn compare_on(seed: u64, has_only_numbers: Bool = true) -> List<Answer> {
   var rng = random.new(seed)
-  source = draw_format(rng.next())
+  source = draw_format(rng.next(), has_only_numbers)
   compare_files(source, edit rng)
 }
 
@@ -210,14 +279,19 @@ fn compare_files(source: Str, edit rng: Rng) -> List<Answer> {
   answers
 }
 
-test "the checker agrees on a drawn format" (seed: u64) { _ = compare_on(seed) }
+test "the checker agrees on a drawn format" (seed: u64) {
+  for has_only_numbers in [true, false] { _ = compare_on(seed, has_only_numbers) }
+}
 
 // The counts show that the drawing hasn't decayed into files that are all rejected at once.
 test "the checker agrees on 2,000 formats, whose files get every kind of answer" {
   set_time_limit(120s)
-  answers = List.filled_by(2_000, seed => compare_on(u64(seed))).flat_map(it => it)
+  has_only_numbers = each(true, false)
+  answers =
+    List.filled_by(2_000, seed => compare_on(u64(seed), has_only_numbers)).flat_map(it => it)
   expect answers.size >= 23_900
   for cause in transcript.Cause.all {
+    if has_only_numbers and cause is :character { continue }
     expect answers.count(it => it is :rejected(_, _, found) and found == cause) >= 20
   }
 

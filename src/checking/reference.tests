@@ -16,11 +16,16 @@ pub type Answer =
 
 // `subtask` is empty for a main condition. `mark` is where its last value is read.
 data Rule { subtask: Text, mark: Mark, demand: Demand }
-type Demand = limit(Expression, Relation, Expression) | promise(Promise)
-type Finding = fine | tight | broken | unworkable
 
-// An extreme that the main limits imply. A file reaches it if any `name` is `number`.
-pub data Implied { description: Text, name: Text, number: i128 }
+type Demand =
+  | limit(Expression, Relation, Expression)
+  | promise(Promise)
+  | chars(Expression, Expression)
+
+type Finding = fine | tight | broken(Flaw) | unworkable
+
+// An extreme that the main limits imply. A file reaches it if any `subject` is `number`.
+pub data Implied { description: Text, subject: Expression, number: i128 }
 
 pub type Reference {
   pub readonly nodes: List<Node>,
@@ -43,6 +48,9 @@ fn rules_of(conditions: [syntax.Condition], subtask: Str, blank: Transcript) -> 
   var rules = List<Rule>()
   for condition in conditions {
     match condition {
+      :promise(it) if it.name.text == "chars" and it.arguments is [word, set] => {
+        rules.push(Rule { subtask, mark: blank.last_read([word]), demand: :chars(word, set) })
+      }
       :promise(it) => {
         rules.push(Rule { subtask, mark: blank.last_read(it.arguments), demand: :promise(it) })
       }
@@ -75,15 +83,16 @@ fn spread(sides: [Expression], function: Str) -> List<Expression> {
 }
 
 // A main inequality, as a step from a value toward its maximum, or else toward its minimum.
-data Step { from: Text, to: Expression, is_strict: Bool }
+data Step { from: Text, subject: Expression, to: Expression, is_strict: Bool }
 
 fn steps_in(rules: [Rule], blank: Transcript, is_maximum: Bool) -> List<Step> {
   rules.filter_map(rule => {
     :limit(a, relation, b) = rule.demand else return none
     if rule.subtask != "" or relation is :equal | :unequal { return none }
     (from, to) = if relation.symbol.starts_with("<") == is_maximum { (a, b) } else { (b, a) }
-    if from.form is not :name or blank.last_read([from]) is not :value(_) { return none }
-    Step { from: from.text, to, is_strict: not relation.symbol.ends_with("=") }
+    bare = if from.form is :call(name, [word]) and name.text == "len" { word } else { from }
+    if bare.form is not :name or blank.last_read([bare]) is :turn(_) { return none }
+    Step { from: from.text, subject: from, to, is_strict: not relation.symbol.ends_with("=") }
   })
 }
 
@@ -131,7 +140,7 @@ fn implied_by(rules: [Rule], blank: Transcript, is_maximum: Bool) -> List<Implie
       "minimum of {name}: {number} <= {name} in "
     }
 
-    Implied { description, name, number }
+    Implied { description, subject: (try steps.first_where(it => it.from == name)).subject, number }
   })
 }
 
@@ -147,17 +156,15 @@ pub fn Reference.answer(self, file: Str) -> Answer {
 
   var findings = List.filled(@rules.size, List<Finding>())
   for event in reading.found.events {
+    var flaws = List<Flaw>()
     for at, rule in @rules {
       finding = judge(rule, reading.found, event) catch _ { :unworkable }
-      if finding is :broken and rule.subtask == "" {
-        return rejection(
-          file,
-          event.offset,
-          if rule.demand is :promise(_) { :promise } else { :limit },
-        )
-      }
-
+      if finding is :broken(flaw) and rule.subtask == "" { flaws.push(flaw) }
       findings[at].push(finding)
+    }
+
+    if flaws.min_by(it => it.offset) is some(first) {
+      return rejection(file, first.offset, first.cause)
     }
   }
 
@@ -174,7 +181,7 @@ fn rejection(file: Str, offset: Size, cause: Cause) -> Answer {
 fn Reference.sum_up(self, findings: [List<Finding>], found: Transcript) -> Answer {
   var missed = List<Text>(), reached = List<Text>(), untested = List<Text>()
   for at, rule in @rules {
-    if findings[at].has(:broken) { missed.push(rule.subtask) }
+    if findings[at].any(it => it is :broken(_)) { missed.push(rule.subtask) }
   }
 
   for at, rule in @rules {
@@ -184,8 +191,10 @@ fn Reference.sum_up(self, findings: [List<Finding>], found: Transcript) -> Answe
     if counts and findings[at].has(:tight) { reached.push(extreme) } else { untested.push(extreme) }
   }
 
-  for Implied { description, name, number } in @implied {
-    is_reached = found.events.any(it => it.mark == :value(name) and it.value == number)
+  for Implied { description, subject, number } in @implied {
+    mark = found.last_read([subject])
+    is_reached =
+      found.events.any(it => it.mark == mark and found.work_out(subject, it.turns) == number)
     if is_reached { reached.push(description) } else { untested.push(description) }
   }
 
@@ -202,9 +211,21 @@ fn extreme_of(rule: Rule, found: Transcript) -> Text? {
 }
 
 fn judge(rule: Rule, found: Transcript, event: Event) -> Finding {
+  cause: Cause = if rule.demand is :promise(_) { :promise } else { :limit }
+  broken = Finding.broken(Flaw { offset: event.offset, cause })
   match rule.demand {
-    :promise(promise) => if is_kept(promise, rule.mark, found, event) { :fine } else { :broken }
+    :promise(promise) => if is_kept(promise, rule.mark, found, event) { :fine } else { broken }
+    :chars(word, _) if event.mark != rule.mark and not is_picked(word, found, event) => :fine
+    :chars(word, set) => {
+      visit = found.visit(word, event.turns)
+      at = visit.word.bytes.find_where(c => not transcript.is_in(c, set)) else return :fine
+      :broken(Flaw { offset: visit.offset + at, cause: :character })
+    }
     :limit(_, _, _) if event.mark != rule.mark => :fine
+    :limit(left, relation, right) if found.is_word(left) => {
+      are_alike = found.spell(left, event.turns) == found.spell(right, event.turns)
+      if are_alike == (relation is :equal) { :fine } else { broken }
+    }
     :limit(left, relation, right) => {
       (a, b) = (found.work_out_side(left, event.turns), found.work_out_side(right, event.turns))
       (is_true, is_tight) = match relation.symbol {
@@ -216,9 +237,24 @@ fn judge(rule: Rule, found: Transcript, event: Event) -> Finding {
         else => (a != b, false)
       }
 
-      if not is_true { :broken } else if is_tight { :tight } else { :fine }
+      if not is_true { broken } else if is_tight { :tight } else { :fine }
     }
   }
+}
+
+// Whether `event` reads this element, by an index that's already known.
+fn is_picked(element: Expression, found: Transcript, event: Event) -> Bool {
+  :element(name, index) = element.form else return false
+  event.mark == :value(name.text)
+    and found.latest([event.mark, found.last_read([index])]) == event.mark
+    and found.work_out(index, event.turns) == event.turns[event.turns.size - 1]
+}
+
+// A word stands for the first place where the file has it.
+fn entry_value(term: Expression, found: Transcript, turns: [Int]) -> i128 {
+  if not found.is_word(term) { return found.work_out(term, turns) }
+  word = found.spell(term, turns)
+  found.events.find_where(it => it.word == word) else panic("it was read")
 }
 
 // Whether nothing up to `event` rules out the promise, whose entries are complete at `mark`.
@@ -234,7 +270,7 @@ fn is_kept(promise: Promise, mark: Mark, found: Transcript, event: Event) -> Boo
   terms = promise.arguments.last_items(2)
   turn = event.turns.last() else 0
   so_far = if is_over { run[..] } else { run.first_items(turn - Int(event.mark != mark)) }
-  entries = so_far.map(it => terms.map(term => found.work_out(term, it.turns)))
+  entries = so_far.map(it => terms.map(term => entry_value(term, found, it.turns)))
 
   // A vertex is at fault as soon as it's read, even if its edge isn't complete.
   just_read = terms.filter(term => is_graph and found.last_read([term]) == event.mark)
@@ -297,7 +333,8 @@ table cause_of(kind: FaultKind) -> Cause {
   :malformed_number                                => :spelling
   :oversized_number                                => :oversized
   :impossible_size                                 => :size
-  :out_of_range or :bad_character                  => :limit
+  :out_of_range                                    => :limit
+  :bad_character                                   => :character
   :broken_promise                                  => :promise
 }
 

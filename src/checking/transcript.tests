@@ -2,17 +2,24 @@
 // down all that a file holds, and works out an expression by searching that. It shares only the
 // parser with the checker, and keeps no latest value or running total that could go stale.
 import big { Integer }
-import ./syntax { Count, Expression, Operator, Part }
+import ./syntax { Count, Expression, Name, Operator, Part }
 
-// A place in a layout. A loop is known by where its size is written.
-pub type Mark = start | value(Text) | turn(Size) | end(Size)
+// A place in a layout. A loop is known by where its size is written. `after` is just past a word.
+pub type Mark = start | value(Text) | after(Text) | turn(Size) | end(Size)
 
 // `within` is the innermost loop around the place.
 data Place { mark: Mark, name: Text? = none, within: Size? = none }
 
 // A visit to a place. `turns` has the counter of each loop around it, outermost first. A turn has
 // the `size` of its loop.
-pub data Event { mark: Mark, turns: List<Int>, offset: Size, value: Int = 0, size: Int = 0 }
+pub data Event {
+  mark: Mark,
+  turns: List<Int>,
+  offset: Size,
+  value: Int = 0,
+  size: Int = 0,
+  word: Text = "",
+}
 
 pub type Transcript { places: List<Place>, pub events: List<Event> }
 
@@ -23,7 +30,7 @@ pub data TooLong {}
 pub const max_events = 1_000
 
 // A layout in which a list is just a loop.
-pub type Node = value(Text) | line_end | repeat(Count, List<Node>)
+pub type Node = value(Text) | word(Text) | line_end | repeat(Count, List<Node>)
 
 pub fn nodes_of(parts: [Part]) -> List<Node> {
   var nodes = List<Node>()
@@ -32,7 +39,7 @@ pub fn nodes_of(parts: [Part]) -> List<Node> {
       :repeat(count, body) => nodes.push(:repeat(count, nodes_of(body)))
       :line(items) => {
         for item in items {
-          value = Node.value(item.name.text)
+          value: Node = if item.is_word { :word(item.name.text) } else { :value(item.name.text) }
           nodes.push(if item.count is some(count) { :repeat(count, [value]) } else { value })
         }
 
@@ -50,6 +57,10 @@ fn places_in(nodes: [Node], within: Size?) -> List<Place> {
     match node {
       :line_end => {}
       :value(name) => places.push(Place { mark: :value(name), name, within })
+      :word(name) => {
+        places.push(Place { mark: :value(name), name, within })
+        places.push(Place { mark: :after(name), within })
+      }
       :repeat(count, body) => {
         id = count.size.offset
         places.push(Place { mark: :turn(id), name: count.counter?.text, within: id })
@@ -89,6 +100,8 @@ pub fn Transcript.last_read(self, expressions: [Expression]) -> Mark {
     :negative(inner) => @last_read([inner])
     :binary(_, left, right) => @last_read([left, right])
     :call(name, arguments) if name.text == "sum" => @end_around(@last_read(arguments))
+    :call(Name { text: "len" | "count", .. }, [word, ..]) =>
+      @latest([@last_read([word]), :after(name_in(word))])
     :call(_, arguments) => @last_read(arguments)
     :element(name, index) => {
       (list, position) = (@mark_of(name.text), @last_read([index]))
@@ -100,7 +113,7 @@ pub fn Transcript.last_read(self, expressions: [Expression]) -> Mark {
   @latest(needed)
 }
 
-fn Transcript.latest(self, marks: [Mark]) -> Mark {
+pub fn Transcript.latest(self, marks: [Mark]) -> Mark {
   @places.last_where(it => marks.has(it.mark))?.mark else panic("no such place")
 }
 
@@ -111,15 +124,53 @@ pub fn Transcript.run_of(self, mark: Mark, turns: [Int]) -> List<Event> {
 
 fn leads_to(outer: [Int], turns: [Int]) -> Bool { turns.first_items(outer.size) == outer }
 
+pub fn name_in(expression: Expression) -> Text {
+  if expression.form is :element(name, _) { name.text } else { expression.text }
+}
+
+pub fn Transcript.is_word(self, expression: Expression) -> Bool {
+  expression.form is :quoted(_) or @places.any(it => it.mark == :after(name_in(expression)))
+}
+
+// The visit at which a name's or an element's value was read.
+pub fn Transcript.visit(self, expression: Expression, turns: [Int]) -> Event fails Unworkable {
+  mark = @mark_of(name_in(expression))
+  :element(_, index) = expression.form else {
+    return @events.first_where(it => it.mark == mark and leads_to(it.turns, turns))
+      else panic("it has no one value here")
+  }
+
+  position = @work_out(index, turns)
+  for at, event in @run_of(mark, turns) {
+    if at + 1 == position { return event }
+  }
+
+  fail Unworkable {}
+}
+
+pub fn Transcript.spell(self, word: Expression, turns: [Int]) -> Text fails Unworkable {
+  if word.form is :quoted(text) { text } else { @visit(word, turns).word }
+}
+
+pub fn is_in(c: u8, set: Expression) -> Bool {
+  :quoted(text) = set.form else panic("a set is quoted")
+  any at in 0..text.size {
+    if text[at] == '-' and 0 < at < text.size - 1 {
+      text[at - 1] <= c <= text[at + 1]
+    } else {
+      text[at] == c
+    }
+  }
+}
+
 pub fn Transcript.work_out(self, expression: Expression, turns: [Int]) -> i128 fails Unworkable {
   match expression.form {
     :number(number) => number
     :quoted(_) => panic("a word isn't a number")
-    :name => {
-      mark = @mark_of(expression.text)
-      @events.first_where(it => it.mark == mark and leads_to(it.turns, turns))?.value
-        else panic("it has no one value here")
-    }
+    :name | :element(_, _) => @visit(expression, turns).value
+    :call(Name { text: "len", .. }, [word]) => @spell(word, turns).size
+    :call(Name { text: "count", .. }, [word, set]) =>
+      @spell(word, turns).bytes.count(c => is_in(c, set))
     :negative(inner) => calculate(:subtract, 0, @work_out(inner, turns))
     :binary(operator, a, b) => calculate(operator, @work_out(a, turns), @work_out(b, turns))
     :call(name, [a, b]) => {
@@ -134,14 +185,6 @@ pub fn Transcript.work_out(self, expression: Expression, turns: [Int]) -> i128 f
 
       total
     }
-    :element(name, index) => {
-      position = @work_out(index, turns)
-      for at, event in @run_of(@mark_of(name.text), turns) {
-        if at + 1 == position { return event.value }
-      }
-
-      fail Unworkable {}
-    }
   }
 }
 
@@ -154,7 +197,7 @@ pub fn Transcript.work_out_side(self, side: Expression, turns: [Int]) -> Integer
     :binary(:subtract, a, b) => @work_out_side(a, turns).sub(@work_out_side(b, turns))
     :binary(:multiply, a, b) => @work_out_side(a, turns).mul(@work_out_side(b, turns))
     :binary(:power, a, b) => raise(@work_out(a, turns), @work_out(b, turns))
-    :call(name, [a, b]) => {
+    :call(name, [a, b]) if name.text != "count" => {
       (first, second) = (@work_out_side(a, turns), @work_out_side(b, turns))
       if (first.compare(second) < 0) == (name.text == "min") { first } else { second }
     }
@@ -186,8 +229,8 @@ fn calculate(operator: Operator, a: i128, b: i128) -> i128 {
   answer else fail Unworkable {}
 }
 
-// Why a file isn't accepted. `spacing` is any fault between numbers, or a missing one.
-pub type Cause = spacing | spelling | oversized | size | limit | promise
+// Why a file isn't accepted. `spacing` is any fault between values, or a missing one.
+pub type Cause = spacing | spelling | oversized | size | limit | promise | character
 pub data Flaw { offset: Size, cause: Cause }
 
 pub data Reading { file: Text, found: Transcript, at: Size = 0 }
@@ -198,10 +241,18 @@ pub fn Reading.follow(edit self, nodes: [Node], turns: [Int]) fails Flaw | Unwor
     match node {
       :line_end => @pass('\n')
       :value(name) => {
-        if @at > 0 and @file[@at - 1].is_digit() { @pass(' ') }
-        offset = @at
-        value = @number()
-        @found.events.push(Event { mark: :value(name), turns, offset, value })
+        (offset, word) = @word()
+        @found.events.push(Event {
+          mark: :value(name),
+          turns,
+          offset,
+          value: number_in(word, offset),
+        })
+      }
+      :word(name) => {
+        (offset, word) = @word()
+        @found.events.push(Event { mark: :value(name), turns, offset, word })
+        @found.events.push(Event { mark: :after(name), turns, offset: @at })
       }
       :repeat(count, body) => {
         id = count.size.offset
@@ -225,11 +276,16 @@ fn Reading.pass(edit self, byte: u8) {
   @at += 1
 }
 
-fn Reading.number(edit self) -> Int {
+fn Reading.word(edit self) -> (Size, Text) {
+  if @at > 0 and @file[@at - 1] != '\n' { @pass(' ') }
   offset = @at
   while @file.get(@at) is some(33..=126) { @at += 1 }
   word = @file[offset..@at]
   if word.is_empty() { fail Flaw { offset, cause: :spacing } }
+  (offset, word)
+}
+
+fn number_in(word: Str, offset: Size) -> Int {
   if word.to_int() is some(value) and "{value}" == word { return value }
 
   digits = word.trim_prefix("-").bytes
