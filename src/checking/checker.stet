@@ -3,7 +3,7 @@
 import ./effort
 import ./formula { Formula, Memory, Sum, Trouble }
 import ./outcomes { Outcome }
-import ./plan { CharacterCheck, Limit, Loop, Plan, Point, Step }
+import ./plan { CharacterCheck, Choice, Limit, Loop, Plan, Point, Step }
 import ./reader { Fault, Reader }
 import ./shapes { Breach, Watcher }
 import ./vast
@@ -51,6 +51,8 @@ spec fn has_only_numbers(steps: [Step]) -> Bool {
       :line(inner) | :repeat(_, inner) => has_only_numbers(inner)
       :value(_) => true
       :word(_) => false
+      :choose(choice) => (every tag, _ in choice.tags { reader.is_number(tag) })
+        and every branch in choice.branches { has_only_numbers(branch.steps) }
     }
   }
 }
@@ -119,8 +121,25 @@ fn Run.read_steps(edit self, format: Plan, steps: [Step]) {
         @arrive(format, field.point, start)
         @arrive(format, plan.end_of_word(field.point), @input.offset)
       }
+      :choose(choice) => {
+        taken = @read_tag(format, choice)
+        @read_steps(format, choice.branches[taken].steps)
+      }
     }
   }
+}
+
+// Returns the position of the branch that this line takes.
+fn Run.read_tag(edit self, format: Plan, choice: Choice) -> Size {
+  start = @input.word("a tag")
+  tag = @input.file[start..@input.offset]
+  taken = choice.tags.get(tag) else {
+    message = "no option here has the tag {reader.excerpt(tag)}"
+    fail Fault { offset: start, kind: :unknown_option, message }
+  }
+
+  @arrive(format, choice.tag, start)
+  taken
 }
 
 fn Run.read_loop(edit self, format: Plan, repeat: Loop, body: [Step]) {

@@ -412,3 +412,52 @@ test "no list of words that may be uploaded is too much work for ordinary condit
   format = plan.compile("line W[1000]:word\n{limits}\n{promise}")
   expect check_file(format, file, effort.per_file * file.size / (32 << 20)) is :accepted(_)
 }
+
+// A `;` separates the format's lines, and a `/` the file's.
+fn brief(source: Str, file: Str) -> Text {
+  summary(source.replace(";", "\n"), file.replace("/", "\n") + "\n")
+}
+
+test "a line takes the option whose tag is spelled like its first value" {
+  format = `choose; line 1 A; line -1; line "add" S:word; end`
+  expect brief(format, each("1 5", "-1", "add 05")) == "accepted"
+  expect brief(format, each("2 5", "01 5", "Add x", "ad", "1x")) == "1:1 unknown_option"
+  expect brief(format, "") == "1:1 missing_value"
+  expect brief(format, " 1 5") == "1:1 stray_space"
+  expect brief(format, "-1 ") == "1:3 stray_space"
+  expect brief(format, "1\t5") == "1:2 stray_character"
+  expect brief(format, "1 05") == "1:3 malformed_number"
+  expect message_for("choose\nline 1\nend", "x".repeat(5_000))
+    == "no option here has the tag '{"x".repeat(32)}...'"
+}
+
+test "a sum or a promise covers the lines that take its option, in each case by itself" {
+  format = `line T; repeat T; line Q; repeat Q; choose; line "push" K A[K]; line "pop";`
+    + `line "name" S:word; end; end; end; distinct(S); sum(sum(K)) <= 3`
+  file = "2\n2\nname a\npush 2 7 7\n3\npop\nname a\npush 1 5\n"
+  expect verdict_on(format.replace(";", "\n"), file)
+    is :accepted(verdict.Acceptance { reached: [1], .. })
+  expect brief(format, "1/3/name a/pop/name a") == "5:6 broken_promise"
+  expect brief(format, "1/1/pop 1") == "3:4 extra_input"
+}
+
+test "an option's permutation is as long as the lines that take it" {
+  format = "repeat 3; choose; line 1 X; line 2; end; end; permutation(X)"
+  expect brief(format, each("1 2/2/1 1", "2/2/2", "1 3/1 1/1 2")) == "accepted"
+  expect brief(format, "1 3/1 1/2") == "3:2 broken_promise"
+  expect brief(format, "1 1/1 {each(0, 1, 4)}/2") == "2:3 broken_promise"
+}
+
+test "a value before the block is a vertex only if the line has the edge" {
+  format = "repeat 2; line U; choose; line 1 V; line 2; end; end; tree(2, U, V)"
+  expect brief(format, "9/2/1/1 2") == "accepted"
+  expect brief(format, "9/1 2/1/2") == "2:3 broken_promise"
+  expect brief("repeat 1; choose; line 1 U V; end; end; tree(2, U, V)", "1 9 x")
+    == "1:3 broken_promise"
+}
+
+test "no name is reserved for words or options" {
+  format = "line len word choose; line count[len] chars; choose <= word; count <= len"
+  expect brief(format, "2 1 1/1 2 0") == "accepted"
+  expect brief(format, "2 1 2/1 2 0") == "1:5 out_of_range"
+}

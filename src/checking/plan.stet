@@ -8,8 +8,8 @@ import ./syntax { Count, Expression, Mistake, Name, Operator, Part, Relation }
 import ./vast
 import ./words { Measure }
 
-// A place in the layout: the start of the file, a value, the end of a word, or the start, a turn or
-// the end of a loop. Points are numbered in the order that they're written.
+// A place in the layout: the start of the file, a value, a tag, the end of a word, or the start, a
+// turn or the end of a loop. Points are numbered in the order that they're written.
 pub type Point = Size
 
 pub const start_of_file: Point = 0
@@ -28,7 +28,16 @@ pub data Plan {
   quotations: List<Text>,
 }
 
-pub type Step = line(List<Step>) | repeat(Loop, List<Step>) | value(Field) | word(Field)
+pub type Step =
+  | line(List<Step>)
+  | repeat(Loop, List<Step>)
+  | value(Field)
+  | word(Field)
+  | choose(Choice)
+
+// Reads a tag, and then the branch that `tags` gives the position of.
+pub data Choice { tag: Point, tags: Map<List<u8>, Size> = Map(), branches: List<Branch> = [] }
+pub data Branch { steps: List<Step> }
 
 pub data Field { name: Text, point: Point }
 
@@ -94,13 +103,15 @@ pub fn compile(source: Str, has_implied_extremes: Bool = true) -> Plan {
   }
 }
 
-// A loop is known here by the point where it starts.
+// A loop or an option is known here by the point where it starts.
 type Planner {
   names: Map<Text, Point> = Map(),
   words: Set<Point> = Set(),
   scopes: List<Point?> = [none],  // the innermost loop around each point
   open_loop: Point? = none,
   loop_ends: Map<Point, Point> = Map(),
+  options_around: List<Point?> = [none],  // the option that each point is in
+  open_option: Point? = none,
   actions: List<List<Action>> = [[]],
   conditions: List<Condition> = [],
   links: List<Link> = [],
@@ -114,6 +125,7 @@ type Planner {
 
 fn Planner.add_point(edit self) -> Point {
   @scopes.push(@open_loop)
+  @options_around.push(@open_option)
   @actions.push([])
   @scopes.size - 1
 }
@@ -133,6 +145,7 @@ fn Planner.add_parts(edit self, parts: [Part]) -> List<Step> {
   for written in parts {
     steps.push(match written {
       :line(items) => :line(@add_items(items))
+      :choose(options) => :line([:choose(@add_choice(options))])
       :repeat(count, body) => {
         opened = @begin_loop(count)
         inner = @add_parts(body)
@@ -142,6 +155,19 @@ fn Planner.add_parts(edit self, parts: [Part]) -> List<Step> {
   }
 
   steps
+}
+
+// A line arrives only at the points of the option that it takes, so no other's actions are run.
+fn Planner.add_choice(edit self, options: [syntax.Option]) -> Choice {
+  var choice = Choice { tag: @add_point() }
+  for at, option in options {
+    @open_option = @scopes.size
+    choice.tags[option.tag.bytes] = at
+    choice.branches.push(Branch { steps: @add_items(option.items) })
+  }
+
+  @open_option = none
+  choice
 }
 
 fn Planner.add_items(edit self, items: [syntax.Item]) -> List<Step> {
@@ -173,6 +199,11 @@ data OpenLoop { size: Formula, size_text: Text, start: Point, turn: Point }
 fn Planner.begin_loop(edit self, count: Count) -> OpenLoop {
   size = @resolve(count.size)
   start = @add_point()
+  if @leaves_option(size.ready, start) {
+    message = "{count.size.text} has a value only in its own option, so it can't be a size here"
+    fail Mistake { offset: count.size.offset, message }
+  }
+
   if not @is_current(size.ready, start) {
     message = "a size has to be one number, but {count.size.text} has many values here"
     fail Mistake { offset: count.size.offset, message }
@@ -337,9 +368,12 @@ fn Planner.add_promise(edit self, promise: syntax.Promise, subtask: Text?) {
   @actions[ready].push(:add_entry(condition, first.formula, second.formula))
   @actions[end].push(:finish_promise(condition))
 
-  // An edge's earlier end can be at fault before its later one is read.
+  // An edge's earlier end can be at fault before its later one is read, but not before it's known
+  // that the line has an edge.
   for vertex in [first, second] {
-    if shape.is_graph() and start < vertex.ready < ready {
+    if shape.is_graph()
+        and start < vertex.ready < ready
+        and @options_around[vertex.ready] == @options_around[ready] {
       @actions[vertex.ready].push(:check_vertex(condition, vertex.formula))
     }
   }
@@ -376,11 +410,17 @@ fn Planner.vertex_count(edit self, written: Expression, edges_start: Point) -> F
   count.formula
 }
 
-// Whether the value at `earlier` is still one value at `later`. It isn't once its loop has ended.
+// Whether the value at `earlier` is still one value at `later`. It isn't once its loop or its
+// option has ended.
 fn Planner.is_current(self, earlier: Point, later: Point) -> Bool {
+  if @leaves_option(earlier, later) { return false }
   scope = @scopes[earlier] else return true
   end = @loop_ends.get(scope) else return true
   later < end
+}
+
+fn Planner.leaves_option(self, earlier: Point, later: Point) -> Bool {
+  @options_around[earlier] is some(option) and @options_around[later] != option
 }
 
 // `ready` is the point at which the last thing that the formula needs has been read.
@@ -445,6 +485,11 @@ fn Planner.source_of(edit self, written: Expression) -> Source {
   }
 
   (_, end) = @loop_around(point, name.text, name.offset)
+  if @leaves_option(point, end) {
+    message = "{name.text} can't be indexed, since only the lines that take its option have it"
+    fail Mistake { offset: name.offset, message }
+  }
+
   Source { point, ready: @meeting_point(end, index.ready, name.offset), index }
 }
 
@@ -525,6 +570,11 @@ fn Planner.combine(
 
 // Returns the point at which the values at both `a` and `b` are known.
 fn Planner.meeting_point(self, a: Point, b: Point, offset: Size) -> Point {
+  if @leaves_option(min(a, b), max(a, b)) {
+    message = "this mixes an option's value with another's, or with something that's read after it"
+    fail Mistake { offset, message }
+  }
+
   if not @is_current(min(a, b), max(a, b)) {
     fail Mistake {
       offset,

@@ -162,3 +162,45 @@ test "a word's length implies extremes as a bare name does, and an element's doe
   expect implied_in("line S:word K\n1 <= K <= len( S )\nlen(S) <= 5") == ["K <= 5", "1 <= len(S)"]
   expect implied_in("line K W[2 as i]:word\n1 <= K <= len(W[{each("i", "1")}]) <= 5") == []
 }
+
+const two_options = """
+  line N P[N]
+  repeat N as i
+    line T
+    choose
+      line 1 X A[X] S:word
+      line 2 R W:word
+    end
+    line Y
+  end
+  """
+
+test "an option's value is used only within its line, and its sum anywhere" {
+  fine = "X <= T + i + P[X] + A[1] + sum(A) + X[i]\nsum(X) <= sum(R)\nline B[sum(len(S))]"
+  expect compile("{two_options}\n{fine}").conditions.size == 2
+  wrong = each(
+    "X <= R",
+    "X <= Y",
+    "X <= sum(X)",
+    "sum(X + R) <= 5",
+    "sum(A) <= R",
+    "A[1] <= Y",
+    "A[R] == 1",
+    "P[X] == P[R]",
+    "X[1] == 1",
+    "X[i - 1] == 1",
+    "len(S[1]) == 1",
+    `chars(S[1], "a")`,
+    `count(S, "a") == Y`,
+    "S == W",
+    "distinct(X, R)",
+    "tree(N, X, Y)",
+    "tree(X, T, Y)",
+  )
+  expect compile("{two_options}\n{wrong}") fails Mistake { .. }
+}
+
+test "an option's value isn't the size of anything outside it" {
+  later = each("line 2\nend\nline C[A]", "line 2 C[A]\nend", "end\nrepeat A + 1\nend")
+  expect compile("choose\nline 1 A\n{later}") fails Mistake { offset: 25..=35, .. }
+}

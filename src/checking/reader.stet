@@ -19,6 +19,7 @@ pub type FaultKind =
   | out_of_range
   | broken_promise
   | bad_character
+  | unknown_option
 
 // A column counts bytes. Any byte outside ASCII is a fault, so up to a file's first fault that's
 // the same as counting characters.

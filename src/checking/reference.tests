@@ -330,7 +330,7 @@ pub fn described(extremes: [coverage.ExtremeCount]) -> List<Text> {
 table cause_of(kind: FaultKind) -> Cause {
   :stray_space or :stray_character or :extra_input => :spacing
   :missing_value or :missing_newline               => :spacing
-  :malformed_number                                => :spelling
+  :malformed_number or :unknown_option             => :spelling
   :oversized_number                                => :oversized
   :impossible_size                                 => :size
   :out_of_range                                    => :limit

@@ -25,6 +25,9 @@ pub table takes(shape: Shape, arguments: Size) -> Bool {
 // What each promise means. In a list of single values, the second of each entry is 0.
 pub spec fn holds(shape: Shape, size: i128, entries: [(i128, i128)]) -> Bool {
   holds_so_far(shape, size, entries)
+    and (if shape is :permutation {
+      every entry in entries { entry.0 <= entries.size }
+    })
     and if shape is :connected | :tree { pieces.is_connected(entries, size) }
 }
 
@@ -67,8 +70,8 @@ pub proof fn no_entry_is_refused_early(
 }
 
 // A permutation leaves no number out.
-pub proof fn permutation_has_each_number(entries: [(i128, i128)], number: i128) {
-  require holds(:permutation, entries.size, entries), every entry in entries { entry.1 == 0 }
+pub proof fn permutation_has_each_number(size: i128, entries: [(i128, i128)], number: i128) {
+  require holds(:permutation, size, entries), every entry in entries { entry.1 == 0 }
   require 1 <= number <= entries.size
   claim any entry in entries { entry.0 == number }
 
@@ -80,17 +83,20 @@ pub proof fn permutation_has_each_number(entries: [(i128, i128)], number: i128) 
 // Why a promise is broken.
 pub data Breach { reason: Text }
 
-// Watches one list. `size` is a graph's number of vertices, or else the list's length. It comes
-// from the file, so nothing is allocated by it.
+// Watches one list. `size` is a graph's number of vertices, or else the size of the loop,
+// which has fewer entries than that if they're an option's. It comes from the file, so nothing is
+// allocated by it.
 pub type Watcher {
   pub readonly shape: Shape,
   pub readonly size: i128,
   pub readonly entries: ProofOnly<List<(i128, i128)>> = proof_only([]),
+  count: Size = 0,
   previous: i128? = none,
   seen: Set<(i128, i128)> = Set(),
   pieces: Pieces = Pieces(),
 }
   claim holds_so_far(@shape, @size, @entries)
+  claim @count == @entries.size
   claim @previous == @entries.last()?.0
   claim if @shape is :increasing | :nondecreasing and @previous is some(last) {
     every entry in @entries { entry.0 <= last }
@@ -143,6 +149,7 @@ pub fn Watcher.add(edit self, a: i128, b: i128) {
     :tree => if not @pieces.join(a, b) { fail Breach { reason: "the edge {a} {b} closes a cycle" } }
   }
 
+  @count += 1
   @previous = a
   @entries = proof_only(@entries + [(a, b)])
 }
@@ -150,6 +157,10 @@ pub fn Watcher.add(edit self, a: i128, b: i128) {
 // Judges what only the whole list can show.
 pub fn Watcher.finish(self) {
   claim succeeds == holds(@shape, @size, @entries)
+
+  if @shape is :permutation and @seen.any(entry => entry.0 > @count) {
+    fail Breach { reason: "a value is above its length, which is {@count}" }
+  }
 
   if @shape is :connected | :tree {
     if @size < 1 { fail Breach { reason: "it has no vertices" } }

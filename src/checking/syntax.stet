@@ -12,7 +12,10 @@ pub data Outline {
   subtasks: List<Subtask> = [],
 }
 
-pub type Part = line(List<Item>) | repeat(Count, List<Part>)
+pub type Part = line(List<Item>) | repeat(Count, List<Part>) | choose(List<Option>)
+
+// One `line` of a `choose`. The tag has no quotes.
+pub data Option { tag: Text, items: List<Item> }
 
 // A value on a line, or with a count, a list of them. A value that isn't a word is a number.
 pub data Item { name: Name, count: Count?, is_word: Bool = false }
@@ -85,12 +88,18 @@ pub fn parse(source: Str) -> Outline {
 type Builder { outline: Outline = Outline {}, open: List<Block> = [] }
 
 data Block { offset: Size, contents: Contents }
-type Contents = repeat(Count, List<Part>) | subtask(Subtask)
+type Contents = repeat(Count, List<Part>) | choose(List<Option>) | subtask(Subtask)
 
 fn Builder.add(edit self, edit line: Line) {
   offset = line.offset()
-  if line.eat_keyword("line") {
+  if line.eat_keyword("end") {
+    @end_block(offset)
+  } else if edit @open.last() is some(block) and edit block.contents is :choose(options) {
+    options.push(line.option(options))
+  } else if line.eat_keyword("line") {
     @add_part(offset, :line(line.items()))
+  } else if line.eat_alone("choose") {
+    @open.push(Block { offset, contents: :choose([]) })
   } else if line.eat_keyword("repeat") {
     if @open.size == max_nested_repeats {
       fail Mistake { offset, message: "blocks may be nested at most {max_nested_repeats} deep" }
@@ -105,14 +114,18 @@ fn Builder.add(edit self, edit line: Line) {
     name = line.word()
     if name.text.is_empty() { fail line.expected("the subtask's name") }
     @open.push(Block { offset, contents: :subtask(Subtask { name, conditions: [] }) })
-  } else if line.eat_keyword("end") {
-    block = @open.pop() else fail Mistake { offset, message: "there's no block to end" }
-    match block.contents {
-      :repeat(count, body) => @add_part(block.offset, :repeat(count, body))
-      :subtask(subtask) => @outline.subtasks.push(subtask)
-    }
   } else {
     @add_conditions(line.conditions())
+  }
+}
+
+fn Builder.end_block(edit self, offset: Size) {
+  block = @open.pop() else fail Mistake { offset, message: "there's no block to end" }
+  match block.contents {
+    :repeat(count, body) => @add_part(block.offset, :repeat(count, body))
+    :choose([]) => fail Mistake { offset: block.offset, message: "this block has no options" }
+    :choose(options) => @add_part(block.offset, :choose(options))
+    :subtask(subtask) => @outline.subtasks.push(subtask)
   }
 }
 
@@ -120,6 +133,7 @@ fn Builder.add_part(edit self, offset: Size, take added: Part) {
   edit block = @open.last() else return @outline.layout.push(added)
   match edit block.contents {
     :repeat(_, body) => body.push(added)
+    :choose(_) => panic("no block is opened inside a choose")
     :subtask(_) => fail Mistake { offset, message: "a subtask may only have conditions" }
   }
 }
@@ -192,6 +206,36 @@ fn Line.eat_keyword(edit self, keyword: Str) -> Bool {
   if ahead.word().text != keyword { return false }
   @input = ahead.input
   true
+}
+
+// A word that's a keyword only when it's alone on its line can still be a name.
+fn Line.eat_alone(edit self, keyword: Str) -> Bool {
+  var ahead = copy self
+  ahead.eat_keyword(keyword) and ahead.is_finished() and @eat_keyword(keyword)
+}
+
+fn Line.option(edit self, earlier: [Option]) -> Option {
+  if not @eat_keyword("line") {
+    fail @expected("'line' or 'end', since this is inside a choose")
+  }
+
+  offset = @offset()
+  tag = if @eat(`"`) { @rest_of_quotation(offset) } else { @numeric_tag(offset) }
+  if earlier.any(it => it.tag == tag) {
+    fail Mistake { offset, message: "this block already has the tag {tag}" }
+  }
+
+  Option { tag, items: @items() }
+}
+
+// A tag is matched by its spelling, so `01` or `1_000` could be meant in two ways.
+fn Line.numeric_tag(edit self, offset: Size) -> Text {
+  text = @input.eat_chars_while(c => not c.is_space() and c != '#')
+  if text.to_int() is some(number) and "{number}" == text { return text }
+  fail Mistake {
+    offset,
+    message: "expected a tag: a quoted word, or an integer as a file spells it",
+  }
 }
 
 fn Line.items(edit self) -> List<Item> {

@@ -97,3 +97,25 @@ test "a quotation holds a word's characters, with two escapes and no comment" {
   expect expression_in(each(`""`, `"ab`, `"ab\"`, `"ab\`)) fails Mistake { offset: 0, .. }
   expect expression_in(each(`"a b"`, `"a가"`, `"a\n"`, `"a\-"`)) fails Mistake { offset: 2, .. }
 }
+
+test "a choose holds only lines, each with a tag of its own" {
+  expect parse("choose # 질의\nline -1 A\nline \"#\"\nline 0#\nend").layout is [
+    :choose([
+      Option { tag: "-1", items: [_], .. },
+      Option { tag: "#", .. },
+      Option { tag: "0", .. },
+    ]),
+  ]
+  expect parse(each("choose\nend", "choose\nline 1")) fails Mistake { offset: 0, .. }
+  expect parse("choose\nline 1 A\nline \"1\" B\nend") fails Mistake { offset: 21, .. }
+  inner = each("repeat 2\nend", "choose\nline 2\nend", "subtask a\nend", "A <= 5")
+  expect parse("choose\nline 1 A\n{inner}\nend") fails Mistake { offset: 16, .. }
+  expect parse("subtask a\nchoose\nline 1\nend\nend") fails Mistake { offset: 10, .. }
+  expect parse("repeat 1\n".repeat(16) + "choose\nline 1\n" + "end\n".repeat(17)).layout.size == 1
+}
+
+test "a tag is a quoted word, or an integer in its one spelling" {
+  tag = each("", "A", "01", "-0", "+1", "1_000", "1A", "- 1", "1.5", "9223372036854775808", `""`)
+  expect parse("choose\nline {tag}\nend") fails Mistake { offset: 12, .. }
+  expect parse("line 1 A") fails Mistake { offset: 5, .. }
+}

@@ -37,6 +37,7 @@ pub fn nodes_of(parts: [Part]) -> List<Node> {
   for written in parts {
     match written {
       :repeat(count, body) => nodes.push(:repeat(count, nodes_of(body)))
+      :choose(_) => panic("the slow validator has no options yet")
       :line(items) => {
         for item in items {
           value: Node = if item.is_word { :word(item.name.text) } else { :value(item.name.text) }
