@@ -138,6 +138,11 @@ fn Run.read_tag(edit self, format: Plan, choice: Choice) -> Size {
     fail Fault { offset: start, kind: :unknown_option, message }
   }
 
+  for (flag, branch) in choice.flags {
+    @memory.values[flag] = Int(branch == taken)
+    @arrive(format, flag, start)
+  }
+
   @arrive(format, choice.tag, start)
   taken
 }

@@ -1,3 +1,5 @@
+import ./syntax
+
 fn verdict_on(source: Str, file: [u8]) -> Verdict { check_file(plan.compile(source), file) }
 
 // A verdict in a few words.
@@ -460,4 +462,29 @@ test "no name is reserved for words or options" {
   format = "line len word choose; line count[len] chars; choose <= word; count <= len"
   expect brief(format, "2 1 1/1 2 0") == "accepted"
   expect brief(format, "2 1 2/1 2 0") == "1:5 out_of_range"
+}
+
+const queries = "line N Q; repeat Q; choose; line 1 I X as update; line 2 L R as ask; end; end;"
+  + "1 <= I <= N; 1 <= X <= 9; 1 <= L <= R <= N; sum(ask) >= 1;"
+  + "subtask static; update == 0; end; subtask once; distinct(I); sum(X) <= 9; end"
+
+test "query lines are sorted into subtasks by the options that they take" {
+  expect brief(queries, "5 3/1 2 9/2 1 5/2 3 3") == "accepted once"
+  expect brief(queries, "5 1/2 1 5") == "accepted static once"
+  expect brief(queries, "5 3/1 2 4/2 1 5/1 2 4") == "accepted"
+  expect brief(queries, each("5 1/3 1 5", "5 1/02 1 5")) == "2:1 unknown_option"
+  expect brief(queries, "5 1/2 4") == "2:4 missing_value"
+  expect brief(queries, "5 1/1 2 9") == "2:6 out_of_range"
+  expect brief("{queries}; sum(X) <= sum(R)", "5 2/1 2 6/2 1 5") == "3:6 out_of_range"
+  expect brief("{queries}; {each("X <= R", "X[1] == 1")}", "") fails syntax.Mistake { .. }
+}
+
+test "an option's name is a value on every line, which is read at the tag" {
+  format = "repeat 2; choose; line 1 X as a; line 2 as b; line 3; end; line C[b]; end"
+  expect brief("{format}; a + b == 1; X >= b; b[2] == 1", "1 0//2/7") == "accepted"
+  expect brief("{format}; a + b == 1", "1 0//3/") == "3:1 out_of_range"
+  expect brief("{format}; a == 0", "1 x") == "1:1 out_of_range"
+  expect brief("{format}; b[2] == 1", "2/7/3/") == "3:2 out_of_range"
+  expect message_for("choose\nline 1 as a\nline 2 as b\nend\nb == 1\na == 0", "1\n")
+    == "expected b == 1, but b is 0"
 }

@@ -35,8 +35,15 @@ pub type Step =
   | word(Field)
   | choose(Choice)
 
-// Reads a tag, and then the branch that `tags` gives the position of.
-pub data Choice { tag: Point, tags: Map<List<u8>, Size> = Map(), branches: List<Branch> = [] }
+// Reads a tag, and then the branch that `tags` gives the position of. `flags` has the point of
+// each `as` name, and its branch's position.
+pub data Choice {
+  tag: Point,
+  flags: List<(Point, Size)>,
+  tags: Map<List<u8>, Size> = Map(),
+  branches: List<Branch> = [],
+}
+
 pub data Branch { steps: List<Step> }
 
 pub data Field { name: Text, point: Point }
@@ -112,6 +119,7 @@ type Planner {
   loop_ends: Map<Point, Point> = Map(),
   options_around: List<Point?> = [none],  // the option that each point is in
   open_option: Point? = none,
+  tags: Map<Point, Point> = Map(),  // where each flag is read
   actions: List<List<Action>> = [[]],
   conditions: List<Condition> = [],
   links: List<Link> = [],
@@ -159,7 +167,13 @@ fn Planner.add_parts(edit self, parts: [Part]) -> List<Step> {
 
 // A line arrives only at the points of the option that it takes, so no other's actions are run.
 fn Planner.add_choice(edit self, options: [syntax.Option]) -> Choice {
-  var choice = Choice { tag: @add_point() }
+  var flags = List<(Point, Size)>()
+  for at, option in options {
+    if option.flag is some(name) { flags.push((@declare(name), at)) }
+  }
+
+  var choice = Choice { tag: @add_point(), flags }
+  for (flag, _) in choice.flags { @tags[flag] = choice.tag }
   for at, option in options {
     @open_option = @scopes.size
     choice.tags[option.tag.bytes] = at
@@ -493,7 +507,9 @@ fn Planner.source_of(edit self, written: Expression) -> Source {
   Source { point, ready: @meeting_point(end, index.ready, name.offset), index }
 }
 
-fn Planner.latest_at(self, point: Point) -> Source { Source { point, index: none, ready: point } }
+fn Planner.latest_at(self, point: Point) -> Source {
+  Source { point, index: none, ready: @tags.get(point) else point }
+}
 
 // `kept_at` is the source's own point, or one that holds a number about it, such as its length.
 fn Planner.value_from(edit self, source: Source, kept_at: Point) -> Resolved {

@@ -14,8 +14,8 @@ pub data Outline {
 
 pub type Part = line(List<Item>) | repeat(Count, List<Part>) | choose(List<Option>)
 
-// One `line` of a `choose`. The tag has no quotes.
-pub data Option { tag: Text, items: List<Item> }
+// One `line` of a `choose`. The tag has no quotes, and `flag` is the name after `as`.
+pub data Option { tag: Text, items: List<Item>, flag: Name? }
 
 // A value on a line, or with a count, a list of them. A value that isn't a word is a number.
 pub data Item { name: Name, count: Count?, is_word: Bool = false }
@@ -225,7 +225,12 @@ fn Line.option(edit self, earlier: [Option]) -> Option {
     fail Mistake { offset, message: "this block already has the tag {tag}" }
   }
 
-  Option { tag, items: @items() }
+  var items = List<Item>(), flag: Name? = none
+  while flag is none and not @is_finished() {
+    if @eat_keyword("as") { flag = @name("the option's name") } else { items.push(@item()) }
+  }
+
+  Option { tag, items, flag }
 }
 
 // A tag is matched by its spelling, so `01` or `1_000` could be meant in two ways.
@@ -240,19 +245,20 @@ fn Line.numeric_tag(edit self, offset: Size) -> Text {
 
 fn Line.items(edit self) -> List<Item> {
   var items = List<Item>()
-  while not @is_finished() {
-    var item = Item { name: @name("a name"), count: none }
-    if @eat("[") {
-      item.count = @count()
-      @demand("]")
-    }
+  while not @is_finished() { items.push(@item()) }
+  items
+}
 
-    item.is_word = @eat(":")
-    if item.is_word and not @eat_keyword("word") { fail @expected("'word'") }
-    items.push(item)
+fn Line.item(edit self) -> Item {
+  var item = Item { name: @name("a name"), count: none }
+  if @eat("[") {
+    item.count = @count()
+    @demand("]")
   }
 
-  items
+  item.is_word = @eat(":")
+  if item.is_word and not @eat_keyword("word") { fail @expected("'word'") }
+  item
 }
 
 fn Line.count(edit self) -> Count {

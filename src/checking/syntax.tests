@@ -119,3 +119,12 @@ test "a tag is a quoted word, or an integer in its one spelling" {
   expect parse("choose\nline {tag}\nend") fails Mistake { offset: 12, .. }
   expect parse("line 1 A") fails Mistake { offset: 5, .. }
 }
+
+test "only an option has a name, which comes last" {
+  expect parse("choose\nline 1 A[2 as i] as 갱신\nend").layout
+    is [:choose([Option { items: [_], flag: some(Name { text: "갱신", .. }), .. }])]
+  expect parse(
+    "choose\nline 1 {each("as", "as a B", "as a as b", "as a:word")}\nend"
+  ) fails Mistake { .. }
+  expect parse("line A as a") fails Mistake { offset: 7, .. }
+}
