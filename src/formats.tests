@@ -65,3 +65,10 @@ test "a word may differ from several quoted ones, and can't equal them" {
   expect mistake_in("line S:word T:word\n" + `S, T != "a", "b"`) is none
   expect mistake_in("line S:word\n" + `S == "a", "b"`) is some(Mistake { offset: 22, .. })
 }
+
+test "a stored format may have the names that words and options have brought" {
+  source = "line len word choose\nline count[len] chars\nchoose <= word\ncount <= len"
+  stored = Format { source, revision: 1, has_implied_extremes: each(false, true) }
+  expect mistake_in(source) is none
+  expect stored.check_file("2 1 1\n1 2 0\n").verdict is :accepted(_)
+}

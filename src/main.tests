@@ -255,6 +255,33 @@ test "the untested extremes follow the tests and the format" with scenarios {
   })
 }
 
+test "coverage shows a kind of query that no accepted test uses" with scenarios {
+  with_server(() => {
+    ann = sign_up("ann")
+    problem = set_problem(ann)
+    expect ann.get("{problem}/coverage").json_at("options") == "[]"
+
+    // The first test is stored before the format, so it's a recheck that finds its options.
+    _ = ann.put("{problem}/tests/a", "5 2\n2 1 5\n2 3 3\n", :text)
+    format = "line N Q\nrepeat Q\nchoose\nline 1 I X as update\nline 2 L R as ask\nend\nend\n"
+      + "1 <= I <= N\n1 <= X <= 9\n1 <= L <= R <= N\nsum(ask) >= 1\n"
+      + "subtask static\nupdate == 0\nend\nsubtask once\ndistinct(I)\nsum(X) <= 9\nend\n"
+    expect ann.put("{problem}/format", format + "X <= R", :text).status() == 422
+    expect ann.put("{problem}/format", format, :text).status() == 200
+    _ = ann.put("{problem}/tests/b", "5 1\n1 2 9\n", :text)
+    expect ann.put("{problem}/tests/c", "5 1\n3\n", :text).text_at("verdict.fault")
+      == "unknown_option"
+    wait_for(1m, () => ann.get("{problem}/coverage").int_at("tests.pending") == 0)
+
+    power_loss()
+    start([])
+    report = ann.get("{problem}/coverage")
+    expect report.json_at("options")
+      == `[{"line":4,"tag":"1","tests":0},{"line":5,"tag":"2","tests":1}]`
+    expect report.json_at("untested").contains(`"X <= 9"`)
+  })
+}
+
 test "a contestant sees a published problem's samples, and no other test" with scenarios {
   with_server(() => {
     (ann, cy) = (sign_up("ann"), sign_up("cy"))

@@ -4,7 +4,7 @@ import json { Json }
 import server/http { Request, SignedIn }
 import server/verbs { Verbs }
 import ./access { Viewer }
-import ./checking/coverage { ExtremeCount, SubtaskCount }
+import ./checking/coverage { ExtremeCount, OptionCount, SubtaskCount }
 import ./checking/verdict { Acceptance, Verdict }
 import ./state { database, Format, State }
 
@@ -19,6 +19,7 @@ data Report is Json {
   subtasks: List<SubtaskCount>,
   untested: List<ExtremeCount>,
   reached: List<ExtremeCount>,
+  options: List<OptionCount>,
 }
 
 data Tally { accepted: Int, rejected: Int, undecided: Int, pending: Int }
@@ -53,8 +54,9 @@ fn report_on(state: State, viewer: Viewer, format: Format) -> Report {
     pending: verdicts.count(it => it is none),
   }
 
-  coverage.Coverage { subtasks, untested, reached } = coverage.measure(format.to_plan(), accepted)
-  Report { revision: format.revision, tests, subtasks, untested, reached }
+  coverage.Coverage { subtasks, untested, reached, options } =
+    coverage.measure(format.to_plan(), accepted)
+  Report { revision: format.revision, tests, subtasks, untested, reached, options }
 }
 
 fn acceptance_in(given: Verdict?) -> Acceptance? {

@@ -31,6 +31,7 @@ pub fn check_file(format: Plan, file: [u8], max_effort: Int = effort.per_file) -
     spellings: Spellings(format.quotations),
     outcomes: List.filled(format.conditions.size, Outcome.kept),
     watchers: List.filled(format.conditions.size, none),
+    is_taken: List.filled(format.options.size, false),
     efforts: format.actions.map(actions => effort.of_point(actions)),
     effort_left: max_effort,
   }
@@ -42,7 +43,7 @@ pub fn check_file(format: Plan, file: [u8], max_effort: Int = effort.per_file) -
     }
   }
 
-  outcomes.conclude(format, run.outcomes)
+  outcomes.conclude(format, run.outcomes, run.is_taken)
 }
 
 spec fn has_only_numbers(steps: [Step]) -> Bool {
@@ -85,6 +86,7 @@ type Run {
   spellings: Spellings,
   outcomes: List<Outcome>,
   watchers: List<Watcher?>,
+  is_taken: List<Bool>,  // for each option, by any line so far
   efforts: List<Int>,
   effort_left: Int,
 }
@@ -138,6 +140,7 @@ fn Run.read_tag(edit self, format: Plan, choice: Choice) -> Size {
     fail Fault { offset: start, kind: :unknown_option, message }
   }
 
+  @is_taken[choice.branches[taken].option] = true
   for (flag, branch) in choice.flags {
     @memory.values[flag] = Int(branch == taken)
     @arrive(format, flag, start)

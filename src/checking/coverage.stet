@@ -1,4 +1,4 @@
-// Finds which of a format's minimums and maximums its tests reach.
+// Finds which of a format's minimums and maximums its tests reach, and which options they take.
 import json { Json }
 import ./plan { ExtremeKind, Plan }
 import ./verdict { Acceptance }
@@ -7,9 +7,10 @@ pub data Coverage {
   untested: List<ExtremeCount>,
   reached: List<ExtremeCount>,
   subtasks: List<SubtaskCount>,
+  options: List<OptionCount>,
 }
 
-// `tests` is how many reach the extreme, or are in the subtask.
+// `tests` is how many reach the extreme, are in the subtask, or take the option.
 pub data ExtremeCount {
   condition: Size = 0,  // its position in `Plan.conditions`
   limit: Text,
@@ -23,6 +24,7 @@ pub data ExtremeCount {
 pub ExtremeCount is Json { skip condition }
 
 pub data SubtaskCount { name: Text, tests: Int }
+pub data OptionCount { line: Int, tag: Text, tests: Int }
 
 pub fn measure(format: Plan, accepted: [Acceptance]) -> Coverage {
   // No extreme that the tests miss goes unreported, and nothing else is reported as untested.
@@ -47,12 +49,23 @@ pub fn measure(format: Plan, accepted: [Acceptance]) -> Coverage {
     subtask.tests == accepted.count(file => file.subtasks.has(subtask.name))
   }
 
+  // Each option is listed in order, with the number of tests that take it.
+  claim result.options.size == format.options.size
+  claim every at, option in result.options {
+    (option.line, option.tag) == (format.options[at].line, format.options[at].tag)
+      and option.tests == accepted.count(file => file.options.has(at))
+  }
+
   extremes = count_extremes(format, accepted)
+  taking = count_files(accepted, :options, format.options.size)
   Coverage {
     untested: extremes.filter(extreme => extreme.tests == 0),
     reached: extremes.filter(extreme => extreme.tests > 0),
     subtasks: format.subtasks.map(name => {
       SubtaskCount { name, tests: accepted.count(found => found.subtasks.has(name)) }
+    }),
+    options: List.filled_by(format.options.size, at => {
+      OptionCount { line: format.options[at].line, tag: format.options[at].tag, tests: taking[at] }
     }),
   }
 }
@@ -70,7 +83,7 @@ fn count_extremes(format: Plan, accepted: [Acceptance]) -> List<ExtremeCount> {
     if format.conditions[at].extreme is not none { result.any(count => count.condition == at) }
   }
 
-  tests = count_reaching(accepted, format.conditions.size)
+  tests = count_files(accepted, :reached, format.conditions.size)
   var counts = List<ExtremeCount>()
   for at, condition in format.conditions {
     extreme = condition.extreme else continue
@@ -88,16 +101,28 @@ fn count_extremes(format: Plan, accepted: [Acceptance]) -> List<ExtremeCount> {
   counts
 }
 
-// How many files reach each condition. Searching each file's list for each one takes too long,
-// since a format can imply 2,000 extremes.
-fn count_reaching(accepted: [Acceptance], conditions: Size) -> List<Int> {
-  claim result.size == conditions
-  claim every at in 0..conditions { result[at] == accepted.count(file => file.reached.has(at)) }
+// The two lists of positions that an accepted file has.
+type Credit = reached | options
 
-  var counts = List.filled(conditions, 0)
+fn Credit.of(self, file: Acceptance) -> [Size] {
+  match self {
+    :reached => file.reached
+    :options => file.options
+  }
+}
+
+// How many files reach each condition, or take each option. Searching each file's list for each one
+// takes too long, since a format can have thousands of either.
+fn count_files(accepted: [Acceptance], credit: Credit, size: Size) -> List<Int> {
+  claim result.size == size
+  claim every at in 0..size {
+    result[at] == accepted.count(file => credit.of(file).has(at))
+  }
+
+  var counts = List.filled(size, 0)
   for found in accepted {
-    reached = Set.of(found.reached)
-    counts = List.filled_by(conditions, at => counts[at] + Int(reached.has(at)))
+    positions = Set.of(credit.of(found))
+    counts = List.filled_by(size, at => counts[at] + Int(positions.has(at)))
   }
 
   counts

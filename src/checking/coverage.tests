@@ -76,3 +76,26 @@ test "a value may pass an extreme that's implied through an empty list" {
   expect coverage_of(cases, ["0 500\n0 100\n", "0 100\n0 500\n"]).reached
     is [ExtremeCount { limit: "K <= 100", tests: 2, .. }]
 }
+
+test "each option counts the accepted tests that take it, in any block and however often" {
+  format =
+    "# 질의\nrepeat 2\nchoose\nline 1\n\nline \"a\\\"\"\nend\nend\nchoose\nline 2\nline 1\nend"
+  expect coverage_of(format, ["1\n1\n1\n", "a\"\n1\n1\n", "1\n1\n2 \n"]).options == [
+    OptionCount { line: 4, tag: "1", tests: 2 },
+    OptionCount { line: 6, tag: `a"`, tests: 1 },
+    OptionCount { line: 10, tag: "2", tests: 0 },
+    OptionCount { line: 11, tag: "1", tests: 2 },
+  ]
+}
+
+test "an option that isn't taken reaches no extreme, written or implied" {
+  format = "line N\nchoose\nline 1 X\nline 2\nend\n0 <= N <= X"
+  expect untested(format, ["0\n2\n"]) == ["minimum of X: N <= X", "minimum of X: 0 <= X"]
+  expect untested(format, ["0\n1 0\n"]) == []
+}
+
+test "a word's length has extremes" {
+  format = "line S:word K\n1 <= K <= len(S) <= 5\n" + `chars(S, "a-z")`
+  expect coverage_of(format, ["abcde 1\n"]).untested.map(it => (it.limit, it.implied == true))
+    == [("K <= len(S)", false), ("K <= 5", true), ("1 <= len(S)", true)]
+}

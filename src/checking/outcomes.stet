@@ -65,8 +65,9 @@ pub fn compare(a: i128, relation: Relation, b: i128) -> Outcome {
   }
 }
 
-// The verdict on a file that was read to its end with no fault.
-pub fn conclude(format: Plan, outcomes: [Outcome]) -> Verdict {
+// The verdict on a file that was read to its end with no fault. `is_taken` has an item for each
+// option.
+pub fn conclude(format: Plan, outcomes: [Outcome], is_taken: [Bool]) -> Verdict {
   require outcomes.size == format.conditions.size
   require not misses(format.conditions, outcomes, none)
   claim if result is :accepted(_) { meets(format.conditions, outcomes, none) }
@@ -89,6 +90,11 @@ pub fn conclude(format: Plan, outcomes: [Outcome]) -> Verdict {
     }
   }
 
+  // It's credited with exactly the options that it takes.
+  claim if result is :accepted(found) {
+    every at: Size { found.options.has(at) == (is_taken.get(at) == true) }
+  }
+
   claim if outcomes.all(outcome => outcome is not :unknown(_)) { result is :accepted(_) }
   claim result is not :rejected(_)
 
@@ -103,6 +109,7 @@ pub fn conclude(format: Plan, outcomes: [Outcome]) -> Verdict {
   :accepted(Acceptance {
     subtasks: format.subtasks.filter(name => not misses(format.conditions, outcomes, name)),
     reached: reached_limits(format.conditions, outcomes),
+    options: List.filled_by(is_taken.size, at => Size(at)).filter(at => is_taken[at]),
   })
 }
 

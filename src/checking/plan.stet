@@ -26,6 +26,7 @@ pub data Plan {
   subtasks: List<Text>,
   sum_count: Size,
   quotations: List<Text>,
+  options: List<Option>,
 }
 
 pub type Step =
@@ -44,7 +45,9 @@ pub data Choice {
   branches: List<Branch> = [],
 }
 
-pub data Branch { steps: List<Step> }
+// `option` is a position in `Plan.options`, which has those of every block as they're written.
+pub data Branch { option: Size, steps: List<Step> }
+pub data Option { line: Int, tag: Text }
 
 pub data Field { name: Text, point: Point }
 
@@ -107,6 +110,7 @@ pub fn compile(source: Str, has_implied_extremes: Bool = true) -> Plan {
     subtasks: planner.subtasks,
     sum_count: planner.sum_count,
     quotations: planner.quotations.keys(),
+    options: planner.options,
   }
 }
 
@@ -124,6 +128,7 @@ type Planner {
   conditions: List<Condition> = [],
   links: List<Link> = [],
   subtasks: List<Text> = [],
+  options: List<Option> = [],
   indexed: Set<Point> = Set(),
   measures: Map<(Point, Measure, Text), Point> = Map(),  // by the word, and the set as it's written
   numbered: Set<Point> = Set(),
@@ -177,7 +182,8 @@ fn Planner.add_choice(edit self, options: [syntax.Option]) -> Choice {
   for at, option in options {
     @open_option = @scopes.size
     choice.tags[option.tag.bytes] = at
-    choice.branches.push(Branch { steps: @add_items(option.items) })
+    choice.branches.push(Branch { option: @options.size, steps: @add_items(option.items) })
+    @options.push(Option { line: option.line, tag: option.tag })
   }
 
   @open_option = none

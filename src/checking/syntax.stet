@@ -14,8 +14,9 @@ pub data Outline {
 
 pub type Part = line(List<Item>) | repeat(Count, List<Part>) | choose(List<Option>)
 
-// One `line` of a `choose`. The tag has no quotes, and `flag` is the name after `as`.
-pub data Option { tag: Text, items: List<Item>, flag: Name? }
+// One `line` of a `choose`, with its number in the format. The tag has no quotes, and `flag` is the
+// name after `as`.
+pub data Option { line: Int, tag: Text, items: List<Item>, flag: Name? }
 
 // A value on a line, or with a count, a list of them. A value that isn't a word is a number.
 pub data Item { name: Name, count: Count?, is_word: Bool = false }
@@ -69,10 +70,10 @@ const digits_and_underscore = ascii_set("0123456789_")
 
 pub fn parse(source: Str) -> Outline {
   var builder = Builder {}, start = 0
-  for text in source.split('\n') {
+  for index, text in source.split('\n').list() {
     var line = Line(text, start)
     if start == 0 { _ = line.eat("\u{feff}") }  // Some editors begin a file with this.
-    if not line.is_finished() { builder.add(edit line) }
+    if not line.is_finished() { builder.add(edit line, index + 1) }
     if not line.is_finished() { fail line.expected("the end of the line") }
     start += text.size + 1
   }
@@ -90,12 +91,12 @@ type Builder { outline: Outline = Outline {}, open: List<Block> = [] }
 data Block { offset: Size, contents: Contents }
 type Contents = repeat(Count, List<Part>) | choose(List<Option>) | subtask(Subtask)
 
-fn Builder.add(edit self, edit line: Line) {
+fn Builder.add(edit self, edit line: Line, line_number: Int) {
   offset = line.offset()
   if line.eat_keyword("end") {
     @end_block(offset)
   } else if edit @open.last() is some(block) and edit block.contents is :choose(options) {
-    options.push(line.option(options))
+    options.push(line.option(line_number, options))
   } else if line.eat_keyword("line") {
     @add_part(offset, :line(line.items()))
   } else if line.eat_alone("choose") {
@@ -214,7 +215,7 @@ fn Line.eat_alone(edit self, keyword: Str) -> Bool {
   ahead.eat_keyword(keyword) and ahead.is_finished() and @eat_keyword(keyword)
 }
 
-fn Line.option(edit self, earlier: [Option]) -> Option {
+fn Line.option(edit self, line: Int, earlier: [Option]) -> Option {
   if not @eat_keyword("line") {
     fail @expected("'line' or 'end', since this is inside a choose")
   }
@@ -230,7 +231,7 @@ fn Line.option(edit self, earlier: [Option]) -> Option {
     if @eat_keyword("as") { flag = @name("the option's name") } else { items.push(@item()) }
   }
 
-  Option { tag, items, flag }
+  Option { line, tag, items, flag }
 }
 
 // A tag is matched by its spelling, so `01` or `1_000` could be meant in two ways.

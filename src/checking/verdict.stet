@@ -6,8 +6,9 @@ import ./reader { FaultKind }
 pub type Verdict = accepted(Acceptance) | rejected(Rejection) | undecided(Doubt)
 
 // `reached` has the position in `Plan.conditions` of each limit that the file meets with nothing to
-// spare. A subtask's limit counts only if the file is in that subtask.
-pub data Acceptance { subtasks: List<Text>, reached: List<Size> }
+// spare. A subtask's limit counts only if the file is in that subtask. `options` has the position
+// in `Plan.options` of each one that the file takes.
+pub data Acceptance { subtasks: List<Text>, reached: List<Size>, options: List<Size> = [] }
 
 pub data Rejection { line: Int, column: Int, fault: FaultKind, message: Text }
 
