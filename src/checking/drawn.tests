@@ -7,16 +7,19 @@ import ./plan
 import ./reference { Answer, Reference }
 import ./transcript { Event, Node, Transcript }
 
-// What can be written at one place in a layout: single values, and lists that have ended.
+// What can be written at one place in a layout: single values, and lists that have ended. `options`
+// has the scope at the end of each option so far.
 data Scope {
   values: List<Text> = [],
   lists: List<Text> = [],
   words: List<Text> = [],
   word_lists: List<Text> = [],
+  options: List<Scope> = [],
 }
 
-// Writes a layout, and a condition for each place in it. Each is valid, so all have to compile.
-type Setter { rng: Rng, has_only_numbers: Bool = true, names: Int = 0, conditions: List<Text> = [] }
+// Writes a layout, and a condition for each place in it. Each is valid, so all have to compile. A
+// plain layout has no words or options.
+type Setter { rng: Rng, is_plain: Bool = true, names: Int = 0, conditions: List<Text> = [] }
 
 fn Setter.one_of(edit self, choices: [Text]) -> Text { choices[@rng.below(choices.size)] }
 
@@ -136,7 +139,7 @@ fn Setter.close_loop(edit self, inner: Scope, edit outer: Scope) {
 
 // Brings a number or a word into scope, and returns what follows its name in the layout.
 fn Setter.declare(edit self, name: Str, edit scope: Scope) -> Text {
-  if not @has_only_numbers and @rng.chance(0.4) {
+  if not @is_plain and @rng.chance(0.4) {
     @introduce_word(name, edit scope)
     return ":word"
   }
@@ -164,13 +167,45 @@ fn Setter.item(edit self, edit scope: Scope) -> Text {
   "{name}[{count}]{kind}"
 }
 
+fn Setter.choice(edit self, edit scope: Scope) -> Text {
+  tags = @rng.sample(["1", "2", "-1", `"01"`, `"a"`], @rng.between(1, 3))
+  flags = tags.map(_ => if @rng.chance(0.5) { some(@name("f")) } else { none })
+  for flag in flags.filter_map(it => it) { @introduce(flag, edit scope) }
+
+  var text = "choose\n"
+  for at, tag in tags {
+    var inner = copy scope
+    text += "line {tag}"
+    for _ in 0..@rng.between(0, 2) { text += " {@item(edit inner)}" }
+    text += if flags[at] is some(flag) { " as {flag}\n" } else { "\n" }
+    scope.options.push(Scope { ..inner, options: [] })
+  }
+
+  text + "end\n"
+}
+
+// An option's values can be summed and promised over the repeat around them, but not indexed.
+fn Setter.close_repeat(edit self, inner: Scope, edit outer: Scope) {
+  before = copy outer
+  @close_loop(inner, edit outer)
+  for option in inner.options[before.options.size..] {
+    own = option.values[before.values.size..]
+    if own.is_empty() { continue }
+    for _ in 0..3 { @conditions.push(@promise(own, option, before)) }
+    for word in option.words[before.words.size..] { @conditions.push("distinct({word})") }
+    @introduce("sum({@term(@one_of(own), option)})", edit outer)
+  }
+}
+
 fn Setter.layout(edit self, edit scope: Scope, depth: Size) -> Text {
   var text = ""
   for at in 0..@rng.between(1, 1 + depth) {
     if depth > 0 and @rng.chance(if at == 0 { 0.2 } else { 0.6 }) {
       var (count, inner) = @open_loop(scope)
       text += "repeat {count}\n{@layout(edit inner, depth - 1)}end\n"
-      @close_loop(inner, edit scope)
+      @close_repeat(inner, edit scope)
+    } else if not @is_plain and @rng.chance(if depth == 2 { 0.15 } else { 0.5 }) {
+      text += @choice(edit scope)
     } else {
       text += "line"
       for _ in 0..@rng.between(1, 2) { text += " {@item(edit scope)}" }
@@ -186,8 +221,8 @@ fn Setter.some_conditions(edit self, least: Int) -> Text {
   @rng.sample(@conditions, count).map(it => "{it}\n").join("")
 }
 
-fn draw_format(seed: u64, has_only_numbers: Bool) -> Text {
-  var setter = Setter { rng: random.new(seed), has_only_numbers }, scope = Scope {}
+fn draw_format(seed: u64, is_plain: Bool) -> Text {
+  var setter = Setter { rng: random.new(seed), is_plain }, scope = Scope {}
   var text = setter.layout(edit scope, 2) + setter.some_conditions(0)
   for name in ["a", "b", "c"] { text += "subtask {name}\n{setter.some_conditions(1)}end\n" }
   text
@@ -211,6 +246,12 @@ fn Tester.follow(edit self, nodes: [Node], turns: [Int]) fails transcript.Unwork
         value = if @rng.chance(0.1) { rare } else { @rng.between(1, 3) }
         @write("{value}")
         @written.events.push(Event { mark: :value(name), turns, offset: 0, value })
+      }
+      :choose(options) => {
+        (mark, taken) = (transcript.Mark.tag(options[0].line), options[@rng.below(options.size)])
+        @write(taken.tag)
+        @written.events.push(Event { mark, turns, offset: 0, word: taken.tag })
+        @follow(transcript.nodes_in(taken), turns)
       }
       :word(name) => {
         word = words[@rng.below(words.size)]
@@ -252,9 +293,9 @@ fn draw_file(nodes: [Node], edit rng: Rng) -> Text {
 }
 
 // Returns the answers that the two agreed on.
-fn compare_on(seed: u64, has_only_numbers: Bool = true) -> List<Answer> {
+fn compare_on(seed: u64, is_plain: Bool = true) -> List<Answer> {
   var rng = random.new(seed)
-  source = draw_format(rng.next(), has_only_numbers)
+  source = draw_format(rng.next(), is_plain)
   compare_files(source, edit rng)
 }
 
@@ -280,18 +321,17 @@ fn compare_files(source: Str, edit rng: Rng) -> List<Answer> {
 }
 
 test "the checker agrees on a drawn format" (seed: u64) {
-  for has_only_numbers in [true, false] { _ = compare_on(seed, has_only_numbers) }
+  for is_plain in [true, false] { _ = compare_on(seed, is_plain) }
 }
 
 // The counts show that the drawing hasn't decayed into files that are all rejected at once.
 test "the checker agrees on 2,000 formats, whose files get every kind of answer" {
   set_time_limit(120s)
-  has_only_numbers = each(true, false)
-  answers =
-    List.filled_by(2_000, seed => compare_on(u64(seed), has_only_numbers)).flat_map(it => it)
+  is_plain = each(true, false)
+  answers = List.filled_by(2_000, seed => compare_on(u64(seed), is_plain)).flat_map(it => it)
   expect answers.size >= 23_900
   for cause in transcript.Cause.all {
-    if has_only_numbers and cause is :character { continue }
+    if is_plain and cause is :character | :option { continue }
     expect answers.count(it => it is :rejected(_, _, found) and found == cause) >= 20
   }
 
@@ -312,6 +352,7 @@ fn Setter.chain_term(edit self) -> Text {
   match @rng.below(10) {
     0 => @one_of(["i", "j", "A[j]", "L + 0", "-M", "min(M, 3)", "max(1, K)", "10^40"])
     1..=3 => @one_of(["0", "1", "2", "3", "2^2", "-1", "10"])
+    4..=6 if not @is_plain => @one_of(["len(S)", "len(S)", "f", "X", `count(S, "a")`])
     else => @one_of(["N", "K", "M", "L", "A"])
   }
 }
@@ -328,9 +369,13 @@ fn Setter.chain(edit self) -> Text {
 
 test "the checker agrees on the extremes that 3,000 formats' chains of limits imply" {
   set_time_limit(120s)
-  var setter = Setter { rng: random.new(1) }, reached = 0, missed = 0
+  (is_plain, line) = each(
+    (true, "line L A[K - 1 as j]"),
+    (false, "choose\nline 1 L X S:word A[K - 1 as j] as f\nline 2\nend"),
+  )
+  var setter = Setter { rng: random.new(1), is_plain }, reached = 0, missed = 0
   for round in 0..3_000 {
-    var source = "line N K M\nrepeat N as i\nline L A[K - 1 as j]\nend\n"
+    var source = "line N K M\nrepeat N as i\n{line}\nend\n"
     for _ in 0..=round % 4 { source += setter.chain() }
     source += "subtask a\n{setter.chain()}end\n"
 

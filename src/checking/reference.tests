@@ -265,15 +265,22 @@ fn is_kept(promise: Promise, mark: Mark, found: Transcript, event: Event) -> Boo
 
   run = found.run_of(mark, event.turns)
   is_graph = promise.arguments.size == 3
-  length = found.run_of(:turn(list), event.turns).first()?.size else 0
+  length = if is_over {
+    run.size
+  } else {
+    found.run_of(:turn(list), event.turns).first()?.size else 0
+  }
+
   size = if is_graph { found.work_out(promise.arguments[0], event.turns) } else { length }
   terms = promise.arguments.last_items(2)
   turn = event.turns.last() else 0
-  so_far = if is_over { run[..] } else { run.first_items(turn - Int(event.mark != mark)) }
+  so_far = run.filter(it => is_over or it == event or it.turns[it.turns.size - 1] < turn)
   entries = so_far.map(it => terms.map(term => entry_value(term, found, it.turns)))
 
-  // A vertex is at fault as soon as it's read, even if its edge isn't complete.
-  just_read = terms.filter(term => is_graph and found.last_read([term]) == event.mark)
+  // A vertex is at fault as soon as it's read, even if its edge isn't complete, if there's sure to
+  // be an edge.
+  is_edge = is_graph and found.option_around(event.mark) == found.option_around(mark)
+  just_read = terms.filter(term => is_edge and found.last_read([term]) == event.mark)
   values = entries.flat_map(it => it) + just_read.map(term => found.work_out(term, event.turns))
   is_numbered = is_graph or promise.name.text == "permutation"
   if is_numbered and not values.all(value => 1 <= value <= size) { return false }
@@ -330,7 +337,8 @@ pub fn described(extremes: [coverage.ExtremeCount]) -> List<Text> {
 table cause_of(kind: FaultKind) -> Cause {
   :stray_space or :stray_character or :extra_input => :spacing
   :missing_value or :missing_newline               => :spacing
-  :malformed_number or :unknown_option             => :spelling
+  :malformed_number                                => :spelling
+  :unknown_option                                  => :option
   :oversized_number                                => :oversized
   :impossible_size                                 => :size
   :out_of_range                                    => :limit

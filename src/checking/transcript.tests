@@ -2,13 +2,21 @@
 // down all that a file holds, and works out an expression by searching that. It shares only the
 // parser with the checker, and keeps no latest value or running total that could go stale.
 import big { Integer }
-import ./syntax { Count, Expression, Name, Operator, Part }
+import ./syntax { Count, Expression, Name, Operator, Option, Part }
 
-// A place in a layout. A loop is known by where its size is written. `after` is just past a word.
-pub type Mark = start | value(Text) | after(Text) | turn(Size) | end(Size)
+// A place in a layout. A loop is known by where its size is written, and a choice by its first
+// option's line. `after` is just past a word.
+pub type Mark = start | value(Text) | after(Text) | tag(Int) | turn(Size) | end(Size)
 
-// `within` is the innermost loop around the place.
-data Place { mark: Mark, name: Text? = none, within: Size? = none }
+// `within` is the innermost loop around the place. `option` is the line of the option that it's in.
+// An `as` name has its option's `tag`.
+data Place {
+  mark: Mark,
+  name: Text? = none,
+  within: Size? = none,
+  option: Int? = none,
+  tag: Text? = none,
+}
 
 // A visit to a place. `turns` has the counter of each loop around it, outermost first. A turn has
 // the `size` of its loop.
@@ -30,14 +38,19 @@ pub data TooLong {}
 pub const max_events = 1_000
 
 // A layout in which a list is just a loop.
-pub type Node = value(Text) | word(Text) | line_end | repeat(Count, List<Node>)
+pub type Node =
+  | value(Text)
+  | word(Text)
+  | line_end
+  | repeat(Count, List<Node>)
+  | choose(List<Option>)
 
 pub fn nodes_of(parts: [Part]) -> List<Node> {
   var nodes = List<Node>()
   for written in parts {
     match written {
       :repeat(count, body) => nodes.push(:repeat(count, nodes_of(body)))
-      :choose(_) => panic("the slow validator has no options yet")
+      :choose(options) => nodes.push(:choose(options))
       :line(items) => {
         for item in items {
           value: Node = if item.is_word { :word(item.name.text) } else { :value(item.name.text) }
@@ -52,11 +65,22 @@ pub fn nodes_of(parts: [Part]) -> List<Node> {
   nodes
 }
 
+// The rest of a line that takes the option.
+pub fn nodes_in(option: Option) -> List<Node> { nodes_of([:line(option.items)]) }
+
 fn places_in(nodes: [Node], within: Size?) -> List<Place> {
   var places = List<Place>()
   for node in nodes {
     match node {
       :line_end => {}
+      :choose(options) => {
+        mark = Mark.tag(options[0].line)
+        places.append(options.map(it => Place { mark, name: it.flag?.text, within, tag: it.tag }))
+        for option in options {
+          inner = places_in(nodes_in(option), within)
+          places.append(inner.map(it => Place { ..it, option: option.line }))
+        }
+      }
       :value(name) => places.push(Place { mark: :value(name), name, within })
       :word(name) => {
         places.push(Place { mark: :value(name), name, within })
@@ -87,6 +111,10 @@ fn Transcript.mark_of(self, name: Str) -> Mark {
 
 pub fn Transcript.loop_around(self, mark: Mark) -> Size? {
   (try @places.first_where(it => it.mark == mark)).within
+}
+
+pub fn Transcript.option_around(self, mark: Mark) -> Int? {
+  (try @places.first_where(it => it.mark == mark)).option
 }
 
 fn Transcript.end_around(self, mark: Mark) -> Mark {
@@ -168,7 +196,11 @@ pub fn Transcript.work_out(self, expression: Expression, turns: [Int]) -> i128 f
   match expression.form {
     :number(number) => number
     :quoted(_) => panic("a word isn't a number")
-    :name | :element(_, _) => @visit(expression, turns).value
+    :name | :element(_, _) => {
+      event = @visit(expression, turns)
+      tag = @places.first_where(it => it.name == name_in(expression))?.tag else return event.value
+      Int(event.word == tag)
+    }
     :call(Name { text: "len", .. }, [word]) => @spell(word, turns).size
     :call(Name { text: "count", .. }, [word, set]) =>
       @spell(word, turns).bytes.count(c => is_in(c, set))
@@ -231,7 +263,7 @@ fn calculate(operator: Operator, a: i128, b: i128) -> i128 {
 }
 
 // Why a file isn't accepted. `spacing` is any fault between values, or a missing one.
-pub type Cause = spacing | spelling | oversized | size | limit | promise | character
+pub type Cause = spacing | spelling | oversized | size | limit | promise | character | option
 pub data Flaw { offset: Size, cause: Cause }
 
 pub data Reading { file: Text, found: Transcript, at: Size = 0 }
@@ -241,6 +273,12 @@ pub fn Reading.follow(edit self, nodes: [Node], turns: [Int]) fails Flaw | Unwor
   for node in nodes {
     match node {
       :line_end => @pass('\n')
+      :choose(options) => {
+        (offset, word) = @word()
+        taken = options.first_where(it => it.tag == word) else fail Flaw { offset, cause: :option }
+        @found.events.push(Event { mark: :tag(options[0].line), turns, offset, word })
+        @follow(nodes_in(taken), turns)
+      }
       :value(name) => {
         (offset, word) = @word()
         @found.events.push(Event {
