@@ -11,7 +11,8 @@ import ./rechecks
 import ./state { database, State }
 import ./test_file { Checked, TestFile }
 
-const whole_files = http.Options { max_body: 32 << 20, memory: 2 << 30, time_limit: 2m }
+// Saving the largest file takes more than the usual CPU time if its lines are very short.
+const whole_files = http.Options { max_body: 32 << 20, memory: 2 << 30, cpu: 2s, time_limit: 2m }
 
 pub fn add_routes(edit router: http.Router<Text>) {
   router.read("GET /problems/:id/tests", list)

@@ -51,6 +51,21 @@ fn await_verdict(api: web.Client, path: Url, expected: Str) {
   panic("a test didn't get the verdict that it should")
 }
 
+// Checks the longest word, and the file with the most lines, in a problem of their own.
+fn check_words_and_options(api: web.Client) {
+  id = api.post("/problems", :json(`{"title":"Words"}`)).json().at("id").text()
+  (word, lines) = ("a".repeat(largest_file - 2) + "A\n", "a\n".repeat(largest_file / 2))
+  _ = put(api, "/problems/{id}/format", "line S:word\nchars(S, \"a-z\")\nS != \"a\"")
+  if put(api, "/problems/{id}/tests/word", word) != 201 { panic("the word wasn't stored") }
+  if put(api, "/problems/{id}/tests/lines", lines) != 201 { panic("the lines weren't stored") }
+  await_verdict(api, "/problems/{id}/tests/word", `"column":33554431,"fault":"bad_character"`)
+
+  options = "choose\nline \"a\" as ask\nline 2 X\nend"
+  _ = put(api, "/problems/{id}/format", "repeat 2^24\n{options}\nend\nsum(ask) == 2^24")
+  await_verdict(api, "/problems/{id}/tests/lines", `"status":"accepted"`)
+  await_verdict(api, "/problems/{id}/tests/word", `"column":1,"fault":"unknown_option"`)
+}
+
 fn main() {
   url = settings.url("URL") else panic("URL isn't set")
   var api = web.Client { site: web.site(url), timeout: 2m }, server = start()
@@ -80,5 +95,6 @@ fn main() {
   download = api.request("/problems/{id}/tests/path/input", web.Request { max_body: largest_file })
   if download.text() != path { panic("the tree came back changed") }
 
+  check_words_and_options(api)
   if exec.stop(server, :term, 30s) is not :exited(0) { panic("the server didn't stop cleanly") }
 }
