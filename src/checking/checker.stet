@@ -133,6 +133,14 @@ fn Run.read_steps(edit self, format: Plan, steps: [Step]) {
 
 // Returns the position of the branch that this line takes.
 fn Run.read_tag(edit self, format: Plan, choice: Choice) -> Size {
+  // It's the one whose tag is the whole of the line's first value. Any other value is at fault.
+  claim if reader.value_start(@input.file, old @input.offset) is some(first) {
+    match choice.tags.get(reader.word_at(@input.file, first)) {
+      some(branch) => if succeeds { result == branch }
+      none => fails Fault(fault) and fault.offset == first
+    }
+  }
+
   start = @input.word("a tag")
   tag = @input.file[start..@input.offset]
   taken = choice.tags.get(tag) else {

@@ -592,6 +592,15 @@ fn Planner.combine(
 
 // Returns the point at which the values at both `a` and `b` are known.
 fn Planner.meeting_point(self, a: Point, b: Point, offset: Size) -> Point {
+  // Whatever uses an option's value is worked out inside that option.
+  claim if succeeds {
+    every used in [a, b] {
+      if @options_around.get(used) is some(some(_)) {
+        @options_around.get(result) == @options_around.get(used)
+      }
+    }
+  }
+
   if @leaves_option(min(a, b), max(a, b)) {
     message = "this mixes an option's value with another's, or with something that's read after it"
     fail Mistake { offset, message }

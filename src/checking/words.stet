@@ -60,6 +60,13 @@ pub fn Spellings.new(first: [Text]) -> Spellings {
 }
 
 pub fn Spellings.number_of(edit self, take word: [u8]) -> Size {
+  // A word gets an earlier one's number just when they're spelled alike, and no number changes.
+  claim result < @known.size and @word_of(result) == old word
+  claim @known.size >= (old @known).size and every earlier in 0..(old @known).size {
+    @word_of(earlier) == (old self).word_of(earlier)
+      and (result == earlier) == (@word_of(earlier) == old word)
+  }
+
   @known.position_or_insert(word, ())
 }
 
