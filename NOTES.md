@@ -77,12 +77,15 @@ The spec is a short brief. These are the guesses that the owner is likeliest to 
 - Subtasks are independent, so a test may be in several, or none. A limit on an empty list's values is
   met.
 - Rejected and undecided files are stored and rechecked, but are in no subtask, and reach no extreme.
-- `M <= min(a, b)` declares two maximums, and `max(a, b) <= M` two minimums.
+- `M <= min(a, b)` declares two maximums, and `max(a, b) <= M` two minimums. Each is judged by
+  itself, so `max(X, N) <= 5` limits N even if no line takes X's option.
 - A bound that no value can equal, as in `2 * N <= 9`, stays untested.
 - `K <= N` is reached by any accepted test in which K equals N, however small N is.
 - Implied extremes are listed in the order that the limits between bare names and fixed numbers first
   name their values, with each value's minimum before its maximum.
-- `K == 5`, `A[i] <= 5` and a bound past 128 bits neither imply an extreme nor take one's place.
+- `K == 5`, `A[i] <= 5`, `len(W[i]) <= 5` and a bound past 128 bits neither imply an extreme nor take
+  one's place.
+- A chain through an option's value implies extremes too, and an option's `as` name is a bare name.
 - A bound that a circle such as `A < B < A` tightens for ever isn't an extreme.
 - A format that was saved before there were implied extremes lists none, and its tests keep their
   verdicts, until it's saved again.

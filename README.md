@@ -61,6 +61,8 @@ A format has one statement on each line, and `#` starts a comment. Names may be 
 | `line K A[K]` | An integer, and then a list of that many on the same line |
 | `repeat M` … `end` | The lines inside, M times. Repeats can be nested |
 | `A[N as i]`, `repeat M as i` | The same, with a counter that starts at 1 |
+| `line S:word W[N]:word` | A word, and then a list of words |
+| `choose` … `end` | One line, by whichever of the `line`s inside has its tag |
 
 Files are read strictly. There's one space between values, every line ends with LF, and nothing
 follows the last line. A number fits in 64 signed bits, and isn't spelled `+1`, `01` or `-0`.
@@ -74,6 +76,7 @@ follows the last line. A number fits in 64 signed bits, and isn't spelled `+1`, 
 | `connected(N, U, V)` | The undirected edges join all of the vertices 1 to N |
 | `tree(N, U, V)` | They do so with no cycle |
 | `simple(N, U, V)` | They're between vertices 1 to N, with no loop or repeated edge |
+| `chars(S, "a-z.#")` | Every character of the word is in that set |
 
 A comma separates values, and never conditions, so `N <= 100, M <= 200` is refused. Several values
 can stand between two signs only in a range that starts from a fixed number. Write any other range
@@ -105,6 +108,60 @@ maximum, unless a written one is as tight. An accepted test reaches one by havin
 that number, and no verdict depends on it. A format that an earlier release saved lists them only
 once it's saved again.
 
+### Words and grids
+
+A word is one or more characters from `!` to `~`, and a grid is a word inside a repeat.
+
+```
+line N M
+repeat N
+  line G:word
+end
+len(G) == M
+chars(G, ".#SE")
+sum(count(G, "S")) == 1
+```
+
+- `len(S)`, and `count(S, "aeiou")` for its characters in that set, go wherever a number does. For
+  implied extremes, `len(S)` counts as a bare name.
+- `==` and `!=` compare a word with another, or with a quoted one, and case matters. `distinct` takes
+  words, also in pairs with numbers. `W[i]` works as for numbers. Any other use of a word is refused.
+- Quotes hold one or more of a word's characters. The only escapes are `\"` and `\\`, and `#` starts
+  no comment there. In a set, `a-z` is a range, and a dash that's first or last is itself.
+
+`chars` is broken at the first character outside its set, as `bad_character`. A condition whose
+last-read part is a `len` or a `count` is broken just after that word.
+
+### Query lines
+
+```
+line N Q
+repeat Q
+  choose
+    line 1 I X as update
+    line "sum" L R as ask
+  end
+end
+1 <= I <= N
+1 <= L <= R <= N
+sum(ask) >= 1
+subtask static
+  update == 0
+end
+```
+
+Each `line` in a `choose` is an option, and begins with a tag, which is an integer or a quoted word.
+The file's line takes the one whose tag is spelled exactly like its first value. If there's none, the
+fault is `unknown_option`.
+
+- The name after `as` is 1 on a line that takes that option, and 0 on one that takes another.
+- A condition on an option's other values is judged only on the lines that take it. A sum or a promise
+  over the repeat around the block covers just those lines.
+- Those values can't be indexed across lines, be in a later line's size, or be mixed with another
+  option's or with anything that's read after their line. Their sums are ordinary numbers.
+- Coverage lists every option, as in `{"line":5,"tag":"sum","tests":0}`, with its line in the format and
+  how many accepted tests take it.
+
 ## Routes
 
 All but the first two rows need a token. Whoever starts a problem is its first setter. A problem's
@@ -127,7 +184,7 @@ published. A test is hidden until a setter says otherwise.
 | `PUT`, `DELETE …/tests/:name` | Staff | Checks and stores the body, of up to 32 MiB. A tester can replace or delete only their own hidden tests |
 | `PATCH …/tests/:name` | Setters | Takes `is_hidden` |
 | `GET …/tests`, `…/tests/:name`, `…/tests/:name/input` | Staff, contestants | Verdicts, and a test's bytes. Contestants get no hidden ones |
-| `GET …/coverage` | Staff | The `untested` and `reached` extremes, and how many tests each subtask has |
+| `GET …/coverage` | Staff | The `untested` and `reached` extremes, and how many tests each of the `subtasks` and `options` has |
 
 A verdict's `status` is one of these:
 - `accepted`, with its `subtasks`.
@@ -142,11 +199,16 @@ A verdict's `status` is one of these:
 The proofs are about calls that return, and take the store and the other libraries on trust.
 
 **Proved about checking a file,** for every input:
-- Whatever the format, an accepted file has no stray space or character, and no misspelled or
-  oversized number. A rejected file has none before the line and column that are reported.
+- Whatever the format, an accepted file has no stray space or character. If the format has no words,
+  even as tags, the file has no misspelled or oversized number either. A rejected file has none of
+  those before the line and column that are reported.
 - A number that's read is the one that its bytes spell, and any that fits in 64 bits and is properly
   written is read. A bad one is at fault at its first character, and a fault's line and column are
   right for its byte.
+- A word is read whole. Given a word and a set, the count of its characters in the set is right, and so
+  is the place of the first one outside it.
+- Given a block's table of tags, a line takes only the option that its whole first value spells, and
+  is at fault at that value if there's none.
 - Arithmetic is exact. It fails only where a step has no answer, or none that fits in 128 bits.
 - A limit that's judged is met just when it's true in mathematics, however large its sides, and
   reached just when there's nothing to spare. It rejects the file just when it's false and is outside
@@ -161,10 +223,13 @@ the place that's reported is its first fault.
 
 **It's only tested** that a format is parsed as it's meant, that lines and lists have the declared
 layout, that the right extremes are implied, and that each condition is judged at the right places, on
-the right values, with its result kept. For that, the checker and the coverage report are compared
-with a slow validator on about 24,000 files for 2,000 drawn formats, on 6,000 drawn limits with large
-powers, and on 3,000 formats with chains of limits. That validator shares the parser, which has
-examples of its own, and one hand-written validator shares nothing.
+the right values, with its result kept. That includes that words are compared by their spelling, that
+nothing uses a value from an option that wasn't taken, and that the options that were are recorded.
+For that, the checker and the coverage report's extremes are compared with a slow validator on about
+48,000 files for 4,000 drawn formats, on 6,000 drawn limits with large powers, and on 6,000 formats
+with chains of limits. Half of those formats are drawn with words and options. That validator shares
+the parser, which has examples of its own, and one hand-written validator shares nothing. Recording a
+test's options has only examples.
 
 **Proved about the saved data,** for every route and job, and checked on each change too:
 - Only a problem's setters change it or its staff, or unhide a test. Only its staff change its tests,
@@ -177,7 +242,8 @@ examples of its own, and one hand-written validator shares nothing.
 - A route gets a test's verdict only if it's stored under the format's current revision. But a write
   that repeats an `idempotency-key` gets its first reply again, with the verdict as it was then.
 - An extreme is untested exactly when no stored test's current verdict reaches it. Given the accepted
-  verdicts, each extreme is listed once with its labels and count, and each subtask with its count.
+  verdicts, each extreme is listed once with its labels and count, and each subtask and option with
+  its count.
 - No hidden test makes any difference to a contestant's list of tests, to what they're told of one
   test, or to whether and how a download is refused. This doesn't cover other routes, or timing.
 
