@@ -72,3 +72,17 @@ test "a stored format may have the names that words and options have brought" {
   expect mistake_in(source) is none
   expect stored.check_file("2 1 1\n1 2 0\n").verdict is :accepted(_)
 }
+
+test "a setter is told what's wrong with a word or an option" {
+  (source, expected) = each(
+    ("line S:word; S == 5", "5 isn't one of the file's words"),
+    ("line N; len(N) == 1", "N isn't one of the file's words"),
+    (`line S:word; chars(S, "z-a")`, "the range z-a goes backward"),
+    (`choose; line 1 A; line "1" B; end`, "this block already has the tag 1"),
+    (
+      "choose; line 1 A; line 2; end; line C[A]",
+      "A has a value only in its own option, so it can't be a size here",
+    ),
+  )
+  expect mistake_in(source.replace(";", "\n"))?.message == expected
+}

@@ -303,7 +303,9 @@ test "a word is any run of visible characters, and is spaced like any value" {
 }
 
 test "a condition on a length is broken just after the word, unless something is read later" {
-  format = "line S:word K\n1 <= K <= len(S) <= 5"
+  format = "line S:word K\n1 <= K <= len(S) <= 5\n" + `chars(S, "a-z")`
+  expect summary(format, "ab가 1\n") == "1:3 stray_character"
+  expect summary(format, "abc 01\n") == "1:5 malformed_number"
   expect summary(format, "abcde 1\n") == "accepted"
   expect summary(format, "abc 4\n") == "1:5 out_of_range"
   expect summary(format, "abcdef 1\n") == "1:7 out_of_range"
