@@ -2,12 +2,9 @@
 
 ## Open questions
 The spec is a short brief. These are the guesses that the owner is likeliest to want changed.
-- **Where is a condition on an indexed word broken?** Here `W[1] == "a"` and `len(W[1]) == 3` are
-  broken just after the list, as `A[1] == 0` is. But `chars(W[K], "a-z")` is broken at its character.
-  If K is read after the list, any fault that's found before K is read is reported instead.
-- **Where is `permutation(X)` broken, if X is an option's value?** Its length is how many lines take
-  the option. Here a value that's repeated, below 1 or above the repeat's size is at fault itself.
-  Any other that's too large breaks it just after the repeat's last value.
+- **Should a contestant get a sample's `only_here`?** The ticket has it wherever a test is shown, but
+  it changes as hidden tests come and go, which would break rule 6. So only staff get it, as with
+  coverage. A contestant could safely be given one that counts just the samples.
 
 ## Rules that must always hold
 1. A file that breaks one of the format's promises is never accepted, and one that keeps them all is
@@ -24,12 +21,14 @@ The spec is a short brief. These are the guesses that the owner is likeliest to 
 10. No condition, sum or extreme ever uses a value from an option that the line didn't take.
 11. A format that was valid before there were words and options keeps its verdicts and extremes,
     whether it's stored or new.
+12. What a setter is told that a test alone covers is exactly what coverage loses if just that test
+    is deleted.
 
 ## Other rules
 - A contestant is anyone who is signed in and isn't a setter or a tester of that problem.
 - Contestants may read a published problem's format, comments and all.
-- A write that repeats an `idempotency-key` gets its first reply, with the verdict as it was then.
-  That's a receipt, and doesn't count against rule 5.
+- A write that repeats an `idempotency-key` gets its first reply, with the verdict and `only_here` as
+  they were then. That's a receipt, and doesn't count against rules 5 and 12.
 - `POST /problems` with a malformed body or title gets 400, whatever its key.
 - A repeated `POST /problems` needs the current key to get its receipt.
 - Setting or changing `CLUB_KEY` does nothing to the problems that are already there. Only
@@ -52,6 +51,11 @@ The spec is a short brief. These are the guesses that the owner is likeliest to 
 - A condition on a whole list, such as `connected`, a sum or `A[1] == 0`, is broken just after the
   list's last value, so any other fault in the list comes first. That's so even if `sum(N) <= 10^5`
   was passed many cases earlier.
+- `W[1] == "a"` and `len(W[1]) == 3` are broken just after the list too, but `chars(W[K], "a-z")` at
+  its character. If K is read after the list, any fault that's found before K is reported instead.
+- If X is an option's value, the length for `permutation(X)` is how many lines take the option. A value
+  that's repeated, below 1 or above the repeat's size is at fault itself. Any other that's too large
+  breaks it just after the repeat's last value.
 - A condition on the whole of an empty list is broken just after the last value before that list.
 - An empty list takes no space, but its line still needs its LF. A negative size is a fault.
 - Division rounds down, so `-7 % 2` is 1. `0^0` is 1.
