@@ -70,6 +70,28 @@ pub fn measure(format: Plan, accepted: [Acceptance]) -> Coverage {
   }
 }
 
+// The entries of a `Coverage` that have one test to thank.
+pub data OnlyHere {
+  extremes: List<ExtremeCount>,
+  subtasks: List<SubtaskCount>,
+  options: List<OptionCount>,
+}
+
+// `file` has to be one of those that were measured.
+pub fn Coverage.only_in(self, file: Acceptance) -> OnlyHere {
+  (reached, taken) = (Set.of(file.reached), Set.of(file.options))
+  var options = List<OptionCount>()
+  for at, option in @options {
+    if option.tests == 1 and taken.has(at) { options.push(option) }
+  }
+
+  OnlyHere {
+    extremes: @reached.filter(it => it.tests == 1 and reached.has(it.condition)),
+    subtasks: @subtasks.filter(it => it.tests == 1 and file.subtasks.has(it.name)),
+    options,
+  }
+}
+
 spec fn is_missed(format: Plan, accepted: [Acceptance], at: Size) -> Bool {
   format.conditions.get(at) is some(condition)
     and condition.extreme is not none

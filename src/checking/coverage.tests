@@ -99,3 +99,57 @@ test "a word's length has extremes" {
   expect coverage_of(format, ["abcde 1\n"]).untested.map(it => (it.limit, it.implied == true))
     == [("K <= len(S)", false), ("K <= 5", true), ("1 <= len(S)", true)]
 }
+
+// What `before` has some test for, and `after` has none for.
+fn lost_between(before: Coverage, after: Coverage) -> OnlyHere {
+  var options = List<OptionCount>()
+  for at, option in before.options {
+    if option.tests > 0 and after.options[at].tests == 0 { options.push(option) }
+  }
+
+  OnlyHere {
+    extremes: before.reached.filter(it => after.untested.has(ExtremeCount { ..it, tests: 0 })),
+    subtasks: before.subtasks.filter(it => {
+      it.tests > 0 and after.subtasks.has(SubtaskCount { ..it, tests: 0 })
+    }),
+    options,
+  }
+}
+
+// The format has a limit that's written twice, and two options with one tag.
+const twins = """
+  line N
+  choose
+    line 1
+    line 2
+  end
+  choose
+    line 1 K
+    line 2
+  end
+  1 <= K <= N <= 3
+  N <= 3
+  subtask small
+    N <= 2
+  end
+  subtask one
+    N == 1
+  end
+  """
+
+type Small = Int where 1 <= it <= 3
+type Queries = List<(Small, Bool, Small?)> where it.size <= 5
+
+test "what a test alone covers is what coverage loses without it" (queries: Queries) {
+  format = plan.compile(twins)
+  files = queries.map(((n, is_first, k)) => {
+    "{n}\n{2 - Int(is_first)}\n{k.map(it => "1 {it}") else "2"}\n"
+  })
+
+  whole = coverage_of(twins, files.map(it => it[..]))
+  for at, file in files {
+    :accepted(found) = checker.check_file(format, file) else continue
+    others = files[..at] + files[at + 1..]
+    expect whole.only_in(found) == lost_between(whole, coverage_of(twins, others.map(it => it[..])))
+  }
+}
