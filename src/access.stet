@@ -94,6 +94,8 @@ fn permit(take found: Viewer?, action: Action) -> Viewer {
   viewer
 }
 
+pub fn Viewer.may(self, action: Action) -> Bool { may(@role, action) }
+
 fn Viewer.read_test(self, stored: Private<TestFile>) -> TestFile? {
   file = try stored.read(@reader)
   if @role is not none or not file.is_hidden { file } else { none }

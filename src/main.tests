@@ -295,7 +295,9 @@ test "a contestant sees a published problem's samples, and no other test" with s
 
     expect ann.patch(problem, `{"is_published":true}`).status() == 200
     expect cy.get("/published").text_at("problems.0.title") == "Roads"
-    expect cy.get("{problem}/tests").json_at("tests") == "[{ann.get(sample).body}]"
+    only_here = ",\"only_here\":{ann.get(sample).json_at("only_here")}"
+    expect cy.get("{problem}/tests").json_at("tests")
+      == "[{ann.get(sample).body.replace(only_here, "")}]"
     expect cy.get("{sample}/input").body == "1\n1\n"
     expect cy.get(secret).status() == 404 and cy.get("{secret}/input").status() == 404
     expect cy.get("{problem}/coverage").status() == 403 and cy.delete(sample).status() == 403
@@ -712,5 +714,145 @@ test "the service doesn't start if the club's key is empty" with scenarios {
   scenarios.run(main, autostart: false, () => {
     server = scenarios.start_command("CLUB_KEY=")
     expect server.wait_for_exit(10s) == 2 and server.stderr().contains("CLUB_KEY")
+  })
+}
+
+const pair_format = "line N K\n1 <= K <= N <= 100\nsubtask small\nN <= 10\nend"
+
+// Starts a problem that has `pair_format` and three tests.
+fn set_pairs(setter: TestClient) -> Text {
+  problem = start_problem(setter)
+  expect setter.put("{problem}/format", pair_format, :text).status() == 200
+  for (name, file) in [("a", "1 1\n"), ("b", "100 1\n"), ("c", "50 7\n")] {
+    expect setter.put("{problem}/tests/{name}", file, :text).status() == 201
+  }
+
+  problem
+}
+
+const least_k = `{"limit":"1 <= K","kind":"minimum","of":"K","tests":1}`
+const k_at_n = `{"limit":"K <= N","kind":"maximum","of":"K","tests":1}`
+const most_n = `{"limit":"N <= 100","kind":"maximum","of":"N","tests":1}`
+const least_n = `{"limit":"1 <= N","kind":"minimum","of":"N","tests":1,"implied":true}`
+const small = `{"name":"small","tests":1}`
+
+// The JSON of an `only_here` that has these entries.
+fn only(extremes: [Str] = [], subtasks: Str = "", options: Str = "") -> Text {
+  "\{\"extremes\":[{extremes.join(",")}],\"subtasks\":[{subtasks}],\"options\":[{options}]}"
+}
+
+// Each test's `only_here`, or else its status. It has to be the same in the list and by name.
+fn only_here_of_each(client: TestClient, problem: Str) -> List<Text> {
+  listed = client.get("{problem}/tests")
+  List.filled_by(Size(listed.int_at("tests.size")), at => {
+    shown = client.get("{problem}/tests/{listed.text_at("tests.{at}.name")}")
+    expect shown.body == listed.json_at("tests.{at}")
+    if shown.contains("only_here") {
+      shown.json_at("only_here")
+    } else {
+      shown.text_at("verdict.status")
+    }
+  })
+}
+
+fn only_in_pairs() -> List<Text> { [only([k_at_n, least_n], small), only([most_n]), only()] }
+
+test "a setter and a tester see what each test alone covers, also after a restart" with scenarios {
+  with_server(() => {
+    ann = sign_up("ann")
+    problem = set_pairs(ann)
+    expect only() == `{"extremes":[],"subtasks":[],"options":[]}`
+    expect only_here_of_each(ann, problem) == only_in_pairs()
+
+    power_loss()
+    start([])
+    expect only_here_of_each(add_tester(ann, problem, "bo"), problem) == only_in_pairs()
+  })
+}
+
+test "what a test alone covers follows an upload and a deletion" with scenarios {
+  with_server(() => {
+    ann = sign_up("ann")
+    problem = set_pairs(ann)
+    most_k = only([`{"limit":"K <= 100","kind":"maximum","of":"K","tests":1,"implied":true}`])
+    expect ann.put("{problem}/tests/d", "100 100\n", :text).json_at("only_here") == most_k
+    expect only_here_of_each(ann, problem) == [only([least_n], small), only(), only(), most_k]
+
+    expect ann.delete("{problem}/tests/d").status() == 204
+    expect only_here_of_each(ann, problem) == only_in_pairs()
+  })
+}
+
+test "a test may be alone at a subtask's extreme, and not alone in the subtask" with scenarios {
+  with_server(() => {
+    ann = sign_up("ann")
+    problem = set_pairs(ann)
+    most_small = only([`{"limit":"N <= 10","kind":"maximum","of":"N","subtask":"small","tests":1}`])
+    expect ann.put("{problem}/tests/d", "10 10\n", :text).json_at("only_here") == most_small
+    expect only_here_of_each(ann, problem) == [only([least_n]), only([most_n]), only(), most_small]
+  })
+}
+
+test "a rejected test covers nothing, and takes nothing from another" with scenarios {
+  with_server(() => {
+    ann = sign_up("ann")
+    problem = set_pairs(ann)
+    expect not ann.put("{problem}/tests/d", "100 101\n", :text).contains("only_here")
+    expect only_here_of_each(ann, problem) == only_in_pairs() + ["rejected"]
+  })
+}
+
+test "a file that's replaced doesn't count against its replacement" with scenarios {
+  with_server(() => {
+    ann = sign_up("ann")
+    path = "{set_pairs(ann)}/tests/b"
+    expect ann.put(path, "100 1\n", :text).json_at("only_here") == only([most_n])
+    expect ann.patch(path, `{"is_hidden":true}`).json_at("only_here") == only([most_n])
+    expect ann.put(path, "99 1\n", :text).json_at("only_here") == only()
+  })
+}
+
+test "what a test alone covers follows a new format" with scenarios {
+  with_server(() => {
+    ann = sign_up("ann")
+    problem = set_pairs(ann)
+    _ = ann.put("{problem}/format", pair_format.replace("100", "50"), :text)
+    wait_for(1m, () => ann.get("{problem}/coverage").int_at("tests.pending") == 0)
+    expect only_here_of_each(ann, problem)
+      == [only([least_k, k_at_n, least_n], small), "rejected", only([most_n.replace("100", "50")])]
+  })
+}
+
+test "a test may be alone in taking an option" with scenarios {
+  with_server(() => {
+    ann = sign_up("ann")
+    problem = start_problem(ann)
+    format = "line Q\nrepeat Q\nchoose\nline 1 X\nline \"pop\"\nend\nend\nX <= 9"
+    _ = ann.put("{problem}/format", format, :text)
+    _ = ann.put("{problem}/tests/a", "2\n1 9\npop\n", :text)
+    _ = ann.put("{problem}/tests/b", "1\n1 9\n", :text)
+    expect only_here_of_each(ann, problem)
+      == [only(options: `{"line":5,"tag":"pop","tests":1}`), only()]
+  })
+}
+
+test "a test that has no format yet covers nothing" with scenarios {
+  with_server(() => {
+    ann = sign_up("ann")
+    problem = start_problem(ann)
+    expect not ann.put("{problem}/tests/a", "1 1\n", :text).contains("only_here")
+    expect only_here_of_each(ann, problem) == ["pending"]
+  })
+}
+
+test "a contestant isn't told what a sample alone covers" with scenarios {
+  with_server(() => {
+    (ann, cy) = (sign_up("ann"), sign_up("cy"))
+    problem = set_pairs(ann)
+    _ = ann.patch(problem, `{"is_published":true}`)
+    expect ann.patch("{problem}/tests/b", `{"is_hidden":false}`).json_at("only_here")
+      == only([most_n])
+    expect only_here_of_each(ann, problem) == only_in_pairs()
+    expect only_here_of_each(cy, problem) == ["accepted"]
   })
 }

@@ -1,10 +1,10 @@
-// The route that says what a problem's tests leave untested.
+// What a problem's tests cover, and the route that says what they leave untested.
 import error
 import json { Json }
 import server/http { Request, SignedIn }
 import server/verbs { Verbs }
 import ./access { Viewer }
-import ./checking/coverage { ExtremeCount, OptionCount, SubtaskCount }
+import ./checking/coverage { Coverage, ExtremeCount, OptionCount, SubtaskCount }
 import ./checking/verdict { Acceptance, Verdict }
 import ./state { database, Format, State }
 
@@ -54,9 +54,17 @@ fn report_on(state: State, viewer: Viewer, format: Format) -> Report {
     pending: verdicts.count(it => it is none),
   }
 
-  coverage.Coverage { subtasks, untested, reached, options } =
-    coverage.measure(format.to_plan(), accepted)
+  Coverage { subtasks, untested, reached, options } = coverage.measure(format.to_plan(), accepted)
   Report { revision: format.revision, tests, subtasks, untested, reached, options }
+}
+
+// Returns none if there's no format yet, or if the viewer is a contestant, whom it would tell of
+// hidden tests.
+pub fn coverage_for(state: State, viewer: Viewer) -> Coverage? {
+  if not viewer.may(:see_coverage) { return none }
+  format = try viewer.problem.format
+  accepted = viewer.tests(state).filter_map(((_, file)) => acceptance_in(viewer.verdict_on(file)))
+  coverage.measure(format.to_plan(), accepted)
 }
 
 fn acceptance_in(given: Verdict?) -> Acceptance? {

@@ -6,8 +6,10 @@ import server/http { Request, Response, SignedIn }
 import server/private_rows { Private }
 import server/verbs { Verbs }
 import ./access { Viewer }
+import ./checking/coverage { Coverage, OnlyHere }
 import ./checking/verdict { Doubt, Rejection }
 import ./rechecks
+import ./reports
 import ./state { database, State }
 import ./test_file { Checked, TestFile }
 
@@ -33,21 +35,36 @@ fn is_test_name(name: Str) -> Bool {
     and name.chars.all(c => unicode.is_letter(c) or c is '0'..='9' | '.' | '_' | '-')
 }
 
-pub data TestView is Json { name: Text, bytes: Size, is_hidden: Bool, verdict: VerdictView }
+pub data TestView is Json {
+  name: Text,
+  bytes: Size,
+  is_hidden: Bool,
+  verdict: VerdictView,
+  only_here: OnlyHere?,
+}
 
 pub type VerdictView = pending | accepted(Membership) | rejected(Rejection) | undecided(Doubt)
 VerdictView is Json { tag = :member("status") }
 pub data Membership { subtasks: List<Text> }
 
-fn view_of(viewer: Viewer, name: Str, file: TestFile) -> TestView {
-  shown: VerdictView = match viewer.verdict_on(file) {
+fn view_of(viewer: Viewer, name: Str, file: TestFile, covered: Coverage?) -> TestView {
+  given = viewer.verdict_on(file)
+  shown: VerdictView = match given {
     none => :pending
     some(:accepted(found)) => :accepted(Membership { subtasks: found.subtasks })
     some(:rejected(rejection)) => :rejected(rejection)
     some(:undecided(doubt)) => :undecided(doubt)
   }
 
-  TestView { name, bytes: file.size, is_hidden: file.is_hidden, verdict: shown }
+  only_here = if given is some(:accepted(found)) { covered?.only_in(found) } else { none }
+  TestView { name, bytes: file.size, is_hidden: file.is_hidden, verdict: shown, only_here }
+}
+
+// In a change, call this once the file is stored, so that it counts and the one it replaced
+// doesn't.
+fn view_of_one(state: State, viewer: Viewer, name: Str, file: TestFile) -> TestView {
+  is_accepted = viewer.verdict_on(file) is some(:accepted(_))
+  view_of(viewer, name, file, if is_accepted { reports.coverage_for(state, viewer) } else { none })
 }
 
 pub data TestList is Json { tests: List<TestView> }
@@ -56,12 +73,15 @@ pub data TestList is Json { tests: List<TestView> }
 // not in their handlers.
 pub fn list_for(state: State, caller: SignedIn<Text>, id: Str) -> TestList {
   viewer = access.admit(state, caller, id, :see_problem)
-  TestList { tests: viewer.tests(state).map(((name, file)) => view_of(viewer, name, file)) }
+  covered = reports.coverage_for(state, viewer)
+  TestList {
+    tests: viewer.tests(state).map(((name, file)) => view_of(viewer, name, file, covered)),
+  }
 }
 
 pub fn test_for(state: State, caller: SignedIn<Text>, id: Str, name: Str) -> TestView {
   viewer = access.admit(state, caller, id, :see_problem)
-  view_of(viewer, name, error.found(viewer.find_test(state, name)))
+  view_of_one(state, viewer, name, error.found(viewer.find_test(state, name)))
 }
 
 pub fn input_for(state: State, caller: SignedIn<Text>, id: Str, name: Str) -> List<u8> {
@@ -105,7 +125,7 @@ fn submit(
     file = TestFile(upload, body.bytes.size, tx.user_id, if is_current { checked } else { none })
     state.put_test(id, name, file, body.bytes)
     if not is_current { rechecks.schedule(edit tx, id, name, file.is_hidden) }
-    http.json_of(if replaced is none { 201 } else { 200 }, view_of(viewer, name, file))
+    http.json_of(if replaced is none { 201 } else { 200 }, view_of_one(state, viewer, name, file))
   })
 }
 
@@ -127,7 +147,7 @@ fn set_visibility(
 
     file.is_hidden = wanted.is_hidden
     state.tests.put((id, name), Private(id, file))
-    http.json_of(200, view_of(viewer, name, file))
+    http.json_of(200, view_of_one(state, viewer, name, file))
   })
 }
 
