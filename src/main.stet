@@ -55,6 +55,8 @@ fn main() {
 
   http_config = http.Config {
     max_body: 65_536,
+    // A repeated upload's `only_here` may have all of a format's limits.
+    max_kept_response: 4 << 20,
     logged_params: ["id"],  // The log shows each write's :id, so it mustn't be a secret.
   }
 

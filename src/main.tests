@@ -548,6 +548,18 @@ fn Model.expect_coverage(self, problem: Str, client: TestClient) {
   expect report.int_at("untested.size") == Int(not numbers.has(@limit))
 }
 
+// Call this once no test is pending.
+fn Model.expect_only_here(self, problem: Str, client: TestClient) {
+  maximum = most_n.replace("100", "{@limit}")
+  expect only_here_of_each(client, problem) == Slot.all.filter_map(slot => {
+    number = (try @tests.get(slot)).number
+    if number > @limit { return "rejected" }
+    if @tests.any((other, it) => other != slot and it.number == number) { return only() }
+    subtasks = if number == 1 { `{"name":"one","tests":1}` } else { "" }
+    if number == @limit { only([maximum], subtasks) } else { only([], subtasks) }
+  })
+}
+
 test "the server agrees with a plain model of one problem" (moves: Moves) with scenarios {
   set_time_limit(5m)
   with_server(() => {
@@ -563,6 +575,7 @@ test "the server agrees with a plain model of one problem" (moves: Moves) with s
       model.expect_tests(problem, clients[1], is_staff: true)
       model.expect_tests(problem, clients[2], is_staff: false)
       model.expect_coverage(problem, clients[1])
+      model.expect_only_here(problem, clients[1])
     }
   })
 }
@@ -577,9 +590,11 @@ test "while a recheck waits, nobody is shown the old verdict" with scenarios {
     report = ann.get("{problem}/coverage")
     expect report.json_at("tests") == `{"accepted":0,"rejected":0,"undecided":0,"pending":1}`
     expect report.int_at("reached.size") == 0
+    expect only_here_of_each(ann, problem) == ["pending"]
 
     expect settled_status(cy, "{problem}/tests/sample") == "undecided"
     expect ann.get("{problem}/coverage").int_at("tests.undecided") == 1
+    expect only_here_of_each(ann, problem) == ["undecided"]
   })
 }
 
@@ -854,5 +869,41 @@ test "a contestant isn't told what a sample alone covers" with scenarios {
       == only([most_n])
     expect only_here_of_each(ann, problem) == only_in_pairs()
     expect only_here_of_each(cy, problem) == ["accepted"]
+  })
+}
+
+test "of several uploads that race to an extreme, just one is told that it's alone" with scenarios {
+  set_time_limit(5m)
+  with_server(() => {
+    ann = sign_up("ann")
+    problem = start_problem(ann)
+    _ = ann.put("{problem}/format", "line N\nN <= 100", :text)
+    clients = [ann, add_tester(ann, problem, "bo")]
+    told = simulate(only: [], () => tasks.map_index(3, n => {
+      clients[n % 2].put("{problem}/tests/{n}", "100\n", :text).json_at("only_here")
+    }))
+
+    expect told.count(it => it == only([most_n])) == 1 and told.count(it => it == only()) == 2
+    expect only_here_of_each(ann, problem) == [only(), only(), only()]
+  })
+}
+
+test "a repeated upload gets its first reply, however much the test alone covered" with scenarios {
+  with_server(() => {
+    ann = sign_up("ann")
+    problem = start_problem(ann)
+
+    // Each of 1,000 limits has the set twice, and JSON doubles its backslashes.
+    limits = "count(S, \"{`\\`.repeat(220)}\") <= {List.filled(10, "N").join(", ")}\n"
+    expect ann.put("{problem}/format", "line N S:word\n" + limits.repeat(100), :text).status()
+      == 200
+
+    repeater = ann.with_header("idempotency-key", "first")
+    first = repeater.put("{problem}/tests/a", "0 a\n", :text)
+    expect first.int_at("only_here.extremes.size") == 1_000 and first.body.size > 1 << 20
+    _ = ann.put("{problem}/tests/b", "0 a\n", :text)
+    again = repeater.put("{problem}/tests/a", "0 a\n", :text)
+    expect again.status() == 201
+    expect again.body == first.body
   })
 }
