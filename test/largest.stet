@@ -66,6 +66,46 @@ fn check_words_and_options(api: web.Client) {
   await_verdict(api, "/problems/{id}/tests/word", `"column":1,"fault":"unknown_option"`)
 }
 
+// Fills a problem with 1,000 tests, which all take 7,600 options, reach 900 extremes and are in 100
+// subtasks. Only the last reaches `N <= 999`.
+fn check_most_tests(api: web.Client) {
+  id = api.post("/problems", :json(`{"title":"Many"}`)).json().at("id").text()
+  var block = "choose\n", queries = "", subtasks = ""
+  for n in 0..100 {
+    block += "line {n}\n"
+    queries += "{n}\n".repeat(76)
+    subtasks += "subtask s{n}\nend\n"
+  }
+
+  for n in 0..1_000 {
+    if put(api, "/problems/{id}/tests/{n}", "{n} 1\n{queries}") != 201 {
+      panic("a test wasn't stored")
+    }
+  }
+
+  limits = "{"K,".repeat(99)}K <= 1\n".repeat(9) + "N <= 999\n"
+  format = "line N K\nrepeat 100\n{"{block}end\n".repeat(76)}end\n{limits}{subtasks}"
+  if put(api, "/problems/{id}/format", format) != 200 { panic("the format was refused") }
+  await_verdict(api, "/problems/{id}/coverage", `"accepted":1000,`)
+
+  path: Url = "/problems/{id}/tests/999"
+  alone = `"only_here":{"extremes":[{"limit":"N <= 999",`
+  listed = api.get("/problems/{id}/tests").text()
+  if listed.count(`"only_here":{"extremes":[],"subtasks":[],"options":[]}`) != 999 {
+    panic("a test is said to cover something alone, and doesn't")
+  }
+
+  replies = [
+    listed,
+    api.get(path).text(),
+    api.request(path, web.Request { method: "PATCH", body: :json(`{"is_hidden":true}`) }).text(),
+    api.request(path, web.Request { method: "PUT", body: :bytes("text/plain", "999 1\n{queries}") })
+      .text(),
+  ]
+
+  if not replies.all(it => it.contains(alone)) { panic("the last test's extreme isn't shown") }
+}
+
 fn main() {
   url = settings.url("URL") else panic("URL isn't set")
   var api = web.Client { site: web.site(url), timeout: 2m }, server = start()
@@ -96,5 +136,6 @@ fn main() {
   if download.text() != path { panic("the tree came back changed") }
 
   check_words_and_options(api)
+  check_most_tests(api)
   if exec.stop(server, :term, 30s) is not :exited(0) { panic("the server didn't stop cleanly") }
 }

@@ -79,10 +79,10 @@ pub data OnlyHere {
 
 // `file` has to be one of those that were measured.
 pub fn Coverage.only_in(self, file: Acceptance) -> OnlyHere {
-  (reached, taken) = (Set.of(file.reached), Set.of(file.options))
+  (reached, is_taken) = (Set.of(file.reached), marked(file.options, @options.size))
   var options = List<OptionCount>()
   for at, option in @options {
-    if option.tests == 1 and taken.has(at) { options.push(option) }
+    if option.tests == 1 and is_taken[at] { options.push(option) }
   }
 
   OnlyHere {
@@ -143,11 +143,25 @@ fn count_files(accepted: [Acceptance], credit: Credit, size: Size) -> List<Int> 
 
   var counts = List.filled(size, 0)
   for found in accepted {
-    positions = Set.of(credit.of(found))
-    counts = List.filled_by(size, at => counts[at] + Int(positions.has(at)))
+    is_credited = marked(credit.of(found), size)
+    counts = List.filled_by(size, at => counts[at] + Int(is_credited[at]))
   }
 
   counts
+}
+
+// This is several times as fast as a Set, which matters since other writers wait for an upload's
+// reply to be made.
+fn marked(positions: [Size], size: Size) -> List<Bool> {
+  claim result.size == size
+  claim every at in 0..size { result[at] == positions.has(at) }
+
+  var marks = List.filled(size, false)
+  for at in positions {
+    if at < size { marks[at] = true }
+  }
+
+  marks
 }
 
 spec fn is_true(count: ExtremeCount, format: Plan, accepted: [Acceptance]) -> Bool {
