@@ -62,6 +62,12 @@ pub fn test_keeps_secret(
   proved require differ_in_secret(one, other, caller.id)
   claim result
 
+  // What a test alone covers depends on the others.
+  if access.find_viewer(one, caller, id) is some(viewer) {
+    (here, there) = (viewer.tests(one), viewer.tests(other))
+    proof same_members_sorted(here, there, (a, b) => a.0 < b.0)
+  }
+
   first = outcome(() => submissions.test_for(one, caller, id, name))
   second = outcome(() => submissions.test_for(other, caller, id, name))
   proof_only(identical(first, second))

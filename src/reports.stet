@@ -61,6 +61,8 @@ fn report_on(state: State, viewer: Viewer, format: Format) -> Report {
 // Returns none if there's no format yet, or if the viewer is a contestant, whom it would tell of
 // hidden tests.
 pub fn coverage_for(state: State, viewer: Viewer) -> Coverage? {
+  claim (result is none) == (viewer.role is none or viewer.problem.format is none)
+
   if not viewer.may(:see_coverage) { return none }
   format = try viewer.problem.format
   accepted = viewer.tests(state).filter_map(((_, file)) => acceptance_in(viewer.verdict_on(file)))

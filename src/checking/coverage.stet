@@ -79,9 +79,16 @@ pub data OnlyHere {
 
 // `file` has to be one of those that were measured.
 pub fn Coverage.only_in(self, file: Acceptance) -> OnlyHere {
+  claim result.extremes == @reached.filter(it => it.tests == 1 and file.reached.has(it.condition))
+  claim result.subtasks == @subtasks.filter(it => it.tests == 1 and file.subtasks.has(it.name))
+  claim result.options
+    == @options_where(@options.size, at => @options[at].tests == 1 and file.options.has(at))
+
   (reached, is_taken) = (Set.of(file.reached), marked(file.options, @options.size))
   var options = List<OptionCount>()
   for at, option in @options {
+    invariant options == @options_where(at, it => @options[it].tests == 1 and file.options.has(it))
+
     if option.tests == 1 and is_taken[at] { options.push(option) }
   }
 
@@ -90,6 +97,84 @@ pub fn Coverage.only_in(self, file: Acceptance) -> OnlyHere {
     subtasks: @subtasks.filter(it => it.tests == 1 and file.subtasks.has(it.name)),
     options,
   }
+}
+
+spec fn Coverage.options_where(self, end: Int, is_wanted: fn(Int) -> Bool) -> [OptionCount] {
+  range_list(0, min(end, @options.size)).filter(is_wanted).map(at => @options[at])
+}
+
+// What a test alone covers is exactly what the report loses if just that test is deleted.
+pub proof fn only_here_is_what_is_lost(
+  format: Plan,
+  accepted: [Acceptance],
+  gone: Size,
+  others: [Acceptance],
+) {
+  require gone < accepted.size and identical(others, accepted[..gone] + accepted[gone + 1..])
+
+  spec before = measure(format, accepted)
+  spec after = measure(format, others)
+  spec alone = before.only_in(accepted[gone])
+
+  claim alone.extremes
+    == before.reached.filter(it => after.untested.any(lost => lost.condition == it.condition))
+  claim alone.subtasks == before.subtasks.filter(it => {
+    it.tests > 0 and after.subtasks.any(lost => lost.name == it.name and lost.tests == 0)
+  })
+
+  claim alone.options == before.options_where(before.options.size, at => {
+    before.options[at].tests > 0 and after.options[at].tests == 0
+  })
+
+  spec file = accepted[gone]
+  prove every it in before.reached {
+    (it.tests == 1 and file.reached.has(it.condition)) == is_missed(format, others, it.condition)
+  } by {
+    count_without(accepted, gone, others, each => each.reached.has(it.condition))
+  }
+
+  filter_same(
+    before.reached,
+    it => it.tests == 1 and file.reached.has(it.condition),
+    it => after.untested.any(lost => lost.condition == it.condition),
+  )
+
+  prove every at, it in before.subtasks { after.subtasks[at].name == it.name }
+  prove every it in before.subtasks {
+    (it.tests == 1 and file.subtasks.has(it.name))
+      == (it.tests > 0 and after.subtasks.any(lost => lost.name == it.name and lost.tests == 0))
+  } by {
+    count_without(accepted, gone, others, each => each.subtasks.has(it.name))
+  }
+
+  filter_same(
+    before.subtasks,
+    it => it.tests == 1 and file.subtasks.has(it.name),
+    it => it.tests > 0 and after.subtasks.any(lost => lost.name == it.name and lost.tests == 0),
+  )
+
+  prove every at in 0..before.options.size {
+    (before.options[at].tests == 1 and file.options.has(at))
+      == (before.options[at].tests > 0 and after.options[at].tests == 0)
+  } by {
+    count_without(accepted, gone, others, each => any taken in each.options { taken == at })
+  }
+
+  filter_same(
+    range_list(0, before.options.size),
+    at => before.options[at].tests == 1 and file.options.has(at),
+    at => before.options[at].tests > 0 and after.options[at].tests == 0,
+  )
+}
+
+proof fn count_without(
+  accepted: [Acceptance],
+  gone: Size,
+  others: [Acceptance],
+  counts: fn(Acceptance) -> Bool,
+) {
+  require gone < accepted.size and identical(others, accepted[..gone] + accepted[gone + 1..])
+  claim accepted.count(counts) == others.count(counts) + Int(counts(accepted[gone]))
 }
 
 spec fn is_missed(format: Plan, accepted: [Acceptance], at: Size) -> Bool {
