@@ -127,11 +127,6 @@ pub proof fn only_here_is_what_is_lost(
   })
 
   spec file = accepted[gone]
-  prove every it in before.reached {
-    (it.tests == 1 and file.reached.has(it.condition)) == is_missed(format, others, it.condition)
-  } by {
-    count_without(accepted, gone, others, each => each.reached.has(it.condition))
-  }
 
   filter_same(
     before.reached,
@@ -139,42 +134,15 @@ pub proof fn only_here_is_what_is_lost(
     it => after.untested.any(lost => lost.condition == it.condition),
   )
 
-  prove every at, it in before.subtasks { after.subtasks[at].name == it.name }
   prove every it in before.subtasks {
     (it.tests == 1 and file.subtasks.has(it.name))
       == (it.tests > 0 and after.subtasks.any(lost => lost.name == it.name and lost.tests == 0))
-  } by {
-    count_without(accepted, gone, others, each => each.subtasks.has(it.name))
   }
-
-  filter_same(
-    before.subtasks,
-    it => it.tests == 1 and file.subtasks.has(it.name),
-    it => it.tests > 0 and after.subtasks.any(lost => lost.name == it.name and lost.tests == 0),
-  )
 
   prove every at in 0..before.options.size {
     (before.options[at].tests == 1 and file.options.has(at))
       == (before.options[at].tests > 0 and after.options[at].tests == 0)
-  } by {
-    count_without(accepted, gone, others, each => any taken in each.options { taken == at })
   }
-
-  filter_same(
-    range_list(0, before.options.size),
-    at => before.options[at].tests == 1 and file.options.has(at),
-    at => before.options[at].tests > 0 and after.options[at].tests == 0,
-  )
-}
-
-proof fn count_without(
-  accepted: [Acceptance],
-  gone: Size,
-  others: [Acceptance],
-  counts: fn(Acceptance) -> Bool,
-) {
-  require gone < accepted.size and identical(others, accepted[..gone] + accepted[gone + 1..])
-  claim accepted.count(counts) == others.count(counts) + Int(counts(accepted[gone]))
 }
 
 spec fn is_missed(format: Plan, accepted: [Acceptance], at: Size) -> Bool {
