@@ -2,7 +2,7 @@
 
 An HTTP service for a programming contest's staff. Setters describe a problem's input, and testers
 submit files. The service finds each file's first fault, sorts the good ones into subtasks, and
-reports which minimums and maximums no test reaches.
+reports which minimums and maximums no test reaches, and what each test alone covers.
 
 ## Running it
 
@@ -42,7 +42,7 @@ end
 END
 
 printf '3 2\n1 2\n2 3\n' | api -T - $PROBLEM/tests/01.in
-# … "verdict":{"status":"accepted","subtasks":["small","tree"]}}
+# … "verdict":{"status":"accepted","subtasks":["small","tree"]},"only_here":{"extremes":[…
 printf '3 2\n1 2 \n2 3\n' | api -T - $PROBLEM/tests/02.in
 # … "verdict":{"status":"rejected","line":2,"column":4,"fault":"stray_space", …
 api $PROBLEM/coverage
@@ -183,7 +183,7 @@ published. A test is hidden until a setter says otherwise.
 | `PUT`, `DELETE …/staff/:name` | Setters | Takes a `role`, which is `setter` or `tester` |
 | `PUT`, `DELETE …/tests/:name` | Staff | Checks and stores the body, of up to 32 MiB. A tester can replace or delete only their own hidden tests |
 | `PATCH …/tests/:name` | Setters | Takes `is_hidden` |
-| `GET …/tests`, `…/tests/:name`, `…/tests/:name/input` | Staff, contestants | Verdicts, and a test's bytes. Contestants get no hidden ones |
+| `GET …/tests`, `…/tests/:name`, `…/tests/:name/input` | Staff, contestants | Verdicts, `only_here`, and a test's bytes. Contestants get no hidden ones, and no `only_here` |
 | `GET …/coverage` | Staff | The `untested` and `reached` extremes, and how many tests each of the `subtasks` and `options` has |
 
 A verdict's `status` is one of these:
@@ -193,6 +193,27 @@ A verdict's `status` is one of these:
 - `undecided`, if the format can't be worked out for this file. It may divide by zero, index outside
   a list, have a negative exponent, pass 128 bits where that isn't allowed, or take too much work.
   The `message` says which.
+
+### What a test alone covers
+
+Wherever the staff are shown an accepted test, it has `only_here` beside its `verdict`. That's in the
+list, by name, and in the replies to `PUT` and `PATCH`.
+
+```json
+"only_here":{
+  "extremes":[{"limit":"K <= N","kind":"maximum","of":"K","tests":1}],
+  "subtasks":[{"name":"small","tests":1}],
+  "options":[]
+}
+```
+
+It has what coverage would lose if just that test were deleted: the `extremes`, written or implied,
+that no other test reaches, the `subtasks` that have no other, and the `options` that no other takes.
+Entries are written and ordered as in coverage. Only accepted tests count, so the lists aren't final
+while some are pending. Contestants don't get them, since they would give hidden tests away.
+
+**Two tests with empty lists may not both be safe to delete.** They may be the only two that reach
+some extreme. So delete one, and read the list again before you delete the next.
 
 ## How it's checked
 
@@ -244,6 +265,9 @@ test's options has only examples.
 - An extreme is untested exactly when no stored test's current verdict reaches it. Given the accepted
   verdicts, each extreme is listed once with its labels and count, and each subtask and option with
   its count.
+- Given the accepted verdicts, a test's `only_here` is exactly the entries that coverage loses without
+  that test, in coverage's order. It's only tested that the routes work it out from the right verdicts,
+  such as a new file's and not the one that it replaced.
 - No hidden test makes any difference to a contestant's list of tests, to what they're told of one
   test, or to whether and how a download is refused. This doesn't cover other routes, or timing.
 
