@@ -219,33 +219,39 @@ some extreme. So delete one, and read the list again before you delete the next.
 
 The proofs are about calls that return, and take the store and the other libraries on trust.
 
-**Proved about checking a file,** for every input:
-- Whatever the format, an accepted file has no stray space or character. If the format has no words,
-  even as tags, the file has no misspelled or oversized number either. A rejected file has none of
-  those before the line and column that are reported.
+**Proved about the whole check of a file,** for every format and file:
+- An accepted file has no stray space or character. If the format has no words, even as tags, the file
+  has no misspelled or oversized number either.
+- A rejected file has none of those before the line and column that are reported.
+
+It isn't proved that a file is accepted just when it keeps its format, or that the place that's
+reported is its first fault.
+
+**Proved about single steps of that check,** so long as each is handed the right values:
 - A number that's read is the one that its bytes spell, and any that fits in 64 bits and is properly
-  written is read. A bad one is at fault at its first character, and a fault's line and column are
-  right for its byte.
-- A word is read whole. Given a word and a set, the count of its characters in the set is right, and so
-  is the place of the first one outside it.
-- Given a block's table of tags, a line takes only the option that its whole first value spells, and
-  is at fault at that value if there's none.
+  written is read. A bad one is at fault at its first character.
+- A place in the file is turned into the right line and column.
+- A word is read whole. Its characters in a set are counted right, and the first one outside the set
+  is found.
+- A line takes only the option whose tag is its whole first value, and is at fault there if none is.
 - Arithmetic is exact. It fails only where a step has no answer, or none that fits in 128 bits.
 - A limit that's judged is met just when it's true in mathematics, however large its sides, and
-  reached just when there's nothing to spare. It rejects the file just when it's false and is outside
-  any subtask. One that isn't judged is never met, and rejects nothing. A limit whose every step has
-  an answer within 128 bits is judged. It's only tested that one with a single huge power is too.
-- Given a list's entries, each of the seven structural promises holds just when its definition does.
-- Given how each condition fared, an accepted file meets all of the main ones, is in exactly the
-  subtasks whose conditions it meets, and is credited with exactly the extremes that it reached there.
+  reached just when there's nothing to spare. It's a fault just when it's false and is outside any
+  subtask. One that isn't judged is neither met nor a fault.
+- A limit whose every step has an answer within 128 bits is judged, unless the check runs out of work
+  first, which leaves the file undecided. It's only tested that one with a single huge power is too.
+- Each of the seven structural promises is found to hold just when its definition does.
+- Going by how each condition was judged, an accepted file meets all of the main ones, is in exactly
+  the subtasks whose conditions it meets, and is credited with exactly the extremes that it reached there.
 
-Those proofs stop short of saying that a file is accepted just when it keeps its format, or that
-the place that's reported is its first fault.
+**It's only tested that those steps are put together rightly:**
+- A format is read as it's meant, and the right extremes are implied.
+- Lines and lists have the declared layout.
+- Each condition is judged at the right places and on the right values, and its result counts toward
+  the verdict. So a broken promise or `chars` outside a subtask rejects the file.
+- Words are compared by their spelling.
+- Nothing uses a value from an option that wasn't taken, and the options that were are recorded.
 
-**It's only tested** that a format is parsed as it's meant, that lines and lists have the declared
-layout, that the right extremes are implied, and that each condition is judged at the right places, on
-the right values, with its result kept. That includes that words are compared by their spelling, that
-nothing uses a value from an option that wasn't taken, and that the options that were are recorded.
 For that, the checker and the coverage report's extremes are compared with a slow validator on about
 48,000 files for 4,000 drawn formats, on 6,000 drawn limits with large powers, and on 6,000 formats
 with chains of limits. Half of those formats are drawn with words and options. That validator shares
@@ -262,12 +268,10 @@ test's options has only examples.
 - Someone on the staff who is let in gets every test, and a contestant gets just the unhidden ones.
 - A route gets a test's verdict only if it's stored under the format's current revision. But a write
   that repeats an `idempotency-key` gets its first reply again, with the verdict as it was then.
-- An extreme is untested exactly when no stored test's current verdict reaches it. Given the accepted
-  verdicts, each extreme is listed once with its labels and count, and each subtask and option with
-  its count.
-- Given the accepted verdicts, a test's `only_here` is exactly the entries that coverage loses without
-  that test, in coverage's order. It's only tested that the routes work it out from the right verdicts,
-  such as a new file's and not the one that it replaced.
+- An extreme is untested exactly when no stored test's current verdict reaches it.
+- Coverage lists each extreme, subtask and option once, with its number of tests. A test's `only_here`
+  is exactly what coverage loses without that test, in coverage's order. For both, it's only tested
+  that the right verdicts are counted, such as a new file's and not the one that it replaced.
 - No hidden test makes any difference to a contestant's list of tests, to what they're told of one
   test, or to whether and how a download is refused. This doesn't cover other routes, or timing.
 
