@@ -12,6 +12,7 @@ import server/saved_state
 import server/saved_state_disk
 import ./access
 import ./accounts
+import ./arrivals { Arrivals }
 import ./formats
 import ./privacy
 import ./problems
@@ -62,7 +63,9 @@ fn main() {
 
   // Check the settings first, since opening the data may upgrade it, and that can't be undone.
   http_config.validate(host)
-  with saved_state.Store = saved_state_disk.open(database), settings.Given = settings.give(club) {
+  with saved_state.Store = saved_state_disk.open(database),
+      settings.Given = settings.give(club),
+      Arrivals = arrivals.Counter() {
     cores.each(config.core_count(port), _ => {
       http.serve(
         host,

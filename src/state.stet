@@ -2,6 +2,7 @@
 import server/private_rows { Private }
 import server/saved_state { Tx }
 import server/store
+import ./arrivals { Arrival }
 import ./checking/checker
 import ./checking/plan { Plan }
 import ./rechecks
@@ -52,6 +53,12 @@ pub TestIndexes is store.Indexes<(Text, Text), Private<TestFile>> {
   }
 }
 
+pub data WriteIndexes { arrival: store.Index<Int> }
+
+pub WriteIndexes is store.Indexes<(Text, Text), Int> {
+  fn add_keys(edit self, _key: (Text, Text), number: Int) { @arrival.add(number) }
+}
+
 // The owner of each `Private` row is its problem's id. Routes look inside one through access.stet.
 pub type State {
   pub problems: store.Table<Text, Private<Problem>, store.InMemory, ProblemIndexes> = store.Table(),
@@ -65,6 +72,10 @@ pub type State {
 
   // The bytes of each test, by problem, name and position. Together they may not fit in memory.
   pub chunks: store.Table<(Text, Text, Int), Private<List<u8>>, store.OnDisk> = store.Table(),
+
+  // By problem and name, the arrival number of the request that last stored or deleted the test. No
+  // request outlasts a restart, so these aren't saved.
+  pub last_writes: store.Table<(Text, Text), Int, store.Unsaved, WriteIndexes> = store.Table(),
 }
 
 pub State is store.Tables
@@ -76,6 +87,16 @@ pub fn State.role(self, problem: Str, member: Str) -> Role? {
   claim result == @roles.row((problem, member))
 
   @roles.get((problem, member))
+}
+
+// Call this in each change that stores or deletes a test.
+pub fn State.record_write(edit self, problem: Str, name: Str, arrival: Arrival) {
+  // A write matters only while a request that arrived before it is unfinished.
+  for key in @last_writes.all_by(it => it.arrival).before(arrival.oldest).keys() {
+    @last_writes.remove(key)
+  }
+
+  @last_writes.put((problem, name), arrival.number)
 }
 
 const chunk_bytes = 64 << 10
@@ -103,7 +124,8 @@ pub State is saved_state.Stored {
 
   // All are checked on each change. A `keeps_rule` is also proved, for every route and job.
   fn rules(before: State, after: State, edit tx: Tx) {
-    State { problems: _, roles: _, tests: _, chunks: _ } = after  // A new table needs rules too.
+    // A new table needs rules too.
+    State { problems: _, roles: _, tests: _, chunks: _, last_writes: _ } = after
 
     filed_right =
       tx.keeps_rule("a problem is filed under its own id", is_filed_right(before, after))
@@ -148,6 +170,9 @@ pub State is saved_state.Stored {
       keeps_bytes_with_tests(before, after),
     )
     proved require with_test
+
+    in_order = writes_in_order(before, after)
+    proved require in_order
 
     tx.guard_rule("a change queues the rechecks that it needs", queues_rechecks(before, after, tx))
     refuse_past_limits(before, after, edit tx)
@@ -258,6 +283,14 @@ fn keeps_bytes_with_tests(before: State, after: State) -> Bool {
 
   are_new_uploads and after.tests.all_changes(before.tests, (key, _, row) => {
     row is not none or after.chunks.count_under(key) == 0
+  })
+}
+
+fn writes_in_order(before: State, after: State) -> Bool {
+  after.tests.all_changes(before.tests, (key, old_row, new_row) => {
+    opened(key.0, new_row)?.upload == opened(key.0, old_row)?.upload
+      or (after.last_writes.get(key) is some(later)
+        and not (before.last_writes.get(key) is some(earlier) and earlier >= later))
   })
 }
 

@@ -6,6 +6,7 @@ import server/http { Request, Response, SignedIn }
 import server/private_rows { Private }
 import server/verbs { Verbs }
 import ./access { Viewer }
+import ./arrivals { Arrivals }
 import ./checking/coverage { Coverage, OnlyHere }
 import ./checking/verdict { Doubt, Rejection }
 import ./rechecks
@@ -109,6 +110,7 @@ fn submit(
   name: TestName,
   body: http.Body,
 ) -> Response {
+  unfinished = Arrivals.begin()  // This has to come before anything that waits.
   format = database.read(request, state => access.admit(state, caller, id, :submit).problem.format)
 
   // A check can take seconds, so it comes before the change, which other writers wait for.
@@ -116,6 +118,7 @@ fn submit(
 
   database.write(request, caller, (state, tx) => {
     viewer = access.admit_writer(state, tx, id, :submit)
+    state.record_write(id, name, unfinished.arrival)
     replaced = viewer.find_test(state, name)
     if replaced is some(earlier) { viewer.permit_removing(earlier) }
     upload = tx.new_id()
@@ -152,9 +155,11 @@ fn set_visibility(
 }
 
 fn delete(caller: SignedIn<Text>, request: Request, id: Str, name: TestName) -> Response {
+  unfinished = Arrivals.begin()
   database.write(request, caller, (state, tx) => {
     viewer = access.admit_writer(state, tx, id, :submit)
     viewer.permit_removing(error.found(viewer.find_test(state, name)))
+    state.record_write(id, name, unfinished.arrival)
     state.remove_test(id, name)
     http.empty(204)
   })
