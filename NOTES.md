@@ -2,9 +2,8 @@
 
 ## Open questions
 The spec is a short brief. These are the guesses that the owner is likeliest to want changed.
-- **Should a contestant get a sample's `only_here`?** The ticket has it wherever a test is shown, but
-  it changes as hidden tests come and go, which would break rule 6. So only staff get it, as with
-  coverage. A contestant could safely be given one that counts just the samples.
+- **Should deleting a test that isn't stored yet stop its first upload?** That deletion gets 404, so it
+  overtakes nothing, and the upload is stored once it's checked.
 
 ## Rules that must always hold
 1. A file that breaks one of the format's promises is never accepted, and one that keeps them all is
@@ -23,12 +22,14 @@ The spec is a short brief. These are the guesses that the owner is likeliest to 
     whether it's stored or new.
 12. What a setter is told that a test alone covers is exactly what coverage loses if just that test
     is deleted.
+13. Once someone is told that a test is stored or deleted, no upload that arrived earlier undoes it.
 
 ## Other rules
 - A contestant is anyone who is signed in and isn't a setter or a tester of that problem.
 - Contestants may read a published problem's format, comments and all.
 - A write that repeats an `idempotency-key` gets its first reply, with the verdict and `only_here` as
-  they were then. That's a receipt, and doesn't count against rules 5 and 12.
+  they were then. That's a receipt, and doesn't count against rules 5, 12 and 13.
+- A request has arrived once the server has read all of it and begun on it.
 - `POST /problems` with a malformed body or title gets 400, whatever its key.
 - A repeated `POST /problems` needs the current key to get its receipt.
 - Setting or changing `CLUB_KEY` does nothing to the problems that are already there. Only

@@ -186,6 +186,10 @@ published. A test is hidden until a setter says otherwise.
 | `GET …/tests`, `…/tests/:name`, `…/tests/:name/input` | Staff, contestants | Verdicts, `only_here`, and a test's bytes. Contestants get no hidden ones, and no `only_here` |
 | `GET …/coverage` | Staff | The `untested` and `reached` extremes, and how many tests each of the `subtasks` and `options` has |
 
+Uploads and deletions of one test take effect in the order that they arrived whole. If a later one
+succeeds first, as it may while a large file is being checked, the earlier one changes nothing and
+gets 409, as `overtaken`. Hanging up doesn't stop an upload that has arrived.
+
 A verdict's `status` is one of these:
 - `accepted`, with its `subtasks`.
 - `rejected`, with the `line`, `column`, `fault` and `message` of its first fault.
@@ -263,6 +267,9 @@ test's options has only examples.
   apart from a recheck, which changes just a verdict.
 - A changed format gets a later revision, and a new verdict is stored only under the current one.
 - A test's bytes change only when the test is replaced or deleted, and a deleted test leaves none.
+- A test is stored or deleted only under a later arrival number than the one that's remembered for it.
+  It's only tested that requests are numbered as they arrive, that a number is remembered for as long as
+  it matters, and that only a successful write to the same test overtakes another.
 
 **Proved about what's read:**
 - Someone on the staff who is let in gets every test, and a contestant gets just the unhidden ones.

@@ -222,8 +222,9 @@ test "when formats and files race, the last file is judged by the last format" w
       }
     }))
 
-    expect statuses.all(status => status == 200) and settled_status(ann, path) == "rejected"
+    expect statuses is [200, 200 | 409, 200, 200 | 409] and settled_status(ann, path) == "rejected"
     (format, input) = (ann.get("{problem}/format").body, ann.get("{path}/input").body)
+    expect [1, 3].any(n => input == "{n}\n" and statuses[n] == 200)
     expect ann.get(path).text_at("verdict.message")
       == "expected {format.lines()[1]}, but N is {input.trim()}"
   })
@@ -905,5 +906,41 @@ test "a repeated upload gets its first reply, however much the test alone covere
     again = repeater.put("{problem}/tests/a", "0 a\n", :text)
     expect again.status() == 201
     expect again.body == first.body
+  })
+}
+
+test "of racing writes to a test, one that's refused has lost to another, and stores nothing"
+    with scenarios {
+  set_time_limit(5m)
+  with_server(() => {
+    (ann, cy) = (sign_up("ann"), sign_up("cy"))
+    problem = publish_problem(ann)
+    path = "{problem}/tests/sample"
+    statuses = simulate(only: [], () => tasks.map_index(5, n => match n {
+      0 | 1 => ann.put(path, "{n}\n", :text).status()
+      2 => ann.delete(path).status()
+      3 => cy.delete(path).status()
+      else => ann.put("{problem}/tests/other", "1\n", :text).status()
+    }))
+
+    expect statuses is [200 | 201 | 409, 200 | 201 | 409, 204 | 409, 403, 201]
+    input = ann.get("{path}/input")
+    if statuses[2] == 204 and not statuses[..2].has(201) {
+      expect input.status() == 404
+    } else {
+      expect [0, 1].any(n => input.body == "{n}\n" and statuses[n] != 409)
+    }
+  })
+}
+
+test "an upload that the disk doesn't take overtakes nothing" with scenarios {
+  set_time_limit(5m)
+  with_server(() => {
+    ann = sign_up("ann")
+    path = "{set_problem(ann)}/tests/a"
+    replies = simulate(only: [:error], () => tasks.map_index(2, n => ann.put(path, "{n}\n", :text)))
+    for n, reply in replies {
+      if reply.end is :status(409) { expect ann.get("{path}/input").body == "{1 - n}\n" }
+    }
   })
 }

@@ -1,4 +1,5 @@
 // The stored data, and the rules that every change to it follows.
+import error
 import server/private_rows { Private }
 import server/saved_state { Tx }
 import server/store
@@ -89,8 +90,13 @@ pub fn State.role(self, problem: Str, member: Str) -> Role? {
   @roles.get((problem, member))
 }
 
-// Call this in each change that stores or deletes a test.
+// Call this in each change that stores or deletes a test. It fails if one that arrived later has
+// already done so.
 pub fn State.record_write(edit self, problem: Str, name: Str, arrival: Arrival) {
+  if @last_writes.get((problem, name)) is some(last) and last >= arrival.number {
+    fail error.conflict("a later request has stored or deleted this test", code: "overtaken")
+  }
+
   // A write matters only while a request that arrived before it is unfinished.
   for key in @last_writes.all_by(it => it.arrival).before(arrival.oldest).keys() {
     @last_writes.remove(key)
@@ -171,7 +177,10 @@ pub State is saved_state.Stored {
     )
     proved require with_test
 
-    in_order = writes_in_order(before, after)
+    in_order = tx.keeps_rule(
+      "a test is stored or deleted in order of arrival",
+      writes_in_order(before, after),
+    )
     proved require in_order
 
     tx.guard_rule("a change queues the rechecks that it needs", queues_rechecks(before, after, tx))

@@ -13,6 +13,7 @@ fn club() -> State {
   add_problem(edit state, "p")
   state.roles.put(("p", "bo"), :tester)
   state.put_test("p", "0", TestFile("0", 0, "bo", none), "1\n")
+  state.last_writes.put(("p", "0"), 5)
   state
 }
 
@@ -25,10 +26,21 @@ fn add_test(edit state: State, name: Str, size: Size = 0) {
   state.tests.put(("p", name), Private("p", TestFile(name, size, "bo", none)))
 }
 
-fn is_allowed(user_id: Str, make_edit: fn(edit State), has_recheck: Bool = true) -> Bool {
+fn is_allowed(
+  user_id: Str,
+  make_edit: fn(edit State),
+  has_recheck: Bool = true,
+  arrival: Int? = 6,
+) -> Bool {
   before = club()
   var after = copy before, tx = saved_state.fake_tx(user_id, Moment.epoch())
   make_edit(edit after)
+  if arrival is some(number) {
+    for key in before.tests.all().keys() + after.tests.all().keys() {
+      after.last_writes.put(key, number)
+    }
+  }
+
   if has_recheck { rechecks.schedule(edit tx, "p", "0", is_hidden: true) }
   saved_state.run_rules(before, after, edit tx)
   tx.broken_rule is none
@@ -120,4 +132,47 @@ test "a test's bytes change only along with it" {
 
   file = TestFile(each("0", "new"), 2, "ann", none)
   expect is_allowed("ann", state => state.put_test("p", "0", file, "2\n")) == (file.upload == "new")
+}
+
+test "a test is stored or deleted in order of arrival" {
+  arrival: Int? = each(none, 4, 5, 6)
+  file = TestFile("new", 2, "ann", none)
+  expect is_allowed("ann", state => state.put_test("p", "0", file, "2\n"), arrival: arrival)
+    == (arrival == 6)
+  expect is_allowed("ann", state => state.remove_test("p", "0"), arrival: arrival) == (arrival == 6)
+  expect is_allowed("ann", state => add_test(edit state, "1"), arrival: arrival)
+    == (arrival is not none)
+}
+
+// A `u8` picks one of the unfinished requests, and a Bool one of two tests.
+type Turn = arrive | write(u8, Bool) | give_up(u8)
+
+test "a write is refused just when a later one has written its test" (turns: List<Turn>)
+    with arrivals.Arrivals = arrivals.Counter() {
+  var state = State {}, written = List<(Text, Int)>()
+  var unfinished = List.filled_by(4, _ => arrivals.Arrivals.begin())
+  for turn in turns {
+    match turn {
+      :write(pick, is_a) if not unfinished.is_empty() => {
+        request = unfinished.remove(pick % unfinished.size)
+        name = if is_a { "a" } else { "b" }
+        if written.any(it => it.0 == name and it.1 > request.arrival.number) {
+          expect state.record_write("p", name, request.arrival) fails error.Error {
+            status: 409,
+            ..,
+          }
+        } else {
+          state.record_write("p", name, request.arrival)
+          written.push((name, request.arrival.number))
+        }
+      }
+      :give_up(pick) if not unfinished.is_empty() => _ = unfinished.remove(pick % unfinished.size)
+      else => unfinished.push(arrivals.Arrivals.begin())
+    }
+  }
+
+  // Nothing is kept for the requests that have finished.
+  unfinished.clear()
+  state.record_write("p", "c", arrivals.Arrivals.begin().arrival)
+  expect state.last_writes.all().keys() == [("p", "c")]
 }
