@@ -56,6 +56,12 @@ test "a stored format still checks files, though its comma would be refused" {
   expect stored.check_file("2 -2 2\n").verdict is :accepted(_)
 }
 
+test "a stored format's comma still separates two numbers that it touches" {
+  stored = Format { source: "line N\nN != 1,2", revision: 1 }
+  expect stored.check_file("2\n").verdict is :rejected(_)
+  expect stored.check_file("12\n").verdict is :accepted(_)
+}
+
 test "a format from before implied extremes lists none, since its verdicts can't reach them" {
   stored = Format { source: "line N K\nK <= N <= 5", revision: 1 }
   expect stored.to_plan().conditions.map(it => it.text) == ["K <= N", "N <= 5"]

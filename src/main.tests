@@ -944,3 +944,26 @@ test "an upload that the disk doesn't take overtakes nothing" with scenarios {
     }
   })
 }
+
+test "a format whose comma splits a number isn't saved" with scenarios {
+  with_server(() => {
+    ann = sign_up("ann")
+    path = "{start_problem(ann)}/format"
+    for line in [
+      "M >= 1,0000 * N", "N <= 10,0000 - M", "M >= 1,2345 * N", "N != 1,0000", "N != 1,2",
+    ] {
+      refused = ann.put(path, "line N M\n{line}", :text)
+      expect refused.status() == 422
+      expect (refused.int_at("line"), refused.int_at("column")) == (2, 6)
+    }
+
+    for source in [
+      "line N M\nN != 1, 2",
+      "line N M\nN <= 5 # 100,0000",
+      "line X1 Y1\n1 <= X1,Y1 <= 9\nY1 <= max(X1,2)",
+      "line S:word\nchars(S, \"0,1\")",
+    ] {
+      expect ann.put(path, source, :text).status() == 200
+    }
+  })
+}
