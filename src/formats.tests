@@ -38,6 +38,47 @@ test "a comma inside a number never changes what it means" {
   expect is_never_misread("{grouped} {sign} N", "{number} {sign} N")
 }
 
+// Each place where an expression can be written is at an @.
+const places: List<Text> = [
+  "K >= @",
+  "K >= @ * N",
+  "K <= N - @",
+  "K != @",
+  "@ != K",
+  "1 <= @ <= K",
+  "K <= (@)",
+  "K <= max(@)",
+  "A[@] == 1",
+  "distinct(A + @)",
+  "tree(@, A)",
+  "line B[@]",
+  "repeat @\nend",
+  "choose\nline 1 B[@]\nend",
+  "subtask a\nK != @\nend",
+]
+
+test "a comma that touches two numbers is a mistake, and any other is read as if it had a space" {
+  (head, tail) = each(places).cut('@')
+  (start, rest) = ("line X1 값_2\n{layout}{head}", tail else "")
+  numbers: List<Text> = ["0", "12", "000", "2345", "00000", "1_000", "1_"]
+  values = numbers + ["N", "X1", "값_2", "(3)", "A[1]", `"1,0"`]
+  for left in values {
+    for right in values + ["-2"] {
+      for prefix in ["", "-", "2^"] {
+        spaced = mistake_in("{start}{prefix}{left} , {right}{rest}")
+        for comma in [",", ", ", " ,"] {
+          found = mistake_in("{start}{prefix}{left}{comma}{right}{rest} # 1,0")
+          if comma == "," and numbers.has(left) and numbers.has(right) {
+            expect found?.offset == start.size + prefix.size
+          } else {
+            expect found?.message == spaced?.message
+          }
+        }
+      }
+    }
+  }
+}
+
 test "a comma between values is allowed wherever it can't be meant otherwise" {
   line = each(
     "1 <= N, M <= 10^5",
