@@ -4,6 +4,8 @@
 The spec is a short brief. These are the guesses that the owner is likeliest to want changed.
 - **Should deleting a test that isn't stored yet stop its first upload?** That deletion gets 404, so it
   overtakes nothing, and the upload is stored once it's checked.
+- **Is `N != 1,-2` a comma between two numbers?** It touches a minus sign, and can't be splitting a
+  number, so it's allowed.
 
 ## Rules that must always hold
 1. A file that breaks one of the format's promises is never accepted, and one that keeps them all is
@@ -18,8 +20,8 @@ The spec is a short brief. These are the guesses that the owner is likeliest to 
 8. A limit that's judged gets the answer that exact arithmetic gives.
 9. While `CLUB_KEY` is set, nobody starts a problem without it. The key is in no reply or log.
 10. No condition, sum or extreme ever uses a value from an option that the line didn't take.
-11. A format that was valid before there were words and options keeps its verdicts and extremes,
-    whether it's stored or new.
+11. Words and options change no verdict or extreme of a format that has neither, whether it's stored
+    or new, and make no such format a mistake.
 12. What a setter is told that a test alone covers is exactly what coverage loses if just that test
     is deleted.
 13. Once someone is told that a test is stored or deleted, no upload that arrived earlier undoes it.
@@ -67,8 +69,8 @@ The spec is a short brief. These are the guesses that the owner is likeliest to 
 - A chain compares only neighbors, so `A != B != C` lets A equal C.
 - A name, even a counter's, is declared once in a format. Only `subtask` changes what a condition
   means, and not being inside a `repeat`.
-- `100,000` in a format is a mistake, since a comma separates values. So are two fixed numbers, or
-  two quoted words, on one side of any sign but `!=`.
+- A comma that touches two numbers is reported at the first digit of the one before it.
+- Two fixed numbers, or two quoted words, on one side of any sign but `!=` are a mistake.
 - A quoted word is compared only with a word from the file, so `"a" == "a"`, `len("a")` and
   `distinct(W, "a")` are mistakes.
 - In a set, a dash straight after a range is a mistake unless it's last, as in `"a-c-e"`. A first or

@@ -82,6 +82,11 @@ A comma separates values, and never conditions, so `N <= 100, M <= 200` is refus
 can stand between two signs only in a range that starts from a fixed number. Write any other range
 on two lines, as in `-N <= X, Y` and `X, Y <= N`.
 
+**A comma that touches a number on each side is a mistake,** whatever their lengths, as in `100,000`,
+`1,0000` or `N != 1,2`. Write a long number as `100_000` or `1_0000`. A comma with a space beside it
+still separates values, as in `N != 1, 2`. Comments, quotes and names that end in a digit, as in
+`max(X1,2)`, aren't affected, and a format that's already stored keeps its meaning.
+
 Sizes, bounds and arguments are expressions, with `+ - * / % ^`, `min(a, b)`, `max(a, b)`, `sum(a)`,
 and `K[i]` for an element of a list that has already ended. So `permutation(P + 1)` counts from 0,
 and `tree(N, P, i + 1)` checks the parents in `line P[N - 1 as i]`.

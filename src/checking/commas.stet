@@ -1,5 +1,5 @@
-// Refuses a comma that its setter may not mean as one between values. These aren't the parser's
-// rules, because a format that's already saved has to go on compiling.
+// Refuses a comma that its setter may not mean as one between values. This is only for a new
+// format, because one that's already saved has to go on compiling.
 import ./syntax { Comparison, Condition, Expression, Mistake, Outline, Relation }
 
 pub fn refuse_unclear(outline: Outline) {
@@ -40,7 +40,7 @@ table go_one_way(first: Relation, second: Relation) -> Bool {
   _                     | _                     => false
 }
 
-// Otherwise "N <= 10,0000" would mean that N is at most both 10 and 0.
+// Otherwise "N <= 100, 000" would mean that N is at most both 10 and 0.
 fn refuse_split_number(side: [Expression]) {
   if side.filter(is_fixed) is [_, second, ..] {
     message = "only != takes several fixed values, and a long number is written as in 100_000"

@@ -65,13 +65,13 @@ const max_line_bytes = 500
 const max_nested_repeats = 16
 
 const keywords: List<Text> = ["line", "repeat", "as", "subtask", "end"]
-const digits = ascii_set("0123456789")
 const digits_and_underscore = ascii_set("0123456789_")
 
-pub fn parse(source: Str) -> Outline {
+// A new format is held to a rule about commas that one which is already stored may break.
+pub fn parse(source: Str, is_new: Bool = false) -> Outline {
   var builder = Builder {}, start = 0
   for index, text in source.split('\n').list() {
-    var line = Line(text, start)
+    var line = Line(text, start, is_new)
     if start == 0 { _ = line.eat("\u{feff}") }  // Some editors begin a file with this.
     if not line.is_finished() { builder.add(edit line, index + 1) }
     if not line.is_finished() { fail line.expected("the end of the line") }
@@ -148,14 +148,14 @@ fn Builder.add_conditions(edit self, take conditions: List<Condition>) {
 }
 
 // One line of a format, which begins at the byte `start` of the whole text.
-type Line { input: Scanner, start: Size }
+type Line { input: Scanner, start: Size, is_new: Bool }
 
-fn Line.new(text: Str, start: Size) -> Line {
+fn Line.new(text: Str, start: Size, is_new: Bool) -> Line {
   if text.size > max_line_bytes {
     fail Mistake { offset: start, message: "a line may have at most {max_line_bytes} bytes" }
   }
 
-  Line { input: scan.new(text, scan.Comments { line: "#" }), start }
+  Line { input: scan.new(text, scan.Comments { line: "#" }), start, is_new }
 }
 
 // Returns where the next token starts, in the whole text.
@@ -398,8 +398,8 @@ fn Line.number(edit self) -> Int {
   text = @input.eat_while(digits_and_underscore).replace("_", "")
 
   // Otherwise "N <= 100,000" would mean that N is at most both 100 and 0.
-  if @input.rest.starts_with(",") and @input.rest.skip(1, digits) == 4 {
-    message = "write thousands as in 100_000, or put a space after the comma between two numbers"
+  if @is_new and @input.rest.bytes is [',', '0'..='9', ..] {
+    message = "write a long number as in 100_000, or put a space after a comma between two numbers"
     fail Mistake { offset, message }
   }
 

@@ -12,7 +12,7 @@ fn grouped(expression: Expression) -> Text {
 }
 
 fn expression_in(text: Str) -> Expression {
-  var line = Line(text, 0)
+  var line = Line(text, 0, is_new: true)
   expression = line.expression()
   if not line.is_finished() { fail line.expected("the end") }
   expression
