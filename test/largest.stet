@@ -41,6 +41,25 @@ fn check_words_and_options(api: web.Client) {
   await_verdict(api, "/problems/{id}/tests/word", `"column":1,"fault":"unknown_option"`)
 }
 
+// Checks two files whose first lines miss as many subtasks as a format may have, or all but one.
+fn check_missed_subtasks(api: web.Client) {
+  id = api.post("/problems", :json(`{"title":"Subtasks"}`)).json().at("id").text()
+  var graph = "line N M\nrepeat M\nline U V\nend\nsimple(N, U, V)\nconnected(N, U, V)\n"
+  for n in 0..99 { graph += "subtask s{n}\nN <= 10\ntree(N, U, V)\nend\n" }
+  _ = put(api, "/problems/{id}/format", graph + "subtask big\ntree(N, U, V)\nend")
+
+  var path = "1000000 999999\n"
+  for vertex in 1..1_000_000 { path += "{vertex} {vertex + 1}\n" }
+  _ = put(api, "/problems/{id}/tests/path", path)
+  await_verdict(api, "/problems/{id}/tests/path", `"status":"accepted","subtasks":["big"]`)
+
+  var square = "line N\nrepeat N\nline A[N]\nend\n1 <= N <= 4000\n0 <= A <= 9\n"
+  for n in 0..100 { square += "subtask s{n}\nN <= 10\n0 <= A <= 5\nend\n" }
+  _ = put(api, "/problems/{id}/format", square)
+  _ = put(api, "/problems/{id}/tests/ones", "4000\n" + "{"1 ".repeat(3_999)}1\n".repeat(4_000))
+  await_verdict(api, "/problems/{id}/tests/ones", `"status":"accepted","subtasks":[]`)
+}
+
 // Fills a problem with 1,000 tests, which all take 7,600 options, reach 900 extremes and are in 100
 // subtasks. Only the last reaches `N <= 999`.
 fn check_most_tests(api: web.Client) {
@@ -111,6 +130,7 @@ fn main() {
   if download.text() != path { panic("the tree came back changed") }
 
   check_words_and_options(api)
+  check_missed_subtasks(api)
   check_most_tests(api)
   if exec.stop(server, :term, 30s) is not :exited(0) { panic("the server didn't stop cleanly") }
 }

@@ -174,6 +174,27 @@ test "working out a size counts as effort, and a promise that's already broken d
   expect check_file(promised, "1 ".repeat(99) + "1\n", max_effort: 5_000) is :accepted(_)
 }
 
+fn subtasks_of(count: Size, conditions: Str) -> Text {
+  List.filled_by(count, at => "subtask s{at}\n{conditions}\nend\n").join("")
+}
+
+// The files and the effort are both scaled down, and test/largest.stet has them at full size.
+test "a large file isn't too much work for the subtasks that its first line misses" {
+  graph = edges
+    + "simple(N, U, V)\nconnected(N, U, V)\n"
+    + subtasks_of(20, "N <= 10\ntree(N, U, V)")
+    + "subtask big\ntree(N, U, V)\nend"
+  path = "1000 999\n" + List.filled_by(999, at => "{at + 1} {at + 2}\n").join("")
+  expect check_file(plan.compile(graph), path, effort.per_file / 1_000)
+    is :accepted(verdict.Acceptance { subtasks: ["big"], .. })
+
+  square = "line N\nrepeat N\nline A[N]\nend\n1 <= N <= 4000\n0 <= A <= 9\n"
+    + subtasks_of(15, "N <= 10\n0 <= A <= 5")
+  ones = "40\n" + "{"1 ".repeat(39)}1\n".repeat(40)
+  expect check_file(plan.compile(square), ones, effort.per_file / 10_000)
+    is :accepted(verdict.Acceptance { subtasks: [], .. })
+}
+
 fn message_for(source: Str, file: [u8]) -> Text? {
   if verdict_on(source, file) is :rejected(it) { it.message } else { none }
 }
