@@ -347,6 +347,48 @@ test "the checker agrees on a format with a vast repeat whose body reads nothing
   expect compare_on(786_560).has(:rejected(4, 1, :size))
 }
 
+// The least effort with which the file is accepted.
+fn effort_for(format: plan.Plan, file: Str) -> Int {
+  var too_little = 0, enough = 1 << 20
+  expect checker.check_file(format, file, enough) is :accepted(_)
+  while enough - too_little > 1 {
+    middle = (too_little + enough) / 2
+    if checker.check_file(format, file, middle) is :accepted(_) {
+      enough = middle
+    } else {
+      too_little = middle
+    }
+  }
+
+  enough
+}
+
+fn effort_for_second_case(source: Str, case: Str) -> Int {
+  format = plan.compile(source)
+  effort_for(format, "2\n{case}{case}") - effort_for(format, "1\n{case}")
+}
+
+test "once a case has missed a subtask, the next takes just the work that it would without it" {
+  set_time_limit(120s)
+  var rng = random.new(1), compared = 0
+  for round in 0..1_000 {
+    blocks =
+      draw_format(rng.next(), is_plain: round % 2 == 0).split_text("subtask ").map(it => copy it)
+    (main, subtasks) = ("line T\nrepeat T\n{blocks[0]}end\n", blocks[1..])
+    source = main + subtasks.map(it => "subtask {it}").join("")
+    case = draw_file(Reference(blocks[0]).nodes, edit rng)
+    :accepted(found) = checker.check_file(plan.compile(source), "1\n{case}", 100_000) else continue
+
+    met = subtasks.filter(it => found.subtasks.has(it.cut('\n').0))
+    without = main + met.map(it => "subtask {it}").join("")
+    expect (source, case, effort_for_second_case(source, case))
+      == (source, case, effort_for_second_case(without, case))
+    if met.size < subtasks.size { compared += 1 }
+  }
+
+  expect compared >= 200
+}
+
 // Mostly bare names, with fixed numbers, and things that look like either but don't count.
 fn Setter.chain_term(edit self) -> Text {
   match @rng.below(10) {
