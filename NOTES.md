@@ -6,6 +6,8 @@ The spec is a short brief. These are the guesses that the owner is likeliest to 
   overtakes nothing, and the upload is stored once it's checked.
 - **Is `N != 1,-2` a comma between two numbers?** It touches a minus sign, and can't be splitting a
   number, so it's allowed.
+- **Should a file get back the work that a subtask took before it was missed?** It doesn't, since a check
+  could then take 100 times as long. So many costly subtasks that are missed late can still be too much.
 
 ## Rules that must always hold
 1. A file that breaks one of the format's promises is never accepted, and one that keeps them all is
@@ -25,6 +27,8 @@ The spec is a short brief. These are the guesses that the owner is likeliest to 
 12. What a setter is told that a test alone covers is exactly what coverage loses if just that test
     is deleted.
 13. Once someone is told that a test is stored or deleted, no upload that arrived earlier undoes it.
+14. Once a file has missed a subtask, that subtask uses none of its remaining work, and can't leave it
+    undecided.
 
 ## Other rules
 - A contestant is anyone who is signed in and isn't a setter or a tester of that problem.

@@ -201,7 +201,7 @@ A verdict's `status` is one of these:
 - `pending`, while it waits for a recheck, or for the problem's first format.
 - `undecided`, if the format can't be worked out for this file. It may divide by zero, index outside
   a list, have a negative exponent, pass 128 bits where that isn't allowed, or take too much work.
-  The `message` says which.
+  The `message` says which. A subtask takes no more work once the file has missed it.
 
 ### What a test alone covers
 
@@ -260,6 +260,7 @@ reported is its first fault.
   the verdict. So a broken promise or `chars` outside a subtask rejects the file.
 - Words are compared by their spelling.
 - Nothing uses a value from an option that wasn't taken, and the options that were are recorded.
+- A subtask takes no more work once it's missed, and the others still get all that they need.
 
 For that, the checker and the coverage report's extremes are compared with a slow validator on about
 48,000 files for 4,000 drawn formats, on 6,000 drawn limits with large powers, and on 6,000 formats

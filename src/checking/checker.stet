@@ -1,5 +1,6 @@
 // Checks a file against a plan. It reads from start to end and stops at a fault, which is therefore
 // the first.
+import ./agenda { Agenda }
 import ./effort
 import ./formula { Formula, Memory, Sum, Trouble }
 import ./outcomes { Outcome }
@@ -32,7 +33,7 @@ pub fn check_file(format: Plan, file: [u8], max_effort: Int = effort.per_file) -
     outcomes: List.filled(format.conditions.size, Outcome.kept),
     watchers: List.filled(format.conditions.size, none),
     is_taken: List.filled(format.options.size, false),
-    efforts: format.actions.map(actions => effort.of_point(actions)),
+    agenda: Agenda(format),
     effort_left: max_effort,
   }
 
@@ -87,7 +88,7 @@ type Run {
   outcomes: List<Outcome>,
   watchers: List<Watcher?>,
   is_taken: List<Bool>,  // for each option, by any line so far
-  efforts: List<Int>,
+  agenda: Agenda,
   effort_left: Int,
 }
 
@@ -213,9 +214,11 @@ fn Run.arrive(edit self, format: Plan, point: Point, offset: Size) {
     fault.offset == offset or (fault.kind is :bad_character and fault.offset < offset)
   }
 
-  @spend(@efforts[point])
-  for action in format.actions[point] {
-    match action {
+  @spend(@agenda.effort_at(point))
+  var from: Size = 0
+  while @agenda.next_action(point, from) is some(at) {
+    from = at + 1
+    match format.actions[point][at] {
       :compare(limit) => @judge_limit(format, limit, offset)
       :look_for_extreme(condition, number) => @look_for_extreme(condition, point, number)
       :begin_promise(condition, shape, size) => @begin_promise(condition, shape, size)
@@ -262,7 +265,7 @@ fn Run.check_characters(edit self, format: Plan, checks: [CharacterCheck], offse
     if found > offset { continue }
     condition = format.conditions[wanted.condition]
     if condition.subtask is not none {
-      @record(wanted.condition, :broken)
+      @miss(format, wanted.condition)
     } else if found < (earliest?.offset else words.nowhere) {
       message = "expected {condition.text}, but found '{Char(@input.file[found])}'"
       earliest = Fault { offset: found, kind: :bad_character, message }
@@ -323,7 +326,11 @@ fn Run.judge_limit(edit self, format: Plan, limit: Limit, offset: Size) {
     fail Fault { offset, kind: :out_of_range, message }
   }
 
-  @record(limit.condition, outcome)
+  if outcome is :broken {
+    @miss(format, limit.condition)
+  } else {
+    @record(limit.condition, outcome)
+  }
 }
 
 spec fn true_outcome_of(limit: Limit, memory: Memory) -> Outcome? {
@@ -391,7 +398,7 @@ fn Run.watch(
           fail Fault { offset, kind: :broken_promise, message }
         }
 
-        @record(condition, :broken)
+        @miss(format, condition)
       }
     }
   }
@@ -399,4 +406,11 @@ fn Run.watch(
 
 fn Run.record(edit self, condition: Size, outcome: Outcome) {
   @outcomes[condition] = @outcomes[condition].and_then(outcome)
+}
+
+// The file has broken a subtask's condition, so nothing more about that subtask matters.
+fn Run.miss(edit self, format: Plan, condition: Size) {
+  @record(condition, :broken)
+  name = format.conditions[condition].subtask else panic("to break a main condition is a fault")
+  @agenda.drop_subtask(format, name)
 }

@@ -22,10 +22,11 @@ pub fn of_vast_limit(left: Formula, right: Formula) -> Int { vast.length(left, r
 // What it costs to go once through a word's characters.
 pub fn of_measure(word_size: Size) -> Int { word_size / 4 }
 
-// The effort of arriving once at a point. An action that stores a value is charged for the memory.
-pub fn of_point(actions: [Action]) -> Int { 2 + actions.sum(action => of_action(action)) }
+// The effort of arriving once at a point, apart from its actions.
+pub const per_arrival = 2
 
-fn of_action(action: Action) -> Int {
+// An action that stores a value is charged for the memory.
+pub fn of_action(action: Action) -> Int {
   match action {
     :compare(limit) => 2 + of_formula(limit.left.formula) + of_formula(limit.right.formula)
     // This mustn't change a verdict, and there are at most two for each value that's read.

@@ -27,7 +27,12 @@ pub data Plan {
   sum_count: Size,
   quotations: List<Text>,
   options: List<Option>,
+  users: Map<Aid, Set<Text?>>,
 }
+
+// Something that's kept only for formulas to use: a total, a list that's indexed, or a number about
+// a word. `Plan.users` has the subtasks that need it, and none if the main format does.
+pub type Aid = sum(Size) | list(Point) | value(Point)
 
 pub type Step =
   | line(List<Step>)
@@ -100,7 +105,7 @@ pub fn compile(source: Str, has_implied_extremes: Bool = true) -> Plan {
   outline = syntax.parse(source)
   var planner = Planner {}
   steps = planner.add_parts(outline.layout)
-  planner.add_conditions(outline.conditions, none)
+  planner.add_conditions(outline.conditions)
   for subtask in outline.subtasks { planner.add_subtask(subtask) }
   if has_implied_extremes { planner.add_implied_extremes() }
   Plan {
@@ -111,6 +116,7 @@ pub fn compile(source: Str, has_implied_extremes: Bool = true) -> Plan {
     sum_count: planner.sum_count,
     quotations: planner.quotations.keys(),
     options: planner.options,
+    users: planner.users,
   }
 }
 
@@ -128,10 +134,10 @@ type Planner {
   conditions: List<Condition> = [],
   links: List<Link> = [],
   subtasks: List<Text> = [],
+  open_subtask: Text? = none,
   options: List<Option> = [],
-  indexed: Set<Point> = Set(),
+  users: Map<Aid, Set<Text?>> = Map(),
   measures: Map<(Point, Measure, Text), Point> = Map(),  // by the word, and the set as it's written
-  numbered: Set<Point> = Set(),
   quotations: Map<Text, Size> = Map(),
   sum_count: Size = 0,
 }
@@ -151,6 +157,13 @@ fn Planner.declare(edit self, name: Name) -> Point {
   point = @add_point()
   @names[name.text] = point
   point
+}
+
+// Returns true the first time, when the caller has to add the actions that keep the aid.
+fn Planner.need(edit self, aid: Aid) -> Bool {
+  is_first = not @users.has(aid)
+  _ = @users.get_or_insert(aid, Set()).add(@open_subtask)
+  is_first
 }
 
 fn Planner.add_parts(edit self, parts: [Part]) -> List<Step> {
@@ -257,17 +270,19 @@ fn Planner.add_subtask(edit self, subtask: syntax.Subtask) {
   }
 
   @subtasks.push(text)
-  @add_conditions(subtask.conditions, text)
+  @open_subtask = text
+  @add_conditions(subtask.conditions)
+  @open_subtask = none
 }
 
-fn Planner.add_conditions(edit self, conditions: [syntax.Condition], subtask: Text?) {
+fn Planner.add_conditions(edit self, conditions: [syntax.Condition]) {
   for condition in conditions {
     match condition {
       :compare(comparison) => for left in comparison.left {
-        for right in comparison.right { @add_limits(left, comparison.relation, right, subtask) }
+        for right in comparison.right { @add_limits(left, comparison.relation, right) }
       }
-      :promise(promise) if promise.name.text == "chars" => @add_chars(promise, subtask)
-      :promise(promise) => @add_promise(promise, subtask)
+      :promise(promise) if promise.name.text == "chars" => @add_chars(promise)
+      :promise(promise) => @add_promise(promise)
     }
   }
 }
@@ -283,11 +298,11 @@ fn Planner.add_condition(edit self, take condition: Condition, offset: Size) -> 
 
 // `M <= min(a, b)` is made into two limits. As one, a tiny test that reached a would hide that no
 // test reaches b.
-fn Planner.add_limits(edit self, a: Expression, relation: Relation, b: Expression, subtask: Text?) {
-  bound = bound_on_left(relation) else return @add_limit(a, relation, b, subtask)
+fn Planner.add_limits(edit self, a: Expression, relation: Relation, b: Expression) {
+  bound = bound_on_left(relation) else return @add_limit(a, relation, b)
   (left_function, right_function) = if bound is :maximum { ("max", "min") } else { ("min", "max") }
   for left in arguments_of(left_function, a) {
-    for right in arguments_of(right_function, b) { @add_limit(left, relation, right, subtask) }
+    for right in arguments_of(right_function, b) { @add_limit(left, relation, right) }
   }
 }
 
@@ -314,7 +329,7 @@ fn extreme_of(left: Str, relation: Relation, right: Str, is_right_later: Bool) -
 }
 
 // A limit is judged as soon as both of its sides are known.
-fn Planner.add_limit(edit self, a: Expression, relation: Relation, b: Expression, subtask: Text?) {
+fn Planner.add_limit(edit self, a: Expression, relation: Relation, b: Expression) {
   is_word = relation is :equal | :unequal and (@is_word(a) or @is_word(b))
   (left, right) = if is_word {
     (@resolve_word(a), @resolve_word(b))
@@ -325,7 +340,7 @@ fn Planner.add_limit(edit self, a: Expression, relation: Relation, b: Expression
   ready = @meeting_point(left.ready, right.ready, a.offset)
   text = "{a.text} {relation.symbol} {b.text}"
   extreme = extreme_of(a.text, relation, b.text, right.ready > left.ready)
-  condition = @add_condition(Condition { text, subtask, extreme }, a.offset)
+  condition = @add_condition(Condition { text, subtask: @open_subtask, extreme }, a.offset)
   @actions[ready].push(:compare(Limit {
     condition,
     left: Side { text: a.text, formula: left.formula, is_word },
@@ -333,7 +348,7 @@ fn Planner.add_limit(edit self, a: Expression, relation: Relation, b: Expression
     right: Side { text: b.text, formula: right.formula, is_word },
   }))
 
-  if subtask is none
+  if @open_subtask is none
       and @term_of(a, left.formula) is some(one)
       and @term_of(b, right.formula) is some(other)
       and implied.link(one, relation, other) is some(link) {
@@ -369,7 +384,7 @@ fn Planner.add_implied_extremes(edit self) {
 }
 
 // A promise starts afresh with each run of the innermost loop around its entries.
-fn Planner.add_promise(edit self, promise: syntax.Promise, subtask: Text?) {
+fn Planner.add_promise(edit self, promise: syntax.Promise) {
   offset = promise.name.offset
   shape = shape_of(promise)
   entry = if shape.is_graph() { promise.arguments[1..] } else { promise.arguments[..] }
@@ -383,7 +398,7 @@ fn Planner.add_promise(edit self, promise: syntax.Promise, subtask: Text?) {
     Formula.value(start)
   }
 
-  condition = @add_condition(Condition { text: promise.text, subtask }, offset)
+  condition = @add_condition(Condition { text: promise.text, subtask: @open_subtask }, offset)
   @actions[start].push(:begin_promise(condition, shape, size))
   @actions[ready].push(:add_entry(condition, first.formula, second.formula))
   @actions[end].push(:finish_promise(condition))
@@ -520,7 +535,7 @@ fn Planner.latest_at(self, point: Point) -> Source {
 // `kept_at` is the source's own point, or one that holds a number about it, such as its length.
 fn Planner.value_from(edit self, source: Source, kept_at: Point) -> Resolved {
   index = source.index else return Resolved { formula: :value(kept_at), ready: source.ready }
-  if @indexed.add(kept_at) {
+  if @need(:list(kept_at)) {
     start = @scopes[source.point] else panic("only a value in a loop has an index")
     @actions[start].push(:clear_list(kept_at))
     @actions[source.point].push(:add_to_list(kept_at))
@@ -534,6 +549,7 @@ fn Planner.resolve_sum(edit self, written_term: Expression) -> Resolved {
   (start, end) = @loop_around(term.ready, written_term.text, written_term.offset)
   slot = @sum_count
   @sum_count += 1
+  _ = @need(:sum(slot))
   @actions[start].push(:clear_sum(slot))
   @actions[term.ready].push(:add_to_sum(slot, term.formula))
   Resolved { formula: :sum(slot), ready: end }

@@ -31,7 +31,7 @@ fn Planner.resolve_word(edit self, written: Expression) -> Resolved {
   }
 
   word = @word_source(written)
-  if @numbered.add(word.point) { @actions[word.point].push(:number_word) }
+  if @need(:value(word.point)) { @actions[word.point].push(:number_word) }
   @value_from(word, word.point)
 }
 
@@ -53,21 +53,22 @@ fn Planner.value_after(edit self, word: Source, kept_at: Point) -> Resolved {
 // Returns the point that holds the answer. The file is never read up to there.
 fn Planner.add_measure(edit self, word: Point, measure: Measure, set: Expression) -> Point {
   key = (word, measure, copy set.text)
-  if @measures.get(key) is some(known) { return known }
+  kept_at = @measures.get(key) else @add_point()
+  if @need(:value(kept_at)) {
+    @measures[key] = kept_at
+    @actions[word].push(:measure(kept_at, measure, words.set_of(set)))
+  }
 
-  kept_at = @add_point()
-  @measures[key] = kept_at
-  @actions[word].push(:measure(kept_at, measure, words.set_of(set)))
   kept_at
 }
 
-fn Planner.add_chars(edit self, written: syntax.Promise, subtask: Text?) {
+fn Planner.add_chars(edit self, written: syntax.Promise) {
   offset = written.name.offset
   [subject, set] = written.arguments
     else fail Mistake { offset, message: `expected chars(S, "a-z")` }
   word = @word_source(subject)
   kept_at = @add_measure(word.point, :first_outside, set)
-  condition = @add_condition(Condition { text: written.text, subtask }, offset)
+  condition = @add_condition(Condition { text: written.text, subtask: @open_subtask }, offset)
   latest = CharacterCheck { condition, first_outside: :value(kept_at) }
   index = word.index else return @check_as_read(word.point, latest)
 
@@ -88,9 +89,12 @@ fn Planner.check_as_read(edit self, word: Point, wanted: CharacterCheck) {
 }
 
 // A character that's before `point` is at fault before anything that's at it. One action has all
-// such checks, so that it can report the earliest.
+// such checks, so that it can report the earliest. A subtask's is no fault, and is kept apart so
+// that it can be dropped.
 fn Planner.check_first(edit self, point: Point, take wanted: CharacterCheck) {
-  if edit @actions[point].first() is some(:check_characters(checks)) {
+  if @open_subtask is not none {
+    @actions[point].push(:check_characters([wanted]))
+  } else if edit @actions[point].first() is some(:check_characters(checks)) {
     checks.push(wanted)
   } else {
     @actions[point].insert(0, :check_characters([wanted]))
