@@ -443,6 +443,16 @@ fn brief(source: Str, file: Str) -> Text {
   summary(source.replace(";", "\n"), file.replace("/", "\n") + "\n")
 }
 
+test "a stray character comes before a condition that's broken in its column" {
+  grid = `line N M; repeat N; line G:word; end; len(G) == M; chars(G, ".#SE")`
+  expect brief(grid, "1 3/.{each("가", "\t")}E") == "2:2 stray_character"
+  expect brief(grid, "1 3/. E") == "2:2 out_of_range"
+  expect brief(grid, "1 3/.E") == "2:3 out_of_range"
+  expect brief(grid, "1 3/x가E") == "2:1 bad_character"
+  expect brief("line A[2]; sum(A) <= 2", "1 2\r") == "1:4 stray_character"
+  expect brief("{edges}connected(N, U, V)", "3 1/1 2\t") == "2:4 stray_character"
+}
+
 test "a line takes the option whose tag is spelled like its first value" {
   format = `choose; line 1 A; line -1; line "add" S:word; end`
   expect brief(format, each("1 5", "-1", "add 05")) == "accepted"
