@@ -22,6 +22,9 @@ pub fn check_file(format: Plan, file: [u8], max_effort: Int = effort.per_file) -
   // Nor does one of those come before the place where a file is rejected.
   claim if result is :rejected(found) { passes_no_slip(found, file, is_numeric) }
 
+  // No condition is blamed where there's a stray character.
+  claim if result is :rejected(found) { hides_no_stray(found, file) }
+
   var run = Run {
     input: Reader(file),
     memory: Memory {
@@ -62,6 +65,14 @@ spec fn has_only_numbers(steps: [Step]) -> Bool {
 spec fn passes_no_slip(found: Rejection, file: [u8], is_numeric: Bool) -> Bool {
   any offset in 0..=file.size {
     reader.is_tidy(file, offset, is_numeric)
+      and reader.is_position(file, offset, found.line, found.column)
+  }
+}
+
+spec fn hides_no_stray(found: Rejection, file: [u8]) -> Bool {
+  if found.fault is not :out_of_range | :broken_promise | :bad_character { return true }
+  any offset in 0..=file.size {
+    file.get(offset) is none | some('\n' | ' '..='~')
       and reader.is_position(file, offset, found.line, found.column)
   }
 }

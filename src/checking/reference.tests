@@ -175,7 +175,8 @@ pub fn Reference.answer(self, file: Str) -> Answer {
 
 fn rejection(file: Str, offset: Size, cause: Cause) -> Answer {
   lines = file[..offset].split('\n').list()
-  :rejected(lines.size, lines[lines.size - 1].size + 1, cause)
+  is_stray = file.get(offset) is some(0..=9 | 11..=31 | 127..=255) and cause is not :size
+  :rejected(lines.size, lines[lines.size - 1].size + 1, if is_stray { :stray } else { cause })
 }
 
 fn Reference.sum_up(self, findings: [List<Finding>], found: Transcript) -> Answer {
@@ -335,15 +336,16 @@ pub fn described(extremes: [coverage.ExtremeCount]) -> List<Text> {
 }
 
 table cause_of(kind: FaultKind) -> Cause {
-  :stray_space or :stray_character or :extra_input => :spacing
-  :missing_value or :missing_newline               => :spacing
-  :malformed_number                                => :spelling
-  :unknown_option                                  => :option
-  :oversized_number                                => :oversized
-  :impossible_size                                 => :size
-  :out_of_range                                    => :limit
-  :bad_character                                   => :character
-  :broken_promise                                  => :promise
+  :stray_character                   => :stray
+  :stray_space or :extra_input       => :spacing
+  :missing_value or :missing_newline => :spacing
+  :malformed_number                  => :spelling
+  :unknown_option                    => :option
+  :oversized_number                  => :oversized
+  :impossible_size                   => :size
+  :out_of_range                      => :limit
+  :bad_character                     => :character
+  :broken_promise                    => :promise
 }
 
 const forests = """

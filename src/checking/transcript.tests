@@ -262,8 +262,19 @@ fn calculate(operator: Operator, a: i128, b: i128) -> i128 {
   answer else fail Unworkable {}
 }
 
-// Why a file isn't accepted. `spacing` is any fault between values, or a missing one.
-pub type Cause = spacing | spelling | oversized | size | limit | promise | character | option
+// Why a file isn't accepted. `stray` is a character that no file may have, and `spacing` is any
+// other fault between values, or a missing one.
+pub type Cause =
+  | stray
+  | spacing
+  | spelling
+  | oversized
+  | size
+  | limit
+  | promise
+  | character
+  | option
+
 pub data Flaw { offset: Size, cause: Cause }
 
 pub data Reading { file: Text, found: Transcript, at: Size = 0 }
