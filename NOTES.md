@@ -54,7 +54,8 @@ The spec is a short brief. These are the guesses that the owner is likeliest to 
 - A condition on several values is broken at the one that's read last. If two are broken at the same
   character, or at the end of the same word or list, the one that's written first is reported. A
   word's end comes before its list's, an inner list's before an outer one's, and each of those before
-  a stray space or character in the same column.
+  a stray space in the same column.
+- A negative size isn't a condition, so it comes before a stray character in its column.
 - A condition on a whole list, such as `connected`, a sum or `A[1] == 0`, is broken just after the
   list's last value, so any other fault in the list comes first. That's so even if `sum(N) <= 10^5`
   was passed many cases earlier.

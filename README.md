@@ -135,7 +135,8 @@ sum(count(G, "S")) == 1
   no comment there. In a set, `a-z` is a range, and a dash that's first or last is itself.
 
 `chars` is broken at the first character outside its set, as `bad_character`. A condition whose
-last-read part is a `len` or a `count` is broken just after that word.
+last-read part is a `len` or a `count` is broken just after that word. A `stray_character`, such as a
+tab or a Hangul letter, ends a word, and comes before any condition that's broken in the same column.
 
 ### Query lines
 
@@ -232,6 +233,7 @@ The proofs are about calls that return, and take the store and the other librari
 - An accepted file has no stray space or character. If the format has no words, even as tags, the file
   has no misspelled or oversized number either.
 - A rejected file has none of those before the line and column that are reported.
+- A broken condition is never what's reported at a stray character.
 
 It isn't proved that a file is accepted just when it keeps its format, or that the place that's
 reported is its first fault.

@@ -42,7 +42,7 @@ pub fn check_file(format: Plan, file: [u8], max_effort: Int = effort.per_file) -
 
   run.read_file(format) catch e {
     return match e {
-      Fault(fault) => :rejected(locate(fault, file))
+      Fault(fault) => :rejected(locate(reader.prefer_stray_character(fault, file), file))
       Doubt(doubt) => :undecided(doubt)
     }
   }

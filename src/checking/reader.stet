@@ -21,6 +21,18 @@ pub type FaultKind =
   | bad_character
   | unknown_option
 
+// A stray character comes before a condition that's broken in its column, since it may have cut
+// short the value that the condition was judged on.
+pub fn prefer_stray_character(take fault: Fault, file: [u8]) -> Fault {
+  if fault.kind is not :out_of_range | :broken_promise | :bad_character
+      or file.get(fault.offset) is none | some('\n' | ' '..='~') {
+    return fault
+  }
+
+  here = Reader { file, offset: fault.offset }
+  here.fault(:stray_character, "a visible ASCII character, a space or a line break")
+}
+
 // A column counts bytes. Any byte outside ASCII is a fault, so up to a file's first fault that's
 // the same as counting characters.
 pub fn position_of(file: [u8], offset: Size) -> Position {
