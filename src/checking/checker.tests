@@ -453,6 +453,37 @@ test "a stray character comes before a condition that's broken in its column" {
   expect brief("{edges}connected(N, U, V)", "3 1/1 2\t") == "2:4 stray_character"
 }
 
+const two_lists = "line N M; line A[N]; line B[M]"
+
+test "a fault on a blank line doesn't hide an earlier one" {
+  expect brief("{two_lists}; sum(B) >= 1", each("0 0", "0 0/ /", "0 0//", "0 0/5"))
+    == "1:4 out_of_range"
+  expect brief("{two_lists}; sum(B) >= 0", "0 0") == "2:1 missing_newline"
+  expect brief("{two_lists}; sum(B) >= 0", "0 0/ /") == "2:1 stray_space"
+  expect brief("line N; repeat N as i; line; end; line B[0]; i <= 1; sum(B) >= 1", "2///")
+    == "1:2 out_of_range"
+}
+
+test "a blank line's fault comes before a condition on a repeat that it's in, and no other" {
+  trees = "line T; repeat T; line N; line P[N - 1]; end; sum(N) <= 3"
+  expect brief(trees, "2/3/1 1/1") == "5:1 missing_newline"
+  expect brief("{trees}; line B[sum(N) - 4]; connected(2, B, B)", "2/3/1 1/1")
+    == "4:2 broken_promise"
+
+  rows = "line N; line; repeat N; line B[0]; end; sum(sum(B)) >= 1"
+  expect brief(rows, "2/ //") == "1:2 out_of_range"
+  expect brief(rows, "2/ / /") == "2:1 stray_space"
+}
+
+test "a blank line's fault stands if what follows it is at fault later, or can't be worked out" {
+  rest = each("line X", "line S:word", "choose; line 1; end", "line B[1 / N]", "line B[-1]")
+  expect brief("line N; line; {rest}; line C[0]; sum(C) >= 1", "0/1/") == "2:1 extra_input"
+
+  endless = plan.compile("line N\nrepeat N\nline\nend")
+  expect check_file(endless, "{Int.max_value()}\n", max_effort: 100_000)
+    is :rejected(Rejection { line: 2, column: 1, fault: :missing_newline, .. })
+}
+
 test "a line takes the option whose tag is spelled like its first value" {
   format = `choose; line 1 A; line -1; line "add" S:word; end`
   expect brief(format, each("1 5", "-1", "add 05")) == "accepted"
