@@ -280,11 +280,15 @@ const slips: List<Text> = [
   "", "", " ", "\n", "\r", "\t", "0", "2", "-", "+", "99999999999999999999",
 ]
 
-// One file in four has a slip in typing.
-fn draw_file(nodes: [Node], edit rng: Rng) -> Text {
+fn draw_tidy_file(nodes: [Node], edit rng: Rng) -> Text {
   var tester = Tester { rng: random.new(rng.next()), written: Transcript(nodes) }
   tester.follow(nodes, []) catch _ {}  // A file that stops short is worth checking too.
-  file = tester.file
+  tester.file
+}
+
+// One file in four has a slip in typing.
+fn draw_file(nodes: [Node], edit rng: Rng) -> Text {
+  file = draw_tidy_file(nodes, edit rng)
   if rng.chance(0.75) { return file }
 
   at = rng.between(0, file.size)
@@ -345,6 +349,61 @@ test "the checker agrees on 2,000 formats, whose files get every kind of answer"
 
 test "the checker agrees on a format with a vast repeat whose body reads nothing" {
   expect compare_on(786_560).has(:rejected(4, 1, :size))
+}
+
+// Lines that are mostly blank, and repeats of them, which may be empty too.
+fn Setter.sparse_layout(edit self, edit scope: Scope, depth: Size) -> Text {
+  var text = ""
+  for _ in 0..@rng.between(1, 1 + depth) {
+    if depth > 0 and @rng.chance(0.4) {
+      var (count, inner) = @open_loop(scope)
+      text += "repeat {count}\n{@sparse_layout(edit inner, depth - 1)}end\n"
+      @close_repeat(inner, edit scope)
+    } else if @rng.chance(0.2) {
+      text += "line {@item(edit scope)}\n"
+    } else {
+      name = @name("A")
+      text += "line {name}[0]\n"
+      @close_loop(Scope { ..scope, values: scope.values + [name] }, edit scope)
+    }
+  }
+
+  text
+}
+
+// Leaves out some of the blank lines, or puts something on them.
+fn spoil_blank_lines(file: Str, edit rng: Rng) -> Text {
+  blanks: List<Text> = ["\n", "\n", "\n", "\n", "", "", " \n", "\r\n", "1\n"]
+  var spoiled = ""
+  for line in file.lines() {
+    spoiled += if line.is_empty() { blanks[rng.below(blanks.size)] } else { "{line}\n" }
+  }
+
+  spoiled
+}
+
+test "the checker agrees on the first fault of files whose blank lines are wrong" {
+  set_time_limit(120s)
+  var rng = random.new(1), after_value = 0, at_line_start = 0
+  for round in 0..2_000 {
+    var setter = Setter { rng: random.new(rng.next()), is_plain: round % 2 == 0 }, scope = Scope {}
+    var source = "line {setter.item(edit scope)}\n{setter.sparse_layout(edit scope, 2)}"
+    source += setter.some_conditions(1) + setter.some_conditions(0)
+    (format, model) = (plan.compile(source), Reference(source))
+    for _ in 0..4 {
+      tidy = draw_tidy_file(model.nodes, edit rng)
+      file = spoil_blank_lines(tidy, edit rng)
+      answer = model.answer(file)
+      if answer is :too_long { continue }
+      expect (source, file, reference.real_answer(format, file)) == (source, file, answer)
+
+      if file != tidy and answer is :rejected(_, column, _) {
+        if column == 1 { at_line_start += 1 } else { after_value += 1 }
+      }
+    }
+  }
+
+  expect after_value >= 1_000 and at_line_start >= 1_000
 }
 
 // The least effort with which the file is accepted.

@@ -154,23 +154,58 @@ pub fn Reference.answer(self, file: Str) -> Answer {
     }
   }
 
-  var findings = List.filled(@rules.size, List<Finding>())
-  for event in reading.found.events {
-    var flaws = List<Flaw>()
-    for at, rule in @rules {
-      finding = judge(rule, reading.found, event) catch _ { :unworkable }
-      if finding is :broken(flaw) and rule.subtask == "" { flaws.push(flaw) }
-      findings[at].push(finding)
+  var findings = List.filled(@rules.size, List<Finding>()), seen = List<Sighting>()
+  for now, event in reading.found.events {
+    if event.mark is :bad_blank {
+      seen.push(Sighting {
+        flaw: Flaw { offset: event.offset, cause: :spacing },
+        event: now,
+        rule: none,
+      })
     }
 
-    if flaws.min_by(it => it.offset) is some(first) {
-      return rejection(file, first.offset, first.cause)
+    for at, rule in @rules {
+      finding = judge(rule, reading.found, event) catch _ { :unworkable }
+      if finding is :broken(flaw) and rule.subtask == "" {
+        seen.push(Sighting { flaw, event: now, rule: at })
+      }
+
+      findings[at].push(finding)
+    }
+  }
+
+  for it in seen.sorted_by(it => it.flaw.offset) {
+    if not seen.any(other => other.event < it.event and @outranks(other, it, reading.found)) {
+      return rejection(file, it.flaw.offset, it.flaw.cause)
     }
   }
 
   if cut_short is some(answer) { return answer }
   if reading.at < file.size { return rejection(file, reading.at, :spacing) }
   @sum_up(findings, reading.found)
+}
+
+// A flaw, with the positions of the event that shows it and of the rule that it breaks.
+data Sighting { flaw: Flaw, event: Size, rule: Size? }
+
+// Whether a flaw that's seen `earlier` comes first, even if the `later` one has an earlier place.
+fn Reference.outranks(self, earlier: Sighting, later: Sighting, found: Transcript) -> Bool {
+  // A fault in a list or a repeat comes before a condition on the whole of it.
+  event = found.events[later.event]
+  if event.mark is :end(list) and found.is_in_run(earlier.event, list, later.event) { return true }
+
+  // The bad character in W[K] gives way to a fault that's found before K, unless that's past the
+  // last value.
+  if later.flaw.cause is :character {
+    return not (event.values_end is some(end) and earlier.flaw.offset > end)
+  }
+
+  // A promise is broken only once in each list.
+  later.flaw.cause is :promise
+    and later.rule is some(at)
+    and earlier.rule == at
+    and found.loop_around(@rules[at].mark) is some(list)
+    and found.is_in_run(earlier.event, list, later.event)
 }
 
 fn rejection(file: Str, offset: Size, cause: Cause) -> Answer {

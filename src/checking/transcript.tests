@@ -5,8 +5,9 @@ import big { Integer }
 import ./syntax { Count, Expression, Name, Operator, Option, Part }
 
 // A place in a layout. A loop is known by where its size is written, and a choice by its first
-// option's line. `after` is just past a word.
-pub type Mark = start | value(Text) | after(Text) | tag(Int) | turn(Size) | end(Size)
+// option's line. `after` is just past a word. `bad_blank` is any blank line that's missing or isn't
+// empty.
+pub type Mark = start | value(Text) | after(Text) | tag(Int) | turn(Size) | end(Size) | bad_blank
 
 // `within` is the innermost loop around the place. `option` is the line of the option that it's in.
 // An `as` name has its option's `tag`.
@@ -19,7 +20,7 @@ data Place {
 }
 
 // A visit to a place. `turns` has the counter of each loop around it, outermost first. A turn has
-// the `size` of its loop.
+// the `size` of its loop. A turn or an end has the offset where the last value before it ends.
 pub data Event {
   mark: Mark,
   turns: List<Int>,
@@ -27,6 +28,7 @@ pub data Event {
   value: Int = 0,
   size: Int = 0,
   word: Text = "",
+  values_end: Size? = none,
 }
 
 pub type Transcript { places: List<Place>, pub events: List<Event> }
@@ -149,6 +151,12 @@ pub fn Transcript.latest(self, marks: [Mark]) -> Mark {
 // The visits to `mark` in one run of its loop: the run that `turns` is in, or comes after.
 pub fn Transcript.run_of(self, mark: Mark, turns: [Int]) -> List<Event> {
   @events.filter(it => it.mark == mark and leads_to(it.turns[..it.turns.size - 1], turns))
+}
+
+// Whether the event at `earlier` is inside the run of a loop that the one at `later` is in, or
+// ends.
+pub fn Transcript.is_in_run(self, earlier: Size, id: Size, later: Size) -> Bool {
+  @run_of(:turn(id), @events[later].turns).first() is some(first) and @events[..=earlier].has(first)
 }
 
 fn leads_to(outer: [Int], turns: [Int]) -> Bool { turns.first_items(outer.size) == outer }
@@ -277,12 +285,16 @@ pub type Cause =
 
 pub data Flaw { offset: Size, cause: Cause }
 
-pub data Reading { file: Text, found: Transcript, at: Size = 0 }
+pub data Reading { file: Text, found: Transcript, at: Size = 0, values_end: Size = 0 }
 
-// Reads as far as the file follows the layout, and judges no condition.
+// Reads as far as the file follows the layout, apart from its blank lines, and judges no condition.
 pub fn Reading.follow(edit self, nodes: [Node], turns: [Int]) fails Flaw | Unworkable | TooLong {
   for node in nodes {
     match node {
+      :line_end if @is_at_line_start() and @file.get(@at) != '\n' => {
+        @found.events.push(Event { mark: :bad_blank, turns, offset: @at })
+        @at = @file.size - (@file[@at..].cut('\n').1 else "").size
+      }
       :line_end => @pass('\n')
       :choose(options) => {
         (offset, word) = @word()
@@ -311,15 +323,30 @@ pub fn Reading.follow(edit self, nodes: [Node], turns: [Int]) fails Flaw | Unwor
         for value in 1..=size {
           if @found.events.size >= max_events { fail TooLong {} }
           inner = turns + [value]
-          @found.events.push(Event { mark: :turn(id), turns: inner, offset: @at, value, size })
+          @found.events.push(Event {
+            mark: :turn(id),
+            turns: inner,
+            offset: @at,
+            value,
+            size,
+            values_end: @values_end,
+          })
+
           @follow(body, inner)
         }
 
-        @found.events.push(Event { mark: :end(id), turns, offset: @file[..@at].trim_end().size })
+        @found.events.push(Event {
+          mark: :end(id),
+          turns,
+          offset: @values_end,
+          values_end: @values_end,
+        })
       }
     }
   }
 }
+
+fn Reading.is_at_line_start(self) -> Bool { @at == 0 or @file[@at - 1] == '\n' }
 
 fn Reading.pass(edit self, byte: u8) {
   if @file.get(@at) != byte { fail Flaw { offset: @at, cause: :spacing } }
@@ -327,11 +354,12 @@ fn Reading.pass(edit self, byte: u8) {
 }
 
 fn Reading.word(edit self) -> (Size, Text) {
-  if @at > 0 and @file[@at - 1] != '\n' { @pass(' ') }
+  if not @is_at_line_start() { @pass(' ') }
   offset = @at
   while @file.get(@at) is some(33..=126) { @at += 1 }
   word = @file[offset..@at]
   if word.is_empty() { fail Flaw { offset, cause: :spacing } }
+  @values_end = @at
   (offset, word)
 }
 
