@@ -60,11 +60,18 @@ The spec is a short brief. These are the guesses that the owner is likeliest to 
   list's last value, so any other fault in the list comes first. That's so even if `sum(N) <= 10^5`
   was passed many cases earlier.
 - `W[1] == "a"` and `len(W[1]) == 3` are broken just after the list too, but `chars(W[K], "a-z")` at
-  its character. If K is read after the list, any fault that's found before K is reported instead.
+  its character. If K is read after the list, any fault that's found before K is reported instead,
+  unless it's on a blank line and K needs no further value.
 - If X is an option's value, the length for `permutation(X)` is how many lines take the option. A value
   that's repeated, below 1 or above the repeat's size is at fault itself. Any other that's too large
   breaks it just after the repeat's last value.
-- A condition on the whole of an empty list is broken just after the last value before that list.
+- A condition on the whole of an empty list is broken just after the last value before that list. That
+  comes before a fault on a blank line between them, but after one in the same column, at the end of
+  an earlier line than the list's.
+- A blank line inside a repeat is part of that repeat, so its fault comes before a condition on the whole
+  repeat, even if an earlier blank line is wrong too.
+- A fault on a blank line stands if the check can't go on to the next value, because a size is negative
+  or can't be worked out, or the work runs out.
 - An empty list takes no space, but its line still needs its LF. A negative size is a fault.
 - Division rounds down, so `-7 % 2` is 1. `0^0` is 1.
 - A fixed number past 128 bits, such as `10^40`, is allowed wherever a limit's huge power is. Anywhere

@@ -266,9 +266,11 @@ reported is its first fault.
 
 For that, the checker and the coverage report's extremes are compared with a slow validator on about
 48,000 files for 4,000 drawn formats, on 6,000 drawn limits with large powers, and on 6,000 formats
-with chains of limits. Half of those formats are drawn with words and options. That validator shares
+with chains of limits. Half of those formats are drawn with words and options. Another 8,000 files
+are for formats with many blank lines, and have some of those left out or spoiled. That validator shares
 the parser, which has examples of its own, and one hand-written validator shares nothing. Recording a
-test's options has only examples.
+test's options has only examples. A missed subtask's work is measured on drawn formats, against the
+same format without it.
 
 **Proved about the saved data,** for every route and job, and checked on each change too:
 - Only a problem's setters change it or its staff, or unhide a test. Only its staff change its tests,

@@ -60,6 +60,16 @@ fn check_missed_subtasks(api: web.Client) {
   await_verdict(api, "/problems/{id}/tests/ones", `"status":"accepted","subtasks":[]`)
 }
 
+// Looks for an earlier fault past as many missing blank lines as a file could have, and past more.
+fn check_blank_lines(api: web.Client) {
+  id = api.post("/problems", :json(`{"title":"Blanks"}`)).json().at("id").text()
+  _ = put(api, "/problems/{id}/format", "line N\nrepeat N\nline A[0]\nend\nline B[0]\nsum(B) >= 1")
+  _ = put(api, "/problems/{id}/tests/most", "{largest_file}\n")
+  await_verdict(api, "/problems/{id}/tests/most", `"line":1,"column":9,"fault":"out_of_range"`)
+  _ = put(api, "/problems/{id}/tests/more", "{Int.max_value()}\n")
+  await_verdict(api, "/problems/{id}/tests/more", `"line":2,"column":1,"fault":"missing_newline"`)
+}
+
 // Fills a problem with 1,000 tests, which all take 7,600 options, reach 900 extremes and are in 100
 // subtasks. Only the last reaches `N <= 999`.
 fn check_most_tests(api: web.Client) {
@@ -131,6 +141,7 @@ fn main() {
 
   check_words_and_options(api)
   check_missed_subtasks(api)
+  check_blank_lines(api)
   check_most_tests(api)
   if exec.stop(server, :term, 30s) is not :exited(0) { panic("the server didn't stop cleanly") }
 }

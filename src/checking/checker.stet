@@ -1,11 +1,10 @@
-// Checks a file against a plan. It reads from start to end and stops at a fault, which is therefore
-// the first.
+// Checks a file against a plan. It reads from start to end, and reads no value after a fault.
 import ./agenda { Agenda }
 import ./effort
 import ./formula { Formula, Memory, Sum, Trouble }
 import ./outcomes { Outcome }
-import ./plan { CharacterCheck, Choice, Limit, Loop, Plan, Point, Step }
-import ./reader { Fault, Reader }
+import ./plan { Action, CharacterCheck, Choice, Limit, Loop, Plan, Point, Step }
+import ./reader { Fault, FaultKind, Reader }
 import ./shapes { Breach, Watcher }
 import ./vast
 import ./verdict { Doubt, Rejection, Verdict }
@@ -101,41 +100,107 @@ type Run {
   is_taken: List<Bool>,  // for each option, by any line so far
   agenda: Agenda,
   effort_left: Int,
+  held: Held? = none,
+  faults_passed: Int = 0,
 }
 
+// A fault that's past the last value, as on a blank line, may not be the first. A list that ends
+// before the next value, such as an empty one, is at fault just after that last one. So the check
+// holds the fault and goes on until a value is due. The reader stays at the fault meanwhile, and
+// `next_line` follows the blank lines.
+data Held { kind: FaultKind, message: Text, next_line: Size }
+
 fn Run.read_file(edit self, format: Plan) {
+  claim @input.file == old @input.file
+  spec is_numeric = has_only_numbers(format.steps)
+  claim if (old @input).is_tidy(is_numeric) {
+    (if succeeds {
+      @input.is_tidy(is_numeric) and @input.offset == @input.file.size
+    }) and if fails Fault(it) { reader.is_tidy(@input.file, it.offset, is_numeric) }
+  }
+
   @arrive(format, plan.start_of_file, 0)
-  @read_steps(format, format.steps)
+  @read_steps(format, format.steps) catch Doubt(doubt) {
+    @report_held()
+    fail doubt
+  }
+
+  @report_held()
   @input.end_file()
+}
+
+// Fails with the fault if none that's found later can come before it, and otherwise holds it.
+fn Run.report_or_hold(edit self, take fault: Fault) {
+  if fault.offset <= @input.end_of_last_value { fail fault }
+  if @held is none {
+    @held = Held { kind: fault.kind, message: fault.message, next_line: @input.offset }
+  }
+
+  @pass_fault(effort.per_passed_fault)
+}
+
+fn Run.report_held(self) {
+  if @held is some(held) {
+    fail Fault { offset: @input.offset, kind: held.kind, message: held.message }
+  }
+}
+
+fn Run.pass_fault(edit self, cost: Int) {
+  @faults_passed += 1
+  @spend(cost)
+}
+
+fn Run.end_line(edit self) {
+  claim @input.file == old @input.file
+  claim every is_numeric: Bool {
+    if (old @input).is_tidy(is_numeric) {
+      @input.is_tidy(is_numeric) and if fails Fault(it) { it.offset == @input.offset }
+    }
+  }
+
+  if @held is none {
+    @input.end_line() catch fault { @report_or_hold(fault) }
+  }
+
+  edit held = @held else return
+  (line, rest) = @input.file[held.next_line..].cut('\n')
+  held.next_line = @input.file.size - (rest?.size else 0)
+  if rest is none or not line.is_empty() { @pass_fault(effort.per_passed_line) }
 }
 
 fn Run.read_steps(edit self, format: Plan, steps: [Step]) {
   claim @input.file == old @input.file
   spec is_numeric = has_only_numbers(format.steps)
   claim if (old @input).is_tidy(is_numeric) and (not is_numeric or has_only_numbers(steps)) {
-    (if succeeds { @input.is_tidy(is_numeric) })
-      and if fails Fault(it) { reader.is_tidy(@input.file, it.offset, is_numeric) }
+    if fails Fault(it) {
+      reader.is_tidy(@input.file, it.offset, is_numeric)
+    } else {
+      @input.is_tidy(is_numeric)
+    }
   }
 
   for step in steps {
     match step {
       :line(items) => {
         @read_steps(format, items)
-        @input.end_line()
+        @end_line()
       }
       :repeat(repeat, body) => @read_loop(format, repeat, body)
       :value(field) => {
+        @report_held()
         token = @input.number(field.name)
         @memory.values[field.point] = token.value
         @arrive(format, field.point, token.offset)
       }
       :word(field) => {
+        @report_held()
         start = @input.word(field.name)
         @memory.values[plan.end_of_word(field.point)] = @input.offset - start
         @arrive(format, field.point, start)
         @arrive(format, plan.end_of_word(field.point), @input.offset)
       }
       :choose(choice) => {
+        @report_held()
         taken = @read_tag(format, choice)
         @read_steps(format, choice.branches[taken].steps)
       }
@@ -174,12 +239,20 @@ fn Run.read_loop(edit self, format: Plan, repeat: Loop, body: [Step]) {
   claim @input.file == old @input.file
   spec is_numeric = has_only_numbers(format.steps)
   claim if (old @input).is_tidy(is_numeric) and (not is_numeric or has_only_numbers(body)) {
-    (if succeeds { @input.is_tidy(is_numeric) })
-      and if fails Fault(it) { reader.is_tidy(@input.file, it.offset, is_numeric) }
+    if fails Fault(it) {
+      reader.is_tidy(@input.file, it.offset, is_numeric)
+    } else {
+      @input.is_tidy(is_numeric)
+    }
   }
 
   @spend(effort.of_formula(repeat.size))
-  size = @size_of(repeat)
+  size = @size_of(repeat) catch e {
+    @report_held()
+    fail e
+  }
+
+  faults_before = @faults_passed
   @memory.values[repeat.start] = size
   @arrive(format, repeat.start, @input.offset)
   for done in 0..size {
@@ -188,7 +261,9 @@ fn Run.read_loop(edit self, format: Plan, repeat: Loop, body: [Step]) {
     @read_steps(format, body)
   }
 
-  @arrive(format, repeat.end, @input.end_of_last_value)
+  // A fault inside a repeat comes before a condition on the whole of it.
+  is_outranked = @faults_passed > faults_before
+  @arrive(format, repeat.end, @input.end_of_last_value, is_outranked)
 }
 
 fn Run.size_of(self, repeat: Loop) -> Int {
@@ -217,44 +292,66 @@ fn Run.spend(edit self, amount: Int) {
   }
 }
 
+// Most points have no actions, and this spares them a call.
+inline fn Run.arrive(
+  edit self,
+  format: Plan,
+  point: Point,
+  offset: Size,
+  is_outranked: Bool = false,
+) {
+  @spend(@agenda.effort_at(point))
+  if @agenda.next_action(point, 0) is not none { @run_actions(format, point, offset, is_outranked) }
+}
+
 // Runs a point's actions. A fault that they find is reported at `offset`, unless it's a bad
-// character before there.
-fn Run.arrive(edit self, format: Plan, point: Point, offset: Size) {
+// character before there, or `is_outranked` by one that's been passed.
+fn Run.run_actions(edit self, format: Plan, point: Point, offset: Size, is_outranked: Bool) {
   claim identical(@input, old @input)
   claim if fails Fault(fault) {
     fault.offset == offset or (fault.kind is :bad_character and fault.offset < offset)
   }
 
-  @spend(@agenda.effort_at(point))
+  actions = format.actions[point]
   var from: Size = 0
   while @agenda.next_action(point, from) is some(at) {
     from = at + 1
-    match format.actions[point][at] {
-      :compare(limit) => @judge_limit(format, limit, offset)
-      :look_for_extreme(condition, number) => @look_for_extreme(condition, point, number)
-      :begin_promise(condition, shape, size) => @begin_promise(condition, shape, size)
-      :check_vertex(condition, vertex) => @watch(format, condition, offset, (watcher, memory) => {
-        watcher.demand_in_range(vertex.evaluate(memory))
-      })
-      :add_entry(condition, a, b) => {
-        if @watchers[condition] is some(watcher) { @spend(effort.of_entry(watcher.shape)) }
-        @watch(format, condition, offset, (watcher, memory) => {
-          watcher.add(a.evaluate(memory), b.evaluate(memory))
-        })
-      }
-      :finish_promise(condition) => {
-        @watch(format, condition, offset, (watcher, _) => watcher.finish())
-        @watchers[condition] = none
-      }
-      :clear_list(list) => @memory.lists[list].clear()
-      :add_to_list(list) => @memory.lists[list].push(@memory.values[list])
-      :clear_sum(slot) => @memory.sums[slot] = :total(0)
-      :add_to_sum(slot, term) => @memory.add_to_sum(slot, term)
-      :number_word =>
-        @memory.values[point] = @spellings.number_of(@input.file[offset..@input.offset])
-      :measure(kept_at, measure, set) => @measure_word(kept_at, measure, set, offset)
-      :check_characters(checks) => @check_characters(format, checks, offset)
+    @act(format, actions[at], point, offset) catch Fault(fault) {
+      if is_outranked { @pass_fault(effort.per_passed_fault) } else { @report_or_hold(fault) }
     }
+  }
+}
+
+inline fn Run.act(edit self, format: Plan, action: Action, point: Point, offset: Size) {
+  claim identical(@input, old @input)
+  claim if fails Fault(fault) {
+    fault.offset == offset or (fault.kind is :bad_character and fault.offset < offset)
+  }
+
+  match action {
+    :compare(limit) => @judge_limit(format, limit, offset)
+    :look_for_extreme(condition, number) => @look_for_extreme(condition, point, number)
+    :begin_promise(condition, shape, size) => @begin_promise(condition, shape, size)
+    :check_vertex(condition, vertex) => @watch(format, condition, offset, (watcher, memory) => {
+      watcher.demand_in_range(vertex.evaluate(memory))
+    })
+    :add_entry(condition, a, b) => {
+      if @watchers[condition] is some(watcher) { @spend(effort.of_entry(watcher.shape)) }
+      @watch(format, condition, offset, (watcher, memory) => {
+        watcher.add(a.evaluate(memory), b.evaluate(memory))
+      })
+    }
+    :finish_promise(condition) => {
+      @watch(format, condition, offset, (watcher, _) => watcher.finish())
+      @watchers[condition] = none
+    }
+    :clear_list(list) => @memory.lists[list].clear()
+    :add_to_list(list) => @memory.lists[list].push(@memory.values[list])
+    :clear_sum(slot) => @memory.sums[slot] = :total(0)
+    :add_to_sum(slot, term) => @memory.add_to_sum(slot, term)
+    :number_word => @memory.values[point] = @spellings.number_of(@input.file[offset..@input.offset])
+    :measure(kept_at, measure, set) => @measure_word(kept_at, measure, set, offset)
+    :check_characters(checks) => @check_characters(format, checks, offset)
   }
 }
 

@@ -22,6 +22,13 @@ pub fn of_vast_limit(left: Formula, right: Formula) -> Int { vast.length(left, r
 // What it costs to go once through a word's characters.
 pub fn of_measure(word_size: Size) -> Int { word_size / 4 }
 
+// What it costs to go on past a fault, in search of an earlier one. That pays for its message.
+pub const per_passed_fault = 10_000
+
+// A further blank line that's wrong needs no message. A check can pass as many as the largest file
+// could have, but soon gives up on a repeat of billions that are missing.
+pub const per_passed_line = 40
+
 // The effort of arriving once at a point, apart from its actions.
 pub const per_arrival = 2
 
