@@ -292,7 +292,9 @@ fn Run.spend(edit self, amount: Int) {
   }
 }
 
-// Most points have no actions, and this spares them a call.
+// Runs a point's actions. A fault that they find is reported at `offset`, unless it's a bad
+// character before there, or `is_outranked` by one that's been passed. This is inline because most
+// points have no actions.
 inline fn Run.arrive(
   edit self,
   format: Plan,
@@ -300,18 +302,16 @@ inline fn Run.arrive(
   offset: Size,
   is_outranked: Bool = false,
 ) {
-  @spend(@agenda.effort_at(point))
-  if @agenda.next_action(point, 0) is not none { @run_actions(format, point, offset, is_outranked) }
-}
-
-// Runs a point's actions. A fault that they find is reported at `offset`, unless it's a bad
-// character before there, or `is_outranked` by one that's been passed.
-fn Run.run_actions(edit self, format: Plan, point: Point, offset: Size, is_outranked: Bool) {
   claim identical(@input, old @input)
   claim if fails Fault(fault) {
     fault.offset == offset or (fault.kind is :bad_character and fault.offset < offset)
   }
 
+  @spend(@agenda.effort_at(point))
+  if @agenda.next_action(point, 0) is not none { @run_actions(format, point, offset, is_outranked) }
+}
+
+fn Run.run_actions(edit self, format: Plan, point: Point, offset: Size, is_outranked: Bool) {
   actions = format.actions[point]
   var from: Size = 0
   while @agenda.next_action(point, from) is some(at) {
