@@ -1,4 +1,6 @@
 # Reviews
+The bugs in these two reviews have since been fixed, and so has the gap about subtasks that a file has
+already missed. The owner has settled the other gaps as built.
 
 ## 2027-01-08, at bdd10ca
 A `;` separates a format's lines, and a `/` a file's. Each file ends with LF.
