@@ -967,3 +967,69 @@ test "a format whose comma splits a number isn't saved" with scenarios {
     }
   })
 }
+
+test "of a format's mistakes, one in how it's written comes first, and one in its meaning last"
+    with scenarios {
+  with_server(() => {
+    ann = sign_up("ann")
+    path = "{start_problem(ann)}/format"
+    for (source, line, column) in [
+      ("line N M\nK <= 5\nN <= 100, M <= 200\nN != 1,2\nN = 5", 4, 6),
+      ("line N M\nK <= 5\nN <= 100, M <= 200\nN = 5\nN != 1,2", 4, 3),
+      ("line N M\nK <= 5\nN <= 100, M <= 200", 3, 11),
+      ("line N M\nK <= 5", 2, 1),
+    ] {
+      refused = ann.put(path, source, :text)
+      expect (refused.status(), refused.int_at("line"), refused.int_at("column"))
+        == (422, line, column)
+    }
+  })
+}
+
+test "a limit with arithmetic implies no extreme, so a needed test may cover nothing alone"
+    with scenarios {
+  with_server(() => {
+    ann = sign_up("ann")
+    problem = start_problem(ann)
+    _ = ann.put("{problem}/format", "line N K\n2 <= N <= 100\n1 <= K <= N - 1", :text)
+    for (name, file) in [("a", "2 1\n"), ("b", "100 1\n"), ("c", "100 99\n")] {
+      expect ann.put("{problem}/tests/{name}", file, :text).status() == 201
+    }
+
+    report = ann.get("{problem}/coverage")
+    expect report.json_at("untested") == "[]" and report.int_at("reached.size") == 4
+    expect not report.contains("implied")
+    expect ann.get("{problem}/tests/c").json_at("only_here") == only()
+  })
+}
+
+test "a test's name has up to 100 characters, and is compared byte for byte" with scenarios {
+  with_server(() => {
+    ann = sign_up("ann")
+    tests = "{set_problem(ann)}/tests"
+    for name in ["a".repeat(101), ".a", "a b"] {
+      expect ann.put("{tests}/{name.percent_encode()}", "1\n1\n", :text).status() == 404
+    }
+
+    expect ann.get(tests).int_at("tests.size") == 0
+
+    decomposed = "\u{110b}\u{1168}\u{110c}\u{1166}.in"
+    for name in ["a".repeat(100), "가".repeat(100), "예제.in", decomposed] {
+      expect ann.put("{tests}/{name.percent_encode()}", "1\n1\n", :text).status() == 201
+    }
+
+    expect ann.get(tests).int_at("tests.size") == 4
+  })
+}
+
+test "logging out ends that session, and no other" with scenarios {
+  with_server(() => {
+    first = sign_up("ann")
+    second = as_user("ann again")
+      .with_login(anonymous().post("/login", "name=ann&password=ann+password", :form))
+    expect second.get("/problems").status() == 200
+    expect second.post("/logout", "").status() == 204
+    expect second.get("/problems").status() == 401
+    expect first.get("/problems").status() == 200
+  })
+}

@@ -95,6 +95,17 @@ fn check_deletion(ann: Member, big: Str) {
   }
 }
 
+// There's no test to delete yet, so the deletion overtakes nothing.
+fn check_early_deletion(ann: Member, path: Str) {
+  id = ann.set_problem()
+  upload = ann.begin_upload(id, path)
+  upload.add("\n")
+  _ = tasks.sleep(100ms)  // The check has to be still running, even on a fast machine.
+  if ann.delete_a(id) != 404 { panic("a test was deleted before it was stored") }
+  if status_of(upload) != 201 { panic("a deletion that was refused stopped an upload") }
+  await_verdict(ann.api, "/problems/{id}/tests/a", `"status":"accepted"`)
+}
+
 fn check_other_changes(ann: Member, contestant: Member, big: Str) {
   id = ann.set_problem()
   _ = put(ann.api, "/problems/{id}/tests/a", small)
@@ -122,13 +133,14 @@ fn check_slow_sender(ann: Member) {
 }
 
 fn main() {
-  var server = start(), big = "2000000 1999999\n"
-  for vertex in 1..2_000_000 { big += "{vertex} {vertex + 1}\n" }
-  big += "\n"
+  var server = start(), path = "2000000 1999999\n"
+  for vertex in 1..2_000_000 { path += "{vertex} {vertex + 1}\n" }
+  big = path + "\n"
 
   ann = join("ann")
   corrected = check_correction(ann, big)
   check_deletion(ann, big)
+  check_early_deletion(ann, path)
   check_other_changes(ann, join("cy"), big)
   check_slow_sender(ann)
 

@@ -552,3 +552,20 @@ test "an option's name is a value on every line, which is read at the tag" {
   expect message_for("choose\nline 1 as a\nline 2 as b\nend\nb == 1\na == 0", "1\n")
     == "expected b == 1, but b is 0"
 }
+
+test "a negative size comes before a stray character in its column" {
+  expect brief("line N A[N]", "-1\t5") == "1:3 impossible_size"
+  expect brief("line N A[N]", "1\t5") == "1:2 stray_character"
+}
+
+test "after an entry that can't be worked out, a promise passes over the rest of its list" {
+  format = "line N; line A[N]; line B[N]; distinct(A[B])"
+  expect brief(format, "3/1 2 3/1 1 4") == "3:3 broken_promise"
+  expect brief(format, "3/1 2 3/4 1 1") == "undecided"
+}
+
+test "a subtask's index past a short list leaves the file undecided, unless it's missed anyway" {
+  format = "line N; line A[N]; subtask s; A[1] < A[2]"
+  expect brief("{format}; end", "1/5") == "undecided"
+  expect brief("{format}; N >= 2; end", "1/5") == "accepted"
+}
