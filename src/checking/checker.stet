@@ -1,10 +1,11 @@
 // Checks a file against a plan. It reads from start to end, and reads no value after a fault.
 import ./agenda { Agenda }
-import ./effort
+import ./effort { Budget }
+import ./first_fault { LoopStart, Ranking }
 import ./formula { Formula, Memory, Sum, Trouble }
 import ./outcomes { Outcome }
 import ./plan { Action, CharacterCheck, Choice, Limit, Loop, Plan, Point, Step }
-import ./reader { Fault, FaultKind, Reader }
+import ./reader { Fault, Reader }
 import ./shapes { Breach, Watcher }
 import ./vast
 import ./verdict { Doubt, Rejection, Verdict }
@@ -36,16 +37,19 @@ pub fn check_file(format: Plan, file: [u8], max_effort: Int = effort.per_file) -
     watchers: List.filled(format.conditions.size, none),
     is_taken: List.filled(format.options.size, false),
     agenda: Agenda(format),
-    effort_left: max_effort,
+    budget: Budget { left: max_effort },
   }
 
+  var last: Fault? = none, doubt: Doubt? = none
   run.read_file(format) catch e {
-    return match e {
-      Fault(fault) => :rejected(locate(reader.prefer_stray_character(fault, file), file))
-      Doubt(doubt) => :undecided(doubt)
+    match e {
+      Fault(it) => last = it
+      Doubt(it) => doubt = it
     }
   }
 
+  if run.ranking.first(last, run.input) is some(fault) { return :rejected(locate(fault, file)) }
+  if doubt is some(it) { return :undecided(it) }
   outcomes.conclude(format, run.outcomes, run.is_taken)
 }
 
@@ -99,73 +103,25 @@ type Run {
   watchers: List<Watcher?>,
   is_taken: List<Bool>,  // for each option, by any line so far
   agenda: Agenda,
-  effort_left: Int,
-  held: Held? = none,
-  faults_passed: Int = 0,
+  budget: Budget,
+  ranking: Ranking = Ranking(),
 }
-
-// A fault that's past the last value, as on a blank line, may not be the first. A list that ends
-// before the next value, such as an empty one, is at fault just after that last one. So the check
-// holds the fault and goes on until a value is due. The reader stays at the fault meanwhile, and
-// `next_line` follows the blank lines.
-data Held { kind: FaultKind, message: Text, next_line: Size }
 
 fn Run.read_file(edit self, format: Plan) {
   claim @input.file == old @input.file
   spec is_numeric = has_only_numbers(format.steps)
   claim if (old @input).is_tidy(is_numeric) {
-    (if succeeds {
-      @input.is_tidy(is_numeric) and @input.offset == @input.file.size
-    }) and if fails Fault(it) { reader.is_tidy(@input.file, it.offset, is_numeric) }
+    (if succeeds { @input.offset == @input.file.size })
+      and if fails Fault(it) {
+        reader.is_tidy(@input.file, it.offset, is_numeric)
+      } else {
+        @input.is_tidy(is_numeric)
+      }
   }
 
   @arrive(format, plan.start_of_file, 0)
-  @read_steps(format, format.steps) catch Doubt(doubt) {
-    @report_held()
-    fail doubt
-  }
-
-  @report_held()
+  @read_steps(format, format.steps)
   @input.end_file()
-}
-
-// Fails with the fault if none that's found later can come before it, and otherwise holds it.
-fn Run.report_or_hold(edit self, take fault: Fault) {
-  if fault.offset <= @input.end_of_last_value { fail fault }
-  if @held is none {
-    @held = Held { kind: fault.kind, message: fault.message, next_line: @input.offset }
-  }
-
-  @pass_fault(effort.per_passed_fault)
-}
-
-fn Run.report_held(self) {
-  if @held is some(held) {
-    fail Fault { offset: @input.offset, kind: held.kind, message: held.message }
-  }
-}
-
-fn Run.pass_fault(edit self, cost: Int) {
-  @faults_passed += 1
-  @spend(cost)
-}
-
-fn Run.end_line(edit self) {
-  claim @input.file == old @input.file
-  claim every is_numeric: Bool {
-    if (old @input).is_tidy(is_numeric) {
-      @input.is_tidy(is_numeric) and if fails Fault(it) { it.offset == @input.offset }
-    }
-  }
-
-  if @held is none {
-    @input.end_line() catch fault { @report_or_hold(fault) }
-  }
-
-  edit held = @held else return
-  (line, rest) = @input.file[held.next_line..].cut('\n')
-  held.next_line = @input.file.size - (rest?.size else 0)
-  if rest is none or not line.is_empty() { @pass_fault(effort.per_passed_line) }
 }
 
 fn Run.read_steps(edit self, format: Plan, steps: [Step]) {
@@ -180,27 +136,25 @@ fn Run.read_steps(edit self, format: Plan, steps: [Step]) {
   }
 
   for step in steps {
+    if step is :value(_) | :word(_) | :choose(_) { @ranking.begin_value(@input) }
     match step {
       :line(items) => {
         @read_steps(format, items)
-        @end_line()
+        @ranking.end_line(edit @input, edit @budget)
       }
       :repeat(repeat, body) => @read_loop(format, repeat, body)
       :value(field) => {
-        @report_held()
         token = @input.number(field.name)
         @memory.values[field.point] = token.value
         @arrive(format, field.point, token.offset)
       }
       :word(field) => {
-        @report_held()
         start = @input.word(field.name)
         @memory.values[plan.end_of_word(field.point)] = @input.offset - start
         @arrive(format, field.point, start)
         @arrive(format, plan.end_of_word(field.point), @input.offset)
       }
       :choose(choice) => {
-        @report_held()
         taken = @read_tag(format, choice)
         @read_steps(format, choice.branches[taken].steps)
       }
@@ -246,13 +200,9 @@ fn Run.read_loop(edit self, format: Plan, repeat: Loop, body: [Step]) {
     }
   }
 
-  @spend(effort.of_formula(repeat.size))
-  size = @size_of(repeat) catch e {
-    @report_held()
-    fail e
-  }
-
-  faults_before = @faults_passed
+  @budget.spend(effort.of_formula(repeat.size))
+  size = @size_of(repeat)
+  began = @ranking.begin_loop()
   @memory.values[repeat.start] = size
   @arrive(format, repeat.start, @input.offset)
   for done in 0..size {
@@ -261,9 +211,7 @@ fn Run.read_loop(edit self, format: Plan, repeat: Loop, body: [Step]) {
     @read_steps(format, body)
   }
 
-  // A fault inside a repeat comes before a condition on the whole of it.
-  is_outranked = @faults_passed > faults_before
-  @arrive(format, repeat.end, @input.end_of_last_value, is_outranked)
+  @arrive(format, repeat.end, @input.end_of_last_value, whole_of: began)
 }
 
 fn Run.size_of(self, repeat: Loop) -> Int {
@@ -285,39 +233,32 @@ fn Run.size_of(self, repeat: Loop) -> Int {
   Int(size)
 }
 
-fn Run.spend(edit self, amount: Int) {
-  @effort_left -= amount
-  if @effort_left < 0 {
-    fail Doubt { message: "this format takes too much work for this file" }
-  }
-}
-
 // Runs a point's actions. A fault that they find is reported at `offset`, unless it's a bad
-// character before there, or `is_outranked` by one that's been passed. This is inline because most
+// character before there. `whole_of` is given at the end of a loop. This is inline because most
 // points have no actions.
 inline fn Run.arrive(
   edit self,
   format: Plan,
   point: Point,
   offset: Size,
-  is_outranked: Bool = false,
+  whole_of: LoopStart? = none,
 ) {
   claim identical(@input, old @input)
   claim if fails Fault(fault) {
     fault.offset == offset or (fault.kind is :bad_character and fault.offset < offset)
   }
 
-  @spend(@agenda.effort_at(point))
-  if @agenda.next_action(point, 0) is not none { @run_actions(format, point, offset, is_outranked) }
+  @budget.spend(@agenda.effort_at(point))
+  if @agenda.next_action(point, 0) is not none { @run_actions(format, point, offset, whole_of) }
 }
 
-fn Run.run_actions(edit self, format: Plan, point: Point, offset: Size, is_outranked: Bool) {
+fn Run.run_actions(edit self, format: Plan, point: Point, offset: Size, whole_of: LoopStart?) {
   actions = format.actions[point]
   var from: Size = 0
   while @agenda.next_action(point, from) is some(at) {
     from = at + 1
     @act(format, actions[at], point, offset) catch Fault(fault) {
-      if is_outranked { @pass_fault(effort.per_passed_fault) } else { @report_or_hold(fault) }
+      @ranking.weigh(fault, whole_of, @input, edit @budget)
     }
   }
 }
@@ -336,7 +277,7 @@ inline fn Run.act(edit self, format: Plan, action: Action, point: Point, offset:
       watcher.demand_in_range(vertex.evaluate(memory))
     })
     :add_entry(condition, a, b) => {
-      if @watchers[condition] is some(watcher) { @spend(effort.of_entry(watcher.shape)) }
+      if @watchers[condition] is some(watcher) { @budget.spend(effort.of_entry(watcher.shape)) }
       @watch(format, condition, offset, (watcher, memory) => {
         watcher.add(a.evaluate(memory), b.evaluate(memory))
       })
@@ -357,7 +298,7 @@ inline fn Run.act(edit self, format: Plan, action: Action, point: Point, offset:
 
 // The word has just been read, from `start`.
 fn Run.measure_word(edit self, kept_at: Point, measure: Measure, set: AsciiSet, start: Size) {
-  @spend(effort.of_measure(@input.offset - start))
+  @budget.spend(effort.of_measure(@input.offset - start))
   @memory.values[kept_at] = measure.of(@input.file[start..@input.offset], start, set)
 }
 
@@ -422,7 +363,7 @@ fn Run.judge_limit(edit self, format: Plan, limit: Limit, offset: Size) {
 
   // Longer numbers are a few times slower, so they're used only where they're needed.
   if outcome is :unknown(:overflow) {
-    @spend(effort.of_vast_limit(a, b))
+    @budget.spend(effort.of_vast_limit(a, b))
     outcome = outcomes.compare(vast.lead(a, b, @memory), limit.relation, 0) catch trouble {
       :unknown(trouble)
     }

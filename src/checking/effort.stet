@@ -4,9 +4,20 @@ import ./formula { Formula }
 import ./plan { Action }
 import ./shapes { Shape }
 import ./vast
+import ./verdict { Doubt }
 
 // A unit is a few nanoseconds.
 pub const per_file = 2_000_000_000
+
+// The effort that one check has left.
+pub data Budget { left: Int }
+
+pub fn Budget.spend(edit self, amount: Int) {
+  @left -= amount
+  if @left < 0 {
+    fail Doubt { message: "this format takes too much work for this file" }
+  }
+}
 
 // This pays for the memory of a promise's entry, so it stops once the promise is broken. An order
 // keeps only its latest value.

@@ -21,15 +21,10 @@ pub type FaultKind =
   | bad_character
   | unknown_option
 
-// A stray character comes before a condition that's broken in its column, since it may have cut
-// short the value that the condition was judged on.
-pub fn prefer_stray_character(take fault: Fault, file: [u8]) -> Fault {
-  if fault.kind is not :out_of_range | :broken_promise | :bad_character
-      or file.get(fault.offset) is none | some('\n' | ' '..='~') {
-    return fault
-  }
-
-  here = Reader { file, offset: fault.offset }
+// The fault at `offset`, if the character there is one that no file may have.
+pub fn stray_character_at(file: [u8], offset: Size) -> Fault? {
+  if file.get(offset) is none | some('\n' | ' '..='~') { return none }
+  here = Reader { file, offset }
   here.fault(:stray_character, "a visible ASCII character, a space or a line break")
 }
 
