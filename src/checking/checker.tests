@@ -1,4 +1,5 @@
 import ./syntax
+import ./shapes
 
 fn verdict_on(source: Str, file: [u8]) -> Verdict { check_file(plan.compile(source), file) }
 
