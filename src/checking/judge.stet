@@ -82,7 +82,8 @@ pub inline fn Judge.act(
   }
 }
 
-// Looks no further than `offset`, since another fault may come before a character that's past it.
+// Blames the check with the earliest bad character. It looks no further than `offset`, since
+// another fault may come before a character that's past it.
 fn Judge.check_characters(
   edit self,
   format: Plan,
@@ -90,24 +91,20 @@ fn Judge.check_characters(
   offset: Size,
   file: [u8],
 ) {
-  var earliest: Fault? = none
+  var earliest = words.nowhere, broken: Size? = none
   for wanted in checks {
     found = first_outside(wanted, @memory) catch trouble {
       @record(wanted.condition, :unknown(trouble))
       continue
     }
 
-    if found > offset { continue }
-    condition = format.conditions[wanted.condition]
-    if condition.subtask is not none {
-      @miss(format, wanted.condition)
-    } else if found < (earliest?.offset else words.nowhere) {
-      message = "expected {condition.text}, but found '{Char(file[found])}'"
-      earliest = Fault { offset: found, kind: :bad_character, message }
-    }
+    if found <= offset and found < earliest { (earliest, broken) = (found, wanted.condition) }
   }
 
-  if earliest is some(fault) { fail fault }
+  @break_condition(format, broken else return, (text, _) => {
+    message = "expected {text}, but found '{Char(file[earliest])}'"
+    Fault { offset: earliest, kind: :bad_character, message }
+  })
 }
 
 fn first_outside(wanted: CharacterCheck, memory: Memory) -> Int {
@@ -155,17 +152,10 @@ fn Judge.judge_limit(edit self, format: Plan, limit: Limit, offset: Size, edit b
     }
   }
 
-  condition = format.conditions[limit.condition]
-  if outcome is :broken and condition.subtask is none {
-    message = explain(condition.text, limit, @memory, @spellings)
-    fail Fault { offset, kind: :out_of_range, message }
-  }
-
-  if outcome is :broken {
-    @miss(format, limit.condition)
-  } else {
-    @record(limit.condition, outcome)
-  }
+  if outcome is not :broken { return @record(limit.condition, outcome) }
+  @break_condition(format, limit.condition, (text, it) => {
+    Fault { offset, kind: :out_of_range, message: explain(text, limit, it.memory, it.spellings) }
+  })
 }
 
 spec fn true_outcome_of(limit: Limit, memory: Memory) -> Outcome? {
@@ -226,15 +216,9 @@ fn Judge.watch(
     @watchers[condition] = none
     match e {
       Trouble(trouble) => @record(condition, :unknown(trouble))
-      Breach(breach) => {
-        promise = format.conditions[condition]
-        if promise.subtask is none {
-          message = "expected {promise.text}, but {breach.reason}"
-          fail Fault { offset, kind: :broken_promise, message }
-        }
-
-        @miss(format, condition)
-      }
+      Breach(breach) => @break_condition(format, condition, (text, _) => {
+        Fault { offset, kind: :broken_promise, message: "expected {text}, but {breach.reason}" }
+      })
     }
   }
 }
@@ -243,9 +227,16 @@ fn Judge.record(edit self, condition: Size, outcome: Outcome) {
   @outcomes[condition] = @outcomes[condition].and_then(outcome)
 }
 
-// The file has broken a subtask's condition, so nothing more about that subtask matters.
-fn Judge.miss(edit self, format: Plan, condition: Size) {
+// To break a main condition is a fault, which `describe` makes from the condition's text. To break
+// a subtask's only misses that subtask, and then nothing more about it matters.
+fn Judge.break_condition(
+  edit self,
+  format: Plan,
+  condition: Size,
+  describe: fn(Str, Judge) -> Fault,
+) {
+  broken = format.conditions[condition]
+  subtask = broken.subtask else fail describe(broken.text, self)
   @record(condition, :broken)
-  name = format.conditions[condition].subtask else panic("to break a main condition is a fault")
-  @agenda.drop_subtask(format, name)
+  @agenda.drop_subtask(format, subtask)
 }

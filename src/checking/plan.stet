@@ -83,7 +83,7 @@ pub type Action =
   | add_to_sum(Size, Formula)
   | number_word
   | measure(Point, Measure, AsciiSet)
-  | check_characters(List<CharacterCheck>)
+  | check_characters(List<CharacterCheck>)  // main conditions, or else just one of a subtask's
 
 // `condition` is a position in `Plan.conditions`.
 pub data Limit { condition: Size, left: Side, relation: Relation, right: Side }
