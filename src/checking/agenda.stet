@@ -1,7 +1,8 @@
 // The actions of a plan that a check still has to run. Those that serve only subtasks which the
 // file has missed are left out, so that they cost neither effort nor time.
 import ./effort
-import ./plan { Action, Aid, Plan, Point }
+import ./layout { Point }
+import ./plan { Action, Aid, Plan }
 
 pub type Agenda { missed: Set<Text> = Set(), stops: List<Stop> }
 
@@ -37,7 +38,7 @@ fn stops_of(format: Plan, missed: Set<Text>) -> List<Stop> {
 fn serves(format: Plan, point: Point, action: Action, is_open: fn(Text?) -> Bool) -> Bool {
   aid: Aid = match action {
     :clear_list(list) | :add_to_list(list) => :list(list)
-    :clear_sum(slot) | :add_to_sum(slot, _) => :sum(slot)
+    :clear_sum(sum) | :add_to_sum(sum, _) => :sum(sum)
     :number_word => :value(point)
     :measure(kept_at, _, _) => :value(kept_at)
     :check_characters(checks) =>

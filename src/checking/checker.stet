@@ -3,8 +3,9 @@
 import ./effort { Budget }
 import ./first_fault { LoopStart, Ranking }
 import ./judge { Judge }
+import ./layout { Point }
 import ./outcomes
-import ./plan { Choice, Loop, Plan, Point, Step }
+import ./plan { Choice, Loop, Plan, Step }
 import ./reader { Fault, Reader }
 import ./verdict { Doubt, Rejection, Verdict }
 
@@ -104,7 +105,7 @@ fn Run.read_file(edit self, format: Plan) {
       }
   }
 
-  @arrive(format, plan.start_of_file, 0)
+  @arrive(format, layout.start_of_file, 0)
   @read_steps(format, format.steps)
   @input.end_file()
 }
@@ -135,9 +136,9 @@ fn Run.read_steps(edit self, format: Plan, steps: [Step]) {
       }
       :word(field) => {
         start = @input.word(field.name)
-        @judge.store(plan.end_of_word(field.point), @input.offset - start)
+        @judge.store(layout.end_of_word(field.point), @input.offset - start)
         @arrive(format, field.point, start)
-        @arrive(format, plan.end_of_word(field.point), @input.offset)
+        @arrive(format, layout.end_of_word(field.point), @input.offset)
       }
       :choose(choice) => {
         taken = @read_tag(format, choice)

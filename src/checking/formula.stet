@@ -28,7 +28,7 @@ pub spec fn Formula.value_in(self, memory: Memory) -> Int? {
     :constant(number) => Int(number)
     :value(point) => memory.values.get(point)
     :element(point, index) => (try memory.lists.get(point)).get((try index.value_in(memory)) - 1)
-    :sum(slot) => if memory.sums.get(slot) is some(:total(total)) { Int(total) } else { none }
+    :sum(at) => if memory.sums.get(at) is some(:total(total)) { Int(total) } else { none }
     :binary(operator, left, right) => {
       answer = try answer_of(operator, try left.value_in(memory), try right.value_in(memory))
       if fits(answer) { answer } else { none }
@@ -55,7 +55,7 @@ pub fn Formula.evaluate(self, memory: Memory) -> i128 {
       if number < 1 or number > memory.lists[point].size { fail Trouble.missing_element }
       memory.lists[point][Int(number) - 1]
     }
-    :sum(slot) => match memory.sums[slot] {
+    :sum(at) => match memory.sums[at] {
       :total(total) => total
       :unknown(trouble) => fail trouble
     }
@@ -63,21 +63,21 @@ pub fn Formula.evaluate(self, memory: Memory) -> i128 {
   }
 }
 
-pub fn Memory.add_to_sum(edit self, slot: Size, term: Formula) {
+pub fn Memory.add_to_sum(edit self, at: Size, term: Formula) {
   claim @values == old @values and @lists == old @lists
-  claim @sums == (old @sums).with_item_at(slot, @sums[slot])
+  claim @sums == (old @sums).with_item_at(at, @sums[at])
 
   // A total is exact, or else it's unknown from then on.
-  claim if (old @sums)[slot] is :total(so_far)
+  claim if (old @sums)[at] is :total(so_far)
       and term.value_in(old self) is some(value)
       and fits(so_far + value) {
-    @sums[slot] is :total(total) and total == so_far + value
+    @sums[at] is :total(total) and total == so_far + value
   } else {
-    @sums[slot] is :unknown(_)
+    @sums[at] is :unknown(_)
   }
 
-  :total(so_far) = @sums[slot] else return
-  @sums[slot] = Sum.total(apply(:add, so_far, term.evaluate(self))) catch trouble {
+  :total(so_far) = @sums[at] else return
+  @sums[at] = Sum.total(apply(:add, so_far, term.evaluate(self))) catch trouble {
     :unknown(trouble)
   }
 }

@@ -1,4 +1,5 @@
 // Finds the extremes that a format's main limits imply, as `K <= N <= 100` does `K <= 100`.
+import ./layout
 import ./plan { ExtremeKind, Field }
 import ./syntax { Relation }
 
@@ -22,10 +23,10 @@ pub data Implied { of: Field, kind: ExtremeKind, number: i128 }
 
 // Stored verdicts rely on this order: values as the links first name them, and each one's minimum
 // before its maximum.
-pub fn find_extremes(links: [Link], point_count: Size) -> List<Implied> {
-  minimums = implied_numbers(links, :minimum, point_count)
-  maximums = implied_numbers(links, :maximum, point_count)
-  var found = List<Implied>(), seen = Set<plan.Point>()
+pub fn find_extremes(links: [Link], slot_count: Size) -> List<Implied> {
+  minimums = implied_numbers(links, :minimum, slot_count)
+  maximums = implied_numbers(links, :maximum, slot_count)
+  var found = List<Implied>(), seen = Set<layout.Point>()
   for term in links.flat_map(it => [it.low, it.high]) {
     :value(of) = term else continue
     if not seen.add(of.point) { continue }
@@ -37,10 +38,10 @@ pub fn find_extremes(links: [Link], point_count: Size) -> List<Implied> {
 }
 
 // Each point's tightest bound, unless one of the limits gives that directly.
-fn implied_numbers(links: [Link], kind: ExtremeKind, point_count: Size) -> List<i128?> {
+fn implied_numbers(links: [Link], kind: ExtremeKind, slot_count: Size) -> List<i128?> {
   direct = links.filter(it => it.low is :fixed(_) or it.high is :fixed(_))
-  (written, best) = (tightest(direct, kind, point_count), tightest(links, kind, point_count))
-  List.filled_by(point_count, point => {
+  (written, best) = (tightest(direct, kind, slot_count), tightest(links, kind, slot_count))
+  List.filled_by(slot_count, point => {
     if best[point] is :at(number) and best[point] != written[point] { number } else { none }
   })
 }
@@ -50,8 +51,8 @@ type Bound = open | at(i128) | endless
 
 // This is Bellman and Ford's search for shortest paths. No chain is longer than all of the links,
 // so a bound that still tightens after that many rounds is fed by a circle.
-fn tightest(links: [Link], kind: ExtremeKind, point_count: Size) -> List<Bound> {
-  var bounds = List.filled(point_count, Bound.open), rounds = 0, is_settled = false
+fn tightest(links: [Link], kind: ExtremeKind, slot_count: Size) -> List<Bound> {
+  var bounds = List.filled(slot_count, Bound.open), rounds = 0, is_settled = false
   while not is_settled {
     is_settled = true
     for it in links {

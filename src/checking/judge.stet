@@ -2,8 +2,9 @@
 import ./agenda { Agenda }
 import ./effort { Budget }
 import ./formula { Formula, Memory, Sum, Trouble }
+import ./layout { Point, Slot }
 import ./outcomes { Outcome }
-import ./plan { Action, CharacterCheck, Limit, Plan, Point }
+import ./plan { Action, CharacterCheck, Limit, Plan }
 import ./reader { Fault, Reader }
 import ./shapes { Breach, Watcher }
 import ./vast
@@ -33,7 +34,7 @@ pub fn Judge.new(format: Plan) -> Judge {
   }
 }
 
-pub fn Judge.store(edit self, point: Point, value: Int) { @memory.values[point] = value }
+pub fn Judge.store(edit self, slot: Slot, value: Int) { @memory.values[slot] = value }
 
 // Runs one action of `point`, which is at `offset` in the file. It fails if the file breaks a main
 // condition.
@@ -71,8 +72,8 @@ pub inline fn Judge.act(
     }
     :clear_list(list) => @memory.lists[list].clear()
     :add_to_list(list) => @memory.lists[list].push(@memory.values[list])
-    :clear_sum(slot) => @memory.sums[slot] = :total(0)
-    :add_to_sum(slot, term) => @memory.add_to_sum(slot, term)
+    :clear_sum(sum) => @memory.sums[sum] = :total(0)
+    :add_to_sum(sum, term) => @memory.add_to_sum(sum, term)
     :number_word => @store(point, @spellings.number_of(input.file[offset..input.offset]))
     :measure(kept_at, measure, set) => {
       budget.spend(effort.of_measure(input.offset - offset))

@@ -3,22 +3,14 @@ part plan_words
 
 import ./formula { Formula }
 import ./implied { Implied, Link, Term }
+import ./layout { Layout, Point, Slot }
 import ./shapes { Shape }
 import ./syntax { Count, Expression, Mistake, Name, Operator, Part, Relation }
 import ./vast
 import ./words { Measure }
 
-// A place in the layout: the start of the file, a value, a tag, the end of a word, or the start, a
-// turn or the end of a loop. Points are numbered in the order that they're written.
-pub type Point = Size
-
-pub const start_of_file: Point = 0
-
-// The value there is the word's length.
-pub fn end_of_word(word: Point) -> Point { word + 1 }
-
-// `actions` has a list for each point, which is run whenever the file is read up to there. A
-// quoted word is known by its position in `quotations`.
+// `actions` has a list for each slot. A point's is run whenever the file is read up to there, and
+// any other is empty. A quoted word is known by its position in `quotations`.
 pub data Plan {
   steps: List<Step>,
   actions: List<List<Action>>,
@@ -32,7 +24,7 @@ pub data Plan {
 
 // Something that's kept only for formulas to use: a total, a list that's indexed, or a number about
 // a word. `Plan.users` has the subtasks that need it, and none if the main format does.
-pub type Aid = sum(Size) | list(Point) | value(Point)
+pub type Aid = sum(Size) | list(Slot) | value(Slot)
 
 pub type Step =
   | line(List<Step>)
@@ -69,7 +61,7 @@ pub data Extreme { kind: ExtremeKind, of: Text, is_implied: Bool = false }
 pub type ExtremeKind = minimum | maximum
 
 // A promise or an implied extreme is known by its position in `Plan.conditions`, and a sum by its
-// slot.
+// position in `Memory.sums`.
 pub type Action =
   | compare(Limit)
   | look_for_extreme(Size, i128)
@@ -77,12 +69,12 @@ pub type Action =
   | check_vertex(Size, Formula)
   | add_entry(Size, Formula, Formula)
   | finish_promise(Size)
-  | clear_list(Point)
-  | add_to_list(Point)
+  | clear_list(Slot)
+  | add_to_list(Slot)
   | clear_sum(Size)
   | add_to_sum(Size, Formula)
   | number_word
-  | measure(Point, Measure, AsciiSet)
+  | measure(Slot, Measure, AsciiSet)
   | check_characters(List<CharacterCheck>)  // main conditions, or else just one of a subtask's
 
 // `condition` is a position in `Plan.conditions`.
@@ -108,6 +100,7 @@ pub fn compile(source: Str, has_implied_extremes: Bool = true) -> Plan {
   planner.add_conditions(outline.conditions)
   for subtask in outline.subtasks { planner.add_subtask(subtask) }
   if has_implied_extremes { planner.add_implied_extremes() }
+  planner.actions.grow_to(planner.layout.slot_count(), [])
   Plan {
     steps,
     actions: planner.actions,
@@ -120,43 +113,23 @@ pub fn compile(source: Str, has_implied_extremes: Bool = true) -> Plan {
   }
 }
 
-// A loop or an option is known here by the point where it starts.
 type Planner {
-  names: Map<Text, Point> = Map(),
-  words: Set<Point> = Set(),
-  scopes: List<Point?> = [none],  // the innermost loop around each point
-  open_loop: Point? = none,
-  loop_ends: Map<Point, Point> = Map(),
-  options_around: List<Point?> = [none],  // the option that each point is in
-  open_option: Point? = none,
-  tags: Map<Point, Point> = Map(),  // where each flag is read
-  actions: List<List<Action>> = [[]],
+  layout: Layout = Layout(),
+  actions: List<List<Action>> = [],
   conditions: List<Condition> = [],
   links: List<Link> = [],
   subtasks: List<Text> = [],
   open_subtask: Text? = none,
   options: List<Option> = [],
   users: Map<Aid, Set<Text?>> = Map(),
-  measures: Map<(Point, Measure, Text), Point> = Map(),  // by the word, and the set as it's written
+  measures: Map<(Point, Measure, Text), Slot> = Map(),  // by the word, and the set as it's written
   quotations: Map<Text, Size> = Map(),
   sum_count: Size = 0,
 }
 
-fn Planner.add_point(edit self) -> Point {
-  @scopes.push(@open_loop)
-  @options_around.push(@open_option)
-  @actions.push([])
-  @scopes.size - 1
-}
-
-fn Planner.declare(edit self, name: Name) -> Point {
-  if @names.has(name.text) {
-    fail Mistake { offset: name.offset, message: "the name {name.text} is already in use" }
-  }
-
-  point = @add_point()
-  @names[name.text] = point
-  point
+fn Planner.actions_at(edit self, point: Point) -> edit List<Action> {
+  @actions.grow_to(point + 1, [])
+  @actions[point]
 }
 
 // Returns true the first time, when the caller has to add the actions that keep the aid.
@@ -187,19 +160,18 @@ fn Planner.add_parts(edit self, parts: [Part]) -> List<Step> {
 fn Planner.add_choice(edit self, options: [syntax.Option]) -> Choice {
   var flags = List<(Point, Size)>()
   for at, option in options {
-    if option.flag is some(name) { flags.push((@declare(name), at)) }
+    if option.flag is some(name) { flags.push((@layout.declare(name), at)) }
   }
 
-  var choice = Choice { tag: @add_point(), flags }
-  for (flag, _) in choice.flags { @tags[flag] = choice.tag }
+  var choice = Choice { tag: @layout.add_tag(flags.map(it => it.0)), flags }
   for at, option in options {
-    @open_option = @scopes.size
+    @layout.begin_option(@options.size)
     choice.tags[option.tag.bytes] = at
     choice.branches.push(Branch { option: @options.size, steps: @add_items(option.items) })
     @options.push(Option { line: option.line, tag: option.tag })
+    @layout.end_option()
   }
 
-  @open_option = none
   choice
 }
 
@@ -219,40 +191,35 @@ fn Planner.add_items(edit self, items: [syntax.Item]) -> List<Step> {
 }
 
 fn Planner.add_field(edit self, item: syntax.Item) -> Step {
-  field = Field { name: item.name.text, point: @declare(item.name) }
-  if not item.is_word { return :value(field) }
-
-  @words.add(field.point)
-  _ = @add_point()  // the word's end
-  :word(field)
+  if item.is_word {
+    :word(Field { name: item.name.text, point: @layout.declare_word(item.name) })
+  } else {
+    :value(Field { name: item.name.text, point: @layout.declare(item.name) })
+  }
 }
 
 data OpenLoop { size: Formula, size_text: Text, start: Point, turn: Point }
 
 fn Planner.begin_loop(edit self, count: Count) -> OpenLoop {
   size = @resolve(count.size)
-  start = @add_point()
-  if @leaves_option(size.ready, start) {
+  start = @layout.add_point()
+  if @layout.leaves_option(size.ready, start) {
     message = "{count.size.text} has a value only in its own option, so it can't be a size here"
     fail Mistake { offset: count.size.offset, message }
   }
 
-  if not @is_current(size.ready, start) {
+  if not @layout.is_current(size.ready, start) {
     message = "a size has to be one number, but {count.size.text} has many values here"
     fail Mistake { offset: count.size.offset, message }
   }
 
-  @open_loop = start
-  turn = if count.counter is some(name) { @declare(name) } else { @add_point() }
+  turn = @layout.begin_loop(start, count.counter)
   OpenLoop { size: size.formula, size_text: count.size.text, start, turn }
 }
 
 fn Planner.end_loop(edit self, take opened: OpenLoop) -> Loop {
   OpenLoop { size, size_text, start, turn } = take opened
-  @open_loop = @scopes[start]
-  end = @add_point()
-  @loop_ends[start] = end
-  Loop { size, size_text, start, turn, end }
+  Loop { size, size_text, start, turn, end: @layout.end_loop() }
 }
 
 fn Planner.add_subtask(edit self, subtask: syntax.Subtask) {
@@ -337,11 +304,11 @@ fn Planner.add_limit(edit self, a: Expression, relation: Relation, b: Expression
     (@resolve(a, may_be_vast: true), @resolve(b, may_be_vast: true))
   }
 
-  ready = @meeting_point(left.ready, right.ready, a.offset)
+  ready = @layout.meeting_point(left.ready, right.ready, a.offset)
   text = "{a.text} {relation.symbol} {b.text}"
   extreme = extreme_of(a.text, relation, b.text, right.ready > left.ready)
   condition = @add_condition(Condition { text, subtask: @open_subtask, extreme }, a.offset)
-  @actions[ready].push(:compare(Limit {
+  @actions_at(ready).push(:compare(Limit {
     condition,
     left: Side { text: a.text, formula: left.formula, is_word },
     relation,
@@ -359,7 +326,7 @@ fn Planner.add_limit(edit self, a: Expression, relation: Relation, b: Expression
 fn Planner.term_of(self, written: Expression, side: Formula) -> Term? {
   match side {
     :constant(number) => :fixed(number)
-    :value(point) if written.form is :name and not @is_counter(point) =>
+    :value(point) if written.form is :name and not @layout.is_counter(point) =>
       :value(Field { name: written.text, point })
     :value(point)
       if written.form is :call(Name { text: "len", .. }, [word]) and word.form is :name =>
@@ -368,17 +335,12 @@ fn Planner.term_of(self, written: Expression, side: Formula) -> Term? {
   }
 }
 
-// A loop's turn is the point after its start.
-fn Planner.is_counter(self, point: Point) -> Bool {
-  @scopes[point] is some(start) and point == start + 1
-}
-
 // These don't count toward `max_conditions`.
 fn Planner.add_implied_extremes(edit self) {
-  for Implied { of, kind, number } in implied.find_extremes(@links, @actions.size) {
+  for Implied { of, kind, number } in implied.find_extremes(@links, @layout.slot_count()) {
     text = if kind is :maximum { "{of.name} <= {number}" } else { "{number} <= {of.name}" }
     extreme = Extreme { kind, of: of.name, is_implied: true }
-    @actions[of.point].push(:look_for_extreme(@conditions.size, number))
+    @actions_at(of.point).push(:look_for_extreme(@conditions.size, number))
     @conditions.push(Condition { text, subtask: none, extreme })
   }
 }
@@ -390,8 +352,8 @@ fn Planner.add_promise(edit self, promise: syntax.Promise) {
   entry = if shape.is_graph() { promise.arguments[1..] } else { promise.arguments[..] }
   first = @resolve_entry(shape, entry[0])
   second = if entry is [_, written] { @resolve_entry(shape, written) } else { constant(0) }
-  ready = @meeting_point(first.ready, second.ready, offset)
-  (start, end) = @loop_around(ready, entry[0].text, entry[0].offset)
+  ready = @layout.meeting_point(first.ready, second.ready, offset)
+  (start, end) = @layout.whole_loop_around(ready, entry[0].text, entry[0].offset)
   size = if shape.is_graph() {
     @vertex_count(promise.arguments[0], start)
   } else {
@@ -399,17 +361,17 @@ fn Planner.add_promise(edit self, promise: syntax.Promise) {
   }
 
   condition = @add_condition(Condition { text: promise.text, subtask: @open_subtask }, offset)
-  @actions[start].push(:begin_promise(condition, shape, size))
-  @actions[ready].push(:add_entry(condition, first.formula, second.formula))
-  @actions[end].push(:finish_promise(condition))
+  @actions_at(start).push(:begin_promise(condition, shape, size))
+  @actions_at(ready).push(:add_entry(condition, first.formula, second.formula))
+  @actions_at(end).push(:finish_promise(condition))
 
   // An edge's earlier end can be at fault before its later one is read, but not before it's known
   // that the line has an edge.
   for vertex in [first, second] {
     if shape.is_graph()
         and start < vertex.ready < ready
-        and @options_around[vertex.ready] == @options_around[ready] {
-      @actions[vertex.ready].push(:check_vertex(condition, vertex.formula))
+        and @layout.option_around(vertex.ready) == @layout.option_around(ready) {
+      @actions_at(vertex.ready).push(:check_vertex(condition, vertex.formula))
     }
   }
 }
@@ -437,7 +399,7 @@ fn shape_of(promise: syntax.Promise) -> Shape {
 
 fn Planner.vertex_count(edit self, written: Expression, edges_start: Point) -> Formula {
   count = @resolve(written)
-  if count.ready > edges_start or not @is_current(count.ready, edges_start) {
+  if count.ready > edges_start or not @layout.is_current(count.ready, edges_start) {
     message = "the number of vertices has to be one number that's known before the edges"
     fail Mistake { offset: written.offset, message }
   }
@@ -445,24 +407,11 @@ fn Planner.vertex_count(edit self, written: Expression, edges_start: Point) -> F
   count.formula
 }
 
-// Whether the value at `earlier` is still one value at `later`. It isn't once its loop or its
-// option has ended.
-fn Planner.is_current(self, earlier: Point, later: Point) -> Bool {
-  if @leaves_option(earlier, later) { return false }
-  scope = @scopes[earlier] else return true
-  end = @loop_ends.get(scope) else return true
-  later < end
-}
-
-fn Planner.leaves_option(self, earlier: Point, later: Point) -> Bool {
-  @options_around[earlier] is some(option) and @options_around[later] != option
-}
-
 // `ready` is the point at which the last thing that the formula needs has been read.
 data Resolved { formula: Formula, ready: Point }
 
 fn constant(number: i128) -> Resolved {
-  Resolved { formula: :constant(number), ready: start_of_file }
+  Resolved { formula: :constant(number), ready: layout.start_of_file }
 }
 
 // `may_be_vast` is for the parts of a limit that vast.stet can work out past 128 bits.
@@ -487,58 +436,43 @@ fn Planner.resolve(edit self, expression: Expression, may_be_vast: Bool = false)
   }
 }
 
-fn Planner.point_of(self, name: Name) -> Point {
-  @names.get(name.text)
-    else fail Mistake { offset: name.offset, message: "nothing called {name.text} has been read" }
-}
-
-// Returns the start and the end of the innermost loop around `point`, where `subject` is read.
-fn Planner.loop_around(self, point: Point, subject: Str, offset: Size) -> (Point, Point) {
-  start = @scopes[point]
-    else fail Mistake { offset, message: "{subject} isn't in a list or a repeat" }
-
-  end = @loop_ends.get(start)
-    else fail Mistake { offset, message: "not every {subject} has been read yet" }
-
-  (start, end)
-}
-
 // A value that's read at `point`. It's the latest one there, unless it has an index.
 data Source { point: Point, index: Resolved?, ready: Point }
 
 // `written` is a name or an element.
 fn Planner.source_of(edit self, written: Expression) -> Source {
   :element(name, written_index) = written.form
-    else return @latest_at(@point_of(Name { offset: written.offset, text: written.text }))
+    else return @latest_at(@layout.point_of(Name { offset: written.offset, text: written.text }))
 
-  point = @point_of(name)
+  point = @layout.point_of(name)
   index = @resolve(written_index)
 
-  // With the counter of its own loop, A[i] is just A. A loop's turn is the point after its start.
-  if @scopes[point] is some(scope) and index.formula == :value(scope + 1) {
+  // With the counter of its own loop, A[i] is just A.
+  if @layout.loop_around(point) is some(around) and index.formula == :value(around.turn) {
     return @latest_at(point)
   }
 
-  (_, end) = @loop_around(point, name.text, name.offset)
-  if @leaves_option(point, end) {
+  (_, end) = @layout.whole_loop_around(point, name.text, name.offset)
+  if @layout.leaves_option(point, end) {
     message = "{name.text} can't be indexed, since only the lines that take its option have it"
     fail Mistake { offset: name.offset, message }
   }
 
-  Source { point, ready: @meeting_point(end, index.ready, name.offset), index }
+  Source { point, ready: @layout.meeting_point(end, index.ready, name.offset), index }
 }
 
 fn Planner.latest_at(self, point: Point) -> Source {
-  Source { point, index: none, ready: @tags.get(point) else point }
+  Source { point, index: none, ready: @layout.ready_at(point) }
 }
 
-// `kept_at` is the source's own point, or one that holds a number about it, such as its length.
-fn Planner.value_from(edit self, source: Source, kept_at: Point) -> Resolved {
+// `kept_at` is the source's own point, or a slot that holds a number about it, such as its length.
+fn Planner.value_from(edit self, source: Source, kept_at: Slot) -> Resolved {
   index = source.index else return Resolved { formula: :value(kept_at), ready: source.ready }
   if @need(:list(kept_at)) {
-    start = @scopes[source.point] else panic("only a value in a loop has an index")
-    @actions[start].push(:clear_list(kept_at))
-    @actions[source.point].push(:add_to_list(kept_at))
+    start =
+      @layout.loop_around(source.point)?.start else panic("only a value in a loop has an index")
+    @actions_at(start).push(:clear_list(kept_at))
+    @actions_at(source.point).push(:add_to_list(kept_at))
   }
 
   Resolved { formula: :element(kept_at, index.formula), ready: source.ready }
@@ -546,13 +480,13 @@ fn Planner.value_from(edit self, source: Source, kept_at: Point) -> Resolved {
 
 fn Planner.resolve_sum(edit self, written_term: Expression) -> Resolved {
   term = @resolve(written_term)
-  (start, end) = @loop_around(term.ready, written_term.text, written_term.offset)
-  slot = @sum_count
+  (start, end) = @layout.whole_loop_around(term.ready, written_term.text, written_term.offset)
+  sum = @sum_count
   @sum_count += 1
-  _ = @need(:sum(slot))
-  @actions[start].push(:clear_sum(slot))
-  @actions[term.ready].push(:add_to_sum(slot, term.formula))
-  Resolved { formula: :sum(slot), ready: end }
+  _ = @need(:sum(sum))
+  @actions_at(start).push(:clear_sum(sum))
+  @actions_at(term.ready).push(:add_to_sum(sum, term.formula))
+  Resolved { formula: :sum(sum), ready: end }
 }
 
 fn Planner.resolve_call(
@@ -595,7 +529,7 @@ fn Planner.combine(
   offset: Size,
   may_be_vast: Bool,
 ) -> Resolved {
-  ready = @meeting_point(left.ready, right.ready, offset)
+  ready = @layout.meeting_point(left.ready, right.ready, offset)
   whole = Resolved { formula: :binary(operator, left.formula, right.formula), ready }
   :binary(_, :constant(a), :constant(b)) = whole.formula else return whole
   number = formula.apply(operator, a, b) catch trouble {
@@ -604,30 +538,4 @@ fn Planner.combine(
   }
 
   constant(number)
-}
-
-// Returns the point at which the values at both `a` and `b` are known.
-fn Planner.meeting_point(self, a: Point, b: Point, offset: Size) -> Point {
-  // Whatever uses an option's value is worked out inside that option.
-  claim if succeeds {
-    every used in [a, b] {
-      if @options_around.get(used) is some(some(_)) {
-        @options_around.get(result) == @options_around.get(used)
-      }
-    }
-  }
-
-  if @leaves_option(min(a, b), max(a, b)) {
-    message = "this mixes an option's value with another's, or with something that's read after it"
-    fail Mistake { offset, message }
-  }
-
-  if not @is_current(min(a, b), max(a, b)) {
-    fail Mistake {
-      offset,
-      message: "this mixes a list's values with something that's read after it",
-    }
-  }
-
-  max(a, b)
 }

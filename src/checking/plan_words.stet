@@ -5,8 +5,8 @@ part of plan
 // Whether it's the name of a word, or an element of a list of them.
 fn Planner.is_word(self, written: Expression) -> Bool {
   match written.form {
-    :name => @words.has(@point_of(Name { offset: written.offset, text: written.text }))
-    :element(name, _) => @words.has(@point_of(name))
+    :name => @layout.is_word(@layout.point_of(Name { offset: written.offset, text: written.text }))
+    :element(name, _) => @layout.is_word(@layout.point_of(name))
     else => false
   }
 }
@@ -31,13 +31,13 @@ fn Planner.resolve_word(edit self, written: Expression) -> Resolved {
   }
 
   word = @word_source(written)
-  if @need(:value(word.point)) { @actions[word.point].push(:number_word) }
+  if @need(:value(word.point)) { @actions_at(word.point).push(:number_word) }
   @value_from(word, word.point)
 }
 
 fn Planner.resolve_length(edit self, written: Expression) -> Resolved {
   word = @word_source(written)
-  @value_after(word, end_of_word(word.point))
+  @value_after(word, layout.end_of_word(word.point))
 }
 
 fn Planner.resolve_count(edit self, written: Expression, set: Expression) -> Resolved {
@@ -46,17 +46,17 @@ fn Planner.resolve_count(edit self, written: Expression, set: Expression) -> Res
 }
 
 // A number about the whole of a word is ready only where that word ends.
-fn Planner.value_after(edit self, word: Source, kept_at: Point) -> Resolved {
-  Resolved { ..@value_from(word, kept_at), ready: max(word.ready, end_of_word(word.point)) }
+fn Planner.value_after(edit self, word: Source, kept_at: Slot) -> Resolved {
+  Resolved { ..@value_from(word, kept_at), ready: max(word.ready, layout.end_of_word(word.point)) }
 }
 
-// Returns the point that holds the answer. The file is never read up to there.
-fn Planner.add_measure(edit self, word: Point, measure: Measure, set: Expression) -> Point {
+// Returns the slot that holds the answer.
+fn Planner.add_measure(edit self, word: Point, measure: Measure, set: Expression) -> Slot {
   key = (word, measure, copy set.text)
-  kept_at = @measures.get(key) else @add_point()
+  kept_at = @measures.get(key) else @layout.add_storage()
   if @need(:value(kept_at)) {
     @measures[key] = kept_at
-    @actions[word].push(:measure(kept_at, measure, words.set_of(set)))
+    @actions_at(word).push(:measure(kept_at, measure, words.set_of(set)))
   }
 
   kept_at
@@ -73,8 +73,8 @@ fn Planner.add_chars(edit self, written: syntax.Promise) {
   index = word.index else return @check_as_read(word.point, latest)
 
   // If the index is known in time, the word is checked before the rest of its list can be at fault.
-  if @scopes[word.point] is some(start) and index.ready < start {
-    @check_as_read(word.point, CharacterCheck { ..latest, only_at: (index.formula, start + 1) })
+  if @layout.loop_around(word.point) is some(around) and index.ready < around.start {
+    @check_as_read(word.point, CharacterCheck { ..latest, only_at: (index.formula, around.turn) })
   }
 
   element = @value_from(word, kept_at)
@@ -84,8 +84,8 @@ fn Planner.add_chars(edit self, written: syntax.Promise) {
 // A bad first character takes its turn among the word's other conditions. One that's further on
 // comes after all of those.
 fn Planner.check_as_read(edit self, word: Point, wanted: CharacterCheck) {
-  @actions[word].push(:check_characters([wanted]))
-  @check_first(end_of_word(word), wanted)
+  @actions_at(word).push(:check_characters([wanted]))
+  @check_first(layout.end_of_word(word), wanted)
 }
 
 // A character that's before `point` is at fault before anything that's at it. One action has all
@@ -93,10 +93,10 @@ fn Planner.check_as_read(edit self, word: Point, wanted: CharacterCheck) {
 // that it can be dropped.
 fn Planner.check_first(edit self, point: Point, take wanted: CharacterCheck) {
   if @open_subtask is not none {
-    @actions[point].push(:check_characters([wanted]))
-  } else if edit @actions[point].first() is some(:check_characters(checks)) {
+    @actions_at(point).push(:check_characters([wanted]))
+  } else if edit @actions_at(point).first() is some(:check_characters(checks)) {
     checks.push(wanted)
   } else {
-    @actions[point].insert(0, :check_characters([wanted]))
+    @actions_at(point).insert(0, :check_characters([wanted]))
   }
 }
