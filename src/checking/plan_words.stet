@@ -26,8 +26,8 @@ fn Planner.word_source(edit self, written: Expression) -> Source {
 // Two words get the same number just when they're spelled alike.
 fn Planner.resolve_word(edit self, written: Expression) -> Resolved {
   if written.form is :quoted(text) {
-    next = @quotations.size
-    return constant(@quotations.get_or_insert(text, next))
+    next = @aids.quotations.size
+    return constant(@aids.quotations.get_or_insert(text, next))
   }
 
   word = @word_source(written)
@@ -53,9 +53,9 @@ fn Planner.value_after(edit self, word: Source, kept_at: Slot) -> Resolved {
 // Returns the slot that holds the answer.
 fn Planner.add_measure(edit self, word: Point, measure: Measure, set: Expression) -> Slot {
   key = (word, measure, copy set.text)
-  kept_at = @measures.get(key) else @layout.add_storage()
+  kept_at = @aids.measures.get(key) else @layout.add_storage()
   if @need(:value(kept_at)) {
-    @measures[key] = kept_at
+    @aids.measures[key] = kept_at
     @actions_at(word).push(:measure(kept_at, measure, words.set_of(set)))
   }
 
@@ -68,7 +68,7 @@ fn Planner.add_chars(edit self, written: syntax.Promise) {
     else fail Mistake { offset, message: `expected chars(S, "a-z")` }
   word = @word_source(subject)
   kept_at = @add_measure(word.point, :first_outside, set)
-  condition = @add_condition(Condition { text: written.text, subtask: @open_subtask }, offset)
+  condition = @conditions.add(written.text, offset)
   latest = CharacterCheck { condition, first_outside: :value(kept_at) }
   index = word.index else return @check_as_read(word.point, latest)
 
@@ -92,7 +92,7 @@ fn Planner.check_as_read(edit self, word: Point, wanted: CharacterCheck) {
 // such checks, so that it can report the earliest. A subtask's is no fault, and is kept apart so
 // that it can be dropped.
 fn Planner.check_first(edit self, point: Point, take wanted: CharacterCheck) {
-  if @open_subtask is not none {
+  if @conditions.open_subtask is not none {
     @actions_at(point).push(:check_characters([wanted]))
   } else if edit @actions_at(point).first() is some(:check_characters(checks)) {
     checks.push(wanted)
