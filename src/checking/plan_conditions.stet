@@ -53,7 +53,7 @@ fn Planner.add_conditions(edit self, conditions: [syntax.Condition]) {
       :compare(comparison) => for left in comparison.left {
         for right in comparison.right { @add_limits(left, comparison.relation, right) }
       }
-      :promise(promise) if promise.name.text == "chars" => @add_chars(promise)
+      :chars(call) => @add_chars(call)
       :promise(promise) => @add_promise(promise)
     }
   }
@@ -145,7 +145,7 @@ fn Planner.add_implied_extremes(edit self) {
 }
 
 // A promise starts afresh with each run of the innermost loop around its entries.
-fn Planner.add_promise(edit self, promise: syntax.Promise) {
+fn Planner.add_promise(edit self, promise: syntax.Call) {
   offset = promise.name.offset
   shape = shape_of(promise)
   entry = if shape.is_graph() { promise.arguments[1..] } else { promise.arguments[..] }
@@ -179,7 +179,7 @@ fn Planner.resolve_entry(edit self, shape: Shape, written: Expression) -> Resolv
   if shape is :distinct and @is_word(written) { @resolve_word(written) } else { @resolve(written) }
 }
 
-fn shape_of(promise: syntax.Promise) -> Shape {
+fn shape_of(promise: syntax.Call) -> Shape {
   offset = promise.name.offset
   shape = Shape.from_name(promise.name.text) else {
     names = Shape.all.map(it => it.name).join(", ")

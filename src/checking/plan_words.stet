@@ -62,7 +62,7 @@ fn Planner.add_measure(edit self, word: Point, measure: Measure, set: Expression
   kept_at
 }
 
-fn Planner.add_chars(edit self, written: syntax.Promise) {
+fn Planner.add_chars(edit self, written: syntax.Call) {
   offset = written.name.offset
   [subject, set] = written.arguments
     else fail Mistake { offset, message: `expected chars(S, "a-z")` }

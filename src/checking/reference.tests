@@ -4,7 +4,7 @@ import ./checker
 import ./coverage
 import ./plan { Plan }
 import ./reader { FaultKind }
-import ./syntax { Expression, Outline, Promise, Relation }
+import ./syntax { Call, Expression, Outline, Relation }
 import ./transcript { Cause, Event, Flaw, Mark, Node, Reading, Transcript, Unworkable }
 
 // An extreme is described as in "maximum of N: N <= 5 in small".
@@ -19,7 +19,7 @@ data Rule { subtask: Text, mark: Mark, demand: Demand }
 
 type Demand =
   | limit(Expression, Relation, Expression)
-  | promise(Promise)
+  | promise(Call)
   | chars(Expression, Expression)
 
 type Finding = fine | tight | broken(Flaw) | unworkable
@@ -48,7 +48,8 @@ fn rules_of(conditions: [syntax.Condition], subtask: Str, blank: Transcript) -> 
   var rules = List<Rule>()
   for condition in conditions {
     match condition {
-      :promise(it) if it.name.text == "chars" and it.arguments is [word, set] => {
+      :chars(it) => {
+        [word, set] = it.arguments else panic("chars takes a word and a set")
         rules.push(Rule { subtask, mark: blank.last_read([word]), demand: :chars(word, set) })
       }
       :promise(it) => {
@@ -294,7 +295,7 @@ fn entry_value(term: Expression, found: Transcript, turns: [Int]) -> i128 {
 }
 
 // Whether nothing up to `event` rules out the promise, whose entries are complete at `mark`.
-fn is_kept(promise: Promise, mark: Mark, found: Transcript, event: Event) -> Bool {
+fn is_kept(promise: Call, mark: Mark, found: Transcript, event: Event) -> Bool {
   list = found.loop_around(mark) else panic("a promise is about a list")
   is_over = event.mark == :end(list)
   if not is_over and found.loop_around(event.mark) != list { return true }

@@ -24,7 +24,7 @@ pub data Item { name: Name, count: Count?, is_word: Bool = false }
 // As in `N - 1 as i`.
 pub data Count { size: Expression, counter: Name? }
 
-pub type Condition = compare(Comparison) | promise(Promise)
+pub type Condition = compare(Comparison) | promise(Call) | chars(Call)
 
 // In `1 <= U, V`, the right side has two expressions. A chain makes one Comparison for each sign.
 pub data Comparison { left: List<Expression>, relation: Relation, right: List<Expression> }
@@ -39,8 +39,8 @@ pub table Relation | symbol: Str {
   unequal          | "!="
 }
 
-// As in `tree(N, U, V)`.
-pub data Promise { text: Text, name: Name, arguments: List<Expression> }
+// As in `tree(N, U, V)` or `chars(S, "a-z")`. The planner checks its arguments.
+pub data Call { text: Text, name: Name, arguments: List<Expression> }
 
 pub data Subtask { name: Name, conditions: List<Condition> }
 
@@ -277,7 +277,8 @@ fn Line.conditions(edit self) -> List<Condition> {
 
   if not conditions.is_empty() { return conditions }
   if left is [only] and only.form is :call(name, arguments) {
-    return [:promise(Promise { text: only.text, name, arguments })]
+    call = Call { text: only.text, name, arguments }
+    return [if name.text == "chars" { :chars(call) } else { :promise(call) }]
   }
 
   fail @expected("one of <=, <, >=, >, == and !=")

@@ -65,7 +65,7 @@ test "a format has a layout, conditions and subtasks" {
   expect outline.subtasks is [
     Subtask {
       name: Name { text: "트리", .. },
-      conditions: [:promise(Promise { text: "tree(N, U, V)", .. })],
+      conditions: [:promise(Call { text: "tree(N, U, V)", .. })],
     },
   ]
 }
