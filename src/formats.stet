@@ -47,7 +47,7 @@ fn save(caller: SignedIn<Text>, request: Request, id: Str, body: http.Body) -> R
 }
 
 fn mistake_in(source: Str) -> Mistake? {
-  commas.refuse_unclear(syntax.parse(source, is_new: true)) catch mistake { return mistake }
+  commas.refuse_unclear(source) catch mistake { return mistake }
   _ = plan.compile(source) catch mistake { return mistake }
   none
 }

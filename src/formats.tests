@@ -79,6 +79,17 @@ test "a comma that touches two numbers is a mistake, and any other is read as if
   }
 }
 
+test "a comma that touches two numbers is reported if the parser gets as far as it" {
+  (source, offset) = each(
+    ("min(N, 100,000)", 7),
+    ("repeat max(1,2)", 11),
+    ("subtask a\nline A[max(1,2)]\nend", 21),
+    ("N != 99999999999999999999,1", 5),
+  )
+  expect mistake_in(source) is some(it) and it.offset == offset and it.message.contains("comma")
+  expect mistake_in("N <= ) 1,2")?.message == "expected a number or a name"
+}
+
 test "a comma between values is allowed wherever it can't be meant otherwise" {
   line = each(
     "1 <= N, M <= 10^5",

@@ -1,10 +1,24 @@
 // Refuses a comma that its setter may not mean as one between values. This is only for a new
 // format, because one that's already saved has to go on compiling.
-import ./syntax { Comparison, Condition, Expression, Mistake, Outline, Relation }
+import ./syntax { Comparison, Condition, Expression, Mistake, Numeral, Relation }
 
-pub fn refuse_unclear(outline: Outline) {
-  refuse_among(outline.conditions)
-  for subtask in outline.subtasks { refuse_among(subtask.conditions) }
+// Fails with the parser's mistake too. A comma that touches two numbers is reported if the parser
+// gets as far as it, and any other comma only if the whole format parses.
+pub fn refuse_unclear(source: Str) {
+  attempt = syntax.try_parsing(source)
+  for numeral in attempt.numerals { refuse_split_number(numeral, source) }
+  if attempt.mistake is some(mistake) { fail mistake }
+
+  refuse_among(attempt.outline.conditions)
+  for subtask in attempt.outline.subtasks { refuse_among(subtask.conditions) }
+}
+
+// Otherwise "N <= 100,000" would mean that N is at most both 100 and 0.
+fn refuse_split_number(numeral: Numeral, source: Str) {
+  if source.bytes[numeral.end..] is [',', '0'..='9', ..] {
+    message = "write a long number as in 100_000, or put a space after a comma between two numbers"
+    fail Mistake { offset: numeral.start, message }
+  }
 }
 
 fn refuse_among(conditions: [Condition]) {
@@ -17,8 +31,8 @@ fn refuse_among(conditions: [Condition]) {
     }
 
     if first.relation is not :unequal {
-      refuse_split_number(first.left)
-      refuse_split_number(first.right)
+      refuse_several_fixed(first.left)
+      refuse_several_fixed(first.right)
     }
   }
 }
@@ -40,8 +54,8 @@ table go_one_way(first: Relation, second: Relation) -> Bool {
   _                     | _                     => false
 }
 
-// Otherwise "N <= 100, 000" would mean that N is at most both 10 and 0.
-fn refuse_split_number(side: [Expression]) {
+// Otherwise "N <= 100, 000", whose comma has a space, would still mean both N <= 100 and N <= 0.
+fn refuse_several_fixed(side: [Expression]) {
   if side.filter(is_fixed) is [_, second, ..] {
     message = "only != takes several fixed values, and a long number is written as in 100_000"
     fail Mistake { offset: second.offset, message }

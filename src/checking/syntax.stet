@@ -67,29 +67,49 @@ const max_nested_repeats = 16
 const keywords: List<Text> = ["line", "repeat", "as", "subtask", "end"]
 const digits_and_underscore = ascii_set("0123456789_")
 
-// A new format is held to a rule about commas that one which is already stored may break.
-pub fn parse(source: Str, is_new: Bool = false) -> Outline {
-  var builder = Builder {}, start = 0
+pub fn parse(source: Str) -> Outline {
+  attempt = try_parsing(source)
+  if attempt.mistake is some(mistake) { fail mistake }
+  attempt.outline
+}
+
+// All that was read before the first mistake, if there is one.
+pub data Attempt { outline: Outline, numerals: List<Numeral>, mistake: Mistake? }
+
+// Where the digits of a number in an expression are.
+pub data Numeral { start: Size, end: Size }
+
+pub fn try_parsing(source: Str) -> Attempt {
+  var builder = Builder {}, mistake: Mistake? = none
+  builder.add_lines(source) catch found { mistake = found }
+  Attempt { outline: builder.outline, numerals: builder.numerals, mistake }
+}
+
+// `open` has the blocks that are waiting for their `end`, with the innermost last.
+type Builder { outline: Outline = Outline {}, numerals: List<Numeral> = [], open: List<Block> = [] }
+
+data Block { offset: Size, contents: Contents }
+type Contents = repeat(Count, List<Part>) | choose(List<Option>) | subtask(Subtask)
+
+fn Builder.add_lines(edit self, source: Str) {
+  var start = 0
   for index, text in source.split('\n').list() {
-    var line = Line(text, start, is_new)
+    var line = Line(text, start), mistake: Mistake? = none
     if start == 0 { _ = line.eat("\u{feff}") }  // Some editors begin a file with this.
-    if not line.is_finished() { builder.add(edit line, index + 1) }
+    if not line.is_finished() {
+      @add(edit line, index + 1) catch found { mistake = found }
+    }
+
+    @numerals.extend(line.numerals)
+    if mistake is some(found) { fail found }
     if not line.is_finished() { fail line.expected("the end of the line") }
     start += text.size + 1
   }
 
-  if builder.open.last() is some(block) {
+  if @open.last() is some(block) {
     fail Mistake { offset: block.offset, message: "this block has no 'end'" }
   }
-
-  builder.outline
 }
-
-// `open` has the blocks that are waiting for their `end`, with the innermost last.
-type Builder { outline: Outline = Outline {}, open: List<Block> = [] }
-
-data Block { offset: Size, contents: Contents }
-type Contents = repeat(Count, List<Part>) | choose(List<Option>) | subtask(Subtask)
 
 fn Builder.add(edit self, edit line: Line, line_number: Int) {
   offset = line.offset()
@@ -148,14 +168,14 @@ fn Builder.add_conditions(edit self, take conditions: List<Condition>) {
 }
 
 // One line of a format, which begins at the byte `start` of the whole text.
-type Line { input: Scanner, start: Size, is_new: Bool }
+type Line { input: Scanner, start: Size, numerals: List<Numeral> = [] }
 
-fn Line.new(text: Str, start: Size, is_new: Bool) -> Line {
+fn Line.new(text: Str, start: Size) -> Line {
   if text.size > max_line_bytes {
     fail Mistake { offset: start, message: "a line may have at most {max_line_bytes} bytes" }
   }
 
-  Line { input: scan.new(text, scan.Comments { line: "#" }), start, is_new }
+  Line { input: scan.new(text, scan.Comments { line: "#" }), start }
 }
 
 // Returns where the next token starts, in the whole text.
@@ -397,12 +417,6 @@ fn Line.rest_of_quotation(edit self, offset: Size) -> Text {
 fn Line.number(edit self) -> Int {
   offset = @offset()
   text = @input.eat_while(digits_and_underscore).replace("_", "")
-
-  // Otherwise "N <= 100,000" would mean that N is at most both 100 and 0.
-  if @is_new and @input.rest.bytes is [',', '0'..='9', ..] {
-    message = "write a long number as in 100_000, or put a space after a comma between two numbers"
-    fail Mistake { offset, message }
-  }
-
+  @numerals.push(Numeral { start: offset, end: @start + @input.offset() })
   text.to_int() else fail Mistake { offset, message: "this doesn't fit in a signed 64-bit integer" }
 }

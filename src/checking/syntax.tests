@@ -12,7 +12,7 @@ fn grouped(expression: Expression) -> Text {
 }
 
 fn expression_in(text: Str) -> Expression {
-  var line = Line(text, 0, is_new: true)
+  var line = Line(text, 0)
   expression = line.expression()
   if not line.is_finished() { fail line.expected("the end") }
   expression
@@ -36,7 +36,6 @@ test "a mistake in an expression is located" {
   expect expression_in("(1 2") fails Mistake { offset: 3, message: "expected ')'" }
   expect expression_in("1 + end") fails Mistake { offset: 4, .. }
   expect expression_in("1 + 9223372036854775808") fails Mistake { offset: 4, .. }
-  expect expression_in("min(N, 100,000)") fails Mistake { offset: 7, .. }
 }
 
 test "the longest line may nest all the way, and a longer one is refused" {
