@@ -122,7 +122,6 @@ fn Run.read_steps(edit self, format: Plan, steps: [Step]) {
   }
 
   for step in steps {
-    if step is :value(_) | :word(_) | :choose(_) { @ranking.begin_value(@input) }
     match step {
       :line(items) => {
         @read_steps(format, items)
@@ -130,17 +129,20 @@ fn Run.read_steps(edit self, format: Plan, steps: [Step]) {
       }
       :repeat(repeat, body) => @read_loop(format, repeat, body)
       :value(field) => {
+        @ranking.begin_value(@input)
         token = @input.number(field.name)
         @judge.store(field.point, token.value)
         @arrive(format, field.point, token.offset)
       }
       :word(field) => {
+        @ranking.begin_value(@input)
         start = @input.word(field.name)
         @judge.store(layout.end_of_word(field.point), @input.offset - start)
         @arrive(format, field.point, start)
         @arrive(format, layout.end_of_word(field.point), @input.offset)
       }
       :choose(choice) => {
+        @ranking.begin_value(@input)
         taken = @read_tag(format, choice)
         @read_steps(format, choice.branches[taken].steps)
       }

@@ -92,19 +92,21 @@ fn Judge.check_characters(
   offset: Size,
   file: [u8],
 ) {
-  var earliest = words.nowhere, broken: Size? = none
+  var earliest: (Size, Size)? = none  // where it is, and its condition
   for wanted in checks {
     found = first_outside(wanted, @memory) catch trouble {
       @record(wanted.condition, :unknown(trouble))
       continue
     }
 
-    if found <= offset and found < earliest { (earliest, broken) = (found, wanted.condition) }
+    if found > offset { continue }
+    if found < (earliest?.0 else words.nowhere) { earliest = (found, wanted.condition) }
   }
 
-  @break_condition(format, broken else return, (text, _) => {
-    message = "expected {text}, but found '{Char(file[earliest])}'"
-    Fault { offset: earliest, kind: :bad_character, message }
+  (at, condition) = earliest else return
+  @break_condition(format, condition, (text, _) => {
+    message = "expected {text}, but found '{Char(file[at])}'"
+    Fault { offset: at, kind: :bad_character, message }
   })
 }
 
