@@ -45,16 +45,7 @@ fn report_on(state: State, viewer: Viewer, format: Format) -> Report {
       })
   }
 
-  verdicts = viewer.tests(state).map(((_, file)) => viewer.verdict_on(file))
-  accepted = verdicts.filter_map(it => acceptance_in(it))
-  tests = Tally {
-    accepted: accepted.size,
-    rejected: verdicts.count(it => it is some(:rejected(_))),
-    undecided: verdicts.count(it => it is some(:undecided(_))),
-    pending: verdicts.count(it => it is none),
-  }
-
-  Coverage { subtasks, untested, reached, options } = coverage.measure(format.to_plan(), accepted)
+  (tests, Coverage { subtasks, untested, reached, options }) = survey(state, viewer, format)
   Report { revision: format.revision, tests, subtasks, untested, reached, options }
 }
 
@@ -64,9 +55,22 @@ pub fn coverage_for(state: State, viewer: Viewer) -> Coverage? {
   claim (result is none) == (viewer.role is none or viewer.problem.format is none)
 
   if not viewer.may(:see_coverage) { return none }
-  format = try viewer.problem.format
-  accepted = viewer.tests(state).filter_map(((_, file)) => acceptance_in(viewer.verdict_on(file)))
-  coverage.measure(format.to_plan(), accepted)
+  survey(state, viewer, try viewer.problem.format).1
+}
+
+// The report and `only_here` have to count the same tests, so both come from here. It's inline
+// so that the proof of `report_on` can see into it.
+inline fn survey(state: State, viewer: Viewer, format: Format) -> (Tally, Coverage) {
+  verdicts = viewer.tests(state).map(((_, file)) => viewer.verdict_on(file))
+  accepted = verdicts.filter_map(it => acceptance_in(it))
+  tests = Tally {
+    accepted: accepted.size,
+    rejected: verdicts.count(it => it is some(:rejected(_))),
+    undecided: verdicts.count(it => it is some(:undecided(_))),
+    pending: verdicts.count(it => it is none),
+  }
+
+  (tests, coverage.measure(format.to_plan(), accepted))
 }
 
 fn acceptance_in(given: Verdict?) -> Acceptance? {
