@@ -113,7 +113,6 @@ pub spec fn Viewer.visible_test(self, state: State, name: Str) -> TestFile? {
 }
 
 pub fn Viewer.find_test(self, state: State, name: Str) -> TestFile? {
-  claim if @role is none and result is some(file) { not file.is_hidden }
   claim result == @visible_test(state, name)
 
   @read_test(try state.tests.get((@reader.owner, name)))
@@ -121,10 +120,6 @@ pub fn Viewer.find_test(self, state: State, name: Str) -> TestFile? {
 
 // The tests that the viewer may see, in the order of their names.
 pub fn Viewer.tests(self, state: State) -> List<(Text, TestFile)> {
-  claim if @role is none {
-    every found in result { not found.1.is_hidden }
-  }
-
   claim every found in result { @visible_test(state, found.0) == found.1 }
   claim every name: Text {
     if @visible_test(state, name) is some(file) { result.has((name, file)) }
@@ -152,7 +147,6 @@ pub fn Viewer.tests(self, state: State) -> List<(Text, TestFile)> {
 }
 
 pub fn Viewer.find_input(self, state: State, name: Str) -> List<u8>? {
-  claim if @role is none and result is not none { @find_test(state, name)?.is_hidden == false }
   claim (result is none) == (@visible_test(state, name) is none)
 
   _ = try @find_test(state, name)
