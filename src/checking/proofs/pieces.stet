@@ -114,5 +114,4 @@ proof fn connected_by_joins(edges: [(i128, i128)], vertices: i128) {
 
   leaders_by_joins(edges, vertices)
   connected_by_leaders(edges, vertices, vertices)
-  leader_leads_itself(edges, vertices, 1)
 }
