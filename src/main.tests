@@ -7,11 +7,9 @@ import server/scenarios {
   TestClient, anonymous, as_user, power_loss, set_disk_fault, start, wait, wait_for,
 }
 import server/two_worlds
-
-fn with_server(scenario: fn()) { scenarios.run(main, scenario) }
-
-fn sign_up(name: Str) -> TestClient {
-  as_user(name).with_login(anonymous().post("/join", "name={name}&password={name}+password", :form))
+import ./scenes/helpers {
+  add_tester, await_rechecks, list_format, most_n, only, only_here_of_each, problem_with_format,
+  problem_without_format, published_problem_with_sample, settled_status, sign_up, with_server,
 }
 
 test "a member starts a problem" with scenarios {
@@ -23,15 +21,10 @@ test "a member starts a problem" with scenarios {
   })
 }
 
-// Returns the new problem's path.
-fn start_problem(setter: TestClient, title: Str = "Roads") -> Text {
-  "/problems/{setter.post("/problems", json.object().put("title", title).finish()).text_at("id")}"
-}
-
 test "a setter lists, renames and deletes problems that nobody else can see" with scenarios {
   with_server(() => {
     (ann, bo) = (sign_up("ann"), sign_up("bo"))
-    (first, _) = (start_problem(ann), start_problem(ann, "Rails"))
+    (first, _) = (problem_without_format(ann), problem_without_format(ann, "Rails"))
     expect ann.patch(first, `{"title":"Paths"}`).status() == 200
 
     page = ann.get("/problems?limit=1")
@@ -44,16 +37,10 @@ test "a setter lists, renames and deletes problems that nobody else can see" wit
   })
 }
 
-fn add_tester(setter: TestClient, problem: Str, name: Str) -> TestClient {
-  tester = sign_up(name)
-  expect setter.put("{problem}/staff/{name}", `{"role":"tester"}`).status() == 200
-  tester
-}
-
 test "setters choose the staff, and the last setter can't leave" with scenarios {
   with_server(() => {
     ann = sign_up("ann")
-    problem = start_problem(ann)
+    problem = problem_without_format(ann)
     bo = add_tester(ann, problem, "bo")
     expect bo.get(problem).text_at("role") == "tester"
     expect bo.get("{problem}/staff").int_at("staff.size") == 2
@@ -68,20 +55,10 @@ test "setters choose the staff, and the last setter can't leave" with scenarios 
   })
 }
 
-const list_format = """
-  line N  # 수열의 길이
-  line A[N]
-  1 <= N <= 3
-  1 <= A <= 9
-  subtask small
-    N <= 2
-  end
-  """
-
 test "a setter saves a format, and a mistaken one is located and not saved" with scenarios {
   with_server(() => {
     ann = sign_up("ann")
-    problem = start_problem(ann)
+    problem = problem_without_format(ann)
     expect ann.get("{problem}/format").status() == 404
     expect ann.put("{problem}/format", list_format, :text).int_at("revision") == 1
 
@@ -96,17 +73,10 @@ test "a setter saves a format, and a mistaken one is located and not saved" with
   })
 }
 
-// Starts a problem that has `list_format`.
-fn set_problem(setter: TestClient, title: Str = "Roads") -> Text {
-  problem = start_problem(setter, title)
-  expect setter.put("{problem}/format", list_format, :text).status() == 200
-  problem
-}
-
 test "a tester's file is sorted into subtasks, or rejected at its first fault" with scenarios {
   with_server(() => {
     ann = sign_up("ann")
-    problem = set_problem(ann)
+    problem = problem_with_format(ann)
     bo = add_tester(ann, problem, "bo")
 
     good = bo.put("{problem}/tests/01.in", "2\n1 9\n", :text)
@@ -125,7 +95,7 @@ test "a test's exact bytes outlast a power failure, and a shorter file replaces 
     with scenarios {
   with_server(() => {
     ann = sign_up("ann")
-    path = "{set_problem(ann)}/tests/{"큰-입력.in".percent_encode()}"
+    path = "{problem_with_format(ann)}/tests/{"큰-입력.in".percent_encode()}"
     input = List.filled_by(150_000, at => u8(at % 251))
     expect ann.call_with_bytes("PUT", path, input).status() == 201
 
@@ -141,7 +111,7 @@ test "a test's exact bytes outlast a power failure, and a shorter file replaces 
 test "a tester replaces only their own tests" with scenarios {
   with_server(() => {
     ann = sign_up("ann")
-    problem = set_problem(ann)
+    problem = problem_with_format(ann)
     (bo, path) = (add_tester(ann, problem, "bo"), "{problem}/tests/01.in")
     statuses = [bo, bo, ann, bo].map(client => client.put(path, "1\n1\n", :text).status())
     expect statuses == [201, 200, 200, 403]
@@ -151,7 +121,7 @@ test "a tester replaces only their own tests" with scenarios {
 test "a problem can be deleted only after its tests" with scenarios {
   with_server(() => {
     ann = sign_up("ann")
-    problem = set_problem(ann)
+    problem = problem_with_format(ann)
     (bo, path) = (add_tester(ann, problem, "bo"), "{problem}/tests/01.in")
     expect ann.put(path, "1\n1\n", :text).status() == 201
     expect ann.delete(problem).status() == 409 and bo.delete(path).status() == 403
@@ -160,18 +130,10 @@ test "a problem can be deleted only after its tests" with scenarios {
   })
 }
 
-fn status_of(client: TestClient, path: Str) -> Text { client.get(path).text_at("verdict.status") }
-
-// Waits for a verdict, and returns the first that's shown.
-fn settled_status(client: TestClient, path: Str) -> Text {
-  wait_for(30m, () => status_of(client, path) != "pending")
-  status_of(client, path)
-}
-
 test "changing a format rechecks every stored test" with scenarios {
   with_server(() => {
     ann = sign_up("ann")
-    problem = start_problem(ann)
+    problem = problem_without_format(ann)
     paths = List.filled_by(4, n => "{problem}/tests/{n}")
     for n, path in paths {
       expect ann.put(path, "{n}\n", :text).text_at("verdict.status") == "pending"
@@ -192,7 +154,7 @@ test "whatever fails, a test ends up judged by the format that was saved" with s
   set_time_limit(5m)
   with_server(() => {
     ann = sign_up("ann")
-    problem = set_problem(ann)
+    problem = problem_with_format(ann)
     _ = ann.put("{problem}/tests/a", "1\n1\n", :text)
     reply = simulate(() => {
       sent = ann.put("{problem}/format", "line N", :text)
@@ -211,7 +173,7 @@ test "when formats and files race, the last file is judged by the last format" w
   set_time_limit(5m)
   with_server(() => {
     ann = sign_up("ann")
-    problem = set_problem(ann)
+    problem = problem_with_format(ann)
     (bo, path) = (add_tester(ann, problem, "bo"), "{problem}/tests/a")
     _ = bo.put(path, "7\n", :text)
     statuses = simulate(only: [], () => tasks.map_index(4, n => {
@@ -233,9 +195,9 @@ test "when formats and files race, the last file is judged by the last format" w
 test "the untested extremes follow the tests and the format" with scenarios {
   with_server(() => {
     ann = sign_up("ann")
-    expect ann.get("{start_problem(ann)}/coverage").status() == 409
+    expect ann.get("{problem_without_format(ann)}/coverage").status() == 409
 
-    problem = set_problem(ann)
+    problem = problem_with_format(ann)
     path = "{problem}/coverage"
     _ = ann.put("{problem}/tests/a", "3\n1 1 9\n", :text)
     _ = ann.put("{problem}/tests/b", "1\n5\n", :text)
@@ -250,7 +212,7 @@ test "the untested extremes follow the tests and the format" with scenarios {
     expect ann.get(path).text_at("untested.0.limit") == "1 <= N"
 
     _ = ann.put("{problem}/format", "line N\nline A[N]\nA <= 9\nN <= 4", :text)
-    wait_for(1m, () => ann.get(path).int_at("tests.pending") == 0)
+    await_rechecks(ann, problem)
     expect ann.get(path).json_at("untested")
       == `[{"limit":"N <= 4","kind":"maximum","of":"N","tests":0}]`
   })
@@ -259,7 +221,7 @@ test "the untested extremes follow the tests and the format" with scenarios {
 test "coverage shows a kind of query that no accepted test uses" with scenarios {
   with_server(() => {
     ann = sign_up("ann")
-    problem = set_problem(ann)
+    problem = problem_with_format(ann)
     expect ann.get("{problem}/coverage").json_at("options") == "[]"
 
     // The first test is stored before the format, so it's a recheck that finds its options.
@@ -272,7 +234,7 @@ test "coverage shows a kind of query that no accepted test uses" with scenarios 
     _ = ann.put("{problem}/tests/b", "5 1\n1 2 9\n", :text)
     expect ann.put("{problem}/tests/c", "5 1\n3\n", :text).text_at("verdict.fault")
       == "unknown_option"
-    wait_for(1m, () => ann.get("{problem}/coverage").int_at("tests.pending") == 0)
+    await_rechecks(ann, problem)
 
     power_loss()
     start([])
@@ -286,7 +248,7 @@ test "coverage shows a kind of query that no accepted test uses" with scenarios 
 test "a contestant sees a published problem's samples, and no other test" with scenarios {
   with_server(() => {
     (ann, cy) = (sign_up("ann"), sign_up("cy"))
-    problem = set_problem(ann)
+    problem = problem_with_format(ann)
     bo = add_tester(ann, problem, "bo")
     (sample, secret) = ("{problem}/tests/sample", "{problem}/tests/secret")
     for path in [sample, secret] { _ = bo.put(path, "1\n1\n", :text) }
@@ -314,20 +276,11 @@ test "a contestant sees a published problem's samples, and no other test" with s
   })
 }
 
-// Starts a problem that contestants can see, with a test called "sample".
-fn publish_problem(setter: TestClient) -> Text {
-  problem = set_problem(setter)
-  _ = setter.put("{problem}/tests/sample", "1\n1\n", :text)
-  expect setter.patch("{problem}/tests/sample", `{"is_hidden":false}`).status() == 200
-  expect setter.patch(problem, `{"is_published":true}`).status() == 200
-  problem
-}
-
 test "a contestant can't tell that there's a hidden test" with scenarios {
   set_time_limit(5m)
   two_worlds.run(with_server, worlds => {
     (ann, cy) = (sign_up("ann"), sign_up("cy"))
-    problem = publish_problem(ann)
+    problem = published_problem_with_sample(ann)
     _ = worlds.secretly(
       owner: ann,
       outsiders: [cy, anonymous()],
@@ -345,7 +298,7 @@ test "a contestant can't tell a sample that's hidden again or replaced from one 
   is_replaced = each(false, true)
   two_worlds.run(with_server, worlds => {
     (ann, cy) = (sign_up("ann"), sign_up("cy"))
-    problem = publish_problem(ann)
+    problem = published_problem_with_sample(ann)
     sample = "{problem}/tests/sample"
     expect cy.get(sample).status() == 200 and cy.get("{sample}/input").status() == 200
     _ = worlds.secretly_either(
@@ -368,7 +321,7 @@ test "a contestant who watches a sample's recheck can't tell that hidden tests h
   set_time_limit(5m)
   two_worlds.run(with_server, worlds => {
     (ann, cy) = (sign_up("ann"), sign_up("cy"))
-    problem = publish_problem(ann)
+    problem = published_problem_with_sample(ann)
     _ = worlds.secretly(owner: ann, outsiders: [cy], () => {
       for name in 1..=4 { _ = ann.put("{problem}/tests/{name}", "1\n9\n", :text) }
       ann.put("{problem}/tests/sample2", "1\n9\n", :text)
@@ -392,7 +345,7 @@ test "a contestant who watches a sample's recheck can't tell that hidden tests h
 test "a test that's unhidden while it's pending stops waiting behind hidden ones" with scenarios {
   with_server(() => {
     ann = sign_up("ann")
-    problem = set_problem(ann)
+    problem = problem_with_format(ann)
     for name in 10..=39 { _ = ann.put("{problem}/tests/{name}", "1\n", :text) }
 
     set_disk_fault(:slow(1s))
@@ -407,7 +360,7 @@ test "a test that's unhidden while it's pending stops waiting behind hidden ones
 // One club's unpublished problem, with a setter, a tester, and a tester who will be dismissed.
 fn set_up_club(name: Str) -> Customer {
   setter = sign_up(name)
-  problem = start_problem(setter, "{name}'s problem")
+  problem = problem_without_format(setter, "{name}'s problem")
   (tester, spare) =
     (add_tester(setter, problem, "{name}-tester"), add_tester(setter, problem, "{name}-spare"))
   _ = setter.put("{problem}/format", "line N  # by {name}", :text)
@@ -436,7 +389,7 @@ test "a file that's being checked as the format changes is checked again" with s
   set_time_limit(5m)
   with_server(() => {
     ann = sign_up("ann")
-    problem = set_problem(ann)
+    problem = problem_with_format(ann)
 
     // The file arrives while the new format is still being saved, so it's checked by the old one.
     set_disk_fault(:slow(1s))
@@ -541,7 +494,7 @@ fn Model.expect_tests(self, problem: Str, client: TestClient, is_staff: Bool) {
 }
 
 fn Model.expect_coverage(self, problem: Str, client: TestClient) {
-  wait_for(30m, () => client.get("{problem}/coverage").int_at("tests.pending") == 0)
+  await_rechecks(client, problem, 30m)
   (report, numbers) = (client.get("{problem}/coverage"), @tests.values().map(it => it.number))
   expect report.int_at("tests.accepted") == numbers.count(number => number <= @limit)
   expect report.int_at("tests.rejected") == numbers.count(number => number > @limit)
@@ -565,7 +518,7 @@ test "the server agrees with a plain model of one problem" (moves: Moves) with s
   set_time_limit(5m)
   with_server(() => {
     ann = sign_up("ann")
-    problem = start_problem(ann)
+    problem = problem_without_format(ann)
     clients = [ann, add_tester(ann, problem, "bo"), sign_up("cy")]
     _ = ann.patch(problem, `{"is_published":true}`)
 
@@ -584,7 +537,7 @@ test "the server agrees with a plain model of one problem" (moves: Moves) with s
 test "while a recheck waits, nobody is shown the old verdict" with scenarios {
   with_server(() => {
     (ann, cy) = (sign_up("ann"), sign_up("cy"))
-    problem = publish_problem(ann)
+    problem = published_problem_with_sample(ann)
     set_disk_fault(:slow(1s))
     _ = ann.put("{problem}/format", "line N\nline A\n1 <= N\nA <= 1 / (N - 1)", :text)
     expect cy.get("{problem}/tests").text_at("tests.0.verdict.status") == "pending"
@@ -603,7 +556,7 @@ test "two limits with a comma between them aren't saved as four others" with sce
   with_server(() => {
     ann = sign_up("ann")
     source = "line N M\nsubtask small\n  N <= 100, M <= 200\nend"
-    refused = ann.put("{start_problem(ann)}/format", source, :text)
+    refused = ann.put("{problem_without_format(ann)}/format", source, :text)
     expect refused.status() == 422
     expect (refused.int_at("line"), refused.int_at("column")) == (3, 13)
   })
@@ -613,7 +566,7 @@ test "a maximum that two limits imply is untested until an accepted test reaches
     with scenarios {
   with_server(() => {
     ann = sign_up("ann")
-    problem = start_problem(ann)
+    problem = problem_without_format(ann)
     _ = ann.put("{problem}/format", "line N K\n1 <= N <= 10^5\n1 <= K <= N", :text)
     _ = ann.put("{problem}/tests/a", "1 1\n", :text)
     _ = ann.put("{problem}/tests/b", "100000 1\n", :text)
@@ -735,10 +688,8 @@ test "the service doesn't start if the club's key is empty" with scenarios {
 
 const pair_format = "line N K\n1 <= K <= N <= 100\nsubtask small\nN <= 10\nend"
 
-// Starts a problem that has `pair_format` and three tests.
-fn set_pairs(setter: TestClient) -> Text {
-  problem = start_problem(setter)
-  expect setter.put("{problem}/format", pair_format, :text).status() == 200
+fn problem_with_three_tests(setter: TestClient) -> Text {
+  problem = problem_with_format(setter, pair_format)
   for (name, file) in [("a", "1 1\n"), ("b", "100 1\n"), ("c", "50 7\n")] {
     expect setter.put("{problem}/tests/{name}", file, :text).status() == 201
   }
@@ -748,35 +699,15 @@ fn set_pairs(setter: TestClient) -> Text {
 
 const least_k = `{"limit":"1 <= K","kind":"minimum","of":"K","tests":1}`
 const k_at_n = `{"limit":"K <= N","kind":"maximum","of":"K","tests":1}`
-const most_n = `{"limit":"N <= 100","kind":"maximum","of":"N","tests":1}`
 const least_n = `{"limit":"1 <= N","kind":"minimum","of":"N","tests":1,"implied":true}`
 const small = `{"name":"small","tests":1}`
-
-// The JSON of an `only_here` that has these entries.
-fn only(extremes: [Str] = [], subtasks: Str = "", options: Str = "") -> Text {
-  "\{\"extremes\":[{extremes.join(",")}],\"subtasks\":[{subtasks}],\"options\":[{options}]}"
-}
-
-// Each test's `only_here`, or else its status. It has to be the same in the list and by name.
-fn only_here_of_each(client: TestClient, problem: Str) -> List<Text> {
-  listed = client.get("{problem}/tests")
-  List.filled_by(Size(listed.int_at("tests.size")), at => {
-    shown = client.get("{problem}/tests/{listed.text_at("tests.{at}.name")}")
-    expect shown.body == listed.json_at("tests.{at}")
-    if shown.contains("only_here") {
-      shown.json_at("only_here")
-    } else {
-      shown.text_at("verdict.status")
-    }
-  })
-}
 
 fn only_in_pairs() -> List<Text> { [only([k_at_n, least_n], small), only([most_n]), only()] }
 
 test "a setter and a tester see what each test alone covers, also after a restart" with scenarios {
   with_server(() => {
     ann = sign_up("ann")
-    problem = set_pairs(ann)
+    problem = problem_with_three_tests(ann)
     expect only() == `{"extremes":[],"subtasks":[],"options":[]}`
     expect only_here_of_each(ann, problem) == only_in_pairs()
 
@@ -789,7 +720,7 @@ test "a setter and a tester see what each test alone covers, also after a restar
 test "what a test alone covers follows an upload and a deletion" with scenarios {
   with_server(() => {
     ann = sign_up("ann")
-    problem = set_pairs(ann)
+    problem = problem_with_three_tests(ann)
     most_k = only([`{"limit":"K <= 100","kind":"maximum","of":"K","tests":1,"implied":true}`])
     expect ann.put("{problem}/tests/d", "100 100\n", :text).json_at("only_here") == most_k
     expect only_here_of_each(ann, problem) == [only([least_n], small), only(), only(), most_k]
@@ -802,7 +733,7 @@ test "what a test alone covers follows an upload and a deletion" with scenarios 
 test "a test may be alone at a subtask's extreme, and not alone in the subtask" with scenarios {
   with_server(() => {
     ann = sign_up("ann")
-    problem = set_pairs(ann)
+    problem = problem_with_three_tests(ann)
     most_small = only([`{"limit":"N <= 10","kind":"maximum","of":"N","subtask":"small","tests":1}`])
     expect ann.put("{problem}/tests/d", "10 10\n", :text).json_at("only_here") == most_small
     expect only_here_of_each(ann, problem) == [only([least_n]), only([most_n]), only(), most_small]
@@ -812,7 +743,7 @@ test "a test may be alone at a subtask's extreme, and not alone in the subtask" 
 test "a rejected test covers nothing, and takes nothing from another" with scenarios {
   with_server(() => {
     ann = sign_up("ann")
-    problem = set_pairs(ann)
+    problem = problem_with_three_tests(ann)
     expect not ann.put("{problem}/tests/d", "100 101\n", :text).contains("only_here")
     expect only_here_of_each(ann, problem) == only_in_pairs() + ["rejected"]
   })
@@ -821,7 +752,7 @@ test "a rejected test covers nothing, and takes nothing from another" with scena
 test "a file that's replaced doesn't count against its replacement" with scenarios {
   with_server(() => {
     ann = sign_up("ann")
-    path = "{set_pairs(ann)}/tests/b"
+    path = "{problem_with_three_tests(ann)}/tests/b"
     expect ann.put(path, "100 1\n", :text).json_at("only_here") == only([most_n])
     expect ann.patch(path, `{"is_hidden":true}`).json_at("only_here") == only([most_n])
     expect ann.put(path, "99 1\n", :text).json_at("only_here") == only()
@@ -831,9 +762,9 @@ test "a file that's replaced doesn't count against its replacement" with scenari
 test "what a test alone covers follows a new format" with scenarios {
   with_server(() => {
     ann = sign_up("ann")
-    problem = set_pairs(ann)
+    problem = problem_with_three_tests(ann)
     _ = ann.put("{problem}/format", pair_format.replace("100", "50"), :text)
-    wait_for(1m, () => ann.get("{problem}/coverage").int_at("tests.pending") == 0)
+    await_rechecks(ann, problem)
     expect only_here_of_each(ann, problem)
       == [only([least_k, k_at_n, least_n], small), "rejected", only([most_n.replace("100", "50")])]
   })
@@ -842,7 +773,7 @@ test "what a test alone covers follows a new format" with scenarios {
 test "a test may be alone in taking an option" with scenarios {
   with_server(() => {
     ann = sign_up("ann")
-    problem = start_problem(ann)
+    problem = problem_without_format(ann)
     format = "line Q\nrepeat Q\nchoose\nline 1 X\nline \"pop\"\nend\nend\nX <= 9"
     _ = ann.put("{problem}/format", format, :text)
     _ = ann.put("{problem}/tests/a", "2\n1 9\npop\n", :text)
@@ -855,7 +786,7 @@ test "a test may be alone in taking an option" with scenarios {
 test "a test that has no format yet covers nothing" with scenarios {
   with_server(() => {
     ann = sign_up("ann")
-    problem = start_problem(ann)
+    problem = problem_without_format(ann)
     expect not ann.put("{problem}/tests/a", "1 1\n", :text).contains("only_here")
     expect only_here_of_each(ann, problem) == ["pending"]
   })
@@ -864,7 +795,7 @@ test "a test that has no format yet covers nothing" with scenarios {
 test "a contestant isn't told what a sample alone covers" with scenarios {
   with_server(() => {
     (ann, cy) = (sign_up("ann"), sign_up("cy"))
-    problem = set_pairs(ann)
+    problem = problem_with_three_tests(ann)
     _ = ann.patch(problem, `{"is_published":true}`)
     expect ann.patch("{problem}/tests/b", `{"is_hidden":false}`).json_at("only_here")
       == only([most_n])
@@ -877,7 +808,7 @@ test "of several uploads that race to an extreme, just one is told that it's alo
   set_time_limit(5m)
   with_server(() => {
     ann = sign_up("ann")
-    problem = start_problem(ann)
+    problem = problem_without_format(ann)
     _ = ann.put("{problem}/format", "line N\nN <= 100", :text)
     clients = [ann, add_tester(ann, problem, "bo")]
     told = simulate(only: [], () => tasks.map_index(3, n => {
@@ -892,7 +823,7 @@ test "of several uploads that race to an extreme, just one is told that it's alo
 test "a repeated upload gets its first reply, however much the test alone covered" with scenarios {
   with_server(() => {
     ann = sign_up("ann")
-    problem = start_problem(ann)
+    problem = problem_without_format(ann)
 
     // Each of 1,000 limits has the set twice, and JSON doubles its backslashes.
     limits = "count(S, \"{`\\`.repeat(220)}\") <= {List.filled(10, "N").join(", ")}\n"
@@ -914,7 +845,7 @@ test "of racing writes to a test, one that's refused has lost to another, and st
   set_time_limit(5m)
   with_server(() => {
     (ann, cy) = (sign_up("ann"), sign_up("cy"))
-    problem = publish_problem(ann)
+    problem = published_problem_with_sample(ann)
     path = "{problem}/tests/sample"
     statuses = simulate(only: [], () => tasks.map_index(5, n => match n {
       0 | 1 => ann.put(path, "{n}\n", :text).status()
@@ -937,7 +868,7 @@ test "an upload that the disk doesn't take overtakes nothing" with scenarios {
   set_time_limit(5m)
   with_server(() => {
     ann = sign_up("ann")
-    path = "{set_problem(ann)}/tests/a"
+    path = "{problem_with_format(ann)}/tests/a"
     replies = simulate(only: [:error], () => tasks.map_index(2, n => ann.put(path, "{n}\n", :text)))
     for n, reply in replies {
       if reply.end is :status(409) { expect ann.get("{path}/input").body == "{1 - n}\n" }
@@ -948,7 +879,7 @@ test "an upload that the disk doesn't take overtakes nothing" with scenarios {
 test "a format whose comma splits a number isn't saved" with scenarios {
   with_server(() => {
     ann = sign_up("ann")
-    path = "{start_problem(ann)}/format"
+    path = "{problem_without_format(ann)}/format"
     for line in [
       "M >= 1,0000 * N", "N <= 10,0000 - M", "M >= 1,2345 * N", "N != 1,0000", "N != 1,2",
     ] {
@@ -972,7 +903,7 @@ test "of a format's mistakes, one in how it's written comes first, and one in it
     with scenarios {
   with_server(() => {
     ann = sign_up("ann")
-    path = "{start_problem(ann)}/format"
+    path = "{problem_without_format(ann)}/format"
     for (source, line, column) in [
       ("line N M\nK <= 5\nN <= 100, M <= 200\nN != 1,2\nN = 5", 4, 6),
       ("line N M\nK <= 5\nN <= 100, M <= 200\nN = 5\nN != 1,2", 4, 3),
@@ -990,7 +921,7 @@ test "a limit with arithmetic implies no extreme, so a needed test may cover not
     with scenarios {
   with_server(() => {
     ann = sign_up("ann")
-    problem = start_problem(ann)
+    problem = problem_without_format(ann)
     _ = ann.put("{problem}/format", "line N K\n2 <= N <= 100\n1 <= K <= N - 1", :text)
     for (name, file) in [("a", "2 1\n"), ("b", "100 1\n"), ("c", "100 99\n")] {
       expect ann.put("{problem}/tests/{name}", file, :text).status() == 201
@@ -1006,7 +937,7 @@ test "a limit with arithmetic implies no extreme, so a needed test may cover not
 test "a test's name has up to 100 characters, and is compared byte for byte" with scenarios {
   with_server(() => {
     ann = sign_up("ann")
-    tests = "{set_problem(ann)}/tests"
+    tests = "{problem_with_format(ann)}/tests"
     for name in ["a".repeat(101), ".a", "a b"] {
       expect ann.put("{tests}/{name.percent_encode()}", "1\n1\n", :text).status() == 404
     }
