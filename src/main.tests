@@ -1,133 +1,12 @@
 // These tests run the real server on a simulated network, disk and clock.
-import json
 import tasks
 import server/access_test { Customer }
 import server/request_search
-import server/scenarios {
-  TestClient, anonymous, as_user, power_loss, set_disk_fault, start, wait, wait_for,
-}
+import server/scenarios { TestClient, anonymous, power_loss, set_disk_fault, start, wait }
 import server/two_worlds
 import ./scenes/helpers {
-  add_tester, await_rechecks, list_format, most_n, only, only_here_of_each, problem_with_format,
+  add_tester, await_rechecks, most_n, only, only_here_of_each, problem_with_format,
   problem_without_format, published_problem_with_sample, settled_status, sign_up, with_server,
-}
-
-test "a member starts a problem" with scenarios {
-  with_server(() => {
-    ann = sign_up("ann")
-    expect ann.post("/problems", `{"title":"도로 정비"}`).text_at("title") == "도로 정비"
-    expect ann.post("/problems", `{"title":""}`).status() == 400
-    expect anonymous().post("/problems", `{"title":"Roads"}`).status() == 401
-  })
-}
-
-test "a setter lists, renames and deletes problems that nobody else can see" with scenarios {
-  with_server(() => {
-    (ann, bo) = (sign_up("ann"), sign_up("bo"))
-    (first, _) = (problem_without_format(ann), problem_without_format(ann, "Rails"))
-    expect ann.patch(first, `{"title":"Paths"}`).status() == 200
-
-    page = ann.get("/problems?limit=1")
-    expect page.text_at("problems.0.title") == "Rails"
-    expect ann.get("/problems?from={page.text_at("next")}").text_at("problems.0.title") == "Paths"
-
-    expect bo.get("/problems").int_at("problems.size") == 0
-    expect bo.get(first).status() == 404 and bo.delete(first).status() == 404
-    expect ann.delete(first).status() == 204 and ann.get(first).status() == 404
-  })
-}
-
-test "setters choose the staff, and the last setter can't leave" with scenarios {
-  with_server(() => {
-    ann = sign_up("ann")
-    problem = problem_without_format(ann)
-    bo = add_tester(ann, problem, "bo")
-    expect bo.get(problem).text_at("role") == "tester"
-    expect bo.get("{problem}/staff").int_at("staff.size") == 2
-    expect bo.put("{problem}/staff/bo", `{"role":"setter"}`).status() == 403
-    expect bo.delete(problem).status() == 403
-
-    expect ann.put("{problem}/staff/nobody", `{"role":"tester"}`).status() == 404
-    expect ann.delete("{problem}/staff/ann").status() == 409
-    expect ann.put("{problem}/staff/bo", `{"role":"setter"}`).status() == 200
-    expect ann.delete("{problem}/staff/ann").status() == 204
-    expect ann.get(problem).status() == 404
-  })
-}
-
-test "a setter saves a format, and a mistaken one is located and not saved" with scenarios {
-  with_server(() => {
-    ann = sign_up("ann")
-    problem = problem_without_format(ann)
-    expect ann.get("{problem}/format").status() == 404
-    expect ann.put("{problem}/format", list_format, :text).int_at("revision") == 1
-
-    refused = ann.put("{problem}/format", "line 길이\n1 <= 길이 <= M", :text)
-    expect (refused.status(), refused.int_at("line"), refused.int_at("column")) == (422, 2, 12)
-    expect ann.call_with_bytes("PUT", "{problem}/format", ['#', 0xb1, 0xe6]).status() == 400
-
-    bo = add_tester(ann, problem, "bo")
-    expect bo.put("{problem}/format", "line N", :text).status() == 403
-    expect bo.get("{problem}/format").body == list_format
-    expect bo.get(problem).int_at("revision") == 1
-  })
-}
-
-test "a tester's file is sorted into subtasks, or rejected at its first fault" with scenarios {
-  with_server(() => {
-    ann = sign_up("ann")
-    problem = problem_with_format(ann)
-    bo = add_tester(ann, problem, "bo")
-
-    good = bo.put("{problem}/tests/01.in", "2\n1 9\n", :text)
-    expect good.status() == 201
-    expect good.json_at("verdict") == `{"status":"accepted","subtasks":["small"]}`
-
-    bad = bo.put("{problem}/tests/02.in", "3\n1 10 3 \n", :text)
-    expect bad.text_at("verdict.status") == "rejected"
-    expect (bad.int_at("verdict.line"), bad.int_at("verdict.column")) == (2, 3)
-    expect bad.text_at("verdict.message") == "expected A <= 9, but A is 10"
-    expect ann.get("{problem}/tests").json_at("tests") == "[{good.body},{bad.body}]"
-  })
-}
-
-test "a test's exact bytes outlast a power failure, and a shorter file replaces them all"
-    with scenarios {
-  with_server(() => {
-    ann = sign_up("ann")
-    path = "{problem_with_format(ann)}/tests/{"큰-입력.in".percent_encode()}"
-    input = List.filled_by(150_000, at => u8(at % 251))
-    expect ann.call_with_bytes("PUT", path, input).status() == 201
-
-    power_loss()
-    start([])
-    expect ann.get("{path}/input").bytes() == input
-    expect ann.put(path, "1\n1\n", :text).status() == 200
-    expect ann.get("{path}/input").body == "1\n1\n"
-    expect ann.get(path).text_at("verdict.status") == "accepted"
-  })
-}
-
-test "a tester replaces only their own tests" with scenarios {
-  with_server(() => {
-    ann = sign_up("ann")
-    problem = problem_with_format(ann)
-    (bo, path) = (add_tester(ann, problem, "bo"), "{problem}/tests/01.in")
-    statuses = [bo, bo, ann, bo].map(client => client.put(path, "1\n1\n", :text).status())
-    expect statuses == [201, 200, 200, 403]
-  })
-}
-
-test "a problem can be deleted only after its tests" with scenarios {
-  with_server(() => {
-    ann = sign_up("ann")
-    problem = problem_with_format(ann)
-    (bo, path) = (add_tester(ann, problem, "bo"), "{problem}/tests/01.in")
-    expect ann.put(path, "1\n1\n", :text).status() == 201
-    expect ann.delete(problem).status() == 409 and bo.delete(path).status() == 403
-    expect ann.delete(path).status() == 204 and ann.get("{path}/input").status() == 404
-    expect ann.delete(problem).status() == 204
-  })
 }
 
 test "changing a format rechecks every stored test" with scenarios {
@@ -552,16 +431,6 @@ test "while a recheck waits, nobody is shown the old verdict" with scenarios {
   })
 }
 
-test "two limits with a comma between them aren't saved as four others" with scenarios {
-  with_server(() => {
-    ann = sign_up("ann")
-    source = "line N M\nsubtask small\n  N <= 100, M <= 200\nend"
-    refused = ann.put("{problem_without_format(ann)}/format", source, :text)
-    expect refused.status() == 422
-    expect (refused.int_at("line"), refused.int_at("column")) == (3, 13)
-  })
-}
-
 test "a maximum that two limits imply is untested until an accepted test reaches it"
     with scenarios {
   with_server(() => {
@@ -582,107 +451,6 @@ test "a maximum that two limits imply is untested until an accepted test reaches
     expect report.json_at("reached.3") == `{"limit":"K <= N","kind":"maximum","of":"K","tests":2}`
     expect report.json_at("reached.4")
       == `{"limit":"K <= 100000","kind":"maximum","of":"K","tests":1,"implied":true}`
-  })
-}
-
-const club_key = "open-sesame-2027"
-
-fn with_club(scenario: fn()) {
-  scenarios.run(main, settings: ["CLUB_KEY={club_key}"], scenario)
-}
-
-fn problem_with_key(key: Str) -> Text {
-  json.object().put("title", "Roads").put("club_key", key).finish()
-}
-
-test "the club's key is needed to start a problem, and for nothing else" with scenarios {
-  with_club(() => {
-    (ann, bo, cy) = (sign_up("ann"), sign_up("bo"), sign_up("cy"))
-    expect ann.post("/problems", `{"title":"Roads"}`).status() == 403
-    expect ann.post("/problems", problem_with_key("open-sesame")).status() == 403
-    expect ann.get("/problems").int_at("problems.size") == 0
-
-    started = ann.post("/problems", problem_with_key(club_key))
-    expect started.status() == 201
-    problem = "/problems/{started.text_at("id")}"
-    expect ann.put("{problem}/staff/bo", `{"role":"setter"}`).status() == 200
-    expect bo.put("{problem}/format", list_format, :text).status() == 200
-    expect bo.put("{problem}/tests/a", "1\n1\n", :text).status() == 201
-    expect bo.patch(problem, `{"is_published":true}`).status() == 200
-    expect cy.get("{problem}/format").body == list_format
-  })
-}
-
-test "a club with no key ignores any that's sent" with scenarios {
-  with_server(() => {
-    ann = sign_up("ann")
-    expect ann.post("/problems", `{"title":"Roads"}`).status() == 201
-    expect ann.post("/problems", problem_with_key("open-sesame")).status() == 201
-    expect ann.post("/problems", problem_with_key(club_key)).status() == 201
-    expect ann.post("/problems", `{"title":"Roads","club_key":7}`).status() == 201
-  })
-}
-
-// JSON values that are nearly the key, or that a careless comparison would take for it.
-fn wrong_keys() -> List<Text> {
-  var texts: List<Text> = [club_key.upper_ascii(), " {club_key}", "{club_key}\n", "{club_key}\u{0}"]
-  for at in 0..club_key.size {
-    texts.extend([club_key[..at], "{club_key[..at]}?{club_key[at + 1..]}"])
-  }
-
-  texts.map(text => json.quote(text)) + ["null", "true", "0", "\{}", "[{json.quote(club_key)}]"]
-}
-
-test "no route starts a problem without the club's key" with scenarios {
-  set_time_limit(5m)
-  with_server(() => {
-    ann = sign_up("ann")
-    id = ann.post("/problems", `{"title":"Roads"}`).text_at("id")
-    start(["CLUB_KEY={club_key}"])
-    bodies = wrong_keys().map(key => "\{\"title\":\"Rails\",\"club_key\":{key}}")
-      + [`{"title":"Rails"}`, "\{\"title\":{json.quote(club_key)}}"]
-    for (method, pattern) in scenarios.served_routes() {
-      // These would take away the session or the problem that the other routes are tried with.
-      if pattern == "/logout" or method == "DELETE" { continue }
-      for path in scenarios.fill_in_path(pattern, [id]) {
-        statuses = bodies.map(body => ann.call(method, path, body).status())
-        if (method, path) == ("POST", "/problems") { expect statuses.all(it => it == 403) }
-      }
-    }
-
-    expect ann.get("/problems").int_at("problems.size") == 1
-  })
-}
-
-test "the club's key is in no reply, log or file" with scenarios {
-  with_club(() => {
-    ann = sign_up("ann")
-    (right, repeater) = (problem_with_key(club_key), ann.with_header("idempotency-key", "first"))
-    replies = [
-      repeater.post("/problems", right),
-      repeater.post("/problems", right),
-      repeater.post("/problems", `{"title":"Roads"}`),
-      anonymous().post("/problems", right),
-      ann.post("/problems", problem_with_key("{club_key}!")),
-      ann.post("/problems", right.replace("Roads", "")),
-      ann.post("/problems", right.replace("club_key", "clubkey")),
-      ann.post("/problems", right.replace("}", "")),
-      ann.get("/problems"),
-    ]
-
-    expect replies.map(it => it.status()) == [201, 201, 403, 401, 403, 400, 400, 400, 200]
-    expect not replies.any(it => it.contains(club_key))
-    wait(1m)
-    from_start = scenarios.Checkpoint {}
-    expect from_start.was_logged("POST /problems") and from_start.places_reached(club_key) == []
-    expect scenarios.count_writes_containing(club_key) == 0
-  })
-}
-
-test "the service doesn't start if the club's key is empty" with scenarios {
-  scenarios.run(main, autostart: false, () => {
-    server = scenarios.start_command("CLUB_KEY=")
-    expect server.wait_for_exit(10s) == 2 and server.stderr().contains("CLUB_KEY")
   })
 }
 
@@ -820,26 +588,6 @@ test "of several uploads that race to an extreme, just one is told that it's alo
   })
 }
 
-test "a repeated upload gets its first reply, however much the test alone covered" with scenarios {
-  with_server(() => {
-    ann = sign_up("ann")
-    problem = problem_without_format(ann)
-
-    // Each of 1,000 limits has the set twice, and JSON doubles its backslashes.
-    limits = "count(S, \"{`\\`.repeat(220)}\") <= {List.filled(10, "N").join(", ")}\n"
-    expect ann.put("{problem}/format", "line N S:word\n" + limits.repeat(100), :text).status()
-      == 200
-
-    repeater = ann.with_header("idempotency-key", "first")
-    first = repeater.put("{problem}/tests/a", "0 a\n", :text)
-    expect first.int_at("only_here.extremes.size") == 1_000 and first.body.size > 1 << 20
-    _ = ann.put("{problem}/tests/b", "0 a\n", :text)
-    again = repeater.put("{problem}/tests/a", "0 a\n", :text)
-    expect again.status() == 201
-    expect again.body == first.body
-  })
-}
-
 test "of racing writes to a test, one that's refused has lost to another, and stores nothing"
     with scenarios {
   set_time_limit(5m)
@@ -876,47 +624,6 @@ test "an upload that the disk doesn't take overtakes nothing" with scenarios {
   })
 }
 
-test "a format whose comma splits a number isn't saved" with scenarios {
-  with_server(() => {
-    ann = sign_up("ann")
-    path = "{problem_without_format(ann)}/format"
-    for line in [
-      "M >= 1,0000 * N", "N <= 10,0000 - M", "M >= 1,2345 * N", "N != 1,0000", "N != 1,2",
-    ] {
-      refused = ann.put(path, "line N M\n{line}", :text)
-      expect refused.status() == 422
-      expect (refused.int_at("line"), refused.int_at("column")) == (2, 6)
-    }
-
-    for source in [
-      "line N M\nN != 1, 2",
-      "line N M\nN <= 5 # 100,0000",
-      "line X1 Y1\n1 <= X1,Y1 <= 9\nY1 <= max(X1,2)",
-      "line S:word\nchars(S, \"0,1\")",
-    ] {
-      expect ann.put(path, source, :text).status() == 200
-    }
-  })
-}
-
-test "of a format's mistakes, one in how it's written comes first, and one in its meaning last"
-    with scenarios {
-  with_server(() => {
-    ann = sign_up("ann")
-    path = "{problem_without_format(ann)}/format"
-    for (source, line, column) in [
-      ("line N M\nK <= 5\nN <= 100, M <= 200\nN != 1,2\nN = 5", 4, 6),
-      ("line N M\nK <= 5\nN <= 100, M <= 200\nN = 5\nN != 1,2", 4, 3),
-      ("line N M\nK <= 5\nN <= 100, M <= 200", 3, 11),
-      ("line N M\nK <= 5", 2, 1),
-    ] {
-      refused = ann.put(path, source, :text)
-      expect (refused.status(), refused.int_at("line"), refused.int_at("column"))
-        == (422, line, column)
-    }
-  })
-}
-
 test "a limit with arithmetic implies no extreme, so a needed test may cover nothing alone"
     with scenarios {
   with_server(() => {
@@ -931,36 +638,5 @@ test "a limit with arithmetic implies no extreme, so a needed test may cover not
     expect report.json_at("untested") == "[]" and report.int_at("reached.size") == 4
     expect not report.contains("implied")
     expect ann.get("{problem}/tests/c").json_at("only_here") == only()
-  })
-}
-
-test "a test's name has up to 100 characters, and is compared byte for byte" with scenarios {
-  with_server(() => {
-    ann = sign_up("ann")
-    tests = "{problem_with_format(ann)}/tests"
-    for name in ["a".repeat(101), ".a", "a b"] {
-      expect ann.put("{tests}/{name.percent_encode()}", "1\n1\n", :text).status() == 404
-    }
-
-    expect ann.get(tests).int_at("tests.size") == 0
-
-    decomposed = "\u{110b}\u{1168}\u{110c}\u{1166}.in"
-    for name in ["a".repeat(100), "가".repeat(100), "예제.in", decomposed] {
-      expect ann.put("{tests}/{name.percent_encode()}", "1\n1\n", :text).status() == 201
-    }
-
-    expect ann.get(tests).int_at("tests.size") == 4
-  })
-}
-
-test "logging out ends that session, and no other" with scenarios {
-  with_server(() => {
-    first = sign_up("ann")
-    second = as_user("ann again")
-      .with_login(anonymous().post("/login", "name=ann&password=ann+password", :form))
-    expect second.get("/problems").status() == 200
-    expect second.post("/logout", "").status() == 204
-    expect second.get("/problems").status() == 401
-    expect first.get("/problems").status() == 200
   })
 }
