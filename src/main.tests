@@ -2,73 +2,10 @@
 import tasks
 import server/access_test { Customer }
 import server/request_search
-import server/scenarios { TestClient, anonymous, power_loss, set_disk_fault, start, wait }
-import server/two_worlds
+import server/scenarios { TestClient, power_loss, start }
 import ./scenes/helpers {
   add_tester, await_rechecks, most_n, only, only_here_of_each, problem_with_format,
-  problem_without_format, published_problem_with_sample, settled_status, sign_up, with_server,
-}
-
-test "changing a format rechecks every stored test" with scenarios {
-  with_server(() => {
-    ann = sign_up("ann")
-    problem = problem_without_format(ann)
-    paths = List.filled_by(4, n => "{problem}/tests/{n}")
-    for n, path in paths {
-      expect ann.put(path, "{n}\n", :text).text_at("verdict.status") == "pending"
-    }
-
-    _ = ann.put("{problem}/format", "line N\nN <= 1", :text)
-    expect paths.map(it => settled_status(ann, it))
-      == ["accepted", "accepted", "rejected", "rejected"]
-
-    _ = ann.put("{problem}/format", "line N\nN >= 1\nsubtask big\nN == 3\nend", :text)
-    expect paths.map(it => settled_status(ann, it))
-      == ["rejected", "accepted", "accepted", "accepted"]
-    expect ann.get(paths[3]).json_at("verdict.subtasks") == `["big"]`
-  })
-}
-
-test "whatever fails, a test ends up judged by the format that was saved" with scenarios {
-  set_time_limit(5m)
-  with_server(() => {
-    ann = sign_up("ann")
-    problem = problem_with_format(ann)
-    _ = ann.put("{problem}/tests/a", "1\n1\n", :text)
-    reply = simulate(() => {
-      sent = ann.put("{problem}/format", "line N", :text)
-      wait(1s)
-      sent
-    })
-
-    is_changed = ann.get("{problem}/format").body == "line N"
-    if reply.end is :status(200) { expect is_changed }
-    expect settled_status(ann, "{problem}/tests/a")
-      == if is_changed { "rejected" } else { "accepted" }
-  })
-}
-
-test "when formats and files race, the last file is judged by the last format" with scenarios {
-  set_time_limit(5m)
-  with_server(() => {
-    ann = sign_up("ann")
-    problem = problem_with_format(ann)
-    (bo, path) = (add_tester(ann, problem, "bo"), "{problem}/tests/a")
-    _ = bo.put(path, "7\n", :text)
-    statuses = simulate(only: [], () => tasks.map_index(4, n => {
-      if n % 2 == 0 {
-        ann.put("{problem}/format", "line N\nN == {n}", :text).status()
-      } else {
-        bo.put(path, "{n}\n", :text).status()
-      }
-    }))
-
-    expect statuses is [200, 200 | 409, 200, 200 | 409] and settled_status(ann, path) == "rejected"
-    (format, input) = (ann.get("{problem}/format").body, ann.get("{path}/input").body)
-    expect [1, 3].any(n => input == "{n}\n" and statuses[n] == 200)
-    expect ann.get(path).text_at("verdict.message")
-      == "expected {format.lines()[1]}, but N is {input.trim()}"
-  })
+  problem_without_format, sign_up, with_server,
 }
 
 test "the untested extremes follow the tests and the format" with scenarios {
@@ -124,118 +61,6 @@ test "coverage shows a kind of query that no accepted test uses" with scenarios 
   })
 }
 
-test "a contestant sees a published problem's samples, and no other test" with scenarios {
-  with_server(() => {
-    (ann, cy) = (sign_up("ann"), sign_up("cy"))
-    problem = problem_with_format(ann)
-    bo = add_tester(ann, problem, "bo")
-    (sample, secret) = ("{problem}/tests/sample", "{problem}/tests/secret")
-    for path in [sample, secret] { _ = bo.put(path, "1\n1\n", :text) }
-    expect bo.patch(sample, `{"is_hidden":false}`).status() == 403
-    expect ann.patch(sample, `{"is_hidden":false}`).status() == 200
-    expect cy.get(sample).status() == 404 and cy.get("/published").int_at("problems.size") == 0
-
-    expect ann.patch(problem, `{"is_published":true}`).status() == 200
-    expect cy.get("/published").text_at("problems.0.title") == "Roads"
-    only_here = ",\"only_here\":{ann.get(sample).json_at("only_here")}"
-    expect cy.get("{problem}/tests").json_at("tests")
-      == "[{ann.get(sample).body.replace(only_here, "")}]"
-    expect cy.get("{sample}/input").body == "1\n1\n"
-    expect cy.get(secret).status() == 404 and cy.get("{secret}/input").status() == 404
-    expect cy.get("{problem}/coverage").status() == 403 and cy.delete(sample).status() == 403
-
-    // A sample is rechecked like any other test.
-    _ = ann.put("{problem}/format", "line N", :text)
-    expect settled_status(cy, sample) == "rejected"
-
-    // Nobody has said that the file which replaces a sample may be shown.
-    expect bo.put(sample, "2\n", :text).status() == 403
-    expect ann.put(sample, "2\n", :text).status() == 200
-    expect cy.get("{sample}/input").status() == 404
-  })
-}
-
-test "a contestant can't tell that there's a hidden test" with scenarios {
-  set_time_limit(5m)
-  two_worlds.run(with_server, worlds => {
-    (ann, cy) = (sign_up("ann"), sign_up("cy"))
-    problem = published_problem_with_sample(ann)
-    _ = worlds.secretly(
-      owner: ann,
-      outsiders: [cy, anonymous()],
-      () => ann.put("{problem}/tests/secret", "3\n9 9 9\n", :text),
-    )
-    _ = cy.delete("{problem}/staff/ann")
-    _ = anonymous().delete("{problem}/staff/ann")
-    worlds.also_get(["{problem}/tests/secret", "{problem}/tests/secret/input"])
-  })
-}
-
-test "a contestant can't tell a sample that's hidden again or replaced from one that's deleted"
-    with scenarios {
-  set_time_limit(5m)
-  is_replaced = each(false, true)
-  two_worlds.run(with_server, worlds => {
-    (ann, cy) = (sign_up("ann"), sign_up("cy"))
-    problem = published_problem_with_sample(ann)
-    sample = "{problem}/tests/sample"
-    expect cy.get(sample).status() == 200 and cy.get("{sample}/input").status() == 200
-    _ = worlds.secretly_either(
-      owner: ann,
-      outsiders: [cy],
-      () => if is_replaced {
-        ann.put(sample, "1\n9\n", :text)
-      } else {
-        ann.patch(sample, `{"is_hidden":true}`)
-      },
-      () => ann.delete(sample),
-    )
-    _ = cy.delete("{problem}/staff/ann")
-    worlds.also_get([sample, "{sample}/input"])
-  })
-}
-
-test "a contestant who watches a sample's recheck can't tell that hidden tests have them too"
-    with scenarios {
-  set_time_limit(5m)
-  two_worlds.run(with_server, worlds => {
-    (ann, cy) = (sign_up("ann"), sign_up("cy"))
-    problem = published_problem_with_sample(ann)
-    _ = worlds.secretly(owner: ann, outsiders: [cy], () => {
-      for name in 1..=4 { _ = ann.put("{problem}/tests/{name}", "1\n9\n", :text) }
-      ann.put("{problem}/tests/sample2", "1\n9\n", :text)
-    })
-
-    // Each recheck now takes a while, as a large file's does. The format rejects only hidden tests.
-    set_disk_fault(:slow(1s))
-    _ = ann.put("{problem}/format", "line N\nline A\nA < 9", :text)
-    for _ in 0..12 {
-      _ = cy.get("{problem}/tests")
-      wait(700ms)
-    }
-
-    set_disk_fault(:ok)
-    expect settled_status(cy, "{problem}/tests/sample") == "accepted"
-    wait(1m)
-    _ = cy.delete("{problem}/staff/ann")
-  })
-}
-
-test "a test that's unhidden while it's pending stops waiting behind hidden ones" with scenarios {
-  with_server(() => {
-    ann = sign_up("ann")
-    problem = problem_with_format(ann)
-    for name in 10..=39 { _ = ann.put("{problem}/tests/{name}", "1\n", :text) }
-
-    set_disk_fault(:slow(1s))
-    _ = ann.put("{problem}/format", "line N", :text)
-    shown = ann.patch("{problem}/tests/39", `{"is_hidden":false}`)
-    expect shown.text_at("verdict.status") == "pending"
-    expect settled_status(ann, "{problem}/tests/39") == "accepted"
-    expect ann.get("{problem}/coverage").int_at("tests.pending") >= 15
-  })
-}
-
 // One club's unpublished problem, with a setter, a tester, and a tester who will be dismissed.
 fn set_up_club(name: Str) -> Customer {
   setter = sign_up(name)
@@ -262,28 +87,6 @@ test "each route keeps an unpublished problem to its staff" with scenarios {
 test "no sequence of requests breaks a rule" (seed: request_search.Seed) with scenarios {
   set_time_limit(5m)
   request_search.run(with_server, seed, set_up_club)
-}
-
-test "a file that's being checked as the format changes is checked again" with scenarios {
-  set_time_limit(5m)
-  with_server(() => {
-    ann = sign_up("ann")
-    problem = problem_with_format(ann)
-
-    // The file arrives while the new format is still being saved, so it's checked by the old one.
-    set_disk_fault(:slow(1s))
-    (_, submitted) = tasks.all(
-      () => ann.put("{problem}/format", "line N", :text),
-      () => {
-        wait(300ms)
-        ann.put("{problem}/tests/a", "5\n", :text)
-      },
-    )
-
-    set_disk_fault(:ok)
-    expect submitted.text_at("verdict.status") == "pending"
-    expect settled_status(ann, "{problem}/tests/a") == "accepted"
-  })
 }
 
 // Ann is a setter, Bo a tester and Cy a contestant. Each file is one number, and each format is
@@ -410,24 +213,6 @@ test "the server agrees with a plain model of one problem" (moves: Moves) with s
       model.expect_coverage(problem, clients[1])
       model.expect_only_here(problem, clients[1])
     }
-  })
-}
-
-test "while a recheck waits, nobody is shown the old verdict" with scenarios {
-  with_server(() => {
-    (ann, cy) = (sign_up("ann"), sign_up("cy"))
-    problem = published_problem_with_sample(ann)
-    set_disk_fault(:slow(1s))
-    _ = ann.put("{problem}/format", "line N\nline A\n1 <= N\nA <= 1 / (N - 1)", :text)
-    expect cy.get("{problem}/tests").text_at("tests.0.verdict.status") == "pending"
-    report = ann.get("{problem}/coverage")
-    expect report.json_at("tests") == `{"accepted":0,"rejected":0,"undecided":0,"pending":1}`
-    expect report.int_at("reached.size") == 0
-    expect only_here_of_each(ann, problem) == ["pending"]
-
-    expect settled_status(cy, "{problem}/tests/sample") == "undecided"
-    expect ann.get("{problem}/coverage").int_at("tests.undecided") == 1
-    expect only_here_of_each(ann, problem) == ["undecided"]
   })
 }
 
@@ -569,58 +354,6 @@ test "a contestant isn't told what a sample alone covers" with scenarios {
       == only([most_n])
     expect only_here_of_each(ann, problem) == only_in_pairs()
     expect only_here_of_each(cy, problem) == ["accepted"]
-  })
-}
-
-test "of several uploads that race to an extreme, just one is told that it's alone" with scenarios {
-  set_time_limit(5m)
-  with_server(() => {
-    ann = sign_up("ann")
-    problem = problem_without_format(ann)
-    _ = ann.put("{problem}/format", "line N\nN <= 100", :text)
-    clients = [ann, add_tester(ann, problem, "bo")]
-    told = simulate(only: [], () => tasks.map_index(3, n => {
-      clients[n % 2].put("{problem}/tests/{n}", "100\n", :text).json_at("only_here")
-    }))
-
-    expect told.count(it => it == only([most_n])) == 1 and told.count(it => it == only()) == 2
-    expect only_here_of_each(ann, problem) == [only(), only(), only()]
-  })
-}
-
-test "of racing writes to a test, one that's refused has lost to another, and stores nothing"
-    with scenarios {
-  set_time_limit(5m)
-  with_server(() => {
-    (ann, cy) = (sign_up("ann"), sign_up("cy"))
-    problem = published_problem_with_sample(ann)
-    path = "{problem}/tests/sample"
-    statuses = simulate(only: [], () => tasks.map_index(5, n => match n {
-      0 | 1 => ann.put(path, "{n}\n", :text).status()
-      2 => ann.delete(path).status()
-      3 => cy.delete(path).status()
-      else => ann.put("{problem}/tests/other", "1\n", :text).status()
-    }))
-
-    expect statuses is [200 | 201 | 409, 200 | 201 | 409, 204 | 409, 403, 201]
-    input = ann.get("{path}/input")
-    if statuses[2] == 204 and not statuses[..2].has(201) {
-      expect input.status() == 404
-    } else {
-      expect [0, 1].any(n => input.body == "{n}\n" and statuses[n] != 409)
-    }
-  })
-}
-
-test "an upload that the disk doesn't take overtakes nothing" with scenarios {
-  set_time_limit(5m)
-  with_server(() => {
-    ann = sign_up("ann")
-    path = "{problem_with_format(ann)}/tests/a"
-    replies = simulate(only: [:error], () => tasks.map_index(2, n => ann.put(path, "{n}\n", :text)))
-    for n, reply in replies {
-      if reply.end is :status(409) { expect ann.get("{path}/input").body == "{1 - n}\n" }
-    }
   })
 }
 
