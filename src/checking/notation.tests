@@ -23,3 +23,7 @@ pub fn summary(source: Str, file: Str) -> Text {
 pub fn message_for(source: Str, file: Str) -> Text? {
   if verdict_on(source, file) is :rejected(it) { it.message } else { none }
 }
+
+// Two layouts that many examples add conditions to.
+pub const cases = "line T; repeat T; line N; line A[N]; end"
+pub const edges = "line N M; repeat M; line U V; end"
