@@ -2,6 +2,7 @@
 // reference.tests.
 import random { Rng }
 import ./checker
+import ./comparison { Comparison }
 import ./coverage
 import ./plan
 import ./reference { Answer, Reference }
@@ -300,28 +301,12 @@ fn draw_file(nodes: [Node], edit rng: Rng) -> Text {
 fn compare_on(seed: u64, is_plain: Bool = true) -> List<Answer> {
   var rng = random.new(seed)
   source = draw_format(rng.next(), is_plain)
-  compare_files(source, edit rng)
+  compare_files(Comparison(source), edit rng)
 }
 
-fn compare_files(source: Str, edit rng: Rng) -> List<Answer> {
-  var answers = List<Answer>()
-  (format, model) = (plan.compile(source), Reference(source))
-  for _ in 0..12 {
-    file = draw_file(model.nodes, edit rng)
-    answer = model.answer(file)
-    if answer is :too_long {
-      // Each place costs the checker some effort, so it can't reach the end with so little.
-      expect checker.check_file(format, file, max_effort: transcript.max_events) is not :accepted(_)
-      continue
-    }
-
-    real = reference.real_answer(format, file)
-    if real != answer { Console.print("The format:\n{source}\nThe file:\n{file}") }
-    expect real == answer
-    answers.push(answer)
-  }
-
-  answers
+fn compare_files(both: Comparison, edit rng: Rng) -> List<Answer> {
+  answers = List.filled_by(12, _ => both.agreed_answer(draw_file(both.slow.nodes, edit rng)))
+  answers.filter(it => it is not :too_long)
 }
 
 test "the checker agrees on a drawn format" (seed: u64) {
@@ -389,14 +374,11 @@ test "the checker agrees on the first fault of files whose blank lines are wrong
     var setter = Setter { rng: random.new(rng.next()), is_plain: round % 2 == 0 }, scope = Scope {}
     var source = "line {setter.item(edit scope)}\n{setter.sparse_layout(edit scope, 2)}"
     source += setter.some_conditions(1) + setter.some_conditions(0)
-    (format, model) = (plan.compile(source), Reference(source))
+    both = Comparison(source)
     for _ in 0..4 {
-      tidy = draw_tidy_file(model.nodes, edit rng)
+      tidy = draw_tidy_file(both.slow.nodes, edit rng)
       file = spoil_blank_lines(tidy, edit rng)
-      answer = model.answer(file)
-      if answer is :too_long { continue }
-      expect (source, file, reference.real_answer(format, file)) == (source, file, answer)
-
+      answer = both.agreed_answer(file)
       if file != tidy and answer is :rejected(_, column, _) {
         if column == 1 { at_line_start += 1 } else { after_value += 1 }
       }
@@ -481,12 +463,12 @@ test "the checker agrees on the extremes that 3,000 formats' chains of limits im
     source += "subtask a\n{setter.chain()}end\n"
 
     // Many of these formats accept no file, but they still have a report.
-    model = Reference(source)
-    listed = coverage.measure(plan.compile(source), []).untested.filter(it => it.implied == true)
-    implied = model.implied.map(it => it.description).sorted()
-    expect (source, reference.described(listed)) == (source, implied)
+    both = Comparison(source)
+    listed = coverage.measure(both.format, []).untested.filter(it => it.implied == true)
+    implied = both.slow.implied.map(it => it.description).sorted()
+    expect (source, comparison.described(listed)) == (source, implied)
 
-    for answer in compare_files(source, edit setter.rng) {
+    for answer in compare_files(both, edit setter.rng) {
       :accepted(_, at, short_of) = answer else continue
       reached += implied.count(it => at.has(it))
       missed += implied.count(it => short_of.has(it))

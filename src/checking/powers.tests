@@ -1,8 +1,7 @@
 // Draws limits whose powers pass 128 bits, and compares the checker with the validator in
 // reference.tests, which writes such numbers out.
 import random { Rng }
-import ./plan
-import ./reference { Answer, Reference }
+import ./comparison { Comparison }
 import ./syntax { Relation }
 
 // Their powers and products fall on both sides of 128 bits, and some cancel each other.
@@ -46,16 +45,16 @@ fn Drawer.side(edit self, powers: Size, others: Size) -> Text {
   @one_of(["", "", "-"]) + parts[0]
 }
 
-// Returns what the checker and the validator say of some files, under a limit between the sides.
-fn Drawer.answers(edit self, one: Str, other: Str) -> List<(Text, Answer, Answer)> {
+// Compares the checker with the validator on some files, under a limit between the sides.
+fn Drawer.compare(edit self, one: Str, other: Str, may_give_up: Bool) {
   sign = @one_of(Relation.all.map(it => copy it.symbol))
   limit = @one_of(["{one} {sign} {other}", "{other} {sign} {one}"])
   source = "line A K B N C\n" + @one_of([limit, "subtask a\n{limit}\nend"])
-  (format, model) = (plan.compile(source), Reference(source))
-  List.filled_by(10, _ => {
+  both = Comparison(source)
+  for _ in 0..10 {
     file = "{@number()} {@number()} {@number()} {@exponent()} {@number()}\n"
-    ("{source} on {file}", reference.real_answer(format, file), model.answer(file))
-  })
+    expect both.agreed_answer(file, may_give_up) is :accepted(_, _, _) | :rejected(_, _, _)
+  }
 }
 
 test "a limit between one power's side and a 64-bit number gets the exact answer" {
@@ -63,10 +62,7 @@ test "a limit between one power's side and a 64-bit number gets the exact answer
   var drawer = Drawer { rng: random.new(1), exponents: exact_exponents + vast_exponents }
   for round in 0..3_000 {
     (one, other) = (drawer.side(1, round % 7), drawer.one_of(["A", "C", "0", "1", "10^6", "B / 2"]))
-    for (input, real, exact) in drawer.answers(one, other) {
-      expect (input, real) == (input, exact)
-      expect real is not :undecided
-    }
+    drawer.compare(one, other, may_give_up: false)
   }
 }
 
@@ -77,8 +73,6 @@ test "a limit with several powers gets the exact answer or none" {
     (one, other) = (drawer.side(1 + round % 2, round % 3), drawer.side(1, round % 5 / 3))
 
     // A bare min or max would make two limits, and one may be left open while the other is broken.
-    for (input, real, exact) in drawer.answers("0 + {one}", "0 + {other}") {
-      if real is not :undecided { expect (input, real) == (input, exact) }
-    }
+    drawer.compare("0 + {one}", "0 + {other}", may_give_up: true)
   }
 }

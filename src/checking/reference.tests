@@ -1,9 +1,6 @@
 // A slow validator for any format, written from README.md and NOTES.md. It reads the file first,
-// and then asks of every condition, at every place, how it fares there.
-import ./checker
-import ./coverage
-import ./plan { Plan }
-import ./reader { FaultKind }
+// and then asks of every condition, at every place, how it fares there. It mustn't call the planner
+// or the checker, so comparison.tests is where the two meet.
 import ./syntax { Call, Expression, Outline, Relation }
 import ./transcript { Cause, Event, Flaw, Mark, Node, Reading, Transcript, Unworkable }
 
@@ -353,101 +350,4 @@ fn reachable(from: i128, edges: [List<i128>]) -> Set<i128> {
   }
 
   vertices
-}
-
-// What the real checker and the real report say about a file.
-pub fn real_answer(format: Plan, file: Str) -> Answer {
-  match checker.check_file(format, file) {
-    :undecided(_) => :undecided
-    :rejected(it) => :rejected(it.line, it.column, cause_of(it.fault))
-    :accepted(it) => {
-      report = coverage.measure(format, [it])
-      :accepted(it.subtasks, described(report.reached), described(report.untested))
-    }
-  }
-}
-
-pub fn described(extremes: [coverage.ExtremeCount]) -> List<Text> {
-  extremes.map(it => "{it.kind.name} of {it.of}: {it.limit} in {it.subtask else ""}").sorted()
-}
-
-table cause_of(kind: FaultKind) -> Cause {
-  :stray_character                   => :stray
-  :stray_space or :extra_input       => :spacing
-  :missing_value or :missing_newline => :spacing
-  :malformed_number                  => :spelling
-  :unknown_option                    => :option
-  :oversized_number                  => :oversized
-  :impossible_size                   => :size
-  :out_of_range                      => :limit
-  :bad_character                     => :character
-  :broken_promise                    => :promise
-}
-
-const forests = """
-  line T
-  repeat T as t
-    line N P[N - 1 as i]
-    line K[N]
-    repeat N as j
-      line W[K[j]]
-    end
-  end
-  1 <= N <= min(4, 5 - t)
-  sum(N) <= 7
-  tree(N, P, i + 1)
-  -100 <= W < 1000
-  increasing(W)
-  subtask light
-    sum(sum(W)) <= 1000
-  end
-  subtask paths
-    permutation(P)
-  end
-  """
-
-test "the checker agrees on nested cases, and after any one slip in typing them" {
-  (format, reference) = (plan.compile(forests), Reference(forests))
-  file = "2\n3 1 1\n2 0 1\n-100 25\n\n999\n2 1\n1 1\n70\n7\n"
-  expect reference.answer(file) is :accepted(["light"], [_, _], [_, _, _, _, _])
-  for at in 0..=file.size {
-    for typed in ["", " ", "\n", "\r", "0", "2", "3", "-"] {
-      for resume in at..=min(at + 1, file.size) {
-        damaged = "{file[..at]}{typed}{file[resume..]}"
-        expect (damaged, real_answer(format, damaged)) == (damaged, reference.answer(damaged))
-      }
-    }
-  }
-}
-
-test "a permutation that's cut short is judged by the length that it should have" {
-  (source, file) = ("line P[3]\npermutation(P)", "2\n")
-  expect Reference(source).answer(file) == :rejected(1, 2, :spacing)
-  expect real_answer(plan.compile(source), file) == :rejected(1, 2, :spacing)
-}
-
-test "a loop that reads nothing, and turns for ever, stops both" {
-  (source, file) = ("line N\nrepeat N\nrepeat 0\nline A\nend\nend", "{Int.max_value()}\n")
-  expect Reference(source).answer(file) == :too_long
-  expect checker.check_file(plan.compile(source), file, max_effort: 10_000) is :undecided(_)
-}
-
-test "the checker agrees on every promise whose arguments pass 64 bits" {
-  promise = each(
-    "distinct(U * 10_000_000_000^2)",
-    "distinct(U * V, V * 10_000_000_000^2)",
-    "permutation(U + 1)",
-    "increasing(-U)",
-    "nondecreasing(U * V)",
-    "simple(10_000_000_000^2, U + 1, -V)",
-    "connected(2, U + 1, V + 1)",
-    "tree(10_000_000_000^2, U + 1, -V)",
-  )
-  source = "repeat 2\nline U V\nend\n" + each(promise, "subtask a\n{promise}\nend")
-  (format, reference) = (plan.compile(source), Reference(source))
-  values = [Int.min_value(), -1, 0, 1, Int.max_value()]
-  lines = values.flat_map(u => values.map(v => "{u} {v}\n"))
-  for file in lines.flat_map(first => lines.map(second => first + second)) {
-    expect (file, real_answer(format, file)) == (file, reference.answer(file))
-  }
 }
