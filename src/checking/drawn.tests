@@ -198,13 +198,18 @@ fn Setter.close_repeat(edit self, inner: Scope, edit outer: Scope) {
   }
 }
 
+fn Setter.repeat(edit self, edit scope: Scope, body: fn(edit Setter, edit Scope) -> Text) -> Text {
+  var (count, inner) = @open_loop(scope)
+  text = "repeat {count}\n{body(edit self, edit inner)}end\n"
+  @close_repeat(inner, edit scope)
+  text
+}
+
 fn Setter.layout(edit self, edit scope: Scope, depth: Size) -> Text {
   var text = ""
   for at in 0..@rng.between(1, 1 + depth) {
     if depth > 0 and @rng.chance(if at == 0 { 0.2 } else { 0.6 }) {
-      var (count, inner) = @open_loop(scope)
-      text += "repeat {count}\n{@layout(edit inner, depth - 1)}end\n"
-      @close_repeat(inner, edit scope)
+      text += @repeat(edit scope, (setter, inner) => setter.layout(edit inner, depth - 1))
     } else if not @is_plain and @rng.chance(if depth == 2 { 0.15 } else { 0.5 }) {
       text += @choice(edit scope)
     } else {
@@ -341,9 +346,7 @@ fn Setter.sparse_layout(edit self, edit scope: Scope, depth: Size) -> Text {
   var text = ""
   for _ in 0..@rng.between(1, 1 + depth) {
     if depth > 0 and @rng.chance(0.4) {
-      var (count, inner) = @open_loop(scope)
-      text += "repeat {count}\n{@sparse_layout(edit inner, depth - 1)}end\n"
-      @close_repeat(inner, edit scope)
+      text += @repeat(edit scope, (setter, inner) => setter.sparse_layout(edit inner, depth - 1))
     } else if @rng.chance(0.2) {
       text += "line {@item(edit scope)}\n"
     } else {
