@@ -1,28 +1,68 @@
 # Contest Input Format Checker
 
-An HTTP service for a programming contest's staff. Setters describe a problem's input, and testers
-submit files. The service finds each file's first fault, sorts the good ones into subtasks, and
-reports which minimums and maximums no test reaches, and what each test alone covers.
+This is an HTTP service that checks a programming contest's test files, so that no test breaks its
+own problem's promises. A setter describes the problem's input as a *format*, and testers submit files.
+The service finds the first fault in each bad file, and sorts the good ones into *subtasks*, which are
+the easier tiers with tighter limits. It also reports which *extremes*, or declared minimums and
+maximums, no test reaches, and what each test alone covers.
 
-## Running it
+## Checking your first tests
 
-    stet build && tmp/main
+Build the service and start it. It listens on 127.0.0.1:8080, and keeps its data in data/.
 
-It listens on 127.0.0.1:8080 and keeps its data in data/. Set `HOST`, `PORT` and `DATA` to change
-those, and `HOSTS` to the names that it's reached by.
+```sh
+stet build && tmp/main
+```
 
-**Set `CLUB_KEY` before the service is public,** to a long random text that only the club knows.
-Starting a problem then takes that text. Without it, anyone who signs up can start problems, whose
-rechecks can hold up the club's. The service won't start if it's set but empty.
+Then run this in another terminal, with curl 7.82 or later. It signs up, starts a problem, saves the
+problem's format, submits a good file and a bad one, and asks what is still untested.
 
 ```sh
 URL=http://127.0.0.1:8080
 field() { sed -E "s/.*\"$1\":\"([^\"]*)\".*/\1/"; }
 TOKEN=$(curl -s $URL/join --json '{"name":"minji","password":"a long password"}' | field token)
 api() { curl -s -w '\n' -H "Authorization: Bearer $TOKEN" "$@"; }
-PROBLEM=$URL/problems/$(api $URL/problems --json '{"title":"도로 정비"}' | field id)
+PROBLEM=$URL/problems/$(api $URL/problems --json '{"title":"순열 정렬"}' | field id)
 
 api -T - $PROBLEM/format <<'END'
+line N
+line P[N]
+1 <= N <= 1000
+permutation(P)
+subtask sorted
+  increasing(P)
+end
+END
+
+printf '1\n1\n' | api -T - $PROBLEM/tests/01.in
+printf '3\n2 1 2\n' | api -T - $PROBLEM/tests/02.in
+api $PROBLEM/coverage
+```
+
+It prints these four replies. The first file is accepted, the second is rejected where it repeats a
+value, and no test has the largest N.
+
+```json
+{"revision":1}
+{"name":"01.in","bytes":4,"is_hidden":true,"verdict":{"status":"accepted","subtasks":["sorted"]},"only_here":{"extremes":[{"limit":"1 <= N","kind":"minimum","of":"N","tests":1}],"subtasks":[{"name":"sorted","tests":1}],"options":[]}}
+{"name":"02.in","bytes":8,"is_hidden":true,"verdict":{"status":"rejected","line":2,"column":5,"fault":"broken_promise","message":"expected permutation(P), but 2 appears twice"}}
+{"revision":1,"tests":{"accepted":1,"rejected":1,"undecided":0,"pending":0},"subtasks":[{"name":"sorted","tests":1}],"untested":[{"limit":"N <= 1000","kind":"maximum","of":"N","tests":0}],"reached":[{"limit":"1 <= N","kind":"minimum","of":"N","tests":1}],"options":[]}
+```
+
+Send a file with `curl -T`, since `-d` drops its line breaks. To run the example again, use `/login` in
+place of `/join`.
+
+Set `HOST`, `PORT` and `DATA` to change where the service listens and keeps its data, and `HOSTS` to the
+names that it's reached by. **Set `CLUB_KEY` before the service is public,** to a long random text that
+only the club knows. Starting a problem then takes that text. Without it, anyone who signs up can start
+problems, whose rechecks can hold up the club's. The service won't start if it's set but empty.
+
+## Formats
+
+A format has one statement on each line, and `#` starts a comment. Names may be in Hangul. Some
+statements give the file's layout, and the others are conditions on its values.
+
+```
 line N M          # 도시와 도로의 수
 repeat M
   line U V
@@ -39,21 +79,7 @@ end
 subtask tree
   tree(N, U, V)
 end
-END
-
-printf '3 2\n1 2\n2 3\n' | api -T - $PROBLEM/tests/01.in
-# … "verdict":{"status":"accepted","subtasks":["small","tree"]},"only_here":{"extremes":[…
-printf '3 2\n1 2 \n2 3\n' | api -T - $PROBLEM/tests/02.in
-# … "verdict":{"status":"rejected","line":2,"column":4,"fault":"stray_space", …
-api $PROBLEM/coverage
-# … "untested":[{"limit":"2 <= N","kind":"minimum","of":"N","tests":0}, …
 ```
-
-Send a file with `curl -T`, since `-d` drops its line breaks.
-
-## Formats
-
-A format has one statement on each line, and `#` starts a comment. Names may be in Hangul.
 
 | Layout | Reads |
 |-|-|
@@ -225,20 +251,32 @@ while some are pending. Contestants don't get them, since they would give hidden
 **Two tests with empty lists may not both be safe to delete.** They may be the only two that reach
 some extreme. So delete one, and read the list again before you delete the next.
 
-## How it's checked
+## Limits to know about
 
-The proofs are about calls that return, and take the store and the other libraries on trust.
+- **A needed test can have empty `only_here` lists.** Neither a limit such as `K <= N - 1` nor a
+  subtask's limits imply extremes, so coverage may not notice that K is never large. `K < N` does imply one.
+- **An implied minimum may not be a true one where a list can be empty.** `1 <= U < V <= N` on a graph's
+  edges implies `2 <= N`, though a graph with one vertex and no edges is accepted.
+- **A graph can't be promised over adjacency lists.** A promise covers just the innermost list, so it
+  would be about each vertex's line alone.
+- **A subtask can leave a small file undecided.** Its `A[1] < A[2]` does that to a list of one value,
+  unless that subtask also has `N >= 2`.
+- **Test names are compared byte for byte.** `예제.in` in composed letters, and in the decomposed ones
+  that macOS often gives, are two tests.
+- **A `PUT` always replaces the whole test or format.** A resumed upload stores just the file's tail.
 
-**Proved about the whole check of a file,** for every format and file:
+## What is proved
+
+The proofs are about calls that return, and they take the store and the other libraries on trust.
+`stet prove` checks them.
+
+**These hold for the whole check of any file, under any format.**
 - An accepted file has no stray space or character. If the format has no words, even as tags, the file
   has no misspelled or oversized number either.
 - A rejected file has none of those before the line and column that are reported.
 - A broken condition is never what's reported at a stray character.
 
-It isn't proved that a file is accepted just when it keeps its format, or that the place that's
-reported is its first fault.
-
-**Proved about single steps of that check,** so long as each is handed the right values:
+**These hold for single steps of that check, so long as each is handed the right values.**
 - A number that's read is the one that its bytes spell, and any that fits in 64 bits and is properly
   written is read. A bad one is at fault at its first character.
 - A place in the file is turned into the right line and column.
@@ -246,61 +284,60 @@ reported is its first fault.
   is found.
 - A line takes only the option whose tag is its whole first value, and is at fault there if none is.
 - Arithmetic is exact. It fails only where a step has no answer, or none that fits in 128 bits.
+- A limit whose every step has an answer within 128 bits is judged, if the check gets that far.
 - A limit that's judged is met just when it's true in mathematics, however large its sides, and
   reached just when there's nothing to spare. It's a fault just when it's false and is outside any
   subtask. One that isn't judged is neither met nor a fault.
-- A limit whose every step has an answer within 128 bits is judged, unless the check runs out of work
-  first, which leaves the file undecided. It's only tested that one with a single huge power is too.
 - Each of the seven structural promises is found to hold just when its definition does.
 - Going by how each condition was judged, an accepted file meets all of the main ones, is in exactly
   the subtasks whose conditions it meets, and is credited with exactly the extremes that it reached there.
+- Given a list of accepted verdicts, coverage lists each extreme, subtask and option once, with its number
+  of tests. A test's `only_here` is exactly what that coverage loses without it, in the same order.
 
-**It's only tested that those steps are put together rightly:**
+**These hold for what the service saves and reads.**
+- On every route and job, only a problem's setters change it or its staff, or unhide a test. Only its
+  staff change its tests, apart from a recheck, which changes just a verdict.
+- A changed format gets a later revision, a new verdict is stored only under the current one, and a route
+  can read only a verdict that's stored under the current one. But a write that repeats an
+  `idempotency-key` gets its first reply again, with the verdict as it was then.
+- A test's bytes change only when the test is replaced or deleted, and a deleted test leaves none.
+- A test is stored or deleted only under a later arrival number than the one that's remembered for it.
+- An extreme is untested exactly when no stored test's current verdict reaches it.
+- Someone on the staff who is let in gets every test, and a contestant gets just the unhidden ones. No
+  hidden test makes any difference to a contestant's list of tests, to what they're told of one test, or
+  to whether and how a download is refused.
+- The check of the club's key passes just when no key is set or the very same text is given.
+
+## What is only tested
+
+`stet test --scripts` runs the tests.
+
+**It isn't proved that a file is accepted just when it keeps its format, or that the reported fault is its
+first.** That rests on these things, which are only tested.
 - A format is read as it's meant, and the right extremes are implied.
-- Lines and lists have the declared layout.
+- Lines and lists have the declared layout, and words are compared by their spelling.
 - Each condition is judged at the right places and on the right values, and its result counts toward
   the verdict. So a broken promise or `chars` outside a subtask rejects the file.
-- Words are compared by their spelling.
+- A limit with a single huge power is judged, unless the check runs out of work.
 - Nothing uses a value from an option that wasn't taken, and the options that were are recorded.
 - A subtask takes no more work once it's missed, and the others still get all that they need.
 
-For that, the checker and the coverage report's extremes are compared with a slow validator on about
-48,000 files for 4,000 drawn formats, on 6,000 drawn limits with large powers, and on 6,000 formats
-with chains of limits. Half of those formats are drawn with words and options. Another 8,000 files
-are for formats with many blank lines, and have some of those left out or spoiled. That validator shares
-the parser, which has examples of its own, and one hand-written validator shares nothing. Recording a
-test's options has only examples. A missed subtask's work is measured on drawn formats, against the
-same format without it.
+The tests compare the checker and the coverage report's extremes with a slow validator, on 4,000 drawn
+formats, 6,000 limits with large powers, 6,000 formats with chains of limits, and 2,000 with many blank
+lines. That validator shares the parser, which has examples of its own. A second one, written by hand for
+one problem, shares nothing. Recording a test's options has only examples.
 
-**Proved about the saved data,** for every route and job, and checked on each change too:
-- Only a problem's setters change it or its staff, or unhide a test. Only its staff change its tests,
-  apart from a recheck, which changes just a verdict.
-- A changed format gets a later revision, and a new verdict is stored only under the current one.
-- A test's bytes change only when the test is replaced or deleted, and a deleted test leaves none.
-- A test is stored or deleted only under a later arrival number than the one that's remembered for it.
-  It's only tested that requests are numbered as they arrive, that a number is remembered for as long as
-  it matters, and that only a successful write to the same test overtakes another.
-
-**Proved about what's read:**
-- Someone on the staff who is let in gets every test, and a contestant gets just the unhidden ones.
-- A route gets a test's verdict only if it's stored under the format's current revision. But a write
-  that repeats an `idempotency-key` gets its first reply again, with the verdict as it was then.
-- An extreme is untested exactly when no stored test's current verdict reaches it.
-- Coverage lists each extreme, subtask and option once, with its number of tests. A test's `only_here`
-  is exactly what coverage loses without that test, in coverage's order. For both, it's only tested
-  that the right verdicts are counted, such as a new file's and not the one that it replaced.
-- No hidden test makes any difference to a contestant's list of tests, to what they're told of one
-  test, or to whether and how a download is refused. This doesn't cover other routes, or timing.
-
-**Proved about the club's key:** its check passes just when no key is set or the very same text is
-given. It's only tested that no route starts a problem without that check, that the setting is read
-properly, and that the key is in no reply, log or file.
-
-**Checked on each change, and not proved:** a problem keeps a setter, the quotas hold, and a new
-format queues at least as many rechecks as there are tests.
-
-**Only tested, on the server:** that valid requests succeed, that a tester can change only their own
-hidden tests, that an unpublished problem is kept to its staff, that a test's bytes come back as
-they were sent, that the verdict that's stored is the checker's for those bytes, that rechecks
-finish despite races and crashes, that handlers send what the proved functions return, and that no
-other reply hints at a hidden test.
+**These things about the service are only tested too.**
+- Valid requests succeed, and handlers send what the proved functions return.
+- A test's bytes come back as they were sent, the stored verdict is the checker's for those bytes, and
+  rechecks finish despite races and crashes.
+- Coverage's numbers and `only_here` count the right verdicts, such as a new file's and not the one that it
+  replaced.
+- Requests are numbered as they arrive, a number is remembered for as long as it matters, and only a
+  successful write to the same test overtakes another.
+- A tester can change only their own hidden tests, an unpublished problem is kept to its staff, and no other
+  reply hints at a hidden test. Nothing shows that the server's timing can't.
+- No route starts a problem without the check of the club's key, the setting is read properly, and the key
+  is in no reply, log or file.
+- A problem keeps a setter, the quotas hold, and a new format queues at least as many rechecks as there are
+  tests. The service also checks these three on every change.
