@@ -5,8 +5,10 @@ import server/http { Request, SignedIn }
 import server/verbs { Verbs }
 import ./access { Viewer }
 import ./checking/coverage { Coverage, ExtremeCount, OptionCount, SubtaskCount }
+import ./checking/plan { Plan }
 import ./checking/verdict { Acceptance, Verdict }
 import ./state { database, Format, State }
+import ./test_file { TestFile }
 
 pub fn add_routes(edit router: http.Router<Text>) {
   router.read("GET /problems/:id/coverage", show)
@@ -22,7 +24,7 @@ data Report is Json {
   options: List<OptionCount>,
 }
 
-data Tally { accepted: Int, rejected: Int, undecided: Int, pending: Int }
+data Tally { accepted: Int = 0, rejected: Int = 0, undecided: Int = 0, pending: Int = 0 }
 
 fn show(caller: SignedIn<Text>, request: Request, id: Str) -> Report {
   database.read(request, state => {
@@ -45,7 +47,8 @@ fn report_on(state: State, viewer: Viewer, format: Format) -> Report {
       })
   }
 
-  (tests, Coverage { subtasks, untested, reached, options }) = survey(state, viewer, format)
+  (tests, covered) = survey(viewer.tests(state), viewer, format.to_plan())
+  Coverage { subtasks, untested, reached, options } = take covered
   Report { revision: format.revision, tests, subtasks, untested, reached, options }
 }
 
@@ -55,26 +58,35 @@ pub fn coverage_for(state: State, viewer: Viewer) -> Coverage? {
   claim (result is none) == (viewer.role is none or viewer.problem.format is none)
 
   if not viewer.may(:see_coverage) { return none }
-  survey(state, viewer, try viewer.problem.format).1
+  format = try viewer.problem.format
+  survey(viewer.tests(state), viewer, format.to_plan()).1
 }
 
-// The report and `only_here` have to count the same tests, so both come from here. It's inline
-// so that the proof of `report_on` can see into it.
-inline fn survey(state: State, viewer: Viewer, format: Format) -> (Tally, Coverage) {
-  verdicts = viewer.tests(state).map(((_, file)) => viewer.verdict_on(file))
-  accepted = verdicts.filter_map(it => acceptance_in(it))
-  tests = Tally {
-    accepted: accepted.size,
-    rejected: verdicts.count(it => it is some(:rejected(_))),
-    undecided: verdicts.count(it => it is some(:undecided(_))),
-    pending: verdicts.count(it => it is none),
+// The report and `only_here` have to count the same verdicts, so both come from here. It's one
+// pass because a verdict can be large, and each list of them would be another copy.
+fn survey(files: [(Text, TestFile)], viewer: Viewer, format: Plan) -> (Tally, Coverage) {
+  claim identical(result.1, coverage.measure(format, accepted_among(files, viewer)))
+
+  var tests = Tally {}, accepted = List<Acceptance>()
+  for at, (_, file) in files {
+    invariant identical(accepted, accepted_among(files[..at], viewer))
+
+    match viewer.verdict_on(file) {
+      some(:accepted(found)) => accepted.push(found)
+      some(:rejected(_)) => tests.rejected += 1
+      some(:undecided(_)) => tests.undecided += 1
+      none => tests.pending += 1
+    }
   }
 
-  (tests, coverage.measure(format.to_plan(), accepted))
+  tests.accepted = accepted.size
+  (tests, coverage.measure(format, accepted))
 }
 
-fn acceptance_in(given: Verdict?) -> Acceptance? {
-  if given is some(:accepted(found)) { found } else { none }
+spec fn accepted_among(files: [(Text, TestFile)], viewer: Viewer) -> List<Acceptance> {
+  files.filter_map(((_, file)) => {
+    if viewer.verdict_on(file) is some(:accepted(found)) { found } else { none }
+  })
 }
 
 spec fn reaches(given: Verdict?, condition: Size) -> Bool {
