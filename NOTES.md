@@ -38,9 +38,9 @@ count from 1. README.md gives the places of faults in words, and these are the o
 
 Faults in the same column come in the order that the file is read up to them. So a condition on a word's
 end comes before one on its list, an inner list's before an outer one's, and each of those before a stray
-space. But an empty list's comes after a fault at the end of an earlier line. Of two conditions on the
-same thing, the one that's written first is reported. A stray character comes before any condition, though
-not before a negative size.
+space. But an empty list's comes after a fault at the end of an earlier line. Of two conditions that are
+broken at the same character, or at the end of the same word or list, the one that's written first is
+reported. A stray character comes before any condition, though not before a negative size.
 
 A fault comes before one with an earlier place in just these cases:
 - It's inside a list or a repeat, if only on a blank line, and the other is a condition on the whole of
